@@ -1,0 +1,135 @@
+// Written music, and which piano key each note in it asks for.
+import json { Json }
+import ./pitch { Letter, Pitch, Place, Sign, letter_at }
+
+pub table Clef | label: Str | middle_line: Int {
+  treble       | "Treble"   | 6
+  bass         | "Bass"     | -6
+}
+
+pub Clef is Json
+
+pub fn Clef.other(self) -> Clef {
+  if self == :treble { :bass } else { :treble }
+}
+
+// How many steps above the staff's middle line this clef draws a place.
+pub fn Clef.height_of(self, place: Int) -> Int { place - @middle_line }
+
+// The place that the other clef would draw on the same line or space.
+pub fn Clef.twin_of(self, place: Int) -> Int { @other().middle_line + @height_of(place) }
+
+// A key signature is its number of sharps, or below zero its number of flats.
+pub type Signature = Int where -4 <= it <= 4
+
+pub table sign_in_signature(letter: Letter, signature: Signature) -> Sign {
+  :f | 1..=4   => :sharp
+  :c | 2..=4   => :sharp
+  :g | 3..=4   => :sharp
+  :d | 4       => :sharp
+  :b | -4..=-1 => :flat
+  :e | -4..=-2 => :flat
+  :a | -4..=-3 => :flat
+  :d | -4      => :flat
+  _  | _       => :natural
+}
+
+// The pitch of a place when nothing but the key signature affects it.
+pub fn in_key(place: Int, signature: Signature) -> Pitch {
+  Pitch { place, sign: sign_in_signature(letter_at(place), signature) }
+}
+
+// Each sharp moves a major key's home note up a fifth, which is four steps.
+pub fn home_note(signature: Signature) -> Pitch { in_key((4 * signature).floor_mod(7), signature) }
+
+pub type Beats = Int where 1 <= it <= 3
+
+// `accidental` is the sign that's written beside the note, if there is one.
+pub data Note { place: Place, accidental: Sign? = none, beats: Beats = 1 }
+pub data Bar { clef: Clef, notes: List<Note> }
+pub data Phrase { signature: Signature, first: Bar, second: Bar }
+
+// The position of the last of these notes that has an accidental on this line or space.
+pub fn last_marked(notes: [Note], place: Int) -> Size? {
+  notes.find_last_where(note => note.place == place and note.accidental is not none)
+}
+
+// The pitch of a place, once these notes of a bar have gone by.
+pub fn pitch_after(notes: [Note], place: Int, signature: Signature) -> Pitch {
+  if last_marked(notes, place) is some(at) and notes[at].accidental is some(sign) {
+    return Pitch { place, sign }
+  }
+
+  in_key(place, signature)
+}
+
+// A note, with all that a reader has seen on reaching it. `earlier` is what came before it in its
+// own bar. `last_bar` has no effect on the note, but can explain a mistake.
+pub data Cue {
+  clef: Clef,
+  signature: Signature = 0,
+  last_bar: List<Note> = [],
+  earlier: List<Note> = [],
+  note: Note,
+}
+
+// The pitch that this note would have if it were written at `place`.
+pub fn Cue.pitch_at(self, place: Int) -> Pitch {
+  if @note.accidental is some(sign) { return Pitch { place, sign } }
+  pitch_after(@earlier, place, @signature)
+}
+
+pub fn Cue.pitch(self) -> Pitch { @pitch_at(@note.place) }
+
+pub fn Cue.key(self) -> Int { @pitch().key() }
+
+pub fn Phrase.size(self) -> Int { @first.notes.size + @second.notes.size }
+
+// Notes are counted from the start of the phrase, straight through the barline.
+pub fn Phrase.cue(self, index: Int) -> Cue {
+  require 0 <= index < @size()
+
+  is_first = index < @first.notes.size
+  bar = if is_first { @first } else { @second }
+  at = if is_first { index } else { index - @first.notes.size }
+  last_bar: List<Note> = if is_first { [] } else { @first.notes }
+  Cue {
+    clef: bar.clef,
+    signature: @signature,
+    last_bar,
+    earlier: bar.notes[..at],
+    note: bar.notes[at],
+  }
+}
+
+pub fn Phrase.cues(self) -> List<Cue> { List.filled_by(@size(), index => @cue(index)) }
+
+spec fn note_at(phrase: Phrase, index: Int) -> Note {
+  barline = phrase.first.notes.size
+  if index < barline { phrase.first.notes[index] } else { phrase.second.notes[index - barline] }
+}
+
+// Whether the note at `marked` has an accidental, in the same bar and place as the one at `index`.
+spec fn marks(phrase: Phrase, marked: Int, index: Int) -> Bool {
+  barline = phrase.first.notes.size
+  note = note_at(phrase, marked)
+  (marked < barline) == (index < barline)
+    and note.place == note_at(phrase, index).place
+    and note.accidental is not none
+}
+
+// An accidental holds for its line or space until the bar ends, or another one replaces it.
+pub proof fn an_accidental_holds(phrase: Phrase, marked: Int, index: Int) {
+  require 0 <= marked <= index < phrase.size()
+  require marks(phrase, marked, index)
+  require every between in (marked + 1)..=index { not marks(phrase, between, index) }
+  claim phrase.cue(index).pitch().place == note_at(phrase, index).place
+  claim phrase.cue(index).pitch().sign == note_at(phrase, marked).accidental
+}
+
+// It doesn't reach an earlier note, another octave or the next bar. Those follow the key signature.
+pub proof fn an_accidental_goes_no_further(phrase: Phrase, index: Int) {
+  require 0 <= index < phrase.size()
+  require every marked in 0..=index { not marks(phrase, marked, index) }
+  claim phrase.cue(index).pitch() == in_key(note_at(phrase, index).place, phrase.signature)
+}

@@ -1,0 +1,33 @@
+// Lets a test write music as text, such as "F#4 G4 Fn4". An "n" is a written natural.
+import ./notation { Bar, Clef, Note, Phrase, Signature }
+import ./pitch { Letter, Pitch, Place, Sign }
+
+pub fn place_of(name: Str) -> Place {
+  letter = Letter.from_name(name[..1].lower_ascii()) else panic("there's no such letter")
+  octave = name[name.size - 1..].to_int() else panic("the octave is missing")
+  Int(letter) + 7 * (octave - 4)
+}
+
+table accidental_of(symbol: u8) -> Sign? {
+  '#'  => :sharp
+  'b'  => :flat
+  'n'  => :natural
+  else => none
+}
+
+pub fn key_of(name: Str) -> Int {
+  Pitch { place: place_of(name), sign: accidental_of(name[1]) else :natural }.key()
+}
+
+fn bar_of(clef: Clef, text: Str) -> Bar {
+  notes = text.words()
+    .list()
+    .map(name => Note { place: place_of(name), accidental: accidental_of(name[1]) })
+  Bar { clef, notes }
+}
+
+// A "|" stands for the barline.
+pub fn phrase_of(text: Str, clef: Clef = :treble, signature: Signature = 0) -> Phrase {
+  (first, second) = text.cut('|')
+  Phrase { signature, first: bar_of(clef, first), second: bar_of(clef, second else "") }
+}
