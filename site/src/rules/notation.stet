@@ -83,6 +83,11 @@ pub fn Cue.pitch(self) -> Pitch { @pitch_at(@note.place) }
 
 pub fn Cue.key(self) -> Int { @pitch().key() }
 
+// Whether an accidental decides this note, be it its own or an earlier one.
+pub fn Cue.is_under_accidental(self) -> Bool {
+  @note.accidental is not none or last_marked(@earlier, @note.place) is not none
+}
+
 pub fn Phrase.size(self) -> Int { @first.notes.size + @second.notes.size }
 
 // Notes are counted from the start of the phrase, straight through the barline.

@@ -1,0 +1,142 @@
+// Works out why a wrong key was played, by misreading the note in each of the ways that beginners
+// do and seeing which of them lands on that key.
+import json { Json }
+import ./notation { Cue, in_key, pitch_after }
+import ./pitch { Letter, Pitch, Sign, nearest_key, spell }
+
+// The kinds of mistake that a phrase can be written to practice.
+pub type Trap = clef | line | signature | accidental
+
+pub Trap is Json
+
+pub table Cause         | trap: Trap? {
+  forgot_signature      | :signature
+  overlooked_accidental | :accidental
+  forgot_accidental     | :accidental
+  held_past_barline     | :accidental
+  borrowed_from_octave  | :accidental
+  other_clef            | :clef
+  miscounted            | :line
+  wrong_octave          | none
+  unexplained           | none
+}
+
+// `pitch` is what the reader took the note to be.
+pub data Misreading { cause: Cause, pitch: Pitch }
+
+// The right line or space, with the wrong sharp, flat or natural.
+fn misread_sign(cue: Cue, key: Int) -> Misreading? {
+  for sign in [Sign.flat, Sign.natural, Sign.sharp] {
+    pitch = Pitch { place: cue.note.place, sign }
+    if pitch.key() == key {
+      return Misreading { cause: try source_of_sign(cue, sign), pitch }
+    }
+  }
+
+  none
+}
+
+// Why a reader would give the note this sign, which is the wrong one.
+fn source_of_sign(cue: Cue, sign: Sign) -> Cause? {
+  if cue.note.accidental is not none { return :overlooked_accidental }
+  if cue.is_under_accidental() { return :forgot_accidental }
+  if pitch_after(cue.last_bar, cue.note.place, cue.signature).sign == sign {
+    return :held_past_barline
+  }
+
+  if marked_in_other_octave(cue, sign) is not none { return :borrowed_from_octave }
+  if sign == :natural { :forgot_signature } else { none }
+}
+
+// The position in the bar of an earlier note with this accidental, whole octaves away from the
+// cue's.
+pub fn marked_in_other_octave(cue: Cue, sign: Sign) -> Size? {
+  cue.earlier.find_last_where(note => {
+    steps = note.place - cue.note.place
+    note.accidental == sign and steps != 0 and steps % 7 == 0
+  })
+}
+
+// The space or the line next door, or the next line or space along.
+fn misread_line(cue: Cue, key: Int) -> Misreading? {
+  for steps in [1, -1, 2, -2] {
+    place = cue.note.place + steps
+    if cue.pitch_at(place).key() == key {
+      return Misreading { cause: :miscounted, pitch: cue.pitch_at(place) }
+    }
+
+    if Pitch { place }.key() == key {
+      return Misreading { cause: :miscounted, pitch: Pitch { place } }
+    }
+  }
+
+  none
+}
+
+// What this note would be if its bar had the other clef. The bar's accidentals stay on their lines.
+pub fn in_other_clef(cue: Cue) -> Pitch {
+  place = cue.clef.twin_of(cue.note.place)
+  if cue.is_under_accidental() { return Pitch { place, sign: cue.pitch().sign } }
+  in_key(place, cue.signature)
+}
+
+// The same name as `pitch`, in whichever octave has `key`.
+fn moved_to(pitch: Pitch, key: Int) -> Pitch? {
+  semitones = key - pitch.key()
+  if semitones.floor_mod(12) != 0 { return none }
+  Pitch { ..pitch, place: pitch.place + 7 * semitones.floor_div(12) }
+}
+
+// Someone who mixes up the clefs often finds the other clef's letter under the hand that they were
+// already using, so any octave fits.
+pub fn fits_other_clef(cue: Cue, key: Int) -> Bool { moved_to(in_other_clef(cue), key) is not none }
+
+// If several misreadings fit, the one that's closest to the written note wins.
+pub fn diagnose(cue: Cue, key: Int) -> Misreading {
+  require key != cue.key()
+
+  // The explanation always accounts for the key that was played.
+  claim result.pitch.key() == key
+
+  // A trap is only blamed for a key that it could have led to.
+  spec steps = result.pitch.place - cue.note.place
+  claim if result.cause.trap == :clef {
+    (result.pitch.place - cue.clef.twin_of(cue.note.place)) % 7 == 0
+  }
+
+  claim if result.cause.trap == :line { 1 <= steps.abs() <= 2 }
+  claim if result.cause.trap == :accidental { steps == 0 }
+  claim if result.cause.trap == :signature {
+    result.pitch == Pitch { place: cue.note.place }
+      and in_key(cue.note.place, cue.signature).sign != :natural
+  }
+
+  // A key that fits a trap is always put down to one.
+  claim if key == in_other_clef(cue).key() { result.cause.trap == :clef }
+  claim if key == Pitch { place: cue.note.place }.key() {
+    result.cause.trap is some(:signature | :accidental)
+  }
+
+  claim every away in -2..=2 {
+    if key == cue.pitch_at(cue.note.place + away).key() { result.cause.trap is not none }
+  }
+
+  if misread_sign(cue, key) is some(found) { return found }
+  if misread_line(cue, key) is some(found) { return found }
+  if moved_to(in_other_clef(cue), key) is some(pitch) {
+    return Misreading { cause: :other_clef, pitch }
+  }
+
+  if moved_to(cue.pitch(), key) is some(pitch) { return Misreading { cause: :wrong_octave, pitch } }
+  Misreading { cause: :unexplained, pitch: spell(key, as_flat: cue.signature < 0) }
+}
+
+// A typed name has no octave. It means the key of that name that's closest to the written note,
+// unless it's just what the other clef would call the note, which is then the likelier mistake.
+pub fn key_for_name(cue: Cue, letter: Letter, sign: Sign) -> Int {
+  spec semitones = letter.semitones + sign.semitones
+  claim (result == cue.key()) == ((cue.key() - semitones).floor_mod(12) == 0)
+
+  twin = in_other_clef(cue).key()
+  if nearest_key(letter, sign, twin) == twin { twin } else { nearest_key(letter, sign, cue.key()) }
+}

@@ -1,0 +1,64 @@
+import ./notation { Clef, Signature }
+import ./shorthand { key_of, phrase_of }
+
+fn last_cue(text: Str, clef: Clef = :treble, signature: Signature = 0) -> Cue {
+  phrase = phrase_of(text, clef: clef, signature: signature)
+  phrase.cue(phrase.size() - 1)
+}
+
+// Why the phrase's last note was played as `played`.
+fn cause(text: Str, played: Str, clef: Clef = :treble, signature: Signature = 0) -> Cause {
+  diagnose(last_cue(text, clef: clef, signature: signature), key_of(played)).cause
+}
+
+test "the other clef's note is a clef mix-up, in its own octave or under the hand" {
+  expect cause("G4", "B2") == :other_clef
+  expect cause("G4", "B3") == :other_clef
+  expect cause("F3", "D5", clef: :bass) == :other_clef
+  expect cause("G4", "Bb2", signature: -1) == :other_clef
+  expect cause("F#4 G4 F4", "A#2") == :other_clef
+}
+
+test "a step or a skip away is a miscount, and a leap isn't" {
+  expect cause("G4", each("E4", "F4", "A4", "B4")) == :miscounted
+  expect cause("G4", each("D4", "C5", "G#4")) == :unexplained
+  expect cause("G4", each("F4", "F#4"), signature: 1) == :miscounted
+}
+
+test "the next line up also has the other clef's letter" {
+  expect fits_other_clef(last_cue("G4"), key_of("B4"))
+  expect not fits_other_clef(last_cue("G4"), key_of("E4"))
+}
+
+test "a white key for a note in the key signature is a forgotten signature" {
+  expect cause("F4", "F4", signature: 1) == :forgot_signature
+  expect cause("B2", "B2", clef: :bass, signature: -1) == :forgot_signature
+}
+
+test "an accidental can be overlooked or forgotten" {
+  expect cause("F#4", "F4") == :overlooked_accidental
+  expect cause("G#4", "Gb4") == :overlooked_accidental
+  expect cause("F#4 G4 F4", "F4") == :forgot_accidental
+  expect cause("Fn4 G4 F4", "F#4", signature: 1) == :forgot_accidental
+}
+
+test "an accidental can be taken too far" {
+  expect cause("F#4 G4 | F4", "F#4") == :held_past_barline
+  expect cause("Fn4 G4 | F4", "F4", signature: 1) == :held_past_barline
+  expect cause("C#4 G4 C5", "C#5") == :borrowed_from_octave
+}
+
+test "the right name in another octave isn't blamed on a trap" {
+  expect cause("C5", each("C4", "C3", "C6")) == :wrong_octave
+}
+
+test "a typed name is right in any spelling" {
+  expect key_for_name(last_cue("F#5"), :g, :flat) == key_of("F#5")
+  expect key_for_name(last_cue("C4"), :b, :sharp) == key_of("C4")
+  expect key_for_name(last_cue("Cb5"), :b, :natural) == key_of("B4")
+}
+
+test "a typed name from the other clef goes to that clef's key" {
+  expect key_for_name(last_cue("G4"), :b, :natural) == key_of("B2")
+  expect key_for_name(last_cue("G4"), :a, :natural) == key_of("A4")
+}
