@@ -4,6 +4,19 @@ import json { Json }
 // A line or a space, counted in steps up from middle C. The drill goes from C2 to C6.
 pub type Place = Int where -14 <= it <= 14
 
+pub fn all_places() -> List<Place> {
+  claim every place: Place { result.has(place) }
+
+  var places = List<Place>()
+  for place in -14..=14 {
+    invariant every below: Place { below >= place or places.has(below) }
+
+    places.push(place)
+  }
+
+  places
+}
+
 // A piano key is known by its MIDI number. The drawn piano goes from B1 to D6.
 pub const middle_c = 60
 pub const lowest_key = 35

@@ -1,6 +1,7 @@
 // Lets a test write music as text, such as "F#4 G4 Fn4". An "n" is a written natural.
 import ./notation { Bar, Clef, Note, Phrase, Signature }
 import ./pitch { Letter, Pitch, Place, Sign }
+import ./range { Range, Stage }
 
 pub fn place_of(name: Str) -> Place {
   letter = Letter.from_name(name[..1].lower_ascii()) else panic("there's no such letter")
@@ -30,4 +31,15 @@ fn bar_of(clef: Clef, text: Str) -> Bar {
 pub fn phrase_of(text: Str, clef: Clef = :treble, signature: Signature = 0) -> Phrase {
   (first, second) = text.cut('|')
   Phrase { signature, first: bar_of(clef, first), second: bar_of(clef, second else "") }
+}
+
+// A range that has just reached this stage.
+pub fn range_at(clef: Clef, stage: Stage) -> Range {
+  var range = Range(clef)
+  for _ in 0..stage {
+    for place in range.places() + range.places() { range.record(place, :quick) }
+    _ = range.widen()
+  }
+
+  range
 }
