@@ -1,0 +1,63 @@
+// What a phrase is written to practice.
+import json { Json }
+import ./diagnosis { Misreading, Trap }
+import ./notation { Clef, Cue, Phrase, Signature, in_key }
+import ./pitch { Place, Sign }
+
+// A note, and the trap to set on it. With no trap, the phrase just practices the note. `sign` is
+// the accidental to write, and `mistaken_for` is the place that the note was miscounted as.
+pub data Focus {
+  trap: Trap? = none,
+  clef: Clef,
+  place: Place,
+  signature: Signature = 0,
+  sign: Sign = :natural,
+  mistaken_for: Place? = none,
+} where can_catch_out(trap, in_key(place, signature).sign, sign)
+
+pub Focus is Json
+
+// Forgetting a sign only leads to a wrong key if the sign changes the note.
+fn can_catch_out(trap: Trap?, in_signature: Sign, accidental: Sign) -> Bool {
+  match trap {
+    some(:signature) => in_signature != :natural
+    some(:accidental) => accidental != in_signature
+    else => true
+  }
+}
+
+// The focus that sets the same trap again. Clefs and lines are practiced with no key signature, so
+// that a second slip there can't have another cause.
+pub fn focus_on_slip(cue: Cue, slip: Misreading) -> Focus? {
+  claim if result is some(focus) {
+    focus.trap == slip.cause.trap and focus.clef == cue.clef and focus.place == cue.note.place
+  }
+
+  trap = try slip.cause.trap
+  place = cue.note.place
+  signature: Signature = if trap is :clef | :line { 0 } else { cue.signature }
+  usual = in_key(place, signature).sign
+  sign = if cue.pitch().sign != usual { cue.pitch().sign } else { slip.pitch.sign }
+  Focus { trap, clef: cue.clef, place, signature, sign, mistaken_for: Place.of(slip.pitch.place) }
+}
+
+// Whether this is the note in focus, written so that falling into the trap gives a wrong key.
+pub fn Focus.is_tested_by(self, cue: Cue) -> Bool {
+  if cue.clef != @clef or cue.note.place != @place { return false }
+  match @trap {
+    some(:signature) => not cue.is_under_accidental() and cue.pitch().sign != :natural
+    some(:accidental) =>
+      cue.note.accidental is none and cue.pitch() != in_key(@place, cue.signature)
+    else => true
+  }
+}
+
+pub fn Focus.is_set_in(self, phrase: Phrase) -> Bool {
+  claim result == any index in 0..phrase.size() { @is_tested_by(phrase.cue(index)) }
+
+  for index in 0..phrase.size() {
+    if @is_tested_by(phrase.cue(index)) { return true }
+  }
+
+  false
+}
