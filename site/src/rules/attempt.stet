@@ -1,0 +1,92 @@
+// One go at playing a phrase, a note at a time.
+import ./diagnosis { Misreading, Trap, diagnose }
+import ./focus { Focus }
+import ./notation { Cue, Phrase }
+import ./pitch { Pitch }
+
+// A key that sounds again this soon was a double click, and not a reading of the next note.
+const bounce_time = 250ms
+
+// How one note went. `slip` is its first wrong key that fits a trap. Later ones are mostly hunting,
+// so they aren't counted.
+pub data Outcome {
+  wrong_keys: Int = 0,
+  slip: Misreading? = none,
+  was_shown: Bool = false,
+  time: Duration = 0s,
+}
+
+pub fn Outcome.is_missed(self) -> Bool { @wrong_keys != 0 or @was_shown }
+
+pub fn Outcome.trap(self) -> Trap? { (try @slip).cause.trap }
+
+pub type Verdict = ignored | right(Outcome) | wrong(Misreading, is_counted: Bool)
+
+pub type Attempt {
+  pub readonly phrase: Phrase,
+  pub readonly focus: Focus,
+  pub readonly played: List<Outcome> = [],
+  pub readonly current: Outcome = Outcome {},
+}
+
+pub fn Attempt.new(take phrase: Phrase, focus: Focus) -> Attempt { Attempt { phrase, focus } }
+
+pub fn Attempt.is_finished(self) -> Bool { @played.size >= @phrase.size() }
+
+// The note to play now.
+pub fn Attempt.cue(self) -> Cue? {
+  if @is_finished() { none } else { @phrase.cue(@played.size) }
+}
+
+fn Attempt.is_bounce(self, key: Int, time: Duration) -> Bool {
+  time < bounce_time
+    and 0 < @played.size <= @phrase.size()
+    and @phrase.cue(@played.size - 1).key() == key
+}
+
+// `time` is how long the note has been waiting. Only the right key moves on to the next note.
+pub fn Attempt.press(edit self, key: Int, time: Duration) -> Verdict {
+  claim (result is :right(_)) == (old @cue() is some(cue) and cue.key() == key)
+  claim @played.size == old @played.size + if result is :right(_) { 1 } else { 0 }
+  claim @phrase == old @phrase
+
+  cue = @cue() else return :ignored
+  if key == cue.key() {
+    outcome = Outcome { ..@current, time }
+    @played.push(outcome)
+    @current = Outcome {}
+    return :right(outcome)
+  }
+
+  if @is_bounce(key, time) { return :ignored }
+
+  misreading = diagnose(cue, key)
+  is_counted = @current.slip is none and misreading.cause.trap is not none
+  @current.wrong_keys += 1
+  if is_counted { @current.slip = misreading }
+  :wrong(misreading, is_counted: is_counted)
+}
+
+pub fn Attempt.show_answer(edit self) { @current.was_shown = true }
+
+// Nobody is left hunting after a second wrong key.
+pub fn Attempt.is_answer_showing(self) -> Bool { @current.was_shown or @current.wrong_keys >= 2 }
+
+pub fn Attempt.clean_count(self) -> Int { @played.count(outcome => not outcome.is_missed()) }
+
+// The notes so far that weren't right the first time.
+pub fn Attempt.missed_cues(self) -> List<Cue> {
+  var missed = List<Cue>()
+  for index, outcome in @played {
+    if outcome.is_missed() { missed.push(@phrase.cue(index)) }
+  }
+
+  missed
+}
+
+// This is the median, so that a pause to answer the door doesn't spoil it.
+pub fn Attempt.typical_time(self) -> Duration {
+  times = @played.map(outcome => outcome.time).sorted()
+  if times.is_empty() { return 0s }
+  (times[(times.size - 1) / 2] + times[times.size / 2]) / 2
+}

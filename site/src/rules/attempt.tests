@@ -1,0 +1,42 @@
+import ./shorthand { key_of, phrase_of }
+
+fn attempt_at(text: Str) -> Attempt { Attempt(phrase_of(text), Focus { clef: :treble, place: 0 }) }
+
+test "any spelling of the right key moves on, and nothing counts after the end" {
+  var attempt = attempt_at("F#4 E#4 F4 | Cb5")
+  for name in ["Gb4", "F4", "Gb4", "B4"] { expect attempt.press(key_of(name), 1s) is :right(_) }
+  expect attempt.is_finished() and attempt.clean_count() == 4
+  expect attempt.press(key_of("C4"), 1s) == :ignored
+}
+
+test "only a note's first wrong key that fits a trap is counted" {
+  var attempt = attempt_at("G4 | C4")
+  expect attempt.press(key_of("D4"), 1s) is :wrong(_, false)
+  expect not attempt.is_answer_showing()
+  expect attempt.press(key_of("B2"), 2s) is :wrong(_, true)
+  expect attempt.is_answer_showing()
+  expect attempt.press(key_of("A4"), 3s) is :wrong(_, false)
+  _ = attempt.press(key_of("G4"), 4s)
+  expect attempt.played.map(outcome => outcome.trap()) == [:clef]
+  expect not attempt.is_answer_showing()
+}
+
+test "a double click isn't a miss of the next note, but a slow repeat is" {
+  var attempt = attempt_at("G4 A4")
+  _ = attempt.press(key_of("G4"), 1s)
+  expect attempt.press(key_of("G4"), 100ms) == :ignored
+  expect attempt.press(key_of("G4"), 1s) is :wrong(_, true)
+}
+
+test "a note that was shown counts as missed" {
+  var attempt = attempt_at("G4 A4")
+  attempt.show_answer()
+  for name in ["G4", "A4"] { _ = attempt.press(key_of(name), 1s) }
+  expect attempt.missed_cues().map(cue => cue.key()) == [key_of("G4")]
+}
+
+test "one long pause doesn't spoil the typical time" {
+  var attempt = attempt_at("G4 G4 G4 G4")
+  for time in [10m, 1s, 3s, 2s] { _ = attempt.press(key_of("G4"), time) }
+  expect attempt.typical_time() == 2.5s
+}
