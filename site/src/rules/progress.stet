@@ -1,0 +1,126 @@
+// All that the drill remembers about a reader.
+import json { Json }
+import ./attempt { Attempt, Verdict }
+import ./diagnosis { Trap }
+import ./focus { Focus, focus_on_slip }
+import ./notation { Clef, Cue }
+import ./pitch { Place }
+import ./range { Range, Reading }
+
+const clean_phrases_needed = 2
+const times_kept = 24
+
+// A phrase's first note gets extra time, to take in the clef and the key signature.
+const first_glance = 2s
+
+// A trap that caught the reader, and how many more clean phrases it takes to be rid of it.
+pub data Trouble { focus: Focus, phrases_left: Int = clean_phrases_needed }
+
+pub Trouble is Json
+
+// `troubles` has the most pressing first, and `times_ms` has each recent phrase's time for a note.
+pub type Progress {
+  treble: Range = Range(:treble),
+  bass: Range = Range(:bass),
+  slips: Map<Trap, Int> = Map(),
+  pub readonly troubles: List<Trouble> = [],
+  pub readonly phrases_played: Size = 0,
+  pub readonly times_ms: List<Int> = [],
+} where treble.clef == :treble and bass.clef == :bass
+
+pub Progress is Json
+
+pub fn Progress.new() -> Progress { Progress {} }
+
+pub fn Progress.range(self, clef: Clef) -> Range {
+  if clef == :treble { @treble } else { @bass }
+}
+
+pub fn Progress.slips_in(self, trap: Trap) -> Int { @slips.get(trap) else 0 }
+
+pub fn Progress.trouble_with(self, trap: Trap) -> Trouble? {
+  @troubles.first_where(trouble => trouble.focus.trap == trap)
+}
+
+fn Progress.record(edit self, cue: Cue, reading: Reading) {
+  match cue.clef {
+    :treble => @treble.record(cue.note.place, reading)
+    :bass => @bass.record(cue.note.place, reading)
+  }
+}
+
+// A miss is recorded at once, so that leaving the phrase unfinished can't hide it.
+pub fn Progress.miss(edit self, cue: Cue) { @record(cue, :missed) }
+
+// Takes in how a key was marked. A right one is quick if it came within `time_limit`.
+pub fn Progress.hear(edit self, cue: Cue, verdict: Verdict, time_limit: Duration) {
+  claim every clef: Clef { @range(clef).stage == old @range(clef).stage }
+  claim if verdict is :wrong(_, _) { @range(cue.clef).standing(cue.note.place) == :being_missed }
+  claim if verdict is :wrong(slip, true) and slip.cause.trap is not none {
+    @troubles.first() is some(trouble) and trouble.focus == focus_on_slip(cue, slip)
+  }
+
+  match verdict {
+    :right(outcome) if not outcome.is_missed() => {
+      extra = if cue.earlier.is_empty() and cue.last_bar.is_empty() { first_glance } else { 0s }
+      @record(cue, if outcome.time <= time_limit + extra { :quick } else { :slow })
+    }
+    :wrong(slip, is_counted) => {
+      @miss(cue)
+      if is_counted and focus_on_slip(cue, slip) is some(focus) { @add_trouble(focus) }
+    }
+    else => {}
+  }
+}
+
+fn Progress.add_trouble(edit self, focus: Focus) {
+  trap = focus.trap else return
+  @slips.get_or_insert(trap, 0) += 1
+  @troubles.retain(trouble => trouble.focus.trap != trap)
+  @troubles.insert(0, Trouble { focus })
+}
+
+// Takes in a finished phrase, and returns the clefs whose ranges widened.
+pub fn Progress.finish(edit self, attempt: Attempt) -> List<Clef> {
+  // A range stays as it is if one of its edge notes has been missed lately, or in this phrase.
+  claim every clef: Clef {
+    if is_struggling(old @range(clef), attempt) { @range(clef).stage == old @range(clef).stage }
+  }
+
+  @phrases_played += 1
+  @times_ms.push(attempt.typical_time().ms())
+  if @times_ms.size > times_kept { _ = @times_ms.remove(0) }
+  ease_trouble(edit @troubles, attempt)
+
+  var widened = List<Clef>()
+  if speaks_for(attempt, @treble) and @treble.widen() { widened.push(:treble) }
+  if speaks_for(attempt, @bass) and @bass.widen() { widened.push(:bass) }
+  widened
+}
+
+spec fn is_struggling(range: Range, attempt: Attempt) -> Bool {
+  any place: Place {
+    range.is_edge(place)
+      and (range.recent(place).has(:missed)
+        or any cue in attempt.missed_cues() { cue.clef == range.clef and cue.note.place == place })
+  }
+}
+
+// Whether the phrase used this range, and missed none of its edges.
+fn speaks_for(attempt: Attempt, range: Range) -> Bool {
+  is_used = attempt.phrase.first.clef == range.clef or attempt.phrase.second.clef == range.clef
+  is_used
+    and not attempt.missed_cues()
+      .any(cue => cue.clef == range.clef and range.is_edge(cue.note.place))
+}
+
+// A trouble that's been eased goes to the back, so that several of them take turns.
+fn ease_trouble(edit troubles: List<Trouble>, attempt: Attempt) {
+  at = troubles.find_where(trouble => trouble.focus.trap == attempt.focus.trap) else return
+  if attempt.played.any(outcome => outcome.trap() == attempt.focus.trap) { return }
+  if attempt.missed_cues().any(cue => attempt.focus.is_tested_by(cue)) { return }
+  eased = troubles.remove(at)
+  if eased.phrases_left > 1 {
+    troubles.push(Trouble { ..eased, phrases_left: eased.phrases_left - 1 })
+  }
+}

@@ -1,0 +1,83 @@
+import json
+import ./shorthand { key_of, phrase_of, place_of }
+
+const no_trap = Focus { clef: :treble, place: 0 }
+const landmarks_twice = "C4 G4 C5 | C4 G4 C5"
+
+// Plays `keys` against the written phrase, taking `time` over each, and finishes it.
+fn play(
+  edit progress: Progress,
+  written: Str,
+  keys: Str,
+  time: Duration = 1s,
+  focus: Focus = no_trap,
+) {
+  var attempt = Attempt(phrase_of(written), focus)
+  for name in keys.words() {
+    cue = attempt.cue() else panic("there are too many keys")
+    progress.hear(cue, attempt.press(key_of(name), time), 3s)
+  }
+
+  expect attempt.is_finished()
+  _ = progress.finish(attempt)
+}
+
+fn troubles_of(progress: Progress) -> List<(Trap?, Int)> {
+  progress.troubles.map(trouble => (trouble.focus.trap, trouble.phrases_left))
+}
+
+test "quick reading widens the clef that was read, and slow reading doesn't" {
+  var progress = Progress()
+  play(edit progress, landmarks_twice, "C4 G4 C5 C4 G4 C5", time: 3001ms)
+  expect progress.treble.stage == 0
+  play(edit progress, landmarks_twice, "C4 G4 C5 C4 G4 C5", time: 3s)
+  expect (progress.treble.stage, progress.bass.stage) == (1, 0)
+  expect progress.times_ms == [3001, 3000]
+}
+
+test "only a phrase's first note gets extra time" {
+  var progress = Progress()
+  play(edit progress, "C4 C4 | C4", "C4 C4 C4", time: 5s)
+  expect progress.treble.recent(0) == [:quick, :slow, :slow]
+}
+
+test "a phrase with a missed edge doesn't widen the range, even if the note recovers in it" {
+  var progress = Progress()
+  play(edit progress, "C5 C4 C5 G4 | C5 C4 G4 C5", "D5 C5 C4 C5 G4 C5 C4 G4 C5")
+  expect progress.treble.unsettled_edges().is_empty() and progress.treble.stage == 0
+}
+
+test "troubles take turns, and each goes after two clean phrases" {
+  var progress = Progress()
+  play(edit progress, "G4 C5", "B2 G4 D5 C5")
+  expect troubles_of(progress) == [(:line, 2), (:clef, 2)]
+  expected: List<List<(Trap?, Int)>> = [
+    [(:clef, 2), (:line, 1)],
+    [(:line, 1), (:clef, 1)],
+    [(:clef, 1)],
+    [],
+  ]
+  for troubles in expected {
+    focus = progress.troubles[0].focus
+    play(edit progress, "G4 C5", "G4 C5", focus: focus)
+    expect troubles_of(progress) == troubles
+  }
+
+  expect Trap.all.map(trap => progress.slips_in(trap)) == [1, 1, 0, 0]
+}
+
+test "a trouble isn't eased by missing its note, or by the same slip on another" {
+  var progress = Progress()
+  play(edit progress, "G4 C5", "A4 G4 C5")
+  focus = progress.troubles[0].focus
+  expect (focus.place, focus.mistaken_for) == (place_of("G4"), place_of("A4"))
+  play(edit progress, "G4 C5", each("G5 G4 C5", "G4 D5 C5"), focus: focus)
+  expect troubles_of(progress) == [(:line, 2)]
+}
+
+test "progress survives being saved, and keeps only recent times" {
+  var progress = Progress()
+  for _ in 0..30 { play(edit progress, "G4 C5", "B2 G4 C5") }
+  expect (progress.phrases_played, progress.times_ms.size) == (30, 24)
+  expect json.decode<Progress>(json.encode(progress)) == progress
+}
