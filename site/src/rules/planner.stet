@@ -1,0 +1,112 @@
+// Decides what the next phrase is about.
+import json { Json }
+import random { Rng }
+import ./attempt { Attempt }
+import ./composer { compose }
+import ./diagnosis { Trap }
+import ./focus { Focus }
+import ./notation { Clef, Signature, in_key }
+import ./pitch { Letter, Place, Sign, letter_at }
+import ./progress { Progress }
+import ./range { Range, Stage }
+
+// The clefs that the reader has chosen to practice.
+pub table Clefs | label: Str | only: Clef? {
+  both          | "Both"     | none
+  treble        | "Treble"   | :treble
+  bass          | "Bass"     | :bass
+}
+
+pub Clefs is Json
+
+pub fn Clefs.allow(self, clef: Clef) -> Bool { (@only else clef) == clef }
+
+// With no trouble to work on, these come round in turn, to find any that there is. There's an odd
+// number of them, so that each comes up in both clefs.
+const routine: List<Trap?> = [none, :accidental, :clef, none, :signature]
+
+pub fn next_attempt(progress: Progress, clefs: Clefs, edit rng: Rng) -> Attempt {
+  claim if progress.troubles.first() is some(trouble) and can_set(trouble.focus, progress, clefs) {
+    result.focus == trouble.focus and trouble.focus.is_set_in(result.phrase)
+  }
+
+  trouble = progress.troubles.first_where(it => can_set(it.focus, progress, clefs))
+  if trouble is some(found) { return attempt_on(found.focus, progress, clefs, edit rng) }
+
+  range = progress.range(clef_in_turn(progress, clefs))
+  trap = if range.stage == 0 { none } else { routine[progress.phrases_played % routine.size] }
+  attempt_on(choose_focus(trap, range, edit rng), progress, clefs, edit rng)
+}
+
+// A phrase for a trap that the reader has asked for.
+pub fn requested_attempt(trap: Trap, progress: Progress, clefs: Clefs, edit rng: Rng) -> Attempt {
+  range = progress.range(clef_in_turn(progress, clefs))
+  attempt_on(choose_focus(trap, range, edit rng), progress, clefs, edit rng)
+}
+
+fn can_set(focus: Focus, progress: Progress, clefs: Clefs) -> Bool {
+  clefs.allow(focus.clef) and progress.range(focus.clef).has(focus.place)
+}
+
+fn clef_in_turn(progress: Progress, clefs: Clefs) -> Clef {
+  clefs.only else Clef.all[progress.phrases_played % 2]
+}
+
+fn attempt_on(focus: Focus, progress: Progress, clefs: Clefs, edit rng: Rng) -> Attempt {
+  second_clef = if focus.trap == :clef and clefs == :both { focus.clef.other() } else { focus.clef }
+  Attempt(compose(focus, progress.range(focus.clef), progress.range(second_clef), edit rng), focus)
+}
+
+// Picks a note that can carry the trap, and if possible one that the range is waiting on.
+fn choose_focus(trap: Trap?, range: Range, edit rng: Rng) -> Focus {
+  var signs = if trap is some(:clef | :line) { 0 } else { most_signs(range.stage) }
+
+  // A small range may have no note that a small key signature touches.
+  while possible_focuses(trap, range, signs).is_empty() { signs += 1 }
+
+  possible = possible_focuses(trap, range, signs)
+  edges = range.unsettled_edges()
+  rng.choice(possible.filter(focus => edges.has(focus.place)))
+    else possible[rng.below(possible.size)]
+}
+
+// How many sharps or flats a key signature may have.
+table most_signs(stage: Stage) -> Int {
+  0     => 0
+  1..=3 => 1
+  4..=5 => 2
+  6..=7 => 3
+  else  => 4
+}
+
+fn possible_focuses(trap: Trap?, range: Range, signs: Int) -> List<Focus> {
+  var focuses = List<Focus>()
+  for place in range.places() {
+    for signature in -signs..=signs {
+      usual = in_key(place, signature).sign
+      if trap == :signature and usual == :natural { continue }
+      sign = if usual == :natural {
+        likely_accidental(letter_at(place), signature)
+      } else {
+        :natural
+      }
+
+      focuses.push(Focus { trap, clef: range.clef, place, signature, sign })
+    }
+  }
+
+  focuses
+}
+
+// The accidental that real music in this key would most likely put on a letter. In the furthest
+// keys that gives E♯, B♯, C♭ and F♭, which are white keys.
+table likely_accidental(letter: Letter, signature: Signature) -> Sign {
+  :f | -3..=4 => :sharp
+  :c | -2..=4 => :sharp
+  :g | -1..=4 => :sharp
+  :d | 0..=4  => :sharp
+  :a | 1..=4  => :sharp
+  :e | 2..=4  => :sharp
+  :b | 3..=4  => :sharp
+  _  | _      => :flat
+}

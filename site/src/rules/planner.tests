@@ -1,0 +1,74 @@
+import random
+import ./diagnosis { in_other_clef }
+import ./notation { Cue }
+import ./pitch { Pitch }
+import ./range { last_stage }
+
+// Imaginary pupils, each of whom has one habit.
+type Pupil = flawless | treble_minded | blind_to_signatures | forgetful | lost_at_treble_c
+
+fn first_guess(pupil: Pupil, cue: Cue) -> Int {
+  place = cue.note.place
+  match pupil {
+    :treble_minded if cue.clef == :bass => in_other_clef(cue).key()
+    :blind_to_signatures if not cue.is_under_accidental() => Pitch { place }.key()
+    :forgetful if cue.note.accidental is none => in_key(place, cue.signature).key()
+    :lost_at_treble_c if place == 7 => cue.pitch_at(place - 2).key()
+    else => cue.key()
+  }
+}
+
+fn study(pupil: Pupil, phrases: Int, seed: Int, clefs: Clefs = :both) -> Progress {
+  var progress = Progress(), rng = random.new(seed)
+  for _ in 0..phrases {
+    var attempt = next_attempt(progress, clefs, edit rng)
+    for cue in attempt.phrase.cues() {
+      expect clefs.allow(cue.clef) and progress.range(cue.clef).has(cue.note.place)
+      guess = first_guess(pupil, cue)
+      progress.hear(cue, attempt.press(guess, 1s), 3s)
+      if guess != cue.key() { progress.hear(cue, attempt.press(cue.key(), 2s), 3s) }
+    }
+
+    _ = progress.finish(attempt)
+  }
+
+  progress
+}
+
+fn traps_found(progress: Progress) -> List<Trap> {
+  Trap.all.filter(trap => progress.slips_in(trap) > 0)
+}
+
+test "a flawless pupil opens every note" {
+  progress = study(:flawless, 50, each(0..5))
+  expect Clef.all.all(clef => progress.range(clef).stage == last_stage)
+  expect traps_found(progress).is_empty()
+}
+
+test "the drill finds each pupil's habit, and blames no other" {
+  seed = each(0..5)
+  expect traps_found(study(:treble_minded, 20, seed)) == [:clef]
+  expect traps_found(study(:blind_to_signatures, 20, seed)) == [:signature]
+  expect traps_found(study(:forgetful, 20, seed)) == [:accidental]
+  expect traps_found(study(:lost_at_treble_c, 20, seed)) == [:line]
+}
+
+test "a pupil who always misses one edge note never gets more notes in that clef" {
+  expect study(:lost_at_treble_c, 40, each(0..3)).range(:treble).stage == 0
+}
+
+test "with one clef chosen, even a clef trap stays in it" {
+  expect traps_found(study(:treble_minded, 10, 1, clefs: :bass)) == [:clef]
+  expect study(:flawless, 20, 1, clefs: :treble).range(:bass).stage == 0
+}
+
+test "any trap can be asked for, however far the pupil has got" {
+  var rng = random.new(1)
+  progress = study(:flawless, each(0, 5, 12, 50), 1)
+  for trap in Trap.all {
+    for clefs in Clefs.all {
+      attempt = requested_attempt(trap, progress, clefs, edit rng)
+      expect attempt.focus.trap == trap and attempt.focus.is_set_in(attempt.phrase)
+    }
+  }
+}
