@@ -1,0 +1,8 @@
+main { max-width: 76rem; margin: 0 auto; padding: 1rem clamp(0.5rem, 2.5vw, 2rem) 3rem }
+
+.masthead { display: flex; flex-wrap: wrap; align-items: center; justify-content: space-between; gap: 0.5rem 1rem; margin-bottom: 1rem }
+h1 { margin: 0; font-size: clamp(1.3rem, 3vw, 1.8rem) }
+h1 em { font-weight: 400; color: var(--muted-foreground) }
+
+.stand { background: var(--paper); border: 1px solid var(--rule); border-radius: 14px 14px 0 0 }
+.sheet { padding: 1.25rem clamp(0.6rem, 2.5vw, 2rem) 0.75rem }

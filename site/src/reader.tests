@@ -1,0 +1,84 @@
+// A musician for the page tests. It reads the phrase from the shapes and positions in the drawing,
+// and shares no code with the rules, so it would notice if the two disagreed.
+import test_tabs { BrowserTab, css }
+import ./views/glyphs
+
+const letters = ["C", "D", "E", "F", "G", "A", "B"]
+const semitones = [0, 2, 4, 5, 7, 9, 11]
+
+// `step` counts white keys up from C0. `shift` is in semitones, and is what the note really gets,
+// whereas `signature_shift` is what the key signature alone would give it.
+pub data Seen { is_treble: Bool, step: Int, shift: Int, signature_shift: Int, is_marked: Bool }
+
+pub fn white_key(step: Int) -> Int { 12 + 12 * (step / 7) + semitones[step % 7] }
+
+pub fn step_name(step: Int) -> Text { "{letters[step % 7]}{step / 7}" }
+
+pub fn Seen.key(self) -> Int { white_key(@step) + @shift }
+
+pub fn Seen.name(self) -> Text {
+  "{letters[@step % 7]}{["♭", "", "♯"][@shift + 1]}{@step / 7}"
+}
+
+fn attribute_of(tab: BrowserTab, selector: Str, name: Str) -> Text {
+  tab.attribute(css(selector), name) else panic("{selector} has no {name}")
+}
+
+fn number(text: Str) -> Int { text.to_int() else panic("{text} isn't a number") }
+
+// Where a symbol is drawn, from a transform that begins "translate(x y)".
+pub fn position(tab: BrowserTab, selector: Str) -> (Int, Int) {
+  transform = attribute_of(tab, selector, "transform")
+  (x, y) = transform["translate(".size..].cut(')').0.cut(' ')
+  (number(x), number(y else ""))
+}
+
+fn shift_of(tab: BrowserTab, selector: Str) -> Int {
+  outline = attribute_of(tab, selector, "d")
+  if outline == glyphs.sharp { 1 } else if outline == glyphs.flat { -1 } else { 0 }
+}
+
+pub fn is_treble_clef(tab: BrowserTab, selector: Str) -> Bool {
+  attribute_of(tab, selector, "d") == glyphs.treble_clef
+}
+
+// The middle line is B4 in the treble clef, and D3 in the bass.
+pub fn step_at(y: Int, is_treble: Bool) -> Int {
+  (if is_treble { 34 } else { 22 }) - y / 5
+}
+
+// The shift that the key signature gives each letter.
+fn read_signature(tab: BrowserTab) -> List<Int> {
+  var shifts = List.filled(7, 0)
+  is_treble = is_treble_clef(tab, ".score .first-clef .clef")
+  for nth in 1..=tab.count(css(".score .signature .sign")) {
+    sign = ".score .signature .sign:nth-child({nth})"
+    shifts[step_at(position(tab, sign).1, is_treble) % 7] = shift_of(tab, sign)
+  }
+
+  shifts
+}
+
+pub fn read_score(tab: BrowserTab) -> List<Seen> {
+  signature = read_signature(tab)
+  barline = number(attribute_of(tab, ".score .barlines", "d")[1..].cut(' ').0)
+  changes_clef = tab.count(css(".score .second-clef")) == 1
+  var seen = List<Seen>(), accidentals = Map<(Bool, Int), Int>()
+  for nth in 1..=tab.count(css(".score .note")) {
+    note = ".score .note:nth-child({nth})"
+    (x, y) = position(tab, "{note} .head")
+    clef = if x > barline and changes_clef { "second" } else { "first" }
+    is_treble = is_treble_clef(tab, ".score .{clef}-clef .clef")
+    is_marked = tab.count(css("{note} .sign")) == 1
+    if is_marked {
+      accidentals[(x > barline, position(tab, "{note} .sign").1)] = shift_of(tab, "{note} .sign")
+    }
+
+    step = step_at(y, is_treble)
+    signature_shift = signature[step % 7]
+    shift = accidentals.get((x > barline, y)) else signature_shift
+    seen.push(Seen { is_treble, step, shift, signature_shift, is_marked })
+  }
+
+  seen
+}

@@ -1,0 +1,2 @@
+.score { display: block; width: 100%; overflow: visible }
+.barlines { fill: currentColor }
