@@ -2,6 +2,8 @@
 import random { Rng }
 import storage
 import ./rules/attempt { Attempt }
+import ./rules/diagnosis { Misreading }
+import ./rules/notation { Clef }
 import ./rules/planner
 import ./rules/progress { Progress }
 
@@ -9,9 +11,52 @@ live saved = storage.slot("progress", Progress())
 
 pub var attempt = planned_attempt()
 
+// The latest wrong key on the current note.
+pub var mistake: Misreading? = none
+
+// The clefs whose ranges widened at the end of this phrase.
+pub var widened: List<Clef> = []
+
+// When the current note became the one to play.
+var note_began = Clock.monotonic()
+
 fn fresh_rng() -> Rng { random.new(Random.below(1_000_000_000)) }
 
 fn planned_attempt() -> Attempt {
   var rng = fresh_rng()
   planner.next_attempt(@saved.value, :both, edit rng)
+}
+
+fn begin(take next: Attempt) {
+  @attempt = next
+  @mistake = none
+  @widened = []
+  @note_began = Clock.monotonic()
+}
+
+pub fn next_phrase() { begin(planned_attempt()) }
+
+pub fn press(key: Int) {
+  cue = @attempt.cue() else return
+  verdict = @attempt.press(key, Clock.monotonic() - @note_began)
+  @saved.change(it => it.hear(cue, verdict, 3s))
+  match verdict {
+    :right(_) => move_on()
+    :wrong(misreading, _) => @mistake = misreading
+    :ignored => {}
+  }
+}
+
+fn move_on() {
+  @mistake = none
+  @note_began = Clock.monotonic()
+  if not @attempt.is_finished() { return }
+  finished = @attempt
+  @widened = @saved.change(it => it.finish(finished))
+}
+
+pub fn show_answer() {
+  cue = @attempt.cue() else return
+  @attempt.show_answer()
+  @saved.change(it => it.miss(cue))
 }

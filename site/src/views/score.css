@@ -1,2 +1,19 @@
 .score { display: block; width: 100%; overflow: visible }
 .barlines { fill: currentColor }
+.cursor { fill: #e3b558; opacity: 0.3; transition: x 0.15s ease-out }
+
+.clean { color: var(--right) }
+.missed { color: var(--trap) }
+
+text { fill: currentColor; text-anchor: middle }
+.name { font-size: 10.5px; font-weight: 600 }
+.time { font-size: 7px; fill: var(--muted-foreground) }
+
+@media (max-width: 44rem) {
+  .name { font-size: 13px }
+  .time { font-size: 10px }
+}
+
+@media (prefers-reduced-motion: reduce) {
+  .cursor { transition: none }
+}

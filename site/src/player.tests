@@ -1,0 +1,31 @@
+// Steps that the page tests share.
+import test_tabs { BrowserTab, css, open_blank_tab, wait }
+import ./reader { Seen, read_score }
+
+pub fn strike(tab: BrowserTab, key: Int) { tab.click(css("#key-{key}")) }
+
+// Plays these notes correctly, taking `time` over each.
+pub fn play(tab: BrowserTab, notes: [Seen], time: Duration = 1s) {
+  for note in notes {
+    wait(time)
+    strike(tab, note.key())
+  }
+}
+
+pub fn play_phrase(tab: BrowserTab, time: Duration = 1s) { play(tab, read_score(tab), time: time) }
+
+// Opens the page for someone who has reached `stage` in both clefs. `trouble` is a focus as JSON.
+pub fn open_at(stage: Int, trouble: Str = "") -> BrowserTab {
+  troubles = if trouble.is_empty() { "" } else { `{"focus":` + trouble + "}" }
+  saved = `{"treble":{"clef":"treble","stage":STAGE},"bass":{"clef":"bass","stage":STAGE},`
+  tab = open_blank_tab()
+  tab.store(
+    :local,
+    "progress",
+    saved.replace("STAGE", "{stage}") + `"troubles":[` + troubles + "]}",
+  )
+  tab.visit("/")
+  tab
+}
+
+pub fn text_of(tab: BrowserTab, selector: Str) -> Text { tab.texts(css(selector)).join(" | ") }

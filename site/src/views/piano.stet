@@ -1,0 +1,59 @@
+// The drawn piano. It's in two halves, which a narrow screen stacks.
+import widgets/list_keys
+import ../rules/pitch { highest_key, is_black, lowest_key, middle_c, spell }
+
+// `answer` is a key to point out, and `wrong` is the key that was just played by mistake.
+pub view Piano(answer: Int?, wrong: Int?, on.press: Int) {
+  // The Tab key stops at just one of the keys, and the arrows go on from there.
+  var tab_stop = middle_c
+
+  fn move_focus(event: KeyEvent) {
+    move = list_keys.move_for(event.key, :row) else return
+    count = highest_key - lowest_key + 1
+    index =
+      list_keys.item_after(move, Size(@tab_stop - lowest_key), count, :stop, _ => true) else return
+    event.prevent_default()
+    @tab_stop = lowest_key + index
+    Window.focus("key-{@tab_stop}")
+  }
+
+  <div class="piano" role="group" aria-label="Piano" on.keydown={move_focus(event)}>
+    for half, (from, to) in [(lowest_key, middle_c - 1), (middle_c, highest_key)] key half {
+      <div class="half">
+        for number in from..=to {
+          <Key
+            number={number}
+            class.answer={answer == number}
+            class.wrong={wrong == number}
+            tabindex={if number == @tab_stop { 0 } else { -1 }}
+            on.focus={@tab_stop = number}
+            on.press={on.press(number)}
+          />
+        }
+      </div>
+    }
+  </div>
+}
+
+fn label_of(key: Int) -> Text {
+  name = spell(key).full_name()
+  if is_black(key) { "{name} or {spell(key, as_flat: true).full_name()}" } else { name }
+}
+
+// A key plays as it goes down, like a real one, and doesn't take the focus. A click that has no
+// count came from the keyboard or a screen reader, so it had no pointerdown.
+view Key(number: Int, on.press, ...button) {
+  <button
+    id="key-{number}"
+    class={if is_black(number) { "plain key black" } else { "plain key white" }}
+    aria-label={label_of(number)}
+    on.pointerdown={if event.button == 0 { on.press() }}
+    on.mousedown={event.prevent_default()}
+    on.click={if event.click_count == 0 { on.press() }}
+    ...
+  >
+    if number % 12 == 0 {
+      <span class="name" class.middle-c={number == middle_c}>{spell(number).full_name()}</span>
+    }
+  </button>
+}
