@@ -4,5 +4,21 @@ main { max-width: 76rem; margin: 0 auto; padding: 1rem clamp(0.5rem, 2.5vw, 2rem
 h1 { margin: 0; font-size: clamp(1.3rem, 3vw, 1.8rem) }
 h1 em { font-weight: 400; color: var(--muted-foreground) }
 
-.stand { background: var(--paper); border: 1px solid var(--rule); border-radius: 14px 14px 0 0 }
-.sheet { padding: 1.25rem clamp(0.6rem, 2.5vw, 2rem) 0.75rem }
+/* The top row's height is fixed, so that the keys never move under a finger as the advice changes. */
+.instrument { display: grid; grid-template: "sheet coach" 22rem "piano piano" auto / minmax(0, 1fr) 22rem }
+
+.sheet {
+  grid-area: sheet;
+  display: grid;
+  grid-template-rows: auto 1fr;
+  align-items: center;
+  padding: 1.25rem clamp(0.6rem, 2.5vw, 2rem) 0.75rem;
+  background: var(--paper);
+  border: 1px solid var(--rule);
+  border-radius: 14px 0 0;
+}
+
+@media (max-width: 56rem) {
+  .instrument { grid-template: "sheet" "piano" "coach" / minmax(0, 1fr) }
+  .sheet { padding-top: 0.75rem; border-radius: 14px 14px 0 0 }
+}

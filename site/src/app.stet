@@ -1,4 +1,5 @@
 import ./session
+import ./views/coach { Coach }
 import ./views/piano { Piano }
 import ./views/score { Score, tint }
 
@@ -7,15 +8,11 @@ view Page() {
 
   <main>
     <header class="masthead"><h1>"Reading Notes " <em>"on the Staff"</em></h1></header>
-    <div class={tint(session.mistake?.cause.trap)}>
-      <section class="stand" aria-label="Music">
-        <div class="sheet"><Score attempt={attempt}/></div>
-        if attempt.is_finished() {
-          <button class="primary" autofocus on.click={session.next_phrase()}>"Next phrase"</button>
-        } else {
-          <button on.click={session.show_answer()}>"Show me"</button>
-        }
+    <div class="instrument {tint(session.mistake?.cause.trap)}">
+      <section class="sheet" aria-label="Music">
+        <Score attempt={attempt} mistake={session.mistake}/>
       </section>
+      <Coach/>
       <Piano
         answer={if attempt.is_answer_showing() { attempt.cue()?.key() } else { none }}
         wrong={session.mistake?.pitch.key()}

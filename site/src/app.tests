@@ -1,6 +1,6 @@
 import test_tabs { css, open_blank_tab, open_tab, wait }
-import ./player { open_at, play, play_phrase, strike, text_of }
-import ./reader { position, read_score }
+import ./player { open_at, play, play_phrase, play_until, strike, text_of }
+import ./reader { barline_of, is_treble_clef, position, read_score }
 
 with test_tabs
 
@@ -80,4 +80,47 @@ test "after a phrase, keys aren't marked, and Enter brings one in the other clef
   expect tab.count(css(".key.wrong")) == 0
   tab.press("enter")
   expect read_score(tab).all(note => not note.is_treble and note.name() is "C3" | "F3" | "C4")
+}
+
+const f_sharp_in_signature = `{"trap":"signature","clef":"treble","place":3,"signature":1}`
+const f_sharp_as_accidental = `{"trap":"accidental","clef":"treble","place":3,"sign":"sharp"}`
+
+test "a clef mix-up lights the clef, and shows the same line in both clefs" {
+  tab = open_at(0, trouble: `{"trap":"line","clef":"treble","place":4}`)
+  _ = play_until(tab, note => note.name() == "G4")
+  tab.click("B2")
+  expect text_of(tab, ".advice h3") == "That's the other clef"
+  expect text_of(tab, ".advice text") == "It says G4 | You read B2"
+  expect is_treble_clef(tab, ".written .clef") and not is_treble_clef(tab, ".misread .clef")
+  expect position(tab, ".written .head").1 == 10 and position(tab, ".misread .head").1 == 10
+  expect tab.count(css(".score .clef.lit")) == 1
+}
+
+test "a miscount shows the two notes, and is cleared by the right key" {
+  tab = open_at(0, trouble: `{"trap":"line","clef":"bass","place":-4}`)
+  _ = play_until(tab, note => note.name() == "F3")
+  tab.click("D3")
+  expect text_of(tab, ".advice p")
+    == "You played D3. That's one line too low, or else the treble clef's letter. This is F3: the landmark bass F."
+  expect position(tab, ".written .head").1 == -10 and position(tab, ".misread .head").1 == 0
+  tab.click("F3")
+  expect tab.count(css(".verdict, .clue")) == 0
+}
+
+test "a forgotten key signature lights its sharp" {
+  tab = open_at(3, trouble: f_sharp_in_signature)
+  _ = play_until(tab, note => note.name() == "F♯4")
+  tab.click("F4")
+  expect text_of(tab, ".advice h3") == "The key signature still counts"
+  expect position(tab, ".score .lit").1 == -20
+}
+
+test "a forgotten accidental is highlighted from its sign to the barline" {
+  tab = open_at(3, trouble: f_sharp_as_accidental)
+  _ = play_until(tab, note => note.name() == "F♯4" and not note.is_marked)
+  tab.click("F4")
+  expect text_of(tab, ".advice h3") == "The earlier sign still holds"
+  (x, y) = position(tab, ".score .lit")
+  clue = ["x", "y", "width"].map(name => tab.attribute(css(".clue"), name)?.to_int())
+  expect clue == [x - 7, y - 4, barline_of(tab) - (x - 7)]
 }

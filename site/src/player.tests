@@ -29,3 +29,12 @@ pub fn open_at(stage: Int, trouble: Str = "") -> BrowserTab {
 }
 
 pub fn text_of(tab: BrowserTab, selector: Str) -> Text { tab.texts(css(selector)).join(" | ") }
+
+// Plays from the start up to the first note that's wanted, and returns the notes that are left.
+pub fn play_until(tab: BrowserTab, is_wanted: fn(Seen) -> Bool) -> List<Seen> {
+  notes = read_score(tab)
+  at = notes.find_where(is_wanted) else panic("the phrase has no such note")
+  play(tab, notes[..at])
+  wait(1s)
+  notes[at..]
+}

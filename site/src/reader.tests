@@ -59,9 +59,13 @@ fn read_signature(tab: BrowserTab) -> List<Int> {
   shifts
 }
 
+pub fn barline_of(tab: BrowserTab) -> Int {
+  number(attribute_of(tab, ".score .barlines", "d")[1..].cut(' ').0)
+}
+
 pub fn read_score(tab: BrowserTab) -> List<Seen> {
   signature = read_signature(tab)
-  barline = number(attribute_of(tab, ".score .barlines", "d")[1..].cut(' ').0)
+  barline = barline_of(tab)
   changes_clef = tab.count(css(".score .second-clef")) == 1
   var seen = List<Seen>(), accidentals = Map<(Bool, Int), Int>()
   for nth in 1..=tab.count(css(".score .note")) {

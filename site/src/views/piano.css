@@ -1,5 +1,6 @@
 .piano {
   --white-keys: 31;
+  grid-area: piano;
   container-type: inline-size;
   display: flex;
   padding: 1.1rem 0.9rem 0.8rem;

@@ -2,6 +2,7 @@
 .barlines { fill: currentColor }
 .cursor { fill: #e3b558; opacity: 0.3; transition: x 0.15s ease-out }
 
+.clue { fill: var(--trap); opacity: 0.25 }
 .clean { color: var(--right) }
 .missed { color: var(--trap) }
 

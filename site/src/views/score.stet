@@ -1,7 +1,9 @@
 // The phrase that's being played, marked as far as the reader has got.
 import ../rules/attempt { Attempt, Outcome }
-import ../rules/diagnosis { Trap }
+import ../rules/diagnosis { Misreading, Trap }
 import ../rules/notation { Cue, Phrase, home_note }
+import ../rules/pitch { letter_at }
+import ./clue { clue_for }
 import ./spacing { signature_x, space_out, staff_width }
 import ./staff { ClefSign, KeySignature, NoteMark, StaffLines }
 
@@ -22,42 +24,70 @@ pub table tint(trap: Trap?) -> Literal {
 
 pub fn seconds(ms: Int) -> Text { "{(F64(ms) / 1000.0).to_fixed(1)} s" }
 
-pub view Score(attempt: Attempt) {
+pub view Score(attempt: Attempt, mistake: Misreading?) {
   live phrase = attempt.phrase
   live spaced = space_out(@phrase)
+  live clue = clue_for(attempt, mistake, @spaced)
 
   <svg class="score" viewBox="0 -52 {staff_width} 128" role="img" aria-label={describe(@phrase)}>
     if @spaced.notes.get(attempt.played.size) is some(x) {
       <rect class="cursor" x={x - 12} y="-49" width="24" height="98" rx="7"/>
     }
-    <Frame phrase={@phrase} barline={@spaced.barline}/>
+    if @clue is some(clue) {
+      <rect
+        class="clue"
+        x={clue.from}
+        y={clue.y - 4}
+        width={clue.to - clue.from}
+        height="8"
+        rx="2"
+      />
+    }
+    <Frame
+      phrase={@phrase}
+      barline={@spaced.barline}
+      cue={attempt.cue()}
+      trap={mistake?.cause.trap}
+    />
     <g class="notes">
       for index, cue in @phrase.cues() key index {
-        <MarkedNote cue={cue} x={@spaced.notes[index]} outcome={attempt.played.get(index)}/>
+        <MarkedNote
+          cue={cue}
+          x={@spaced.notes[index]}
+          outcome={attempt.played.get(index)}
+          is_sign_lit={@clue?.source == index}
+        />
       }
     </g>
   </svg>
 }
 
-// All of the staff but its notes.
-view Frame(phrase: Phrase, barline: Int) {
+// All of the staff but its notes. If `trap` has just caught the reader on `cue`, the clef or the
+// sign that they missed is lit.
+view Frame(phrase: Phrase, barline: Int, cue: Cue?, trap: Trap?) {
+  (first, second) = (phrase.first.clef, phrase.second.clef)
+  lit_clef = if trap == :clef { cue?.clef } else { none }
+  lit_letter = if trap == :signature { cue.map(it => letter_at(it.note.place)) } else { none }
+
   <StaffLines width={staff_width}/>
   <path class="barlines" d="M{barline} -20h1v40h-1ZM{staff_width - 8} -20h1v40h-1Zm4 0h4v40h-4Z"/>
-  <g class="first-clef"><ClefSign clef={phrase.first.clef} x={6}/></g>
-  <KeySignature clef={phrase.first.clef} signature={phrase.signature} x={signature_x}/>
-  if phrase.second.clef != phrase.first.clef {
-    <g class="second-clef"><ClefSign clef={phrase.second.clef} x={barline - 28} scale={0.85}/></g>
+  <g class="first-clef"><ClefSign clef={first} x={6} is_lit={lit_clef == first}/></g>
+  <KeySignature clef={first} signature={phrase.signature} x={signature_x} lit={lit_letter}/>
+  if second != first {
+    <g class="second-clef">
+      <ClefSign clef={second} x={barline - 28} scale={0.85} is_lit={lit_clef == second}/>
+    </g>
   }
 }
 
 // Once a note has been played, it has its name and its time under it.
-view MarkedNote(cue: Cue, x: Int, outcome: Outcome?) {
+view MarkedNote(cue: Cue, x: Int, outcome: Outcome?, is_sign_lit: Bool) {
   <g
     class="note {tint(outcome?.trap())}"
     class.clean={outcome?.is_missed() == false}
     class.missed={outcome?.is_missed() == true}
   >
-    <NoteMark note={cue.note} clef={cue.clef} x={x}/>
+    <NoteMark note={cue.note} clef={cue.clef} x={x} is_sign_lit={is_sign_lit}/>
     if outcome is some(done) {
       <text class="name" x={x} y="61">{cue.pitch().full_name()}</text>
       <text class="time" x={x} y="72">

@@ -1,0 +1,38 @@
+// Where to run a highlighter over the music, to show what a mistake missed.
+import ../rules/attempt { Attempt }
+import ../rules/diagnosis { Misreading, marked_in_other_octave }
+import ../rules/notation { Phrase, last_marked }
+import ./spacing { Spacing, signature_x, staff_width }
+import ./staff { y_of }
+
+// A stretch of one line or space. `source` is the note whose accidental it starts from.
+pub data Clue { from: Int, to: Int, y: Int, source: Int? = none }
+
+const last_barline = staff_width - 8
+
+pub fn clue_for(attempt: Attempt, mistake: Misreading?, spaced: Spacing) -> Clue? {
+  cue = try attempt.cue()
+  slip = try mistake
+  (phrase, index) = (attempt.phrase, attempt.played.size)
+  (place, bar_start) = (cue.note.place, index - cue.earlier.size)
+  (x, y) = (spaced.notes[index], y_of(cue.clef, place))
+  source = match slip.cause {
+    :forgot_signature => return Clue { from: signature_x - 7, to: last_barline, y }
+    :miscounted => return Clue { from: x - 24, to: x + 24, y }
+    :overlooked_accidental => index
+    :forgot_accidental => bar_start + (try last_marked(cue.earlier, place))
+    :held_past_barline => try last_marked(cue.last_bar, place)
+    :borrowed_from_octave => bar_start + (try marked_in_other_octave(cue, slip.pitch.sign))
+    :other_clef | :wrong_octave | :unexplained => return none
+  }
+
+  reach_of(source, phrase, spaced)
+}
+
+// How far the accidental on this note holds.
+fn reach_of(source: Int, phrase: Phrase, spaced: Spacing) -> Clue {
+  cue = phrase.cue(source)
+  x = spaced.notes[source]
+  to = if x < spaced.barline { spaced.barline } else { last_barline }
+  Clue { from: x - 22, to, y: y_of(cue.clef, cue.note.place), source }
+}

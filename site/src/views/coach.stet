@@ -1,0 +1,72 @@
+// The panel beside the music, which explains each mistake.
+import icons { Icon }
+import ../rules/diagnosis { Misreading, in_other_clef }
+import ../rules/notation { Clef, Cue, Note }
+import ../rules/pitch { Pitch, Place, Sign }
+import ../session
+import ./figure { Figure, Sample }
+import ./wording
+
+pub view Coach() {
+  <aside class="coach" aria-label="Coach">
+    <div class="advice" role="status">
+      if session.attempt.cue() is some(cue) {
+        if session.mistake is some(mistake) {
+          <Correction cue={cue} mistake={mistake}/>
+        } else if session.attempt.is_answer_showing() {
+          <Answer cue={cue}/>
+        }
+      }
+    </div>
+    if session.attempt.is_finished() {
+      <button class="primary" autofocus on.click={session.next_phrase()}>
+        "Next phrase" <Icon name={icons.arrow_right}/>
+      </button>
+    } else {
+      <button on.click={session.show_answer()}><Icon name={icons.lightbulb}/>"Show me"</button>
+    }
+  </aside>
+}
+
+view Correction(cue: Cue, mistake: Misreading) {
+  is_other_clef = mistake.cause == :other_clef
+  reading = if is_other_clef { in_other_clef(cue) } else { mistake.pitch }
+  is_far_off = cue.clef.height_of(reading.place).abs() > 8
+  differs_by_sign = reading.place == cue.note.place
+
+  <h3 class="verdict">{wording.headline(mistake.cause)}</h3>
+  <p>{wording.explain(cue, mistake)}</p>
+  <div class="figures">
+    <div class="written">
+      <OneNote
+        caption="It says"
+        clef={cue.clef}
+        pitch={cue.pitch()}
+        shows_natural={differs_by_sign}
+      />
+    </div>
+    <div class="misread">
+      <OneNote
+        caption={if is_other_clef { "You read" } else { "You played" }}
+        clef={if is_other_clef or is_far_off { cue.clef.other() } else { cue.clef }}
+        pitch={reading}
+        shows_natural={differs_by_sign}
+      />
+    </div>
+  </div>
+}
+
+view Answer(cue: Cue) {
+  <h3>"Play the green key"</h3>
+  <p>{wording.directions(cue)}</p>
+  <div class="figures"><OneNote caption="It says" clef={cue.clef} pitch={cue.pitch()}/></div>
+}
+
+// The piano's two end keys are beyond what the drill ever writes, so they get no figure.
+view OneNote(caption: Str, clef: Clef, pitch: Pitch, shows_natural: Bool = false) {
+  place = Place.of(pitch.place) else return
+  accidental: Sign? = if pitch.sign != :natural or shows_natural { pitch.sign } else { none }
+  sample = Sample { note: Note { place, accidental }, label: "{caption} {pitch.full_name()}" }
+
+  <Figure clef={clef} samples={[sample]}/>
+}

@@ -1,0 +1,32 @@
+// A scrap of staff with a few named notes on it, to illustrate a point.
+import ../rules/notation { Clef, Note, Signature }
+import ./staff { ClefSign, KeySignature, NoteMark, StaffLines, signature_spacing }
+
+pub data Sample { note: Note, label: Text }
+
+const clef_width = 40
+const note_width = 50
+
+pub view Figure(clef: Clef, samples: [Sample], signature: Signature = 0) {
+  start = clef_width + signature_spacing * signature.abs()
+  width = start + note_width * samples.size
+  labels = samples.map(sample => sample.label).join(", ")
+
+  <svg
+    class="figure"
+    viewBox="0 -48 {width} 112"
+    role="img"
+    aria-label="{clef.label} clef: {labels}"
+  >
+    <StaffLines width={width}/>
+    <ClefSign clef={clef} x={4}/>
+    <KeySignature clef={clef} signature={signature} x={clef_width + 3}/>
+    for index, sample in samples key index {
+      x = start + note_width * index + note_width / 2
+      <NoteMark note={sample.note} clef={clef} x={x}/>
+      <text x={if samples.size == 1 { width / 2 } else { x }} y="59">
+        {sample.label}
+      </text>
+    }
+  </svg>
+}

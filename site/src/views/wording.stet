@@ -1,0 +1,80 @@
+// What the coach says about a note.
+import ../rules/diagnosis { Cause, Misreading, fits_other_clef }
+import ../rules/notation { Clef, Cue }
+import ../rules/pitch { Pitch, letter_at }
+import ../rules/range { landmarks }
+
+pub table headline(cause: Cause) -> Str {
+  :other_clef            => "That's the other clef"
+  :miscounted            => "A miscounted line"
+  :forgot_signature      => "The key signature still counts"
+  :overlooked_accidental => "Look beside the note"
+  :forgot_accidental     => "The earlier sign still holds"
+  :held_past_barline     => "The barline ended that sign"
+  :borrowed_from_octave  => "That sign stays in its octave"
+  :wrong_octave          => "Right name, wrong octave"
+  :unexplained           => "Not that one"
+}
+
+pub fn explain(cue: Cue, mistake: Misreading) -> Text {
+  "You played {mistake.pitch.full_name()}. {reason(cue, mistake)}"
+}
+
+fn reason(cue: Cue, mistake: Misreading) -> Text {
+  (right, wrong) = (cue.pitch(), mistake.pitch)
+  (name, sign) = (right.full_name(), right.sign.name)
+  spot = line_or_space(right.place)
+  match mistake.cause {
+    :other_clef => "This {spot} is {wrong.name()} in the {cue.clef.other().name} clef, "
+      + "but in the {cue.clef.name} clef it's {name}."
+    :miscounted => miscount(cue, wrong)
+    :forgot_signature => "The key signature makes every {letter_at(right.place).label} {sign}, "
+      + "in every octave, so this is {name}."
+    :overlooked_accidental => "The {sign} just before this note makes it {name}."
+    :forgot_accidental => "The {sign} earlier in the bar holds for this {spot} "
+      + "until the barline, so this is {name}."
+    :held_past_barline => "The {wrong.sign.name} only held for its own bar, so this is {name}."
+    :borrowed_from_octave =>
+      "A {wrong.sign.name} only holds for its own line or space, " + "so this is {name}."
+    :wrong_octave | :unexplained => directions(cue)
+  }
+}
+
+fn miscount(cue: Cue, wrong: Pitch) -> Text {
+  steps = wrong.place - cue.note.place
+  distance = if steps.abs() == 1 { "step" } else { line_or_space(wrong.place) }
+  way = if steps > 0 { "high" } else { "low" }
+  could_be_clef = fits_other_clef(cue, wrong.key())
+  doubt = if could_be_clef { ", or else the {cue.clef.other().name} clef's letter" } else { "" }
+  "That's one {distance} too {way}{doubt}. {directions(cue)}"
+}
+
+// How to find the note from the nearest landmark.
+pub fn directions(cue: Cue) -> Text {
+  pitch = cue.pitch()
+  landmark = nearest_landmark(cue.clef, pitch.place)
+  (start, steps) = (landmark_name(landmark), pitch.place - landmark)
+  way = if steps > 0 { "above" } else { "below" }
+  route = if steps == 0 {
+    "the landmark {start}"
+  } else {
+    "{steps.abs().with_noun("step", "steps")} {way} {start}"
+  }
+
+  change = if pitch.sign == :natural { "" } else { ", made {pitch.sign.name}" }
+  "This is {pitch.full_name()}: {route}{change}."
+}
+
+fn nearest_landmark(clef: Clef, place: Int) -> Int {
+  landmarks(clef).min_by(landmark => (landmark - place).abs()) else panic("each clef has landmarks")
+}
+
+pub fn landmark_name(place: Int) -> Text {
+  region = if place == 0 { "middle" } else if place > 0 { "treble" } else { "bass" }
+  "{region} {letter_at(place).label}"
+}
+
+// Middle C is on a line in both clefs.
+fn line_or_space(place: Int) -> Str {
+  if place % 2 == 0 { "line" } else { "space" }
+}
