@@ -4,6 +4,7 @@
 
 :root {
   --font-heading: "Iowan Old Style", "Palatino Linotype", Palatino, Georgia, "Liberation Serif", serif;
+  --font-size: 15px;
   --desk: light-dark(#f1eadc, #171412);
   --paper: light-dark(#fffdf7, #25211d);
   --margin: light-dark(#faf5ea, #2c2722);
@@ -22,4 +23,5 @@
 .trap-accidental { --trap: light-dark(#b82a70, #f78fc0) }
 .trap-none { --trap: var(--missed) }
 
+h2, h3 { font-family: var(--font-heading) }
 html, body { background: var(--desk) }

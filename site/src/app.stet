@@ -1,5 +1,6 @@
 import ./session
 import ./views/coach { Coach }
+import ./views/lesson { LessonHeading }
 import ./views/piano { Piano }
 import ./views/score { Score, tint }
 
@@ -10,6 +11,7 @@ view Page() {
     <header class="masthead"><h1>"Reading Notes " <em>"on the Staff"</em></h1></header>
     <div class="instrument {tint(session.mistake?.cause.trap)}">
       <section class="sheet" aria-label="Music">
+        <LessonHeading/>
         <Score attempt={attempt} mistake={session.mistake}/>
       </section>
       <Coach/>

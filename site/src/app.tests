@@ -124,3 +124,45 @@ test "a forgotten accidental is highlighted from its sign to the barline" {
   clue = ["x", "y", "width"].map(name => tab.attribute(css(".clue"), name)?.to_int())
   expect clue == [x - 7, y - 4, barline_of(tab) - (x - 7)]
 }
+
+test "a clef mix-up leads to two phrases that change clef, and is then let go" {
+  tab = open_tab("/")
+  rest = play_until(tab, note => note.name() == "G4")
+  tab.click("B2")
+  play(tab, rest)
+  total = read_score(tab).size
+  expect text_of(tab, ".advice h3") == "{total - 1} of {total} right first time"
+  expect text_of(tab, ".findings li") == "1 clef mix-up"
+  for _ in 0..2 {
+    expect text_of(tab, ".next") == "The next phrase works on your clef mix-up."
+    tab.click("Next phrase")
+    expect text_of(tab, ".lesson p")
+      == "Treble then bass clef, C major | Written for your clef mix-up"
+    notes = read_score(tab)
+    expect notes.any(note => note.name() == "G4") and notes.any(note => not note.is_treble)
+    play(tab, notes)
+  }
+
+  tab.click("Next phrase")
+  expect tab.count(css(".reason")) == 0
+}
+
+test "a forgotten sharp comes back in the next phrase, even after a reload" {
+  tab = open_at(3, trouble: f_sharp_in_signature)
+  play_phrase(tab)
+  tab.click("Next phrase")
+  rest = play_until(tab, note => note.name() == "F♯4")
+  tab.click("F4")
+  play(tab, rest)
+  tab.reload()
+  expect text_of(tab, ".lesson p")
+    == "Treble clef, G major | Written for your forgotten key signature"
+  expect text_of(tab, ".advice h3") == "This key has F♯"
+  expect read_score(tab).any(note => note.name() == "F♯4" and not note.is_marked)
+}
+
+test "a clean phrase is summed up with its pace" {
+  tab = open_tab("/")
+  play_phrase(tab, time: 4.2s)
+  expect text_of(tab, ".advice h3, .advice .pace") == "A clean read | About 4.2 s a note."
+}

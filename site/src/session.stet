@@ -9,7 +9,13 @@ import ./rules/progress { Progress }
 
 live saved = storage.slot("progress", Progress())
 
+pub live progress = @saved.value
+pub live next_trap = planner.next_trouble(@progress, :both)?.focus.trap
+
 pub var attempt = planned_attempt()
+
+// Whether this phrase was written because of a slip.
+pub var is_follow_up = @next_trap is not none
 
 // The latest wrong key on the current note.
 pub var mistake: Misreading? = none
@@ -24,10 +30,11 @@ fn fresh_rng() -> Rng { random.new(Random.below(1_000_000_000)) }
 
 fn planned_attempt() -> Attempt {
   var rng = fresh_rng()
-  planner.next_attempt(@saved.value, :both, edit rng)
+  planner.next_attempt(@progress, :both, edit rng)
 }
 
 fn begin(take next: Attempt) {
+  @is_follow_up = @progress.troubles.any(trouble => trouble.focus == next.focus)
   @attempt = next
   @mistake = none
   @widened = []

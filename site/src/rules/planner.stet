@@ -7,7 +7,7 @@ import ./diagnosis { Trap }
 import ./focus { Focus }
 import ./notation { Clef, Signature, in_key }
 import ./pitch { Letter, Place, Sign, letter_at }
-import ./progress { Progress }
+import ./progress { Progress, Trouble }
 import ./range { Range, Stage }
 
 // The clefs that the reader has chosen to practice.
@@ -30,8 +30,9 @@ pub fn next_attempt(progress: Progress, clefs: Clefs, edit rng: Rng) -> Attempt 
     result.focus == trouble.focus and trouble.focus.is_set_in(result.phrase)
   }
 
-  trouble = progress.troubles.first_where(it => can_set(it.focus, progress, clefs))
-  if trouble is some(found) { return attempt_on(found.focus, progress, clefs, edit rng) }
+  if next_trouble(progress, clefs) is some(trouble) {
+    return attempt_on(trouble.focus, progress, clefs, edit rng)
+  }
 
   range = progress.range(clef_in_turn(progress, clefs))
   trap = if range.stage == 0 { none } else { routine[progress.phrases_played % routine.size] }
@@ -42,6 +43,10 @@ pub fn next_attempt(progress: Progress, clefs: Clefs, edit rng: Rng) -> Attempt 
 pub fn requested_attempt(trap: Trap, progress: Progress, clefs: Clefs, edit rng: Rng) -> Attempt {
   range = progress.range(clef_in_turn(progress, clefs))
   attempt_on(choose_focus(trap, range, edit rng), progress, clefs, edit rng)
+}
+
+pub fn next_trouble(progress: Progress, clefs: Clefs) -> Trouble? {
+  progress.troubles.first_where(trouble => can_set(trouble.focus, progress, clefs))
 }
 
 fn can_set(focus: Focus, progress: Progress, clefs: Clefs) -> Bool {

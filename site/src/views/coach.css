@@ -11,10 +11,10 @@
 }
 
 .advice { flex: 1; display: flex; flex-direction: column; gap: 0.35rem; min-height: 0; overflow-y: auto }
-h3 { margin: 0; font-size: 1.3rem }
-p { margin: 0; line-height: 1.45 }
+.advice :global(h3) { margin: 0; font-size: 1.3rem }
+.advice :global(p) { margin: 0; line-height: 1.45 }
 .verdict, .misread { color: var(--trap) }
-.figures { display: flex; justify-content: center; gap: 2rem; margin-block: auto }
+.advice :global(.figures) { display: flex; justify-content: center; gap: 2rem; margin-block: auto }
 
 @media (max-width: 56rem) {
   .coach { margin-top: 0.75rem; padding: 1rem; border: 1px solid var(--rule); border-radius: 14px }

@@ -5,6 +5,8 @@ import ../rules/notation { Clef, Cue, Note }
 import ../rules/pitch { Pitch, Place, Sign }
 import ../session
 import ./figure { Figure, Sample }
+import ./lesson { Tip }
+import ./summary { Summary }
 import ./wording
 
 pub view Coach() {
@@ -15,7 +17,11 @@ pub view Coach() {
           <Correction cue={cue} mistake={mistake}/>
         } else if session.attempt.is_answer_showing() {
           <Answer cue={cue}/>
+        } else {
+          <Tip focus={session.attempt.focus}/>
         }
+      } else {
+        <Summary/>
       }
     </div>
     if session.attempt.is_finished() {

@@ -1,4 +1,5 @@
-.score { display: block; width: 100%; overflow: visible }
+/* Each note sets its own --trap, so the current mistake's color needs another name. */
+.score { --mistake: var(--trap); display: block; width: 100%; overflow: visible }
 .barlines { fill: currentColor }
 .cursor { fill: #e3b558; opacity: 0.3; transition: x 0.15s ease-out }
 

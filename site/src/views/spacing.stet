@@ -6,7 +6,10 @@ pub const staff_width = 400
 pub const signature_x = 46
 
 const clef_change_width = 28
-const room_before_bar = 24
+const barline_width = 16
+
+// This leaves room for an accidental on a bar's first note.
+const room_before_bar = 26
 
 // `notes` has each note's x, in the order that they're played.
 pub data Spacing { notes: List<Int>, barline: Int }
@@ -15,23 +18,15 @@ pub data Spacing { notes: List<Int>, barline: Int }
 fn share_of(note: Note) -> Int { 2 + note.beats }
 
 pub fn space_out(phrase: Phrase) -> Spacing {
-  start = signature_x + signature_spacing * phrase.signature.abs()
-  clef_change = if phrase.first.clef == phrase.second.clef { 0 } else { clef_change_width }
-  room = staff_width - start - clef_change - 2 * room_before_bar
-  unit = room / (phrase.first.notes + phrase.second.notes).sum(share_of)
+  all_notes = phrase.first.notes + phrase.second.notes
+  start = signature_x + signature_spacing * phrase.signature.abs() + room_before_bar
+  gap = barline_width + if phrase.first.clef == phrase.second.clef { 0 } else { clef_change_width }
+  room = staff_width - start - gap
 
-  var notes = List<Int>(), x = start + room_before_bar
-  for note in phrase.first.notes {
-    notes.push(x)
-    x += unit * share_of(note)
-  }
+  notes = List.filled_by(all_notes.size, index => {
+    x = start + room * all_notes[..index].sum(share_of) / all_notes.sum(share_of)
+    if index < phrase.first.notes.size { x } else { x + gap }
+  })
 
-  barline = x + clef_change - unit / 2
-  x = barline + room_before_bar + unit / 2
-  for note in phrase.second.notes {
-    notes.push(x)
-    x += unit * share_of(note)
-  }
-
-  Spacing { notes, barline }
+  Spacing { barline: notes[phrase.first.notes.size] - room_before_bar, notes }
 }

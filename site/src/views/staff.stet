@@ -29,7 +29,7 @@ pub view SignMark(sign: Sign, x: Int, y: Int, is_lit: Bool = false) {
 }
 
 // Where custom puts a key signature's signs, from left to right.
-fn signature_places(clef: Clef, signature: Signature) -> List<Int> {
+pub fn signature_places(clef: Clef, signature: Signature) -> List<Int> {
   in_treble = if signature > 0 { [10, 7, 11, 8] } else { [6, 9, 5, 8] }
   in_treble[..signature.abs()].map(place => if clef == :treble { place } else { place - 14 })
 }

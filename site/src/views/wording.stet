@@ -1,7 +1,7 @@
 // What the coach says about a note.
-import ../rules/diagnosis { Cause, Misreading, fits_other_clef }
+import ../rules/diagnosis { Cause, Misreading, Trap, fits_other_clef }
 import ../rules/notation { Clef, Cue }
-import ../rules/pitch { Pitch, letter_at }
+import ../rules/pitch { Pitch, Place, letter_at }
 import ../rules/range { landmarks }
 
 pub table headline(cause: Cause) -> Str {
@@ -77,4 +77,18 @@ pub fn landmark_name(place: Int) -> Text {
 // Middle C is on a line in both clefs.
 fn line_or_space(place: Int) -> Str {
   if place % 2 == 0 { "line" } else { "space" }
+}
+
+pub table slip_name(trap: Trap) -> Str {
+  :clef       => "clef mix-up"
+  :line       => "miscounted line"
+  :signature  => "forgotten key signature"
+  :accidental => "misread accidental"
+}
+
+// A list such as "C4, G4 and C5".
+pub fn listed(places: [Place]) -> Text {
+  names = places.map(place => Pitch { place }.full_name())
+  if names.size < 2 { return names.join("") }
+  "{names[..names.size - 1].join(", ")} and {names[names.size - 1]}"
 }

@@ -1,0 +1,93 @@
+// Says what the phrase on the stand is for.
+import ../rules/diagnosis { Trap }
+import ../rules/focus { Focus }
+import ../rules/notation { Clef, Note, Signature, in_key }
+import ../rules/pitch { Place }
+import ../rules/range { landmarks }
+import ../session
+import ./figure { Figure, Sample }
+import ./score { describe, tint }
+import ./staff { signature_places }
+import ./wording
+
+table title(trap: Trap?) -> Str {
+  none              => "Out from the landmarks"
+  some(:clef)       => "Mind the clef"
+  some(:line)       => "Count the lines"
+  some(:signature)  => "Remember the key signature"
+  some(:accidental) => "Hold it until the barline"
+}
+
+pub view LessonHeading() {
+  trap = session.attempt.focus.trap
+
+  <header class="lesson {tint(trap)}">
+    <h2>{title(trap)}</h2>
+    <p class="setting">{describe(session.attempt.phrase)}</p>
+    if session.is_follow_up and trap is some(known) {
+      <p class="reason">"Written for your {wording.slip_name(known)}"</p>
+    }
+  </header>
+}
+
+// What the coach says while all is going well.
+pub view Tip(focus: Focus) {
+  match focus.trap {
+    none => {
+      <h3>"Play the highlighted note"</h3>
+      <p>"Learn these three landmarks by sight. Every other note is a few steps from one."</p>
+      <Landmarks clef={focus.clef}/>
+    }
+    some(:line) => {
+      <h3>"Count from a landmark"</h3>
+      <p>"Line to space is the next white key. Line to line, or space to space, skips one."</p>
+      <Landmarks clef={focus.clef}/>
+    }
+    some(:clef) => {
+      <h3>"Look at the clef first"</h3>
+      <p>"The treble clef curls around the G line. The bass clef's dots hug the F line."</p>
+      <div class="figures">
+        <Figure clef={:treble} samples={[landmark(4)]}/>
+        <Figure clef={:bass} samples={[landmark(-4)]}/>
+      </div>
+    }
+    some(:signature) => <SignatureTip clef={focus.clef} signature={focus.signature}/>
+    some(:accidental) => <AccidentalTip clef={focus.clef}/>
+  }
+}
+
+fn landmark(place: Place) -> Sample {
+  Sample { note: Note { place }, label: wording.landmark_name(place) }
+}
+
+view Landmarks(clef: Clef) {
+  <div class="figures"><Figure clef={clef} samples={landmarks(clef).map(landmark)}/></div>
+}
+
+view SignatureTip(clef: Clef, signature: Signature) {
+  places = signature_places(clef, signature)
+  names = places.map(place => in_key(place, signature).name())
+  first = places.first() else return
+  octaves = [first, if clef.height_of(first) > 0 { first - 7 } else { first + 7 }]
+  samples = octaves.map(place => Sample {
+    note: Note { place },
+    label: in_key(place, signature).full_name(),
+  })
+
+  <h3>"This key has {names.join(", ")}"</h3>
+  <p>"The signs beside the clef apply in every bar, and in every octave."</p>
+  <div class="figures"><Figure clef={clef} signature={signature} samples={samples}/></div>
+}
+
+view AccidentalTip(clef: Clef) {
+  place: Place = if clef == :treble { 3 } else { -4 }
+  samples = [
+    Sample { note: Note { place, accidental: :sharp }, label: "F♯" },
+    Sample { note: Note { place: place + 1 }, label: "G" },
+    Sample { note: Note { place }, label: "still F♯" },
+  ]
+
+  <h3>"A sign lasts for its bar"</h3>
+  <p>"A sharp, flat or natural holds for its line or space until the next barline."</p>
+  <div class="figures"><Figure clef={clef} samples={samples}/></div>
+}
