@@ -1,25 +1,31 @@
+import widgets/tooltips
+import ./preferences
 import ./session
 import ./views/coach { Coach }
 import ./views/lesson { LessonHeading }
 import ./views/piano { Piano }
 import ./views/score { Score, tint }
+import ./views/toolbar { Toolbar }
 
 view Page() {
-  attempt = session.attempt
-
   <main>
-    <header class="masthead"><h1>"Reading Notes " <em>"on the Staff"</em></h1></header>
+    <header class="masthead">
+      <h1>"Reading Notes " <em>"on the Staff"</em></h1>
+      <Toolbar/>
+    </header>
     <div class="instrument {tint(session.mistake?.cause.trap)}">
       <section class="sheet" aria-label="Music">
         <LessonHeading/>
-        <Score attempt={attempt} mistake={session.mistake}/>
+        <Score attempt={session.attempt} mistake={session.mistake} sounding={session.sounding}/>
       </section>
       <Coach/>
       <Piano
-        answer={if attempt.is_answer_showing() { attempt.cue()?.key() } else { none }}
+        answer={session.lit_key}
         wrong={session.mistake?.pitch.key()}
+        shows_names={preferences.chosen.shows_key_names}
         on.press={session.press(value)}
       />
     </div>
+    <tooltips.Tooltips/>
   </main>
 }

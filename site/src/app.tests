@@ -1,4 +1,4 @@
-import test_tabs { css, open_blank_tab, open_tab, wait }
+import test_tabs { becomes_true, css, open_blank_tab, open_tab, wait }
 import ./player { open_at, play, play_phrase, play_until, strike, text_of }
 import ./reader { barline_of, is_treble_clef, position, read_score }
 
@@ -165,4 +165,36 @@ test "a clean phrase is summed up with its pace" {
   tab = open_tab("/")
   play_phrase(tab, time: 4.2s)
   expect text_of(tab, ".advice h3, .advice .pace") == "A clean read | About 4.2 s a note."
+}
+
+test "Hear it lights the phrase's keys in order, and stops for the next phrase" {
+  tab = open_at(9, trouble: f_sharp_as_accidental)
+  notes = read_score(tab)
+  play(tab, notes)
+  tab.click("Hear it")
+  for note in notes {
+    expect becomes_true(2s, () => tab.count(css("#key-{note.key()}.answer")) == 1)
+  }
+
+  tab.click("Hear it")
+  tab.click("Next phrase")
+  wait(1s)
+  expect tab.count(css(".key.answer")) == 0
+}
+
+test "choosing a clef in mid-phrase starts afresh in that clef, and is remembered" {
+  tab = open_tab("/")
+  tab.click("D2")
+  tab.click("Bass")
+  expect tab.count(css(".key.wrong, .verdict")) == 0
+  expect read_score(tab).all(note => not note.is_treble)
+  tab.reload()
+  expect read_score(tab).all(note => not note.is_treble)
+}
+
+test "key names give both spellings of a black key" {
+  tab = open_tab("/")
+  expect text_of(tab, "#key-66 span") == ""
+  tab.click("Key names")
+  expect text_of(tab, "#key-65 span, #key-66 span") == "F | F♯ | G♭"
 }

@@ -1,16 +1,20 @@
 // The state of the drill: the phrase on the stand, and the reader's progress.
 import random { Rng }
 import storage
+import ./preferences
 import ./rules/attempt { Attempt }
 import ./rules/diagnosis { Misreading }
 import ./rules/notation { Clef }
-import ./rules/planner
+import ./rules/planner { Clefs }
 import ./rules/progress { Progress }
+import ./sound
+
+const beat = 480ms
 
 live saved = storage.slot("progress", Progress())
 
 pub live progress = @saved.value
-pub live next_trap = planner.next_trouble(@progress, :both)?.focus.trap
+pub live next_trap = planner.next_trouble(@progress, preferences.chosen.clefs)?.focus.trap
 
 pub var attempt = planned_attempt()
 
@@ -23,17 +27,31 @@ pub var mistake: Misreading? = none
 // The clefs whose ranges widened at the end of this phrase.
 pub var widened: List<Clef> = []
 
+// The note that's sounding, while the phrase is being played back.
+pub var sounding: Int? = none
+
 // When the current note became the one to play.
 var note_began = Clock.monotonic()
+
+// The piano key to point out, if any.
+pub live lit_key = if @sounding is some(index) {
+  some(@attempt.phrase.cue(index).key())
+} else if @attempt.is_answer_showing() {
+  @attempt.cue()?.key()
+} else {
+  none
+}
 
 fn fresh_rng() -> Rng { random.new(Random.below(1_000_000_000)) }
 
 fn planned_attempt() -> Attempt {
   var rng = fresh_rng()
-  planner.next_attempt(@progress, :both, edit rng)
+  planner.next_attempt(@progress, preferences.chosen.clefs, edit rng)
 }
 
 fn begin(take next: Attempt) {
+  play_back.stop()
+  @sounding = none
   @is_follow_up = @progress.troubles.any(trouble => trouble.focus == next.focus)
   @attempt = next
   @mistake = none
@@ -43,10 +61,18 @@ fn begin(take next: Attempt) {
 
 pub fn next_phrase() { begin(planned_attempt()) }
 
+pub fn choose_clefs(clefs: Clefs) {
+  if clefs == preferences.chosen.clefs { return }
+  preferences.set_clefs(clefs)
+  next_phrase()
+}
+
 pub fn press(key: Int) {
+  sound.strike(key)
   cue = @attempt.cue() else return
   verdict = @attempt.press(key, Clock.monotonic() - @note_began)
-  @saved.change(it => it.hear(cue, verdict, 3s))
+  time_limit = preferences.chosen.pace.time_limit
+  @saved.change(it => it.hear(cue, verdict, time_limit))
   match verdict {
     :right(_) => move_on()
     :wrong(misreading, _) => @mistake = misreading
@@ -66,4 +92,16 @@ pub fn show_answer() {
   cue = @attempt.cue() else return
   @attempt.show_answer()
   @saved.change(it => it.miss(cue))
+}
+
+pub action play_back() {
+  restart if running
+
+  for index, cue in @attempt.phrase.cues() {
+    @sounding = index
+    sound.strike(cue.key())
+    await sleep(beat * cue.note.beats)
+  }
+
+  @sounding = none
 }

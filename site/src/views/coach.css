@@ -15,6 +15,8 @@
 .advice :global(p) { margin: 0; line-height: 1.45 }
 .verdict, .misread { color: var(--trap) }
 .advice :global(.figures) { display: flex; justify-content: center; gap: 2rem; margin-block: auto }
+.buttons { display: flex; gap: 0.5rem }
+.buttons :last-child { flex: 1 }
 
 @media (max-width: 56rem) {
   .coach { margin-top: 0.75rem; padding: 1rem; border: 1px solid var(--rule); border-radius: 14px }

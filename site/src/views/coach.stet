@@ -24,13 +24,16 @@ pub view Coach() {
         <Summary/>
       }
     </div>
-    if session.attempt.is_finished() {
-      <button class="primary" autofocus on.click={session.next_phrase()}>
-        "Next phrase" <Icon name={icons.arrow_right}/>
-      </button>
-    } else {
-      <button on.click={session.show_answer()}><Icon name={icons.lightbulb}/>"Show me"</button>
-    }
+    <div class="buttons">
+      if session.attempt.is_finished() {
+        <button on.click={session.play_back()}><Icon name={icons.play}/>"Hear it"</button>
+        <button class="primary" autofocus on.click={session.next_phrase()}>
+          "Next phrase" <Icon name={icons.arrow_right}/>
+        </button>
+      } else {
+        <button on.click={session.show_answer()}><Icon name={icons.lightbulb}/>"Show me"</button>
+      }
+    </div>
   </aside>
 }
 

@@ -3,7 +3,7 @@ import widgets/list_keys
 import ../rules/pitch { highest_key, is_black, lowest_key, middle_c, spell }
 
 // `answer` is a key to point out, and `wrong` is the key that was just played by mistake.
-pub view Piano(answer: Int?, wrong: Int?, on.press: Int) {
+pub view Piano(answer: Int?, wrong: Int?, shows_names: Bool, on.press: Int) {
   // The Tab key stops at just one of the keys, and the arrows go on from there.
   var tab_stop = middle_c
 
@@ -23,6 +23,7 @@ pub view Piano(answer: Int?, wrong: Int?, on.press: Int) {
         for number in from..=to {
           <Key
             number={number}
+            shows_name={shows_names or answer == number or wrong == number}
             class.answer={answer == number}
             class.wrong={wrong == number}
             tabindex={if number == @tab_stop { 0 } else { -1 }}
@@ -42,7 +43,7 @@ fn label_of(key: Int) -> Text {
 
 // A key plays as it goes down, like a real one, and doesn't take the focus. A click that has no
 // count came from the keyboard or a screen reader, so it had no pointerdown.
-view Key(number: Int, on.press, ...button) {
+view Key(number: Int, shows_name: Bool, on.press, ...button) {
   <button
     id="key-{number}"
     class={if is_black(number) { "plain key black" } else { "plain key white" }}
@@ -54,6 +55,9 @@ view Key(number: Int, on.press, ...button) {
   >
     if number % 12 == 0 {
       <span class="name" class.middle-c={number == middle_c}>{spell(number).full_name()}</span>
+    } else if shows_name {
+      <span>{spell(number).name()}</span>
+      if is_black(number) { <span>{spell(number, as_flat: true).name()}</span> }
     }
   </button>
 }

@@ -24,13 +24,13 @@ pub table tint(trap: Trap?) -> Literal {
 
 pub fn seconds(ms: Int) -> Text { "{(F64(ms) / 1000.0).to_fixed(1)} s" }
 
-pub view Score(attempt: Attempt, mistake: Misreading?) {
+pub view Score(attempt: Attempt, mistake: Misreading?, sounding: Int?) {
   live phrase = attempt.phrase
   live spaced = space_out(@phrase)
   live clue = clue_for(attempt, mistake, @spaced)
 
   <svg class="score" viewBox="0 -52 {staff_width} 128" role="img" aria-label={describe(@phrase)}>
-    if @spaced.notes.get(attempt.played.size) is some(x) {
+    if @spaced.notes.get(sounding else attempt.played.size) is some(x) {
       <rect class="cursor" x={x - 12} y="-49" width="24" height="98" rx="7"/>
     }
     if @clue is some(clue) {

@@ -1,0 +1,34 @@
+// A small piano voice, made of sine waves.
+import browser
+import ./preferences
+
+// The loudness of each harmonic. Small speakers need the upper ones to sound a bass note at all.
+const harmonics = [0.2, 0.11, 0.05, 0.035, 0.018, 0.01]
+
+// A browser allows sound only after a click or a key press, so this is made for the first note.
+var audio: AudioContext? = none
+
+pub fn strike(key: Int) {
+  if not preferences.chosen.is_sound_on { return }
+  if @audio is none and window.supports("AudioContext") { @audio = AudioContext() }
+  context = @audio else return
+  fundamental = 440.0 * 2.0.pow(F64(key - 69) / 12.0)
+  for index, loudness in harmonics {
+    // As on a real string, the higher harmonics die away sooner.
+    multiple = F64(index + 1)
+    ring(context, fundamental * multiple, loudness, 2.4 / multiple.sqrt())
+  }
+}
+
+fn ring(context: AudioContext, frequency: F64, loudness: F64, seconds: F64) {
+  now = context.current_time
+  tone = OscillatorNode(context, frequency: frequency)
+  volume = GainNode(context)
+  volume.gain.set_value_at_time(0.0, now)
+  volume.gain.linear_ramp_to_value_at_time(loudness, now + 0.006)
+  volume.gain.exponential_ramp_to_value_at_time(0.0002, now + seconds)
+  tone.connect(volume)
+  volume.connect(context.destination)
+  tone.start(now)
+  tone.stop(now + seconds)
+}

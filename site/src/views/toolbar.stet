@@ -1,0 +1,33 @@
+// The choices at the top of the page.
+import icons { Icon }
+import ../preferences
+import ../rules/planner { Clefs }
+import ../session
+
+pub view Toolbar() {
+  chosen = preferences.chosen
+
+  <div class="toolbar">
+    <div class="segmented" role="group" aria-label="Clefs to practice">
+      for clefs in Clefs.all {
+        <button aria-pressed={chosen.clefs == clefs} on.click={session.choose_clefs(clefs)}>
+          {clefs.label}
+        </button>
+      }
+    </div>
+    <Tool
+      label="Key names"
+      aria-pressed={chosen.shows_key_names}
+      on.click={preferences.toggle_key_names()}
+    >
+      <Icon name={icons.case_upper}/>
+    </Tool>
+    <Tool label="Sound" aria-pressed={chosen.is_sound_on} on.click={preferences.toggle_sound()}>
+      <Icon name={if chosen.is_sound_on { icons.volume_2 } else { icons.volume_x }}/>
+    </Tool>
+  </div>
+}
+
+view Tool(label: Str, children: view(), ...button) {
+  <button class="ghost icon" aria-label={label} data-tip={label} ...>children()</button>
+}
