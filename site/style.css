@@ -25,3 +25,17 @@
 
 h2, h3 { font-family: var(--font-heading) }
 html, body { background: var(--desk) }
+
+/* The cards below the piano. */
+.panel {
+  display: flex;
+  flex-direction: column;
+  gap: 0.25rem;
+  padding: 1.1rem 1.25rem;
+  background: var(--paper);
+  border: 1px solid var(--rule);
+  border-radius: 14px;
+}
+
+.panel > :is(h2, h3, p) { margin: 0 }
+.panel > h2 { font-size: 1.3rem }

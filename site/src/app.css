@@ -1,6 +1,6 @@
-main { max-width: 76rem; margin: 0 auto; padding: 1rem clamp(0.5rem, 2.5vw, 2rem) 3rem }
+main { display: grid; grid-template-columns: minmax(0, 1fr); gap: 1rem; max-width: 76rem; margin: 0 auto; padding: 1rem clamp(0.5rem, 2.5vw, 2rem) 3rem }
 
-.masthead { display: flex; flex-wrap: wrap; align-items: center; justify-content: space-between; gap: 0.5rem 1rem; margin-bottom: 1rem }
+.masthead { display: flex; flex-wrap: wrap; align-items: center; justify-content: space-between; gap: 0.5rem 1rem }
 h1 { margin: 0; font-size: clamp(1.3rem, 3vw, 1.8rem) }
 h1 em { font-weight: 400; color: var(--muted-foreground) }
 

@@ -4,6 +4,7 @@ import ./session
 import ./views/coach { Coach }
 import ./views/lesson { LessonHeading }
 import ./views/piano { Piano }
+import ./views/range_map { RangeMap }
 import ./views/score { Score, tint }
 import ./views/toolbar { Toolbar }
 
@@ -26,6 +27,7 @@ view Page() {
         on.press={session.press(value)}
       />
     </div>
+    <RangeMap/>
     <tooltips.Tooltips/>
   </main>
 }

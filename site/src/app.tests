@@ -1,4 +1,4 @@
-import test_tabs { becomes_true, css, open_blank_tab, open_tab, wait }
+import test_tabs { BrowserTab, becomes_true, css, open_blank_tab, open_tab, wait }
 import ./player { open_at, play, play_phrase, play_until, strike, text_of }
 import ./reader { barline_of, is_treble_clef, position, read_score }
 
@@ -197,4 +197,55 @@ test "key names give both spellings of a black key" {
   expect text_of(tab, "#key-66 span") == ""
   tab.click("Key names")
   expect text_of(tab, "#key-65 span, #key-66 span") == "F | F♯ | G♭"
+}
+
+test "the map shows the open notes and their edges" {
+  tab = open_at(1)
+  expect text_of(tab, ".range-treble .open text") == "C | F | G | A | C"
+  expect text_of(tab, ".range-bass .at-edge text") == "C | E | G | C"
+  expect text_of(tab, ".range-bass small") == "5 of 17 notes"
+  expect text_of(tab, ".range-treble .outlook") == "To widen it, read C4, F4, A4 and C5 quickly."
+}
+
+// Plays clean phrases until the range widens, and returns whether it did.
+fn widens_within(tab: BrowserTab, phrases: Int, time: Duration) -> Bool {
+  for _ in 0..phrases {
+    play_phrase(tab, time: time)
+    if tab.count(css(".widened")) > 0 { return true }
+    tab.click("Next phrase")
+  }
+
+  false
+}
+
+test "the range widens for quick reading, and not for slow" {
+  set_time_limit(120s)
+  tab = open_tab("/")
+  tab.click("Treble")
+  expect not widens_within(tab, 3, 6s)
+  expect widens_within(tab, 3, 1s)
+  expect text_of(tab, ".widened") == "Your treble range now has F4 and A4."
+  expect text_of(tab, ".range-treble .fluent text") == "C | G | C"
+  tab.reload()
+  expect text_of(tab, ".clefs small") == "3 of 17 notes | 5 of 17 notes"
+}
+
+test "the range is held for as long as an edge note is missed or has to be shown" {
+  set_time_limit(120s)
+  tab = open_tab("/")
+  tab.click("Treble")
+  stumble = each("D5", "Show me")
+  for _ in 0..3 {
+    for note in read_score(tab) {
+      if note.name() == "C5" { tab.click(stumble) }
+      play(tab, [note])
+    }
+
+    tab.click("Next phrase")
+  }
+
+  expect text_of(tab, ".range-treble small") == "3 of 17 notes"
+  expect text_of(tab, ".range-treble .outlook") == "Held here while you're missing C5."
+  expect position(tab, ".range-treble .missed .head").1 == -5
+  expect widens_within(tab, 4, 1s)
 }
