@@ -9,6 +9,7 @@ h1 em { font-weight: 400; color: var(--muted-foreground) }
 
 .sheet {
   grid-area: sheet;
+  outline: none;
   display: grid;
   grid-template-rows: auto 1fr;
   align-items: center;

@@ -3,10 +3,12 @@ import ./preferences
 import ./session
 import ./views/coach { Coach }
 import ./views/lesson { LessonHeading }
+import ./views/pace_chart { PaceChart }
 import ./views/piano { Piano }
 import ./views/range_map { RangeMap }
 import ./views/score { Score, tint }
 import ./views/toolbar { Toolbar }
+import ./views/trap_cards { TrapCards }
 
 view Page() {
   <main>
@@ -15,7 +17,7 @@ view Page() {
       <Toolbar/>
     </header>
     <div class="instrument {tint(session.mistake?.cause.trap)}">
-      <section class="sheet" aria-label="Music">
+      <section id="sheet" class="sheet" tabindex="-1" aria-label="Music">
         <LessonHeading/>
         <Score attempt={session.attempt} mistake={session.mistake} sounding={session.sounding}/>
       </section>
@@ -27,7 +29,9 @@ view Page() {
         on.press={session.press(value)}
       />
     </div>
+    <TrapCards/>
     <RangeMap/>
+    <PaceChart/>
     <tooltips.Tooltips/>
   </main>
 }

@@ -1,6 +1,6 @@
 import test_tabs { BrowserTab, becomes_true, css, open_blank_tab, open_tab, wait }
 import ./player { open_at, play, play_phrase, play_until, strike, text_of }
-import ./reader { barline_of, is_treble_clef, position, read_score }
+import ./reader { barline_of, is_treble_clef, position, read_score, white_key }
 
 with test_tabs
 
@@ -248,4 +248,49 @@ test "the range is held for as long as an edge note is missed or has to be shown
   expect text_of(tab, ".range-treble .outlook") == "Held here while you're missing C5."
   expect position(tab, ".range-treble .missed .head").1 == -5
   expect widens_within(tab, 4, 1s)
+}
+
+test "each slip is counted once, on its own card" {
+  tab = open_at(0, trouble: `{"trap":"line","clef":"treble","place":4}`)
+  notes = read_score(tab)
+  for index, steps_off in [-12, 1, -1, -2] {
+    wait(1s)
+    strike(tab, white_key(notes[index].step + steps_off))
+    strike(tab, white_key(notes[index].step + 1))
+    strike(tab, notes[index].key())
+  }
+
+  expect text_of(tab, ".traps strong") == "1 slip | 3 slips | 0 slips | 0 slips"
+  expect tab.attribute(css(".trap-line .share div"), "style")?.contains("75%") == true
+  play(tab, notes[4..])
+  expect text_of(tab, ".findings li") == "1 clef mix-up | 3 miscounted lines"
+  tab.click("Next phrase")
+  play_phrase(tab)
+  expect text_of(tab, ".traps footer span") == "2 clean phrases to go | 1 clean phrase to go"
+}
+
+test "a newcomer can ask for a trap" {
+  tab = open_tab("/")
+  tab.click("Practice key signatures")
+  expect text_of(tab, ".lesson > *") == "Remember the key signature | Treble clef, D major"
+  tab.click("Practice accidentals")
+  expect read_score(tab).any(note => note.shift == 1 and not note.is_marked)
+}
+
+test "the pace chart has a bar for each phrase, against the chosen limit" {
+  tab = open_tab("/")
+  play_phrase(tab, time: 4.5s)
+  tab.click("Next phrase")
+  play_phrase(tab, time: 1.5s)
+  expect text_of(tab, ".pace-chart .muted") == "2 phrases played. The last took 1.5 s a note."
+  expect tab.attribute(css(".plot li:not(.quick)"), "style")?.contains("75%") == true
+  expect tab.attribute(css(".plot li.quick"), "style")?.contains("25%") == true
+  tab.click("5.0 s")
+  expect tab.count(css(".plot li.quick")) == 2
+}
+
+test "a relaxed pace lets a slower reader move on" {
+  tab = open_tab("/")
+  tab.click("5.0 s")
+  expect widens_within(tab, 3, 4s)
 }

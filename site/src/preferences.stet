@@ -27,6 +27,8 @@ pub live chosen = @saved.value
 
 pub fn set_clefs(clefs: Clefs) { @saved.change(it => it.clefs = clefs) }
 
+pub fn set_pace(pace: Pace) { @saved.change(it => it.pace = pace) }
+
 pub fn toggle_sound() { @saved.change(it => it.is_sound_on = not it.is_sound_on) }
 
 pub fn toggle_key_names() {

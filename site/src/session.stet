@@ -3,7 +3,7 @@ import random { Rng }
 import storage
 import ./preferences
 import ./rules/attempt { Attempt }
-import ./rules/diagnosis { Misreading }
+import ./rules/diagnosis { Misreading, Trap }
 import ./rules/notation { Clef }
 import ./rules/planner { Clefs }
 import ./rules/progress { Progress }
@@ -60,6 +60,11 @@ fn begin(take next: Attempt) {
 }
 
 pub fn next_phrase() { begin(planned_attempt()) }
+
+pub fn practice(trap: Trap) {
+  var rng = fresh_rng()
+  begin(planner.requested_attempt(trap, @progress, preferences.chosen.clefs, edit rng))
+}
 
 pub fn choose_clefs(clefs: Clefs) {
   if clefs == preferences.chosen.clefs { return }

@@ -20,4 +20,5 @@
 
 @media (max-width: 56rem) {
   .coach { margin-top: 0.75rem; padding: 1rem; border: 1px solid var(--rule); border-radius: 14px }
+  .buttons { order: -1 }
 }

@@ -1,4 +1,5 @@
 // The panel beside the music, which explains each mistake.
+import browser
 import icons { Icon }
 import ../rules/diagnosis { Misreading, in_other_clef }
 import ../rules/notation { Clef, Cue, Note }
@@ -27,7 +28,12 @@ pub view Coach() {
     <div class="buttons">
       if session.attempt.is_finished() {
         <button on.click={session.play_back()}><Icon name={icons.play}/>"Hear it"</button>
-        <button class="primary" autofocus on.click={session.next_phrase()}>
+        // `autofocus` could scroll the piano away from under the finger that played the last note.
+        <button
+          class="primary"
+          on.mount={element.focus(prevent_scroll: true)}
+          on.click={session.next_phrase()}
+        >
           "Next phrase" <Icon name={icons.arrow_right}/>
         </button>
       } else {

@@ -1,2 +1,2 @@
-.figure { display: block; height: 7.25rem; max-width: 100%; overflow: visible }
+.figure { display: block; height: 8.25rem; min-width: 0; overflow: visible }
 text { fill: currentColor; font-size: 11px; text-anchor: middle }

@@ -5,7 +5,7 @@ import ./staff { ClefSign, KeySignature, NoteMark, StaffLines, signature_spacing
 pub data Sample { note: Note, label: Text }
 
 const clef_width = 40
-const note_width = 50
+const note_width = 56
 
 pub view Figure(clef: Clef, samples: [Sample], signature: Signature = 0) {
   start = clef_width + signature_spacing * signature.abs()

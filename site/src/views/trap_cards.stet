@@ -1,0 +1,44 @@
+// A card for each trap, with how often it has caught the reader.
+import ../rules/diagnosis { Trap }
+import ../rules/progress { Progress }
+import ../session
+import ./score { tint }
+
+table card_for(trap: Trap) -> (Str, Str) {
+  :clef       => ("Clef mix-ups", "The right line, read in the other clef.")
+  :line       => ("Miscounted lines", "A step or a line too high or low.")
+  :signature  => ("Key signatures", "A sharp or flat by the clef, forgotten.")
+  :accidental => ("Accidentals", "A sign dropped early, or held too long.")
+}
+
+pub view TrapCards() {
+  <section class="traps" aria-label="Your slips">
+    for trap in Trap.all { <TrapCard trap={trap} progress={session.progress}/> }
+  </section>
+}
+
+// The music may have been scrolled out of sight, and the focus brings it back.
+fn practice(trap: Trap) {
+  session.practice(trap)
+  Window.focus("sheet")
+}
+
+view TrapCard(trap: Trap, progress: Progress) {
+  (title, meaning) = card_for(trap)
+  slips = progress.slips_in(trap)
+  all_slips = Trap.all.sum(other => progress.slips_in(other))
+
+  <article class="panel {tint(trap)}">
+    <header><h2>{title}</h2><strong>{slips.with_noun("slip", "slips")}</strong></header>
+    <div class="share"><div style.width="{100 * slips / max(all_slips, 1)}%"></div></div>
+    <p class="muted">{meaning}</p>
+    <footer>
+      <button class="small" aria-label="Practice {title.lower_ascii()}" on.click={practice(trap)}>
+        "Practice"
+      </button>
+      if progress.trouble_with(trap) is some(trouble) {
+        <span>"{trouble.phrases_left.with_noun("clean phrase", "clean phrases")} to go"</span>
+      }
+    </footer>
+  </article>
+}
