@@ -1,6 +1,7 @@
+import widgets/dialog
 import widgets/tooltips
-import ./preferences
 import ./session
+import ./typing
 import ./views/coach { Coach }
 import ./views/lesson { LessonHeading }
 import ./views/pace_chart { PaceChart }
@@ -11,7 +12,7 @@ import ./views/toolbar { Toolbar }
 import ./views/trap_cards { TrapCards }
 
 view Page() {
-  <main>
+  <main on.keydown={typing.hear(event)}>
     <header class="masthead">
       <h1>"Reading Notes " <em>"on the Staff"</em></h1>
       <Toolbar/>
@@ -22,16 +23,12 @@ view Page() {
         <Score attempt={session.attempt} mistake={session.mistake} sounding={session.sounding}/>
       </section>
       <Coach/>
-      <Piano
-        answer={session.lit_key}
-        wrong={session.mistake?.pitch.key()}
-        shows_names={preferences.chosen.shows_key_names}
-        on.press={session.press(value)}
-      />
+      <Piano/>
     </div>
     <TrapCards/>
     <RangeMap/>
     <PaceChart/>
+    <dialog.ConfirmDialog/>
     <tooltips.Tooltips/>
   </main>
 }

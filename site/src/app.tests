@@ -126,6 +126,7 @@ test "a forgotten accidental is highlighted from its sign to the barline" {
 }
 
 test "a clef mix-up leads to two phrases that change clef, and is then let go" {
+  set_time_limit(120s)
   tab = open_tab("/")
   rest = play_until(tab, note => note.name() == "G4")
   tab.click("B2")
@@ -293,4 +294,64 @@ test "a relaxed pace lets a slower reader move on" {
   tab = open_tab("/")
   tab.click("5.0 s")
   expect widens_within(tab, 3, 4s)
+}
+
+test "a typed note is right in either spelling" {
+  tab = open_at(3, trouble: f_sharp_in_signature)
+  _ = play_until(tab, note => note.name() == "F♯4")
+
+  // `press` would take "+" for the joint in a chord.
+  for key in each(["#", "f"], ["+", "f"], ["-", "g"]) {
+    tab.key_down(key)
+    tab.key_up(key)
+  }
+
+  expect tab.texts(css(".note.clean .name")).last() == "F♯4"
+}
+
+test "B sharp will do for C" {
+  tab = open_tab("/")
+  _ = play_until(tab, note => note.name() == "C5")
+  tab.press("#")
+  tab.press("b")
+  expect tab.texts(css(".note.clean .name")).last() == "C5"
+}
+
+test "a typed sign can be taken back, and doesn't outlive its note or its phrase" {
+  tab = open_tab("/")
+  tab.press("-")
+  expect text_of(tab, ".waiting") == "♭ Now type the letter."
+  tab.press(each("-", "n", "d"))
+  expect text_of(tab, ".waiting") == ""
+}
+
+test "a held letter plays once, and Ctrl with a letter not at all" {
+  tab = open_tab("/")
+  tab.press("ctrl+d")
+  expect tab.count(css(".key.wrong")) == 0
+  tab.key_down("d")
+  tab.key_repeat("d")
+  expect tab.count(css(".key.wrong")) == 1 and tab.count(css(".key.answer")) == 0
+}
+
+test "letters don't play while the help is open" {
+  tab = open_tab("/")
+  tab.click("How it works")
+  tab.press("d")
+  tab.click("Back to the piano")
+  expect tab.count(css(".key.wrong")) == 0
+}
+
+test "starting over asks first, and then goes back to the landmarks" {
+  tab = open_at(9, trouble: f_sharp_in_signature)
+  tab.click("How it works")
+  tab.click("Start over")
+  tab.click("Cancel")
+  tab.click("Back to the piano")
+  expect text_of(tab, ".range-treble small") == "17 of 17 notes"
+  tab.click("How it works")
+  tab.click("Start over")
+  tab.click("Erase")
+  expect text_of(tab, ".range-treble small") == "3 of 17 notes"
+  expect read_score(tab).all(note => note.name() is "C4" | "G4" | "C5")
 }

@@ -5,6 +5,7 @@ import ./preferences
 import ./rules/attempt { Attempt }
 import ./rules/diagnosis { Misreading, Trap }
 import ./rules/notation { Clef }
+import ./rules/pitch { Sign }
 import ./rules/planner { Clefs }
 import ./rules/progress { Progress }
 import ./sound
@@ -29,6 +30,12 @@ pub var widened: List<Clef> = []
 
 // The note that's sounding, while the phrase is being played back.
 pub var sounding: Int? = none
+
+// The key that has just been played, however that was done.
+pub var struck: Int? = none
+
+// A sharp or a flat that's been typed, and is waiting for its letter.
+pub var typed_sign = Sign.natural
 
 // When the current note became the one to play.
 var note_began = Clock.monotonic()
@@ -56,6 +63,7 @@ fn begin(take next: Attempt) {
   @attempt = next
   @mistake = none
   @widened = []
+  @typed_sign = :natural
   @note_began = Clock.monotonic()
 }
 
@@ -72,8 +80,28 @@ pub fn choose_clefs(clefs: Clefs) {
   next_phrase()
 }
 
-pub fn press(key: Int) {
+pub fn start_over() {
+  @saved.set(Progress())
+  next_phrase()
+}
+
+pub fn toggle_typed_sign(sign: Sign) {
+  if @attempt.is_finished() { return }
+  @typed_sign = if @typed_sign == sign { :natural } else { sign }
+}
+
+action strike(key: Int) {
+  restart if running
+
   sound.strike(key)
+  @struck = key
+  await sleep(180ms)
+  @struck = none
+}
+
+pub fn press(key: Int) {
+  strike(key)
+  @typed_sign = :natural
   cue = @attempt.cue() else return
   verdict = @attempt.press(key, Clock.monotonic() - @note_began)
   time_limit = preferences.chosen.pace.time_limit

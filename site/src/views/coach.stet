@@ -77,7 +77,7 @@ view Answer(cue: Cue) {
   <div class="figures"><OneNote caption="It says" clef={cue.clef} pitch={cue.pitch()}/></div>
 }
 
-// The piano's two end keys are beyond what the drill ever writes, so they get no figure.
+// A key that's beyond what the drill ever writes gets no figure.
 view OneNote(caption: Str, clef: Clef, pitch: Pitch, shows_natural: Bool = false) {
   place = Place.of(pitch.place) else return
   accidental: Sign? = if pitch.sign != :natural or shows_natural { pitch.sign } else { none }

@@ -3,14 +3,18 @@
   grid-area: piano;
   container-type: inline-size;
   display: flex;
-  padding: 1.1rem 0.9rem 0.8rem;
-  background: linear-gradient(#3a2c24, #1c1512 1.1rem);
+  position: relative;
+  padding: 1.7rem 0.9rem 0.8rem;
+  background: linear-gradient(#3a2c24, #1c1512 1.7rem);
   border-radius: 0 0 14px 14px;
   box-shadow: 0 18px 30px -18px #0009;
   user-select: none;
   -webkit-user-select: none;
   touch-action: none;
 }
+
+.fallboard { position: absolute; inset: 0 0 auto; margin: 0; color: #bfa77c; font-size: 0.75rem; line-height: 1.7rem; text-align: center }
+.waiting { color: #ffd98a; font-size: 0.9rem; font-weight: 600 }
 
 .half {
   --white-width: calc(100cqw / var(--white-keys));
@@ -64,7 +68,7 @@
 
 /* The keys are the same in light and dark, so their marks keep the light scheme's colors. */
 .key { color-scheme: light }
-.key:active { background-color: #e0bd72; transition: none }
+.key:active, .key.struck { background-color: #e0bd72; transition: none }
 .key.wrong { color: white; background-color: var(--trap); transition: none }
 .key.answer { color: white; background-color: var(--right) }
 .key:focus-visible { outline: 3px solid #d0952a; outline-offset: -3px }
@@ -75,4 +79,6 @@
 @media (max-width: 44rem) {
   .piano { --white-keys: 16; flex-direction: column-reverse; align-items: center; gap: 0.5rem; padding: 0.6rem 0.2rem }
   .half { height: 6rem }
+  .fallboard:not(.waiting) { display: none }
+  .waiting { z-index: 2; background: #1c1512 }
 }

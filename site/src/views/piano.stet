@@ -1,9 +1,10 @@
 // The drawn piano. It's in two halves, which a narrow screen stacks.
 import widgets/list_keys
+import ../preferences
 import ../rules/pitch { highest_key, is_black, lowest_key, middle_c, spell }
+import ../session
 
-// `answer` is a key to point out, and `wrong` is the key that was just played by mistake.
-pub view Piano(answer: Int?, wrong: Int?, shows_names: Bool, on.press: Int) {
+pub view Piano() {
   // The Tab key stops at just one of the keys, and the arrows go on from there.
   var tab_stop = middle_c
 
@@ -18,17 +19,20 @@ pub view Piano(answer: Int?, wrong: Int?, shows_names: Bool, on.press: Int) {
   }
 
   <div class="piano" role="group" aria-label="Piano" on.keydown={move_focus(event)}>
+    <p class="fallboard" class.waiting={session.typed_sign != :natural}>
+      if session.typed_sign == :natural {
+        "Click a key, or type its letter. Type + or − first for a sharp or a flat."
+      } else {
+        "{session.typed_sign.symbol} Now type the letter."
+      }
+    </p>
     for half, (from, to) in [(lowest_key, middle_c - 1), (middle_c, highest_key)] key half {
       <div class="half">
         for number in from..=to {
           <Key
             number={number}
-            shows_name={shows_names or answer == number or wrong == number}
-            class.answer={answer == number}
-            class.wrong={wrong == number}
             tabindex={if number == @tab_stop { 0 } else { -1 }}
             on.focus={@tab_stop = number}
-            on.press={on.press(number)}
           />
         }
       </div>
@@ -43,19 +47,25 @@ fn label_of(key: Int) -> Text {
 
 // A key plays as it goes down, like a real one, and doesn't take the focus. A click that has no
 // count came from the keyboard or a screen reader, so it had no pointerdown.
-view Key(number: Int, shows_name: Bool, on.press, ...button) {
+view Key(number: Int, ...button) {
+  live is_answer = session.lit_key == number
+  live is_wrong = session.mistake?.pitch.key() == number
+
   <button
     id="key-{number}"
     class={if is_black(number) { "plain key black" } else { "plain key white" }}
+    class.answer={@is_answer}
+    class.wrong={@is_wrong}
+    class.struck={session.struck == number}
     aria-label={label_of(number)}
-    on.pointerdown={if event.button == 0 { on.press() }}
+    on.pointerdown={if event.button == 0 { session.press(number) }}
     on.mousedown={event.prevent_default()}
-    on.click={if event.click_count == 0 { on.press() }}
+    on.click={if event.click_count == 0 { session.press(number) }}
     ...
   >
     if number % 12 == 0 {
       <span class="name" class.middle-c={number == middle_c}>{spell(number).full_name()}</span>
-    } else if shows_name {
+    } else if preferences.chosen.shows_key_names or @is_answer or @is_wrong {
       <span>{spell(number).name()}</span>
       if is_black(number) { <span>{spell(number, as_flat: true).name()}</span> }
     }

@@ -3,8 +3,11 @@ import icons { Icon }
 import ../preferences
 import ../rules/planner { Clefs }
 import ../session
+import ./help { Help }
 
 pub view Toolbar() {
+  var shows_help = false
+
   chosen = preferences.chosen
 
   <div class="toolbar">
@@ -25,7 +28,11 @@ pub view Toolbar() {
     <Tool label="Sound" aria-pressed={chosen.is_sound_on} on.click={preferences.toggle_sound()}>
       <Icon name={if chosen.is_sound_on { icons.volume_2 } else { icons.volume_x }}/>
     </Tool>
+    <Tool label="How it works" on.click={@shows_help = true}>
+      <Icon name={icons.circle_question_mark}/>
+    </Tool>
   </div>
+  if @shows_help { <Help on.close={@shows_help = false}/> }
 }
 
 view Tool(label: Str, children: view(), ...button) {
