@@ -1,4 +1,6 @@
+import site
 import widgets/dialog
+import widgets/toasts
 import widgets/tooltips
 import ./session
 import ./typing
@@ -10,6 +12,8 @@ import ./views/range_map { RangeMap }
 import ./views/score { Score, tint }
 import ./views/toolbar { Toolbar }
 import ./views/trap_cards { TrapCards }
+
+const config = site.Config { base: "./", permissions: [:feature(:midi)] }
 
 view Page() {
   <main on.keydown={typing.hear(event)}>
@@ -29,6 +33,7 @@ view Page() {
     <RangeMap/>
     <PaceChart/>
     <dialog.ConfirmDialog/>
+    <toasts.ToastList/>
     <tooltips.Tooltips/>
   </main>
 }

@@ -1,5 +1,6 @@
 // The choices at the top of the page.
 import icons { Icon }
+import ../midi
 import ../preferences
 import ../rules/planner { Clefs }
 import ../session
@@ -27,6 +28,9 @@ pub view Toolbar() {
     </Tool>
     <Tool label="Sound" aria-pressed={chosen.is_sound_on} on.click={preferences.toggle_sound()}>
       <Icon name={if chosen.is_sound_on { icons.volume_2 } else { icons.volume_x }}/>
+    </Tool>
+    <Tool label="Use a MIDI piano" aria-pressed={midi.is_listening} on.click={midi.toggle()}>
+      <Icon name={icons.keyboard_music}/>
     </Tool>
     <Tool label="How it works" on.click={@shows_help = true}>
       <Icon name={icons.circle_question_mark}/>

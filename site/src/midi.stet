@@ -1,0 +1,78 @@
+// Listens to a digital piano, if the reader has one plugged in.
+import browser
+import widgets/toasts
+import ./session
+
+type Message = key_down(Int) | pedal(is_down: Bool) | other
+
+const note_on = 0x90
+const control_change = 0xb0
+const sustain_pedal = 64
+
+pub var is_listening = false
+
+var is_pedal_down = false
+
+// The inputs that already have a listener.
+var input_ids = Set<Text>()
+
+pub fn toggle() { @is_listening = not @is_listening }
+
+// The low four bits of the first byte are the channel. Many pianos report a released key as a
+// note that's struck with no force.
+fn decode(bytes: [u8]) -> Message {
+  [status, number, amount] = bytes else return :other
+  kind = status & 0xf0
+  if kind == note_on and amount > 0 { return :key_down(number) }
+  if kind == control_change and number == sustain_pedal { return :pedal(is_down: amount >= 64) }
+  :other
+}
+
+expect decode([0x93, 60, 80]) == :key_down(60)
+expect decode([0x90, 60, 0]) == :other
+expect decode([0x80, 60, 80]) == :other
+expect decode([0xb0, 64, 127]) == :pedal(is_down: true)
+expect decode([0xf8]) == :other
+
+fn receive(message: Message) {
+  match message {
+    :key_down(key) => session.press(key)
+    :pedal(is_down) => {
+      if is_down and not @is_pedal_down and session.attempt.is_finished() { session.next_phrase() }
+      @is_pedal_down = is_down
+    }
+    :other => {}
+  }
+}
+
+// The listeners last for as long as this task does.
+task listen {
+  run while @is_listening
+
+  if not window.supports("MIDIAccess") { return give_up("This browser can't use a MIDI piano.") }
+  access = await window.navigator.request_midi_access() catch _ {
+    return give_up("The browser didn't allow the page to use a MIDI piano.")
+  }
+
+  @input_ids = Set()
+  if access.inputs.size == 0 {
+    toasts.show("Plug in a MIDI piano, and the page will hear it.")
+  }
+
+  loop {
+    for input in access.inputs.values() { attach(input) }
+    _ = await access.next_statechange()
+  }
+}
+
+fn attach(input: MIDIInput) {
+  if @input_ids.has(input.id) { return }
+  @input_ids.add(input.id)
+  input.on_midimessage(event => receive(decode(event.data?.list() else [])))
+  toasts.show("Your piano is connected. After a phrase, its pedal brings the next.", kind: :success)
+}
+
+fn give_up(why: Str) {
+  toasts.show(why, kind: :error)
+  @is_listening = false
+}
