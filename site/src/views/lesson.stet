@@ -35,7 +35,7 @@ pub view Tip(focus: Focus) {
   match focus.trap {
     none => {
       <h3>"Play the highlighted note"</h3>
-      <p>"Learn these three landmarks by sight. Every other note is a few steps from one."</p>
+      <p>"Middle C is the gold C4 on the piano. Find each note from these three landmarks."</p>
       <Landmarks clef={focus.clef}/>
     }
     some(:line) => {

@@ -73,7 +73,7 @@
 .key.answer { color: white; background-color: var(--right) }
 .key:focus-visible { outline: 3px solid #d0952a; outline-offset: -3px }
 
-.name { padding: 0.1em 0.25em; border-radius: 4px }
+.name { padding: 0 0.25em; border-radius: 4px }
 .middle-c { color: white; background: #96660c; font-weight: 600 }
 
 @media (max-width: 44rem) {

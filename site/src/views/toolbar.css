@@ -3,6 +3,7 @@
 .icon[aria-pressed="true"] { background: var(--paper); box-shadow: 0 0 0 1px var(--rule) }
 
 @media (max-width: 44rem) {
-  .toolbar { width: 100% }
+  .toolbar { flex-wrap: wrap; width: 100% }
+  .segmented button { padding-inline: 0.5rem }
   .segmented { margin-right: auto }
 }
