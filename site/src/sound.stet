@@ -12,12 +12,20 @@ pub fn strike(key: Int) {
   if not preferences.chosen.is_sound_on { return }
   if @audio is none and window.supports("AudioContext") { @audio = AudioContext() }
   context = @audio else return
+  if context.state != :running { wake(context) }
   fundamental = 440.0 * 2.0.pow(F64(key - 69) / 12.0)
   for index, loudness in harmonics {
     // As on a real string, the higher harmonics die away sooner.
     multiple = F64(index + 1)
     ring(context, fundamental * multiple, loudness, 2.4 / multiple.sqrt())
   }
+}
+
+// A phone may start the sound paused, or pause it when the page is left.
+action wake(context: AudioContext) {
+  restart if running
+
+  await context.resume() catch _ { return }
 }
 
 fn ring(context: AudioContext, frequency: F64, loudness: F64, seconds: F64) {
