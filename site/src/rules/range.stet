@@ -95,6 +95,10 @@ pub fn Range.record(edit self, place: Place, reading: Reading) {
   claim @recent(place).last() == reading
   claim every other: Place { other == place or @recent(other) == old @recent(other) }
 
+  // A miss is only forgotten once three more readings have followed it.
+  spec before = old @recent(place)
+  claim @recent(place) == before[max(0, before.size - 2)..] + [reading]
+
   var recent = @recent(place)
   recent.push(reading)
   @readings[place] = recent[max(0, recent.size - readings_kept)..]
@@ -127,4 +131,18 @@ pub proof fn each_note_opens_beside_an_open_one(clef: Clef, place: Place) {
       opening_stage(clef, side) is some(before) and before < stage
     }
   }
+}
+
+pub proof fn the_lowest_and_highest_notes_are_edges(range: Range, place: Place) {
+  require range.has(place)
+
+  spec is_lowest = every other: Place {
+    if range.has(other) { other >= place }
+  }
+
+  spec is_highest = every other: Place {
+    if range.has(other) { other <= place }
+  }
+
+  claim if is_lowest or is_highest { range.is_edge(place) }
 }
