@@ -12,7 +12,7 @@ pub fn strike(key: Int) {
   if not preferences.chosen.is_sound_on { return }
   if @audio is none and window.supports("AudioContext") { @audio = AudioContext() }
   context = @audio else return
-  if context.state != :running { wake(context) }
+  wake()
   fundamental = 440.0 * 2.0.pow(F64(key - 69) / 12.0)
   for index, loudness in harmonics {
     // As on a real string, the higher harmonics die away sooner.
@@ -21,10 +21,12 @@ pub fn strike(key: Int) {
   }
 }
 
-// A phone may start the sound paused, or pause it when the page is left.
-action wake(context: AudioContext) {
+// A phone keeps the sound paused until a finger has been lifted, and may pause it again later.
+pub action wake() {
   restart if running
 
+  context = @audio else return
+  if context.state == :running { return }
   await context.resume() catch _ { return }
 }
 

@@ -3,6 +3,7 @@ import widgets/list_keys
 import ../preferences
 import ../rules/pitch { highest_key, is_black, lowest_key, middle_c, spell }
 import ../session
+import ../sound
 
 pub view Piano() {
   // The Tab key stops at just one of the keys, and the arrows go on from there.
@@ -59,6 +60,7 @@ view Key(number: Int, ...button) {
     class.struck={session.struck == number}
     aria-label={label_of(number)}
     on.pointerdown={if event.button == 0 { session.press(number) }}
+    on.pointerup={sound.wake()}
     on.mousedown={event.prevent_default()}
     on.click={if event.click_count == 0 { session.press(number) }}
     ...
