@@ -1,7 +1,7 @@
 // A musician for the page tests. It reads the phrase from the shapes and positions in the drawing,
 // and shares no code with the rules, so it would notice if the two disagreed.
 import test_tabs { BrowserTab, css }
-import ./views/glyphs
+import ../views/glyphs
 
 const letters = ["C", "D", "E", "F", "G", "A", "B"]
 const semitones = [0, 2, 4, 5, 7, 9, 11]

@@ -38,3 +38,17 @@ pub fn play_until(tab: BrowserTab, is_wanted: fn(Seen) -> Bool) -> List<Seen> {
   wait(1s)
   notes[at..]
 }
+
+pub const f_sharp_in_signature = `{"trap":"signature","clef":"treble","place":3,"signature":1}`
+pub const f_sharp_as_accidental = `{"trap":"accidental","clef":"treble","place":3,"sign":"sharp"}`
+
+// Plays clean phrases until the range widens, and returns whether it did.
+pub fn widens_within(tab: BrowserTab, phrases: Int, time: Duration) -> Bool {
+  for _ in 0..phrases {
+    play_phrase(tab, time: time)
+    if tab.count(css(".widened")) > 0 { return true }
+    tab.click("Next phrase")
+  }
+
+  false
+}

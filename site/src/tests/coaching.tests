@@ -1,0 +1,90 @@
+import test_tabs { css, open_tab }
+import ./player {
+  f_sharp_as_accidental, f_sharp_in_signature, open_at, play, play_phrase, play_until, text_of,
+}
+import ./reader { barline_of, is_treble_clef, position, read_score }
+
+with test_tabs
+
+test "a clef mix-up lights the clef, and shows the same line in both clefs" {
+  tab = open_at(0, trouble: `{"trap":"line","clef":"treble","place":4}`)
+  _ = play_until(tab, note => note.name() == "G4")
+  tab.click("B2")
+  expect text_of(tab, ".advice h3") == "That's the other clef"
+  expect text_of(tab, ".advice text") == "It says G4 | You read B2"
+  expect is_treble_clef(tab, ".written .clef") and not is_treble_clef(tab, ".misread .clef")
+  expect position(tab, ".written .head").1 == 10 and position(tab, ".misread .head").1 == 10
+  expect tab.count(css(".score .clef.lit")) == 1
+}
+
+test "a miscount shows the two notes, and is cleared by the right key" {
+  tab = open_at(0, trouble: `{"trap":"line","clef":"bass","place":-4}`)
+  _ = play_until(tab, note => note.name() == "F3")
+  tab.click("D3")
+  expect text_of(tab, ".advice p")
+    == "You played D3. That's one line too low, or else the treble clef's letter. This is F3: the landmark bass F."
+  expect position(tab, ".written .head").1 == -10 and position(tab, ".misread .head").1 == 0
+  tab.click("F3")
+  expect tab.count(css(".verdict, .clue")) == 0
+}
+
+test "a forgotten key signature lights its sharp" {
+  tab = open_at(3, trouble: f_sharp_in_signature)
+  _ = play_until(tab, note => note.name() == "F♯4")
+  tab.click("F4")
+  expect text_of(tab, ".advice h3") == "The key signature still counts"
+  expect position(tab, ".score .lit").1 == -20
+}
+
+test "a forgotten accidental is highlighted from its sign to the barline" {
+  tab = open_at(3, trouble: f_sharp_as_accidental)
+  _ = play_until(tab, note => note.name() == "F♯4" and not note.is_marked)
+  tab.click("F4")
+  expect text_of(tab, ".advice h3") == "The earlier sign still holds"
+  (x, y) = position(tab, ".score .lit")
+  clue = ["x", "y", "width"].map(name => tab.attribute(css(".clue"), name)?.to_int())
+  expect clue == [x - 7, y - 4, barline_of(tab) - (x - 7)]
+}
+
+test "a clef mix-up leads to two phrases that change clef, and is then let go" {
+  set_time_limit(120s)
+  tab = open_tab("/")
+  rest = play_until(tab, note => note.name() == "G4")
+  tab.click("B2")
+  play(tab, rest)
+  total = read_score(tab).size
+  expect text_of(tab, ".advice h3") == "{total - 1} of {total} right first time"
+  expect text_of(tab, ".findings li") == "1 clef mix-up"
+  for _ in 0..2 {
+    expect text_of(tab, ".next") == "The next phrase works on your clef mix-up."
+    tab.click("Next phrase")
+    expect text_of(tab, ".lesson p")
+      == "Treble then bass clef, C major | Written for your clef mix-up"
+    notes = read_score(tab)
+    expect notes.any(note => note.name() == "G4") and notes.any(note => not note.is_treble)
+    play(tab, notes)
+  }
+
+  tab.click("Next phrase")
+  expect tab.count(css(".reason")) == 0
+}
+
+test "a forgotten sharp comes back in the next phrase, even after a reload" {
+  tab = open_at(3, trouble: f_sharp_in_signature)
+  play_phrase(tab)
+  tab.click("Next phrase")
+  rest = play_until(tab, note => note.name() == "F♯4")
+  tab.click("F4")
+  play(tab, rest)
+  tab.reload()
+  expect text_of(tab, ".lesson p")
+    == "Treble clef, G major | Written for your forgotten key signature"
+  expect text_of(tab, ".advice h3") == "This key has F♯"
+  expect read_score(tab).any(note => note.name() == "F♯4" and not note.is_marked)
+}
+
+test "a clean phrase is summed up with its pace" {
+  tab = open_tab("/")
+  play_phrase(tab, time: 4.2s)
+  expect text_of(tab, ".advice h3, .advice .pace") == "A clean read | About 4.2 s a note."
+}

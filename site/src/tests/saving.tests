@@ -1,0 +1,56 @@
+import test_tabs { css, open_tab }
+import ./player { f_sharp_in_signature, open_at, play, play_phrase, play_until, strike, text_of }
+import ./reader { read_score, white_key }
+
+with test_tabs
+
+test "starting over asks first, and then goes back to the landmarks" {
+  tab = open_at(9, trouble: f_sharp_in_signature)
+  tab.click("How it works")
+  tab.click("Start over")
+  tab.click("Cancel")
+  tab.click("Back to the piano")
+  expect text_of(tab, ".range-treble small") == "17 of 17 notes"
+  tab.click("How it works")
+  tab.click("Start over")
+  tab.click("Erase")
+  expect text_of(tab, ".range-treble small") == "3 of 17 notes"
+  expect read_score(tab).all(note => note.name() is "C4" | "G4" | "C5")
+}
+
+test "two tabs that play at once add to the same record" {
+  (one, two) = (open_tab("/"), open_tab("/"))
+  strike(one, white_key(read_score(one)[0].step + 1))
+  strike(two, white_key(read_score(two)[0].step - 12))
+  play_phrase(one)
+  play_phrase(two)
+  for tab in [one, two] {
+    expect text_of(tab, ".traps strong") == "1 slip | 1 slip | 0 slips | 0 slips"
+    expect tab.count(css(".plot li")) == 2
+  }
+}
+
+test "a slip on a note that another tab has closed doesn't bring that note back" {
+  tab = open_at(3, trouble: f_sharp_in_signature)
+  rest = play_until(tab, note => note.name() == "F♯4")
+  tab.store(:local, "progress", `{}`)
+  tab.click("F4")
+  play(tab, rest)
+  tab.click("Next phrase")
+  expect read_score(tab).all(note => note.name() is "C3" | "F3" | "C4")
+}
+
+test "the drill starts afresh if what's saved can't be read" {
+  tab = open_at(99)
+  play_phrase(tab)
+  expect text_of(tab, ".range-bass small") == "3 of 17 notes"
+}
+
+test "the drill still follows up a slip when storage is full" {
+  tab = open_tab("/")
+  tab.set_storage_full(true)
+  strike(tab, white_key(read_score(tab)[0].step + 1))
+  play_phrase(tab)
+  tab.click("Next phrase")
+  expect text_of(tab, ".reason") == "Written for your miscounted line"
+}
