@@ -88,3 +88,13 @@ test "a clean phrase is summed up with its pace" {
   play_phrase(tab, time: 4.2s)
   expect text_of(tab, ".advice h3, .advice .pace") == "A clean read | About 4.2 s a note."
 }
+
+test "the tips draw each landmark on its own line or space" {
+  tab = open_tab("/")
+  expect text_of(tab, ".advice text") == "middle C | treble G | treble C"
+  heights = [1, 2, 3].map(nth => position(tab, ".figure :nth-child({nth} of .head)").1)
+  expect heights == [30, 10, -5]
+  tab.click("Practice clef mix-ups")
+  expect text_of(tab, ".advice text") == "treble G | bass F"
+  expect [1, 2].map(nth => position(tab, ".figure:nth-child({nth}) .head").1) == [10, -10]
+}

@@ -88,3 +88,11 @@ test "a relaxed pace lets a slower reader move on" {
   tab.click("5.0 s")
   expect widens_within(tab, 3, 4s)
 }
+
+test "notes beyond the staff get their ledger lines" {
+  tab = open_at(9)
+  ledgers =
+    List.filled_by(17, at => tab.count(css(".range-treble g:nth-of-type({at + 1}) .ledger")))
+  expect ledgers == [2, 1, 1, 0, 0, 0, 0, 0, 0, 0, 0, 0, 0, 0, 1, 1, 2]
+  expect tab.attribute(css(".range-treble g:nth-of-type(16) .ledger"), "d") == "M423 -30h20"
+}

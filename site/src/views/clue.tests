@@ -1,0 +1,21 @@
+import ../rules/focus { Focus }
+import ../rules/shorthand { key_of, phrase_of }
+
+// The notes are 100 apart, and the barline comes after the first.
+const spaced = Spacing { notes: [100, 200, 300], barline: 150 }
+
+// The clue after playing these keys, of which the last is wrong.
+fn clue_after(written: Str, keys: Str) -> Clue? {
+  var attempt = Attempt(phrase_of(written), Focus { clef: :treble, place: 0 })
+  for name in keys.words() { _ = attempt.press(key_of(name), 1s) }
+  clue_for(attempt, attempt.current.slip, spaced)
+}
+
+test "an accidental in the second bar reaches to the end" {
+  expect clue_after("G4 | F#4 F4", "G4 F#4 F4") == Clue { from: 178, to: 392, y: 15, source: 1 }
+}
+
+test "an accidental that was taken too far is shown where it really holds" {
+  expect clue_after("F#4 | G4 F4", "F#4 G4 F#4") == Clue { from: 78, to: 150, y: 15, source: 0 }
+  expect clue_after("G4 | C#4 C5", "G4 C#4 C#5") == Clue { from: 178, to: 392, y: 30, source: 1 }
+}
