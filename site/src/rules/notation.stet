@@ -19,6 +19,14 @@ pub fn Clef.height_of(self, place: Int) -> Int { place - @middle_line }
 // The place that the other clef would draw on the same line or space.
 pub fn Clef.twin_of(self, place: Int) -> Int { @other().middle_line + @height_of(place) }
 
+// The treble clef has G4 on the line below the middle one, and the bass has F3 on the line above.
+pub proof fn each_clef_names_its_line(clef: Clef, place: Place) {
+  claim Clef.treble.height_of(place) == -2 + (place - 4)
+  claim Clef.bass.height_of(place) == 2 + (place + 4)
+  claim clef.other() != clef
+  claim clef.other().height_of(clef.twin_of(place)) == clef.height_of(place)
+}
+
 // A key signature is its number of sharps, or below zero its number of flats.
 pub type Signature = Int where -4 <= it <= 4
 
@@ -41,6 +49,23 @@ pub fn in_key(place: Int, signature: Signature) -> Pitch {
 
 // Each sharp moves a major key's home note up a fifth, which is four steps.
 pub fn home_note(signature: Signature) -> Pitch { in_key((4 * signature).floor_mod(7), signature) }
+
+// A signature takes its sharps from the start of F C G D A E B, and its flats from the end. Each
+// holds in every octave.
+pub proof fn signatures_follow_the_circle_of_fifths(place: Int, signature: Signature) {
+  spec fifths_above_f = (2 * (place - 3)).floor_mod(7)
+  claim in_key(place, signature).place == place
+  claim (in_key(place, signature).sign == :sharp) == (fifths_above_f < signature)
+  claim (in_key(place, signature).sign == :flat) == (6 - fifths_above_f < -signature)
+}
+
+// A wrong or a missing sign would put the key's scale out of tune.
+pub proof fn each_signature_gives_a_major_scale(signature: Signature, step: Int) {
+  require 0 <= step <= 7
+
+  spec home = home_note(signature)
+  claim in_key(home.place + step, signature).key() - home.key() == [0, 2, 4, 5, 7, 9, 11, 12][step]
+}
 
 pub type Beats = Int where 1 <= it <= 3
 
@@ -93,6 +118,14 @@ pub fn Phrase.size(self) -> Int { @first.notes.size + @second.notes.size }
 // Notes are counted from the start of the phrase, straight through the barline.
 pub fn Phrase.cue(self, index: Int) -> Cue {
   require 0 <= index < @size()
+  claim result.note == note_at(self, index) and result.signature == @signature
+  spec barline = @first.notes.size
+  claim result.clef == if index < barline { @first.clef } else { @second.clef }
+  claim if index < barline {
+    result.last_bar.is_empty() and result.earlier == @first.notes[..index]
+  } else {
+    result.last_bar == @first.notes and result.earlier == @second.notes[..index - barline]
+  }
 
   is_first = index < @first.notes.size
   bar = if is_first { @first } else { @second }

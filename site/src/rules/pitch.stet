@@ -49,6 +49,26 @@ pub fn Pitch.key(self) -> Int {
   middle_c + 12 * @place.floor_div(7) + letter_at(@place).semitones + @sign.semitones
 }
 
+// These fix the key of every note, by walking up and down the piano from middle C.
+pub proof fn notes_follow_the_keyboard(place: i8) {
+  claim letter_at(place) == [Letter.c, :d, :e, :f, :g, :a, :b][Int(place).floor_mod(7)]
+
+  spec white = Pitch { place }.key()
+  claim if place == 0 { white == 60 }
+  claim not is_black(white)
+
+  // There's a black key between any two letters, except from E to F and from B to C.
+  spec next_white = Pitch { place: Int(place) + 1 }.key()
+  claim if letter_at(place) is :e | :b {
+    next_white == white + 1
+  } else {
+    next_white == white + 2 and is_black(white + 1)
+  }
+
+  claim Pitch { place, sign: :sharp }.key() == white + 1
+  claim Pitch { place, sign: :flat }.key() == white - 1
+}
+
 // A name such as "F♯".
 pub fn Pitch.name(self) -> Text {
   letter = letter_at(@place).label
