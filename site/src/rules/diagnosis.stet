@@ -2,7 +2,7 @@
 // do and seeing which of them lands on that key.
 import json { Json }
 import ./notation { Cue, in_key, pitch_after }
-import ./pitch { Letter, Pitch, Sign, nearest_key, spell }
+import ./pitch { Letter, Pitch, Sign, letter_at, nearest_key, spell }
 
 // The kinds of mistake that a phrase can be written to practice.
 pub type Trap = clef | line | signature | accidental
@@ -38,6 +38,7 @@ fn misread_sign(cue: Cue, key: Int) -> Misreading? {
 
 // Why a reader would give the note this sign, which is the wrong one.
 fn source_of_sign(cue: Cue, sign: Sign) -> Cause? {
+  if cue.is_under_accidental() and is_far_fetched(cue, sign) { return none }
   if cue.note.accidental is not none { return :overlooked_accidental }
   if cue.is_under_accidental() { return :forgot_accidental }
   if pitch_after(cue.last_bar, cue.note.place, cue.signature).sign == sign {
@@ -46,6 +47,14 @@ fn source_of_sign(cue: Cue, sign: Sign) -> Cause? {
 
   if marked_in_other_octave(cue, sign) is not none { return :borrowed_from_octave }
   if sign == :natural { :forgot_signature } else { none }
+}
+
+// E♯, B♯, F♭ and C♭ are the white key next door. Unless the bar has already had that note, someone
+// who plays it has miscounted, since no sign that they could forget would take them there.
+fn is_far_fetched(cue: Cue, sign: Sign) -> Bool {
+  place = cue.note.place
+  (letter_at(place), sign) is (:e | :b, :sharp) | (:f | :c, :flat)
+    and not cue.earlier.any(note => note.place == place and note.accidental == sign)
 }
 
 // The position in the bar of an earlier note with this accidental, whole octaves away from the

@@ -42,6 +42,13 @@ test "an accidental can be overlooked or forgotten" {
   expect cause("Fn4 G4 F4", "F#4", signature: 1) == :forgot_accidental
 }
 
+test "the white key next door is a miscount, and not an accidental that nobody wrote" {
+  expect cause(each("F#4", "F#4 G4 F4"), "E4") == :miscounted
+  expect cause(each("Bb4", "Bb4 G4 B4", "Bn4"), "C5", signature: -1) == :miscounted
+  expect cause("E#4 G4 En4", "F4") == :overlooked_accidental
+  expect cause("E#4 En4 E4", "F4") == :forgot_accidental
+}
+
 test "an accidental can be taken too far" {
   expect cause("F#4 G4 | F4", "F#4") == :held_past_barline
   expect cause("Fn4 G4 | F4", "F4", signature: 1) == :held_past_barline
