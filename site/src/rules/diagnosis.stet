@@ -2,7 +2,7 @@
 // do and seeing which of them lands on that key.
 import json { Json }
 import ./notation { Cue, in_key, pitch_after }
-import ./pitch { Letter, Pitch, Sign, letter_at, nearest_key, spell }
+import ./pitch { Letter, Pitch, Sign, is_black, letter_at, nearest_key, spell }
 
 // The kinds of mistake that a phrase can be written to practice.
 pub type Trap = clef | line | signature | accidental
@@ -84,6 +84,10 @@ fn misread_line(cue: Cue, key: Int) -> Misreading? {
 
 // What this note would be if its bar had the other clef. The bar's accidentals stay on their lines.
 pub fn in_other_clef(cue: Cue) -> Pitch {
+  claim cue.clef.other().height_of(result.place) == cue.clef.height_of(cue.note.place)
+  claim result.sign
+    == if is_marked(cue) { cue.pitch().sign } else { in_key(result.place, cue.signature).sign }
+
   place = cue.clef.twin_of(cue.note.place)
   if cue.is_under_accidental() { return Pitch { place, sign: cue.pitch().sign } }
   in_key(place, cue.signature)
@@ -140,11 +144,64 @@ pub fn diagnose(cue: Cue, key: Int) -> Misreading {
   Misreading { cause: :unexplained, pitch: spell(key, as_flat: cue.signature < 0) }
 }
 
+// Whether the bar has an accidental on the note's line or space, beside the note or before it.
+spec fn is_marked(cue: Cue) -> Bool {
+  cue.note.accidental is not none
+    or any note in cue.earlier { note.place == cue.note.place and note.accidental is not none }
+}
+
+// Whether an earlier accidental could have suggested this sign. It would be on the same line or
+// space in the last bar, or on the same letter in this one.
+spec fn is_suggested(cue: Cue, sign: Sign) -> Bool {
+  place = cue.note.place
+  (any note in cue.last_bar { note.accidental == sign and note.place == place })
+    or (any note in cue.earlier { note.accidental == sign and (note.place - place) % 7 == 0 })
+}
+
+pub proof fn a_signature_is_told_from_an_accidental(cue: Cue, key: Int) {
+  require key != cue.key()
+
+  spec cause = diagnose(cue, key).cause
+  spec is_plain = key == Pitch { place: cue.note.place }.key()
+  spec is_in_key = key == in_key(cue.note.place, cue.signature).key()
+
+  // Where an accidental decides the note, doing without it is blamed on that accidental.
+  claim if is_marked(cue) and (is_plain or is_in_key) {
+    cause == if cue.note.accidental is none { :forgot_accidental } else { :overlooked_accidental }
+  }
+
+  // Elsewhere the plain white key is blamed on the signature, unless a natural suggested it.
+  claim if not is_marked(cue) and is_plain and not is_suggested(cue, :natural) {
+    cause == :forgot_signature and cause.trap == :signature
+  }
+
+  claim if cause.trap == :signature { is_plain and not is_marked(cue) }
+  claim if cause is :forgot_accidental | :overlooked_accidental {
+    is_marked(cue) and cause.trap == :accidental
+  }
+}
+
+// Nobody is blamed for an accidental that isn't on the page.
+pub proof fn no_accidental_is_made_up(cue: Cue, key: Int) {
+  require key != cue.key()
+
+  spec slip = diagnose(cue, key)
+  claim if slip.cause.trap == :accidental and not is_suggested(cue, slip.pitch.sign) {
+    is_marked(cue) and (slip.pitch.sign == :natural or is_black(key))
+  }
+}
+
 // A typed name has no octave. It means the key of that name that's closest to the written note,
 // unless it's just what the other clef would call the note, which is then the likelier mistake.
 pub fn key_for_name(cue: Cue, letter: Letter, sign: Sign) -> Int {
   spec semitones = letter.semitones + sign.semitones
   claim (result == cue.key()) == ((cue.key() - semitones).floor_mod(12) == 0)
+  claim (result - semitones).floor_mod(12) == 0
+  claim if (in_other_clef(cue).key() - semitones).floor_mod(12) == 0 {
+    result == in_other_clef(cue).key()
+  } else {
+    (result - cue.key()).abs() <= 6
+  }
 
   twin = in_other_clef(cue).key()
   if nearest_key(letter, sign, twin) == twin { twin } else { nearest_key(letter, sign, cue.key()) }
