@@ -10,7 +10,7 @@ const bounce_time = 250ms
 // How one note went. `slip` is its first wrong key that fits a trap. Later ones are mostly hunting,
 // so they aren't counted.
 pub data Outcome {
-  wrong_keys: Int = 0,
+  wrong_keys: Size = 0,
   slip: Misreading? = none,
   was_shown: Bool = false,
   time: Duration = 0s,
@@ -28,6 +28,7 @@ pub type Attempt {
   pub readonly played: List<Outcome> = [],
   pub readonly current: Outcome = Outcome {},
 }
+  claim @played.size <= @phrase.size()
 
 pub fn Attempt.new(take phrase: Phrase, focus: Focus) -> Attempt { Attempt { phrase, focus } }
 
@@ -48,7 +49,34 @@ fn Attempt.is_bounce(self, key: Int, time: Duration) -> Bool {
 pub fn Attempt.press(edit self, key: Int, time: Duration) -> Verdict {
   claim (result is :right(_)) == (old @cue() is some(cue) and cue.key() == key)
   claim @played.size == old @played.size + if result is :right(_) { 1 } else { 0 }
-  claim @phrase == old @phrase
+  claim @phrase == old @phrase and @focus == old @focus
+
+  // The only wrong key that's let off is the previous note's, within a quarter of a second.
+  spec at = old @played.size
+  claim if old @cue() is some(cue) and key != cue.key() {
+    if time < 250ms and at > 0 and key == @phrase.cue(at - 1).key() {
+      result == :ignored
+    } else {
+      result is :wrong(misreading, _) and misreading == diagnose(cue, key)
+    }
+  }
+
+  // An ignored key leaves no trace, and a right one can't wipe out what went before it.
+  claim if result == :ignored { identical(self, old self) }
+  claim if result is :right(outcome) {
+    outcome == Outcome { ..old @current, time }
+      and @played == old @played + [outcome]
+      and not @current.is_missed()
+      and @current.slip is none
+  }
+
+  // A wrong key is a miss, and it's the note's slip if it's the first to fit a trap.
+  claim if result is :wrong(misreading, is_counted) {
+    @played == old @played
+      and @current.is_missed()
+      and is_counted == (old @current.slip is none and misreading.cause.trap is not none)
+      and @current.slip == if is_counted { some(misreading) } else { old @current.slip }
+  }
 
   cue = @cue() else return :ignored
   if key == cue.key() {
@@ -67,7 +95,12 @@ pub fn Attempt.press(edit self, key: Int, time: Duration) -> Verdict {
   :wrong(misreading, is_counted: is_counted)
 }
 
-pub fn Attempt.show_answer(edit self) { @current.was_shown = true }
+pub fn Attempt.show_answer(edit self) {
+  claim @current.is_missed() and @current.slip == old @current.slip
+  claim identical(self, Attempt { ..old self, current: @current })
+
+  @current.was_shown = true
+}
 
 // Nobody is left hunting after a second wrong key.
 pub fn Attempt.is_answer_showing(self) -> Bool { @current.was_shown or @current.wrong_keys >= 2 }
@@ -76,6 +109,14 @@ pub fn Attempt.clean_count(self) -> Int { @played.count(outcome => not outcome.i
 
 // The notes so far that weren't right the first time.
 pub fn Attempt.missed_cues(self) -> List<Cue> {
+  claim every index, outcome in @played {
+    if outcome.is_missed() { result.has(@phrase.cue(index)) }
+  }
+
+  claim every cue in result {
+    any index, outcome in @played { outcome.is_missed() and cue == @phrase.cue(index) }
+  }
+
   var missed = List<Cue>()
   for index, outcome in @played {
     if outcome.is_missed() { missed.push(@phrase.cue(index)) }

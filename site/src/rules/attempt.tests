@@ -28,6 +28,15 @@ test "a double click isn't a miss of the next note, but a slow repeat is" {
   expect attempt.press(key_of("G4"), 1s) is :wrong(_, true)
 }
 
+test "only the previous key is let off, and only for a quarter of a second" {
+  var attempt = attempt_at("C4 G4 | A4")
+  for name in ["C4", "G4"] { _ = attempt.press(key_of(name), 1s) }
+  expect attempt.press(key_of("G4"), 249ms) == :ignored
+  expect not attempt.current.is_missed()
+  (name, time) = each(("G4", 250ms), ("C4", 0ms), ("B4", 0ms))
+  expect attempt.press(key_of(name), time) is :wrong(_, _)
+}
+
 test "a note that was shown counts as missed" {
   var attempt = attempt_at("G4 A4")
   attempt.show_answer()
