@@ -5,7 +5,7 @@ import ./diagnosis { Trap }
 import ./focus { Focus, focus_on_slip }
 import ./notation { Clef, Cue }
 import ./pitch { Place }
-import ./range { Range, Reading }
+import ./range { Range, Reading, last_stage }
 
 const clean_phrases_needed = 2
 const times_kept = 24
@@ -49,8 +49,28 @@ fn Progress.record(edit self, cue: Cue, reading: Reading) {
   }
 }
 
+// Whether the cue's note has gained this one reading, and all else in both ranges is as it was.
+spec fn adds_reading(before: Progress, after: Progress, cue: Cue, reading: Reading) -> Bool {
+  every clef: Clef {
+    (was, now) = (before.range(clef), after.range(clef))
+    now.stage == was.stage and every place: Place {
+      kept = was.recent(place)
+      if clef == cue.clef and place == cue.note.place {
+        now.recent(place) == kept[max(0, kept.size - 2)..] + [reading]
+      } else {
+        now.recent(place) == kept
+      }
+    }
+  }
+}
+
 // A miss is recorded at once, so that leaving the phrase unfinished can't hide it.
-pub fn Progress.miss(edit self, cue: Cue) { @record(cue, :missed) }
+pub fn Progress.miss(edit self, cue: Cue) {
+  claim adds_reading(old self, self, cue, :missed)
+  claim @troubles == old @troubles and @slips == old @slips
+
+  @record(cue, :missed)
+}
 
 // Takes in how a key was marked. A right one is quick if it came within `time_limit`.
 pub fn Progress.hear(edit self, cue: Cue, verdict: Verdict, time_limit: Duration) {
@@ -58,6 +78,16 @@ pub fn Progress.hear(edit self, cue: Cue, verdict: Verdict, time_limit: Duration
   claim if verdict is :wrong(_, _) { @range(cue.clef).standing(cue.note.place) == :being_missed }
   claim if verdict is :wrong(slip, true) and slip.cause.trap is not none {
     @troubles.first() is some(trouble) and trouble.focus == focus_on_slip(cue, slip)
+  }
+
+  // The right key that corrects a miss isn't a reading, or the miss would be forgiven too soon.
+  spec is_first = cue.last_bar.size + cue.earlier.size == 0
+  spec allowed = if is_first { time_limit + 2s } else { time_limit }
+  claim match verdict {
+    :wrong(_, _) => adds_reading(old self, self, cue, :missed)
+    :right(outcome) if outcome.wrong_keys == 0 and not outcome.was_shown =>
+      adds_reading(old self, self, cue, if outcome.time > allowed { :slow } else { :quick })
+    else => identical(self, old self)
   }
 
   match verdict {
@@ -87,6 +117,17 @@ pub fn Progress.finish(edit self, attempt: Attempt) -> List<Clef> {
     if is_struggling(old @range(clef), attempt) { @range(clef).stage == old @range(clef).stage }
   }
 
+  // It widens by one stage just when that's been earned, and the reader is told so.
+  claim every clef: Clef {
+    is_earned = earns_more(old @range(clef), attempt)
+    result.has(clef) == is_earned
+      and @range(clef).stage == old @range(clef).stage + if is_earned { 1 } else { 0 }
+  }
+
+  claim every clef: Clef {
+    every place: Place { @range(clef).recent(place) == old @range(clef).recent(place) }
+  }
+
   @phrases_played += 1
   @times_ms.push(attempt.typical_time().ms())
   if @times_ms.size > times_kept { _ = @times_ms.remove(0) }
@@ -104,6 +145,15 @@ spec fn is_struggling(range: Range, attempt: Attempt) -> Bool {
       and (range.recent(place).has(:missed)
         or any cue in attempt.missed_cues() { cue.clef == range.clef and cue.note.place == place })
   }
+}
+
+spec fn earns_more(range: Range, attempt: Attempt) -> Bool {
+  range.stage < last_stage
+    and [attempt.phrase.first.clef, attempt.phrase.second.clef].has(range.clef)
+    and not is_struggling(range, attempt)
+    and every place: Place {
+      if range.is_edge(place) { range.recent(place).count(it => it == :quick) >= 2 }
+    }
 }
 
 // Whether the phrase used this range, and missed none of its edges.

@@ -11,8 +11,9 @@ fn play(
   keys: Str,
   time: Duration = 1s,
   focus: Focus = no_trap,
+  clef: Clef = :treble,
 ) {
-  var attempt = Attempt(phrase_of(written), focus)
+  var attempt = Attempt(phrase_of(written, clef: clef), focus)
   for name in keys.words() {
     cue = attempt.cue() else panic("there are too many keys")
     progress.hear(cue, attempt.press(key_of(name), time), 3s)
@@ -45,6 +46,32 @@ test "a phrase with a missed edge doesn't widen the range, even if the note reco
   var progress = Progress()
   play(edit progress, "C5 C4 C5 G4 | C5 C4 G4 C5", "D5 C5 C4 C5 G4 C5 C4 G4 C5")
   expect progress.treble.unsettled_edges().is_empty() and progress.treble.stage == 0
+}
+
+test "the key that corrects a miss isn't one of the three readings that forgive it" {
+  var progress = Progress()
+  play(edit progress, "C4 G4 | C5", "C4 G4 D5 C5")
+  expect progress.treble.recent(place_of("C5")) == [:missed]
+  for stage in [0, 0, 1] {
+    play(edit progress, "C4 G4 | C5", "C4 G4 C5")
+    expect progress.treble.stage == stage
+  }
+}
+
+test "a range that's ready to widen waits for a phrase in its own clef" {
+  var progress = Progress()
+  play(edit progress, "C5 C4 C5 G4 | C5 C4 G4 C5", "D5 C5 C4 C5 G4 C5 C4 G4 C5")
+  play(edit progress, "C3 F3 | C4", "C3 F3 C4", clef: :bass)
+  expect progress.treble.stage == 0
+  play(edit progress, "G4 | C4", "G4 C4")
+  expect progress.treble.stage == 1
+}
+
+test "missing middle C in one clef doesn't hold the other back" {
+  var progress = Progress()
+  play(edit progress, "F3 | C4", "F3 D4 C4", clef: :bass)
+  play(edit progress, landmarks_twice, "C4 G4 C5 C4 G4 C5")
+  expect (progress.treble.stage, progress.bass.standing(0)) == (1, :being_missed)
 }
 
 test "troubles take turns, and each goes after two clean phrases" {

@@ -54,6 +54,12 @@ pub type Range {
   pub readonly stage: Stage = 0,
   readings: Map<Place, List<Reading>> = Map(),
 }
+  // This covers any method that's added later, too.
+  claim every method {
+    every place: Place {
+      if old @is_edge(place) and old @recent(place).has(:missed) { @stage <= old @stage }
+    }
+  }
 
 pub Range is Json
 
@@ -68,6 +74,8 @@ pub fn Range.places(self) -> List<Place> { all_places().filter(place => @has(pla
 // An edge note has a closed note beside it. Until the notes around the landmarks have joined up,
 // that's more than just the lowest and the highest.
 pub fn Range.is_edge(self, place: Place) -> Bool {
+  claim result == (@has(place) and any side in [place - 1, place + 1] { not @has(side) })
+
   @has(place) and not (@has(place - 1) and @has(place + 1))
 }
 
@@ -75,6 +83,10 @@ pub fn Range.is_edge(self, place: Place) -> Bool {
 pub fn Range.recent(self, place: Place) -> List<Reading> { @readings.get(place) else [] }
 
 pub fn Range.standing(self, place: Place) -> Standing {
+  claim (result == :being_missed) == @recent(place).has(:missed)
+  claim (result == :fluent)
+    == (not @recent(place).has(:missed) and @recent(place).count(it => it == :quick) >= 2)
+
   recent = @recent(place)
   if recent.is_empty() { return :unread }
   if recent.has(:missed) { return :being_missed }
