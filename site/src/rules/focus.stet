@@ -1,8 +1,8 @@
 // What a phrase is written to practice.
 import json { Json }
-import ./diagnosis { Misreading, Trap }
+import ./diagnosis { Misreading, Trap, diagnose }
 import ./notation { Clef, Cue, Phrase, Signature, in_key }
-import ./pitch { Place, Sign }
+import ./pitch { Pitch, Place, Sign }
 
 // A note, and the trap to set on it. With no trap, the phrase just practices the note. `sign` is
 // the accidental to write, and `mistaken_for` is the place that the note was miscounted as.
@@ -29,6 +29,7 @@ fn can_catch_out(trap: Trap?, in_signature: Sign, accidental: Sign) -> Bool {
 // The focus that sets the same trap again. Clefs and lines are practiced with no key signature, so
 // that a second slip there can't have another cause.
 pub fn focus_on_slip(cue: Cue, slip: Misreading) -> Focus? {
+  claim (result is none) == (slip.cause.trap is none)
   claim if result is some(focus) {
     focus.trap == slip.cause.trap and focus.clef == cue.clef and focus.place == cue.note.place
   }
@@ -41,8 +42,24 @@ pub fn focus_on_slip(cue: Cue, slip: Misreading) -> Focus? {
   Focus { trap, clef: cue.clef, place, signature, sign, mistaken_for: Place.of(slip.pitch.place) }
 }
 
+// Whichever wrong key is played, it can be explained, and its trap can be set again.
+pub proof fn every_slip_can_be_practiced(cue: Cue, key: u8) {
+  require key != cue.key()
+  claim diagnose(cue, key) returns _
+  claim focus_on_slip(cue, diagnose(cue, key)) returns _
+}
+
 // Whether this is the note in focus, written so that falling into the trap gives a wrong key.
 pub fn Focus.is_tested_by(self, cue: Cue) -> Bool {
+  claim if result { cue.clef == @clef and cue.note.place == @place }
+  claim if result and @trap == :signature {
+    cue.pitch() == in_key(@place, cue.signature) and cue.key() != Pitch { place: @place }.key()
+  }
+
+  claim if result and @trap == :accidental {
+    cue.note.accidental is none and cue.key() != in_key(@place, cue.signature).key()
+  }
+
   if cue.clef != @clef or cue.note.place != @place { return false }
   match @trap {
     some(:signature) => not cue.is_under_accidental() and cue.pitch().sign != :natural

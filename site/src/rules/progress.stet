@@ -80,6 +80,17 @@ pub fn Progress.hear(edit self, cue: Cue, verdict: Verdict, time_limit: Duration
     @troubles.first() is some(trouble) and trouble.focus == focus_on_slip(cue, slip)
   }
 
+  // A counted slip replaces its own trap's trouble. No other key touches the queue or the counts.
+  claim if verdict is :wrong(slip, true) and slip.cause.trap is some(trap) {
+    @troubles[0].phrases_left == 2
+      and @troubles[1..] == (old @troubles).filter(trouble => trouble.focus.trap != trap)
+      and every other: Trap {
+        @slips_in(other) == old @slips_in(other) + if other == trap { 1 } else { 0 }
+      }
+  } else {
+    @troubles == old @troubles and @slips == old @slips
+  }
+
   // The right key that corrects a miss isn't a reading, or the miss would be forgiven too soon.
   spec is_first = cue.last_bar.size + cue.earlier.size == 0
   spec allowed = if is_first { time_limit + 2s } else { time_limit }
@@ -128,6 +139,27 @@ pub fn Progress.finish(edit self, attempt: Attempt) -> List<Clef> {
     every place: Place { @range(clef).recent(place) == old @range(clef).recent(place) }
   }
 
+  // A slip from this phrase keeps its place at the front of the queue.
+  claim if (old @troubles).first() is some(latest)
+      and any outcome in attempt.played { outcome.trap() == latest.focus.trap } {
+    @troubles.first() == latest
+  }
+
+  // Only the trap that was practiced is eased, and only if the reader got past it. It then goes to
+  // the back of the queue, or leaves it if this was its last phrase.
+  spec queue = old @troubles
+  claim if queue.find_where(trouble => trouble.focus.trap == attempt.focus.trap) is some(at)
+      and gets_past_trap(attempt) {
+    (eased, others) = (queue[at], queue[..at] + queue[at + 1..])
+    if eased.phrases_left > 1 {
+      @troubles == others + [Trouble { focus: eased.focus, phrases_left: eased.phrases_left - 1 }]
+    } else {
+      @troubles == others
+    }
+  } else {
+    @troubles == queue
+  }
+
   @phrases_played += 1
   @times_ms.push(attempt.typical_time().ms())
   if @times_ms.size > times_kept { _ = @times_ms.remove(0) }
@@ -154,6 +186,11 @@ spec fn earns_more(range: Range, attempt: Attempt) -> Bool {
     and every place: Place {
       if range.is_edge(place) { range.recent(place).count(it => it == :quick) >= 2 }
     }
+}
+
+spec fn gets_past_trap(attempt: Attempt) -> Bool {
+  (every outcome in attempt.played { outcome.trap() != attempt.focus.trap })
+    and every cue in attempt.missed_cues() { not attempt.focus.is_tested_by(cue) }
 }
 
 // Whether the phrase used this range, and missed none of its edges.
