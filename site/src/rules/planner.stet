@@ -1,7 +1,7 @@
 // Decides what the next phrase is about.
 import json { Json }
 import random { Rng }
-import ./attempt { Attempt }
+import ./attempt { Attempt, Outcome }
 import ./composer { compose }
 import ./diagnosis { Trap }
 import ./focus { Focus }
@@ -19,16 +19,26 @@ pub table Clefs | label: Str | only: Clef? {
 
 pub Clefs is Json
 
-pub fn Clefs.allow(self, clef: Clef) -> Bool { (@only else clef) == clef }
+pub fn Clefs.allow(self, clef: Clef) -> Bool {
+  claim result == ((self, clef) is (:both, _) | (:treble, :treble) | (:bass, :bass))
+
+  (@only else clef) == clef
+}
 
 // With no trouble to work on, these come round in turn, to find any that there is. There's an odd
 // number of them, so that each comes up in both clefs.
 const routine: List<Trap?> = [none, :accidental, :clef, none, :signature]
 
 pub fn next_attempt(progress: Progress, clefs: Clefs, edit rng: Rng) -> Attempt {
-  claim if progress.troubles.first() is some(trouble) and can_set(trouble.focus, progress, clefs) {
-    result.focus == trouble.focus and trouble.focus.is_set_in(result.phrase)
-  }
+  claim is_fair(result, progress, clefs)
+  claim result.focus.is_set_in(result.phrase)
+
+  // It's for the most pressing trouble whose note is open, in a clef that's been chosen.
+  spec pressing = progress.troubles.first_where(trouble => {
+    clefs.allow(trouble.focus.clef) and progress.range(trouble.focus.clef).has(trouble.focus.place)
+  })
+
+  claim if pressing is some(trouble) { result.focus == trouble.focus }
 
   if next_trouble(progress, clefs) is some(trouble) {
     return attempt_on(trouble.focus, progress, clefs, edit rng)
@@ -41,8 +51,21 @@ pub fn next_attempt(progress: Progress, clefs: Clefs, edit rng: Rng) -> Attempt 
 
 // A phrase for a trap that the reader has asked for.
 pub fn requested_attempt(trap: Trap, progress: Progress, clefs: Clefs, edit rng: Rng) -> Attempt {
+  claim is_fair(result, progress, clefs)
+  claim result.focus.trap == trap and result.focus.is_set_in(result.phrase)
+
   range = progress.range(clef_in_turn(progress, clefs))
   attempt_on(choose_focus(trap, range, edit rng), progress, clefs, edit rng)
+}
+
+// Whether the attempt starts with a clean slate, and asks only for open notes in the chosen clefs.
+spec fn is_fair(attempt: Attempt, progress: Progress, clefs: Clefs) -> Bool {
+  attempt.played.is_empty()
+    and attempt.current == Outcome {}
+    and every index in 0..attempt.phrase.size() {
+      cue = attempt.phrase.cue(index)
+      clefs.allow(cue.clef) and progress.range(cue.clef).has(cue.note.place)
+    }
 }
 
 pub fn next_trouble(progress: Progress, clefs: Clefs) -> Trouble? {
@@ -64,6 +87,8 @@ fn attempt_on(focus: Focus, progress: Progress, clefs: Clefs, edit rng: Rng) -> 
 
 // Picks a note that can carry the trap, and if possible one that the range is waiting on.
 fn choose_focus(trap: Trap?, range: Range, edit rng: Rng) -> Focus {
+  claim result.trap == trap and result.clef == range.clef and range.has(result.place)
+
   var signs = if trap is some(:clef | :line) { 0 } else { most_signs(range.stage) }
 
   // A small range may have no note that a small key signature touches.
@@ -85,6 +110,10 @@ table most_signs(stage: Stage) -> Int {
 }
 
 fn possible_focuses(trap: Trap?, range: Range, signs: Int) -> List<Focus> {
+  claim every focus in result {
+    focus.trap == trap and focus.clef == range.clef and range.has(focus.place)
+  }
+
   var focuses = List<Focus>()
   for place in range.places() {
     for signature in -signs..=signs {

@@ -1,3 +1,4 @@
+import json
 import random
 import ./diagnosis { in_other_clef }
 import ./notation { Cue }
@@ -69,6 +70,27 @@ test "any trap can be asked for, however far the pupil has got" {
     for clefs in Clefs.all {
       attempt = requested_attempt(trap, progress, clefs, edit rng)
       expect attempt.focus.trap == trap and attempt.focus.is_set_in(attempt.phrase)
+    }
+  }
+}
+
+// The claims say nothing of a call that panics or never ends, so this tries every pair of ranges.
+test "a phrase can be written for every trap, at any two stages" {
+  set_time_limit(120s)
+  var rng = random.new(1)
+  for treble in 0..=last_stage {
+    for bass in 0..=last_stage {
+      saved = `{"treble":{"clef":"treble","stage":HIGH},"bass":{"clef":"bass","stage":LOW}}`
+      progress = json.decode<Progress>(saved.replace("HIGH", "{treble}").replace("LOW", "{bass}"))
+      for trap in Trap.all {
+        for clefs in Clefs.all {
+          phrase = requested_attempt(trap, progress, clefs, edit rng).phrase
+          expect (phrase.first.clef != phrase.second.clef) == (trap == :clef and clefs == :both)
+          for bar in [phrase.first, phrase.second] {
+            expect bar.notes.sum(note => Int(note.beats)) == 4
+          }
+        }
+      }
     }
   }
 }

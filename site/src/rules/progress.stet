@@ -33,6 +33,8 @@ pub Progress is Json
 pub fn Progress.new() -> Progress { Progress {} }
 
 pub fn Progress.range(self, clef: Clef) -> Range {
+  claim result.clef == clef
+
   if clef == :treble { @treble } else { @bass }
 }
 
