@@ -1,0 +1,72 @@
+// Shows that the claims about single keys join up, so that the rules hold over a whole phrase,
+// whatever the reader does. The page never runs this, but session.stet makes the same calls.
+import ./attempt { Attempt }
+import ./focus { Focus, focus_on_slip }
+import ./notation { Clef, Cue, Phrase }
+import ./progress { Progress }
+
+pub type Move = press(key: u8, time: Duration) | show_me
+
+// `stumbles` has each note that got a wrong key or had to be shown.
+pub data Story { stumbles: List<Cue> = [], latest_slip: Focus? = none }
+
+pub fn play_through(
+  edit progress: Progress,
+  phrase: Phrase,
+  focus: Focus,
+  moves: [Move],
+  time_limit: Duration,
+) -> Story {
+  // One stumble on an edge note holds its range, however well the rest of the phrase goes.
+  claim every cue in result.stumbles {
+    if (old progress).range(cue.clef).is_edge(cue.note.place) {
+      progress.range(cue.clef).stage == (old progress).range(cue.clef).stage
+    }
+  }
+
+  // The latest slip is first in the queue, whether or not the phrase was finished.
+  claim if result.latest_slip is some(latest) { progress.troubles.first()?.focus == latest }
+
+  var attempt = Attempt(phrase, focus), story = Story {}
+  for move in moves {
+    invariant every clef: Clef {
+      progress.range(clef).stage == (old progress).range(clef).stage
+    }
+
+    invariant every cue in story.stumbles { remembers_miss(attempt, cue) }
+    invariant if story.latest_slip is some(latest) {
+      progress.troubles.first()?.focus == latest and remembers_slip(attempt, latest)
+    }
+
+    cue = attempt.cue() else break
+    match move {
+      :press(key, time) => {
+        verdict = attempt.press(key, time)
+        progress.hear(cue, verdict, time_limit)
+        if verdict is :wrong(slip, is_counted) {
+          story.stumbles.push(cue)
+          if is_counted { story.latest_slip = focus_on_slip(cue, slip) }
+        }
+      }
+      :show_me => {
+        attempt.show_answer()
+        progress.miss(cue)
+        story.stumbles.push(cue)
+      }
+    }
+  }
+
+  if attempt.is_finished() { _ = progress.finish(attempt) }
+  story
+}
+
+spec fn remembers_miss(attempt: Attempt, cue: Cue) -> Bool {
+  (attempt.cue() == cue and attempt.current.is_missed()) or any index, outcome in attempt.played {
+    outcome.is_missed() and attempt.phrase.cue(index) == cue
+  }
+}
+
+spec fn remembers_slip(attempt: Attempt, slip: Focus) -> Bool {
+  (not attempt.is_finished() and attempt.current.trap() == slip.trap)
+    or any outcome in attempt.played { outcome.trap() == slip.trap }
+}
