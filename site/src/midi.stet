@@ -21,6 +21,13 @@ pub fn toggle() { @is_listening = not @is_listening }
 // The low four bits of the first byte are the channel. Many pianos report a released key as a
 // note that's struck with no force.
 fn decode(bytes: [u8]) -> Message {
+  // In the MIDI standard, 144 to 159 start a note, and 176 to 191 move a control.
+  claim result == match bytes {
+    [144..=159, key, 1..=255] => Message.key_down(key)
+    [176..=191, 64, depth] => Message.pedal(is_down: depth > 63)
+    else => Message.other
+  }
+
   [status, number, amount] = bytes else return :other
   kind = status & 0xf0
   if kind == note_on and amount > 0 { return :key_down(number) }
