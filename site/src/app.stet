@@ -2,6 +2,7 @@ import site
 import widgets/dialog
 import widgets/toasts
 import widgets/tooltips
+import ./midi_port { BrowserMidi, Midi }
 import ./session
 import ./typing
 import ./views/coach { Coach }
@@ -14,6 +15,8 @@ import ./views/toolbar { Toolbar }
 import ./views/trap_cards { TrapCards }
 
 const config = site.Config { base: "./", permissions: [:feature(:midi)] }
+
+with Midi = BrowserMidi {}
 
 view Page() {
   <main on.keydown={typing.hear(event)}>

@@ -1,6 +1,6 @@
 // Listens to a digital piano, if the reader has one plugged in.
-import browser
 import widgets/toasts
+import ./midi_port { Midi }
 import ./session
 
 type Message = key_down(Int) | pedal(is_down: Bool) | other
@@ -12,9 +12,6 @@ const sustain_pedal = 64
 pub var is_listening = false
 
 var is_pedal_down = false
-
-// The inputs that already have a listener.
-var input_ids = Set<Text>()
 
 pub fn toggle() { @is_listening = not @is_listening }
 
@@ -52,31 +49,26 @@ fn receive(message: Message) {
   }
 }
 
-// The listeners last for as long as this task does.
 task listen {
   run while @is_listening
 
-  if not window.supports("MIDIAccess") { return give_up("This browser can't use a MIDI piano.") }
-  access = await window.navigator.request_midi_access() catch _ {
-    return give_up("The browser didn't allow the page to use a MIDI piano.")
-  }
-
-  @input_ids = Set()
-  if access.inputs.size == 0 {
-    toasts.show("Plug in a MIDI piano, and the page will hear it.")
+  match await Midi.connect() {
+    :connected(true) => {}
+    :connected(false) => toasts.show("Plug in a MIDI piano, and the page will hear it.")
+    :unsupported => return give_up("This browser can't use a MIDI piano.")
+    else => return give_up("The browser didn't allow the page to use a MIDI piano.")
   }
 
   loop {
-    for input in access.inputs.values() { attach(input) }
-    _ = await access.next_statechange()
+    match await Midi.next_event() {
+      :plugged_in => toasts.show(
+        "Your piano is connected. After a phrase, its pedal brings the next.",
+        kind: :success,
+      )
+      :sent(bytes) => receive(decode(bytes))
+      else => return give_up("The page has stopped hearing your piano.")
+    }
   }
-}
-
-fn attach(input: MIDIInput) {
-  if @input_ids.has(input.id) { return }
-  @input_ids.add(input.id)
-  input.on_midimessage(event => receive(decode(event.data?.list() else [])))
-  toasts.show("Your piano is connected. After a phrase, its pedal brings the next.", kind: :success)
 }
 
 fn give_up(why: Str) {

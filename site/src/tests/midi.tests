@@ -1,0 +1,82 @@
+import test_tabs { BrowserTab, css, open_tab, wait }
+import ../midi_port { Midi }
+import ./player { f_sharp_as_accidental, open_at, play_phrase, text_of }
+import ./reader { read_score }
+
+with test_tabs, Midi = FakePiano {}
+
+shared type FakePiano {
+  connection: Midi.connect = :connected(has_piano: true),
+  unsent: List<List<u8>> = [],
+}
+
+FakePiano is Midi {
+  fn connect(self) -> Midi.connect { @connection }
+
+  // A fake that times out at once is asked again later.
+  fn next_event(edit self) -> Midi.next_event {
+    if @unsent.is_empty() { :timed_out } else { :sent(@unsent.remove(0)) }
+  }
+}
+
+fn send(bytes: [u8]) {
+  Midi.unsent.push(bytes)
+  wait(500ms)
+}
+
+test "a phrase that's played on a MIDI piano is marked right" {
+  tab = open_at(9, trouble: f_sharp_as_accidental)
+  tab.click("Use a MIDI piano")
+  notes = read_score(tab)
+  for note in notes {
+    send([0x90, u8(note.key()), 80])
+    send([0x90, u8(note.key()), 0])
+  }
+
+  expect tab.texts(css(".note.clean .name")) == notes.map(note => note.name())
+}
+
+test "a wrong MIDI key is named in its own octave, even beyond the drawn piano" {
+  tab = open_tab("/")
+  tab.click("Use a MIDI piano")
+  for (key, name) in [(38, "D2"), (0, "C-1"), (127, "G9")] {
+    send([0x9f, u8(key), 1])
+    expect text_of(tab, ".advice p").starts_with("You played {name}.")
+  }
+}
+
+test "the pedal brings the next phrase only as it goes down after the last note" {
+  tab = open_tab("/")
+  tab.click("Use a MIDI piano")
+  notes = read_score(tab)
+  send([0xb0, 64, 100])
+  expect read_score(tab) == notes
+  play_phrase(tab)
+  send([0xb0, 64, 127])
+  send([0xb0, 64, 0])
+  send([0xb0, 64, 63])
+  expect read_score(tab) == notes
+  send([0xb0, 64, 64])
+  expect text_of(tab, ".setting") == "Bass clef, C major"
+}
+
+test "the piano isn't heard once it's switched off" {
+  tab = open_tab("/")
+  tab.click("Use a MIDI piano")
+  send([0x90, 38, 80])
+  tab.click("Use a MIDI piano")
+  send([0x90, 40, 80])
+  expect tab.name_of(css(".key.wrong")) == "D2"
+}
+
+test "a browser that won't connect says why, and the button goes off" {
+  (connection, why) = each(
+    (Midi.connect.unsupported, "This browser can't use a MIDI piano."),
+    (Midi.connect.refused, "The browser didn't allow the page to use a MIDI piano."),
+  )
+  Midi.connection = connection
+  tab = open_tab("/")
+  tab.click("Use a MIDI piano")
+  expect tab.is_visible(why)
+  expect tab.attribute("Use a MIDI piano", "aria-pressed") == "false"
+}
