@@ -8,11 +8,7 @@ pub fn all_places() -> List<Place> {
   claim every place: Place { result.has(place) }
 
   var places = List<Place>()
-  for place in -14..=14 {
-    invariant every below: Place { below >= place or places.has(below) }
-
-    places.push(place)
-  }
+  for place in -14..=14 { places.push(place) }
 
   places
 }
