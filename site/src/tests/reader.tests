@@ -48,7 +48,7 @@ pub fn step_at(y: Int, is_treble: Bool) -> Int {
 }
 
 // The shift that the key signature gives each letter.
-fn read_signature(tab: BrowserTab) -> List<Int> {
+pub fn read_signature(tab: BrowserTab) -> List<Int> {
   var shifts = List.filled(7, 0)
   is_treble = is_treble_clef(tab, ".score .first-clef .clef")
   for nth in 1..=tab.count(css(".score .signature .sign")) {
