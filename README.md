@@ -42,36 +42,64 @@ Where the brief is silent:
 
 ## What's proved
 
-The claims are in site/src/rules, which has no state or views.
+The claims are in site/src/rules, which has no state or views, apart from one in site/src/midi.stet.
 
-- An accidental decides each later note on its line or space in its bar, until another replaces it.
-  Every other note follows the key signature. Which signs a key signature has, and which key a
-  spelled note is, are only tested.
-- A key is marked right exactly when it's the note's key, and a typed name finds that key exactly
-  when it's a spelling of it. Every note that can be written is within the piano's compass.
-- Playing a key never widens a range. Finishing a phrase doesn't either, if an edge note is being
-  missed, and a wrong key is remembered until three more readings of that note. The lowest and
-  highest notes are always edges. That quick reading does widen it is only tested.
-- Each note opens beside one that opened earlier, and a phrase has only notes from the ranges that
-  it was composed for.
-- The note that you're said to have played is the key that you did play, and a trap is only blamed
-  for a note on a line or space that it could lead to. The other clef's note, a note up to two steps
-  away and the note without its sharp or flat are always put down to a trap. Telling a key
-  signature slip from an accidental one is only tested.
-- A counted slip goes to the front of the queue. The phrase that's written for it has that note,
-  and for a key signature or an accidental, has it where forgetting the sign gives a wrong key.
+- **Notes and keys.** Each spelled note is the key that you'd reach by walking from middle C. Each
+  clef has its G or F on the right line, and each key signature has the signs that the circle of
+  fifths gives it. Every note that can be written is within the piano's compass. The names that are
+  printed for them are only tested.
+- **Accidentals.** One decides each later note on its line or space in its bar, until another
+  replaces it. Every other note follows the key signature.
+- **Marking.** A key is marked right exactly when it's the note's key. Any other is a miss, except
+  the previous note's within a quarter of a second. A typed name finds the note's key exactly when
+  it's a spelling of it, and otherwise the other clef's key or the nearest of that name.
+- **Explaining.** The note that you're said to have played is the key that you did play, and a trap
+  is only blamed for a note on a line or space that it could lead to. The other clef's note, a note
+  up to two steps away and the note without its sharp or flat are always put down to a trap.
+- **Signature or accidental.** Doing without an accidental is blamed on that accidental. The
+  signature is only blamed for the plain white key of a note that's under no accidental, and always
+  is, unless an earlier natural could have suggested that key. No accidental is blamed unless the
+  phrase has one on that letter. Other ties between traps are only tested, as is the other clef's
+  letter in another octave.
+- **Readings.** A wrong key or "Show me" adds a miss to its note, and a right first try adds a quick
+  or a slow reading. The key that corrects a miss adds none. No other note's readings change, and
+  finishing a phrase changes none, so a miss is remembered until three more readings of its note.
+- **Widening.** Playing a key never widens a range. Finishing a phrase widens it by one stage
+  exactly when the rule above says so, until every note is open. One wrong key or "Show me" on an
+  edge note holds it, however the rest of the phrase goes. The lowest and highest notes are always
+  edges, and each note opens beside one that opened earlier. Which notes each stage opens is only
+  tested.
+- **The queue.** A counted slip goes to the front, and the latest is still there when the phrase
+  ends. Only the trap that was practiced is eased, and only if you got past it. It then goes to the
+  back, and is let go the second time.
+- **The next phrase,** whether it's planned or asked for, has only open notes in the chosen clefs.
+  It's for the trap that you asked for, or else for the first in the queue whose note is among
+  those. It has that note, and for a key signature or an accidental, has it where forgetting the
+  sign gives a wrong key.
+- **MIDI** notes and the pedal are decoded as the standard says.
+
+The proofs stop at the page. rules/whole_phrase.stet joins them up for any run of keys and "Show
+me", but that session.stet makes the same calls, with the right key and time, is only tested. A
+claim also says nothing of a call that panics or never ends. Explaining a wrong key is proved to
+return, but writing a phrase is only tested to, for every trap at every pair of stages.
+
+## What's checked as it runs
+
+The composer's drafts are random. It checks the best on every call, and if that doesn't suit, falls
+back on a plain phrase that's proved to. Saved progress is checked against its types as it's read,
+and the drill starts afresh if it doesn't pass.
 
 ## What's only tested
 
-The rest of composing is tested: changes of clef, neighboring notes, four beats to a bar, and how
-the queue takes turns. Imaginary pupils with one bad habit each check that the drill finds that
-habit and no other.
+The rest of composing is tested: changes of clef, neighboring notes and four beats to a bar.
+Imaginary pupils with one bad habit each check that the drill finds that habit and no other.
 
-So is everything on the screen, along with timing and saving. The page tests have a reader of their
-own, which plays from the shapes and positions in the drawing and shares no code with the rules.
+So is everything on the screen, along with timing, saving and playing in two tabs. The page tests
+have a reader of their own, which plays from the shapes and positions in the drawing and shares no
+code with the rules. They also play a fake MIDI piano.
 
-No test listens to the sound, and of MIDI only the decoding of messages is tested. Both were checked
-once by a script in Chromium, with a pretend piano and not a real one.
+No test listens to the sound, or runs site/src/midi_port.stet, which gets the MIDI messages from the
+browser. Each was checked once by a script in Chromium, with a pretend piano and not a real one.
 
 ## Stet's parts
 
