@@ -16,6 +16,16 @@ test "a typed note is right in either spelling" {
   expect tab.texts(css(".note.clean .name")).last() == "F♯4"
 }
 
+test "a plus makes a sharp on a keyboard where it needs Shift" {
+  tab = open_at(3, trouble: f_sharp_in_signature)
+  _ = play_until(tab, note => note.name() == "F♯4")
+  for key in ["shift", "+"] { tab.key_down(key) }
+  for key in ["+", "shift"] { tab.key_up(key) }
+  tab.press("f")
+  expect text_of(tab, ".verdict") == ""
+  expect tab.texts(css(".note.clean .name")).last() == "F♯4"
+}
+
 test "B sharp will do for C" {
   tab = open_tab("/")
   _ = play_until(tab, note => note.name() == "C5")
