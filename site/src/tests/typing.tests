@@ -1,29 +1,54 @@
-import test_tabs { css, open_tab }
+import test_tabs { BrowserTab, css, open_tab, wait }
 import ./player { f_sharp_in_signature, open_at, play_until, text_of }
+import ./reader { read_score, step_name, white_key }
 
 with test_tabs
+
+// `press` would take "+" for the joint in a chord.
+fn type_key(tab: BrowserTab, key: Str, is_shifted: Bool = false) {
+  if is_shifted { tab.key_down("shift") }
+  tab.key_down(key)
+  tab.key_up(key)
+  if is_shifted { tab.key_up("shift") }
+}
 
 test "a typed note is right in either spelling" {
   tab = open_at(3, trouble: f_sharp_in_signature)
   _ = play_until(tab, note => note.name() == "F♯4")
-
-  // `press` would take "+" for the joint in a chord.
-  for key in each(["#", "f"], ["+", "f"], ["-", "g"]) {
-    tab.key_down(key)
-    tab.key_up(key)
-  }
-
+  for key in each(["#", "f"], ["+", "f"], ["-", "g"]) { type_key(tab, key) }
   expect tab.texts(css(".note.clean .name")).last() == "F♯4"
 }
 
 test "a plus makes a sharp on a keyboard where it needs Shift" {
   tab = open_at(3, trouble: f_sharp_in_signature)
   _ = play_until(tab, note => note.name() == "F♯4")
-  for key in ["shift", "+"] { tab.key_down(key) }
-  for key in ["+", "shift"] { tab.key_up(key) }
+  type_key(tab, "+", is_shifted: true)
   tab.press("f")
   expect text_of(tab, ".verdict") == ""
   expect tab.texts(css(".note.clean .name")).last() == "F♯4"
+}
+
+// Which signs need Shift depends on the keyboard, and it may still be down for the letter.
+test "a phrase that's typed correctly is clean, with any sign and with or without Shift" {
+  set_time_limit(120s)
+  tab = open_at(9)
+  is_shifted = each(false, true)
+  for (sign, semitones) in [("+", 1), ("#", 1), ("=", 1), ("-", -1)] {
+    tab.click("Practice key signatures")
+    notes = read_score(tab)
+    for note in notes {
+      wait(1s)
+      steps = [note.step - 1, note.step, note.step + 1]
+      uses_sign = steps.any(step => white_key(step) + semitones == note.key())
+      if uses_sign { type_key(tab, sign, is_shifted: is_shifted) }
+      white = if uses_sign { note.key() - semitones } else { note.key() }
+      step = steps.first_where(it => white_key(it) == white) else panic("no letter fits")
+      letter = step_name(step)[..1]
+      type_key(tab, if is_shifted { letter } else { letter.lower_ascii() }, is_shifted: is_shifted)
+    }
+
+    expect tab.texts(css(".note.clean .name")) == notes.map(note => note.name())
+  }
 }
 
 test "B sharp will do for C" {
