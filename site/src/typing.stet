@@ -26,7 +26,9 @@ var listener = Listener()
 
 pub fn hear(event: KeyEvent) {
   if event.repeat { return }
-  shortcut = @listener.press(event, @commands) else return
+
+  // Many keyboards need Shift for a plus, and a capital letter names the same note.
+  shortcut = @listener.press(KeyEvent { ..event, shift: false }, @commands) else return
   match shortcut {
     :note(letter) => play_named(letter)
     :alter(sign) => session.toggle_typed_sign(sign)
