@@ -49,6 +49,11 @@ test "the white key next door is a miscount, and not an accidental that nobody w
   expect cause("E#4 En4 E4", "F4") == :forgot_accidental
 }
 
+test "a black key on the next line or space is a miscount, even under an accidental" {
+  expect cause(each("G#4 A4 G4", "G#4"), "F#4", signature: 1) == :miscounted
+  expect cause(each("An4 G4 A4", "An4"), "Bb4", signature: -3) == :miscounted
+}
+
 test "an accidental can be taken too far" {
   expect cause("F#4 G4 | F4", "F#4") == :held_past_barline
   expect cause("Fn4 G4 | F4", "F4", signature: 1) == :held_past_barline
