@@ -2,7 +2,7 @@
 // do and seeing which of them lands on that key.
 import json { Json }
 import ./notation { Cue, in_key, pitch_after }
-import ./pitch { Letter, Pitch, Sign, is_black, letter_at, nearest_key, spell }
+import ./pitch { Letter, Pitch, Sign, letter_at, nearest_key, spell }
 
 // The kinds of mistake that a phrase can be written to practice.
 pub type Trap = clef | line | signature | accidental
@@ -181,14 +181,35 @@ pub proof fn a_signature_is_told_from_an_accidental(cue: Cue, key: Int) {
   }
 }
 
+// Whether this sign gives the plain white key, or the one that the key signature asks for.
+spec fn is_without_accidental(cue: Cue, sign: Sign) -> Bool {
+  sign == :natural or sign == in_key(cue.note.place, cue.signature).sign
+}
+
 // Nobody is blamed for an accidental that isn't on the page.
 pub proof fn no_accidental_is_made_up(cue: Cue, key: Int) {
   require key != cue.key()
 
   spec slip = diagnose(cue, key)
   claim if slip.cause.trap == :accidental and not is_suggested(cue, slip.pitch.sign) {
-    is_marked(cue) and (slip.pitch.sign == :natural or is_black(key))
+    is_marked(cue) and is_without_accidental(cue, slip.pitch.sign)
   }
+}
+
+// A nearby line or space's key is a miscount, unless a sign on the page could explain it.
+pub proof fn a_neighbor_is_a_miscount(cue: Cue, key: Int, away: Int) {
+  require key != cue.key() and 1 <= away.abs() <= 2
+
+  spec place = cue.note.place + away
+  spec is_neighbor = key == cue.pitch_at(place).key()
+    or key == pitch_after(cue.earlier, place, cue.signature).key()
+    or key == Pitch { place }.key()
+  spec fits_a_sign = any sign: Sign {
+    key == Pitch { place: cue.note.place, sign }.key()
+      and (is_without_accidental(cue, sign) or is_suggested(cue, sign))
+  }
+
+  claim if is_neighbor and not fits_a_sign { diagnose(cue, key).cause.trap == :line }
 }
 
 // A typed name has no octave. It means the key of that name that's closest to the written note,
