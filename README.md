@@ -31,8 +31,8 @@ Where the brief is silent:
   seconds unless you choose otherwise, and a phrase's first note gets 2 more. Rhythm isn't marked.
 - **If a key fits two traps,** the misreading closest to the written note is counted. The other
   clef's letter counts in any octave, except when it's also the next line or space along. That's
-  counted as a miscount, and the page mentions both. The white key next door is a miscount too, and
-  not an E♯, B♯, F♭ or C♭, unless the phrase has had that accidental.
+  counted as a miscount, and the page mentions both. An accidental is only blamed for a key that
+  forgetting it, or carrying it too far, would give. So F♯ for G♯ isn't taken for a G♭.
 - **A typed name has no octave.** It means the nearest key of that name, unless it's what the other
   clef would call the note, which counts as a clef mix-up.
 - **A note counts for one slip at most,** though every wrong key is explained. Playing the previous

@@ -38,7 +38,9 @@ fn misread_sign(cue: Cue, key: Int) -> Misreading? {
 
 // Why a reader would give the note this sign, which is the wrong one.
 fn source_of_sign(cue: Cue, sign: Sign) -> Cause? {
-  if cue.is_under_accidental() and is_far_fetched(cue, sign) { return none }
+  claim if result is not none { is_without_accidental(cue, sign) or is_suggested(cue, sign) }
+
+  if cue.is_under_accidental() and not is_left_by_forgetting(cue, sign) { return none }
   if cue.note.accidental is not none { return :overlooked_accidental }
   if cue.is_under_accidental() { return :forgot_accidental }
   if pitch_after(cue.last_bar, cue.note.place, cue.signature).sign == sign {
@@ -49,12 +51,13 @@ fn source_of_sign(cue: Cue, sign: Sign) -> Cause? {
   if sign == :natural { :forgot_signature } else { none }
 }
 
-// E♯, B♯, F♭ and C♭ are the white key next door. Unless the bar has already had that note, someone
-// who plays it has miscounted, since no sign that they could forget would take them there.
-fn is_far_fetched(cue: Cue, sign: Sign) -> Bool {
+// Forgetting an accidental leaves the plain note, the key signature's or an earlier accidental's.
+// It can't turn a sharp into a flat that nobody wrote.
+fn is_left_by_forgetting(cue: Cue, sign: Sign) -> Bool {
   place = cue.note.place
-  (letter_at(place), sign) is (:e | :b, :sharp) | (:f | :c, :flat)
-    and not cue.earlier.any(note => note.place == place and note.accidental == sign)
+  sign == :natural
+    or sign == in_key(place, cue.signature).sign
+    or cue.earlier.any(note => note.place == place and note.accidental == sign)
 }
 
 // The position in the bar of an earlier note with this accidental, whole octaves away from the
@@ -66,16 +69,21 @@ pub fn marked_in_other_octave(cue: Cue, sign: Sign) -> Size? {
   })
 }
 
-// The space or the line next door, or the next line or space along.
+// The space or the line next door, or the next line or space along. It may be read with the note's
+// own accidental, without it, or with no sign at all.
 fn misread_line(cue: Cue, key: Int) -> Misreading? {
+  claim (result is not none) == fits_a_neighbor(cue, key)
+  claim if result is some(found) {
+    found.cause == :miscounted
+      and found.pitch.key() == key
+      and 1 <= (found.pitch.place - cue.note.place).abs() <= 2
+  }
+
   for steps in [1, -1, 2, -2] {
     place = cue.note.place + steps
-    if cue.pitch_at(place).key() == key {
-      return Misreading { cause: :miscounted, pitch: cue.pitch_at(place) }
-    }
-
-    if Pitch { place }.key() == key {
-      return Misreading { cause: :miscounted, pitch: Pitch { place } }
+    in_bar = pitch_after(cue.earlier, place, cue.signature)
+    for pitch in [cue.pitch_at(place), in_bar, Pitch { place }] {
+      if pitch.key() == key { return Misreading { cause: :miscounted, pitch } }
     }
   }
 
@@ -196,20 +204,25 @@ pub proof fn no_accidental_is_made_up(cue: Cue, key: Int) {
   }
 }
 
-// A nearby line or space's key is a miscount, unless a sign on the page could explain it.
-pub proof fn a_neighbor_is_a_miscount(cue: Cue, key: Int, away: Int) {
-  require key != cue.key() and 1 <= away.abs() <= 2
+spec fn fits_a_neighbor(cue: Cue, key: Int) -> Bool {
+  any away in [-2, -1, 1, 2] {
+    place = cue.note.place + away
+    key == cue.pitch_at(place).key()
+      or key == pitch_after(cue.earlier, place, cue.signature).key()
+      or key == Pitch { place }.key()
+  }
+}
 
-  spec place = cue.note.place + away
-  spec is_neighbor = key == cue.pitch_at(place).key()
-    or key == pitch_after(cue.earlier, place, cue.signature).key()
-    or key == Pitch { place }.key()
+// A nearby line or space's key is a miscount, unless a sign on the page could explain it.
+pub proof fn a_neighbor_is_a_miscount(cue: Cue, key: Int) {
+  require key != cue.key() and fits_a_neighbor(cue, key)
+
   spec fits_a_sign = any sign: Sign {
     key == Pitch { place: cue.note.place, sign }.key()
       and (is_without_accidental(cue, sign) or is_suggested(cue, sign))
   }
 
-  claim if is_neighbor and not fits_a_sign { diagnose(cue, key).cause.trap == :line }
+  claim if not fits_a_sign { diagnose(cue, key).cause.trap == :line }
 }
 
 // A typed name has no octave. It means the key of that name that's closest to the written note,

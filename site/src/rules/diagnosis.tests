@@ -37,7 +37,6 @@ test "a white key for a note in the key signature is a forgotten signature" {
 
 test "an accidental can be overlooked or forgotten" {
   expect cause("F#4", "F4") == :overlooked_accidental
-  expect cause("G#4", "Gb4") == :overlooked_accidental
   expect cause("F#4 G4 F4", "F4") == :forgot_accidental
   expect cause("Fn4 G4 F4", "F#4", signature: 1) == :forgot_accidental
 }
@@ -52,6 +51,11 @@ test "the white key next door is a miscount, and not an accidental that nobody w
 test "a black key on the next line or space is a miscount, even under an accidental" {
   expect cause(each("G#4 A4 G4", "G#4"), "F#4", signature: 1) == :miscounted
   expect cause(each("An4 G4 A4", "An4"), "Bb4", signature: -3) == :miscounted
+  expect cause("G#4", "F#4") == :miscounted
+}
+
+test "a black key that fits neither a neighbor nor a forgotten sign isn't blamed on a trap" {
+  expect cause("G#4 A4 G4", "F#4") == :unexplained
 }
 
 test "an accidental can be taken too far" {
