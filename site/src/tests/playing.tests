@@ -51,6 +51,14 @@ test "a double click plays one note" {
   expect tab.count(css(".note.clean")) == 1 and tab.count(css(".key.wrong")) == 0
 }
 
+test "a double click that closes the help doesn't play the key behind it" {
+  tab = open_tab("/")
+  tab.resize(1280, 600)
+  tab.click("How it works")
+  tab.double_click("Back to the piano")
+  expect text_of(tab, ".range-treble .outlook") == "To widen it, read C4, G4 and C5 quickly."
+}
+
 test "a tap is one press" {
   tab = open_blank_tab()
   tab.add_touch_screen()
