@@ -59,6 +59,29 @@ test "a double click that closes the help doesn't play the key behind it" {
   expect text_of(tab, ".range-treble .outlook") == "To widen it, read C4, G4 and C5 quickly."
 }
 
+// Where the second click lands depends on the window, once a dialog has gone or the page has moved.
+test "only the piano plays notes, whichever other button is double-clicked" {
+  set_time_limit(120s)
+  tab = open_tab("/")
+  buttons: List<Text> = each(
+    ["How it works", "Back to the piano"],
+    ["How it works", "Start over", "Erase"],
+    ["Practice key signatures"],
+    ["Practice accidentals"],
+  )
+  for (width, height) in [(390, 700), (768, 500), (1280, 600), (1280, 900)] {
+    tab.resize(width, height)
+    for button in buttons[..buttons.size - 1] {
+      tab.click(button)
+      wait(1s)
+    }
+
+    tab.double_click(buttons[buttons.size - 1])
+    expect tab.count(css(".key.wrong, .key.answer, .note .name")) == 0
+    wait(1s)
+  }
+}
+
 test "a tap is one press" {
   tab = open_blank_tab()
   tab.add_touch_screen()
