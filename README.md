@@ -36,7 +36,8 @@ Where the brief is silent:
 - **A typed name has no octave.** It means the nearest key of that name, unless it's what the other
   clef would call the note, which counts as a clef mix-up.
 - **A note counts for one slip at most,** though every wrong key is explained. Playing the previous
-  note's key again within a quarter of a second is ignored.
+  note's key again within a quarter of a second is ignored, and so is the second half of a double
+  click that began off the piano.
 - **The latest slip is practiced first,** if its clef is among those chosen. Traps then take turns,
   and each is let go after two phrases in which you get past it.
 

@@ -55,8 +55,15 @@ test "a double click that closes the help doesn't play the key behind it" {
   tab = open_tab("/")
   tab.resize(1280, 600)
   tab.click("How it works")
+  tab.hover("Back to the piano")
   tab.double_click("Back to the piano")
   expect text_of(tab, ".range-treble .outlook") == "To widen it, read C4, G4 and C5 quickly."
+
+  // A later click in the same place is meant.
+  wait(600ms)
+  tab.pointer_down()
+  tab.pointer_up()
+  expect tab.count(css(".key.wrong, .note .name")) == 1
 }
 
 // Where the second click lands depends on the window, once a dialog has gone or the page has moved.

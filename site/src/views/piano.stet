@@ -1,5 +1,7 @@
 // The drawn piano. It's in two halves, which a narrow screen stacks.
+import browser
 import widgets/list_keys
+import ../double_click
 import ../preferences
 import ../rules/pitch { highest_key, is_black, lowest_key, middle_c, spell }
 import ../session
@@ -19,7 +21,13 @@ pub view Piano() {
     Window.focus("key-{@tab_stop}")
   }
 
-  <div class="piano" role="group" aria-label="Piano" on.keydown={move_focus(event)}>
+  <div
+    class="piano"
+    role="group"
+    aria-label="Piano"
+    on.mount={double_click.watch_around(element)}
+    on.keydown={move_focus(event)}
+  >
     <p class="fallboard" class.waiting={session.typed_sign != :natural}>
       if session.typed_sign == :natural {
         "Click a key, or type its letter. Type + or − first for a sharp or a flat."
@@ -59,7 +67,9 @@ view Key(number: Int, ...button) {
     class.wrong={@is_wrong}
     class.struck={session.struck == number}
     aria-label={label_of(number)}
-    on.pointerdown={if event.button == 0 { session.press(number) }}
+    on.pointerdown={
+      if event.button == 0 and not double_click.began_off_piano(event) { session.press(number) }
+    }
     on.pointerup={sound.wake()}
     on.mousedown={event.prevent_default()}
     on.click={if event.click_count == 0 { session.press(number) }}
