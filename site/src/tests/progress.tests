@@ -1,4 +1,4 @@
-import test_tabs { css, open_tab, wait }
+import test_tabs { css, open_tab, role, wait }
 import ./player { open_at, play, play_phrase, strike, text_of, widens_within }
 import ./reader { position, read_score, white_key }
 
@@ -81,6 +81,17 @@ test "the pace chart has a bar for each phrase, against the chosen limit" {
   expect tab.attribute(css(".plot li.quick"), "style")?.contains("25%") == true
   tab.click("5.0 s")
   expect tab.count(css(".plot li.quick")) == 2
+}
+
+test "an earlier phrase's time can be read with only a keyboard" {
+  tab = open_tab("/")
+  tab.store(:local, "progress", `{"phrases_played":2,"times_ms":[8200,1700]}`)
+  tab.focus("1.5 s")
+  for time in ["8.2 s", "1.7 s"] {
+    tab.press("tab")
+    wait(1s)
+    expect tab.texts(role(:tooltip)) == [time]
+  }
 }
 
 test "a relaxed pace lets a slower reader move on" {
