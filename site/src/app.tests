@@ -1,5 +1,5 @@
 import test_tabs { css, open_tab }
-import ./tests/player { open_at, strike }
+import ./tests/player { open_at, play_phrase, strike }
 import ./tests/reader { read_score, white_key }
 
 with test_tabs
@@ -20,6 +20,20 @@ test "the page fits each screen, and the piano stays put as the advice changes" 
   expect not tab.overflows_horizontally(css("html"))
   tab.press("n")
   expect tab.bounding_box(css(".piano")) == piano
+}
+
+test "the Tab key stops at everything that has a tooltip" {
+  tab = open_tab("/")
+  play_phrase(tab)
+  tab.focus("Both")
+  var tips_reached = 0
+  for _ in 0..100 {
+    tips_reached += tab.count(css("[data-tip]:focus"))
+    tab.press("tab")
+    if tab.count(css("main :focus")) == 0 or tab.is_focused("Both") { break }
+  }
+
+  expect tips_reached == tab.count(css("[data-tip]"))
 }
 
 test "random use doesn't break the page" {
