@@ -40,6 +40,7 @@ view Bars(times: [Int], limit: Int) {
           class.quick={time <= limit}
           style.height="{min(100, 50 * time / limit)}%"
           data-tip={seconds(time)}
+          tabindex="0"
         >
           <span class="sr-only">{seconds(time)}</span>
         </li>
