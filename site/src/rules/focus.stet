@@ -34,6 +34,12 @@ pub fn focus_on_slip(cue: Cue, slip: Misreading) -> Focus? {
     focus.trap == slip.cause.trap and focus.clef == cue.clef and focus.place == cue.note.place
   }
 
+  // A sign is practiced in the key where it was misread, and a missed accidental is written again.
+  claim if result is some(focus) and focus.trap is some(:signature | :accidental) {
+    focus.signature == cue.signature
+      and (cue.pitch() == in_key(cue.note.place, cue.signature) or focus.sign == cue.pitch().sign)
+  }
+
   trap = try slip.cause.trap
   place = cue.note.place
   signature: Signature = if trap is :clef | :line { 0 } else { cue.signature }

@@ -4,6 +4,7 @@ import ./diagnosis { in_other_clef }
 import ./notation { Cue }
 import ./pitch { Pitch }
 import ./range { last_stage }
+import ./shorthand { key_of, phrase_of }
 
 // Imaginary pupils, each of whom has one habit.
 type Pupil = flawless | treble_minded | blind_to_signatures | forgetful | lost_at_treble_c
@@ -61,6 +62,25 @@ test "a pupil who always misses one edge note never gets more notes in that clef
 test "with one clef chosen, even a clef trap stays in it" {
   expect traps_found(study(:treble_minded, 10, 1, clefs: :bass)) == [:clef]
   expect study(:flawless, 20, 1, clefs: :treble).range(:bass).stage == 0
+}
+
+test "the next phrase asks again for the very key whose sign was forgotten" {
+  (written, signature, right, wrong) = each(
+    ("C5 C5", 2, "C#5", "C5"),
+    ("C#5 C5", -1, "C#5", "C5"),
+    ("Cn5 C5", 2, "C5", "C#5"),
+    ("Gb4 G4", -2, "Gb4", "G4"),
+  )
+  var progress = Progress(), rng = random.new(1)
+  phrase = phrase_of(written, signature: signature)
+  var attempt = Attempt(phrase, Focus { clef: :treble, place: 0 })
+  for index, name in [right, wrong] {
+    progress.hear(phrase.cue(index), attempt.press(key_of(name), 1s), 3s)
+  }
+
+  next = next_attempt(progress, :both, edit rng).phrase
+  expect next.signature == signature
+  expect next.cues().any(cue => cue.note.accidental is none and cue.key() == key_of(right))
 }
 
 test "any trap can be asked for, however far the pupil has got" {
