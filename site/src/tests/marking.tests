@@ -3,7 +3,7 @@ import json
 import test_tabs { BrowserTab, css, open_tab, wait }
 import ../rules/progress { Progress }
 import ../rules/range { Reading }
-import ./player { open_at, play, play_until, text_of }
+import ./player { f_sharp_in_signature, open_at, play, play_phrase, play_until, text_of }
 import ./reader { Seen, read_score, read_signature }
 
 with test_tabs
@@ -71,6 +71,15 @@ test "a miss in one tab holds a range that another was about to widen" {
   if is_missed { two.click("D2") }
   play(one, read_score(one))
   expect text_of(one, ".range-treble small") == "{notes_open} of 17 notes"
+}
+
+test "with one clef chosen, Practice keeps to it, and the other's slip isn't promised next" {
+  tab = open_at(3, trouble: f_sharp_in_signature)
+  tab.click("Bass")
+  tab.click("Practice clef mix-ups")
+  expect read_score(tab).all(note => not note.is_treble)
+  play_phrase(tab)
+  expect text_of(tab, ".advice h3, .next") == "A clean read"
 }
 
 test "every key signature is drawn with its own signs, in both clefs" {
