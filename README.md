@@ -13,6 +13,23 @@ plug in a MIDI piano and press its button at the top. Progress is kept in the br
 no server. The page is written in Stet, whose pages are experimental, and has only been tried in
 Chromium.
 
+## Questions for the owner
+
+The brief doesn't settle these, and the claims allow each. Please decide them before a release.
+
+1. **Should a missed edge note in one clef hold the other's range?** Now it doesn't, so the treble
+   can widen while middle C is being missed in the bass. One range for both would be stricter.
+2. **Should carrying an accidental too far have phrases of its own?** Now it gets those for a
+   forgotten one, and can be let go without having come up again. About one in eight has no note to
+   carry the sign to after the barline, and hardly any has the letter in another octave.
+3. **Is a typed B for treble G a clef mix-up or a miscount?** It fits both, as does any typed letter
+   two steps up in the treble or down in the bass. Now it's a clef mix-up, so a typist who miscounts
+   that way practices clefs. Clicking B4 is a miscount, and mentions both.
+4. **Should typed answers widen the range?** Now they do, though they don't show that the reader
+   knows the octave. And a double sharp or flat can't be typed, if "any spelling" includes those.
+5. **Should a MIDI piano be marked while the help is open?** Now it is, though typing isn't, so
+   playing idly while reading the help counts as misses.
+
 ## The rules that it keeps
 
 From the brief:
@@ -56,12 +73,14 @@ The claims are in site/src/rules, which has no state or views, apart from one in
   it's a spelling of it, and otherwise the other clef's key or the nearest of that name.
 - **Explaining.** The note that you're said to have played is the key that you did play, and a trap
   is only blamed for a note on a line or space that it could lead to. The other clef's note, a note
-  up to two steps away and the note without its sharp or flat are always put down to a trap.
+  up to two steps away and the note without its sharp or flat are always put down to a trap. A note
+  up to two steps away is a miscount, unless a sign on the page could explain the same key.
 - **Signature or accidental.** Doing without an accidental is blamed on that accidental. The
   signature is only blamed for the plain white key of a note that's under no accidental, and always
   is, unless an earlier natural could have suggested that key. No accidental is blamed unless the
-  phrase has one on that letter. Other ties between traps are only tested, as is the other clef's
-  letter in another octave.
+  phrase has one on that letter, and you played the plain note, the signature's or an earlier
+  accidental's. Other ties between traps are only tested, as is the other clef's letter in another
+  octave.
 - **Readings.** A wrong key or "Show me" adds a miss to its note, and a right first try adds a quick
   or a slow reading. The key that corrects a miss adds none. No other note's readings change, and
   finishing a phrase changes none, so a miss is remembered until three more readings of its note.
@@ -76,7 +95,8 @@ The claims are in site/src/rules, which has no state or views, apart from one in
 - **The next phrase,** whether it's planned or asked for, has only open notes in the chosen clefs.
   It's for the trap that you asked for, or else for the first in the queue whose note is among
   those. It has that note, and for a key signature or an accidental, has it where forgetting the
-  sign gives a wrong key.
+  sign gives a wrong key. Such a slip is remembered with its signature and the accidental that was
+  missed, but that the phrase has those very signs is only tested.
 - **MIDI** notes and the pedal are decoded as the standard says.
 
 The proofs stop at the page. rules/whole_phrase.stet joins them up for any run of keys and "Show
@@ -97,10 +117,11 @@ Imaginary pupils with one bad habit each check that the drill finds that habit a
 
 So is everything on the screen, along with timing, saving and playing in two tabs. The page tests
 have a reader of their own, which plays from the shapes and positions in the drawing and shares no
-code with the rules. They also play a fake MIDI piano.
+code with the rules. They also play a fake MIDI piano, type with and without Shift, double-click
+the buttons that uncover the piano, and tab to every tooltip.
 
 No test listens to the sound, or runs site/src/midi_port.stet, which gets the MIDI messages from the
-browser. Each was checked once by a script in Chromium, with a pretend piano and not a real one.
+browser. Each has been checked by hand in Chromium, with a pretend piano and not a real one.
 
 ## Stet's parts
 
