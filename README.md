@@ -13,23 +13,6 @@ plug in a MIDI piano and press its button at the top. Progress is kept in the br
 no server. The page is written in Stet, whose pages are experimental, and has only been tried in
 Chromium.
 
-## Questions for the owner
-
-The brief doesn't settle these, and the claims allow each. Please decide them before a release.
-
-1. **Should a missed edge note in one clef hold the other's range?** Now it doesn't, so the treble
-   can widen while middle C is being missed in the bass. One range for both would be stricter.
-2. **Should carrying an accidental too far have phrases of its own?** Now it gets those for a
-   forgotten one, and can be let go without having come up again. About one in eight has no note to
-   carry the sign to after the barline, and hardly any has the letter in another octave.
-3. **Is a typed B for treble G a clef mix-up or a miscount?** It fits both, as does any typed letter
-   two steps up in the treble or down in the bass. Now it's a clef mix-up, so a typist who miscounts
-   that way practices clefs. Clicking B4 is a miscount, and mentions both.
-4. **Should typed answers widen the range?** Now they do, though they don't show that the reader
-   knows the octave. And a double sharp or flat can't be typed, if "any spelling" includes those.
-5. **Should a MIDI piano be marked while the help is open?** Now it is, though typing isn't, so
-   playing idly while reading the help counts as misses.
-
 ## The rules that it keeps
 
 From the brief:
@@ -40,8 +23,9 @@ From the brief:
 
 Where the brief is silent:
 
-- **Each clef has its own range,** so trouble in the bass doesn't hold the treble back. An edge note
-  is an open note with a closed one beside it, which includes those beside the gaps between landmarks.
+- **Each clef has its own range,** so a missed edge note in one doesn't hold the other's. An edge
+  note is an open note with a closed one beside it, which includes those beside the gaps between
+  landmarks.
 - **A note is being missed** if one of its last three readings was a wrong key or "Show me".
 - **A range widens** by a note or two at the end of a phrase that used it and missed none of its
   edges, if each edge note's last three readings have no miss and two are quick. Quick is within 3
@@ -51,12 +35,25 @@ Where the brief is silent:
   counted as a miscount, and the page mentions both. An accidental is only blamed for a key that
   forgetting it, or carrying it too far, would give. So F♯ for G♯ isn't taken for a G♭.
 - **A typed name has no octave.** It means the nearest key of that name, unless it's what the other
-  clef would call the note, which counts as a clef mix-up.
+  clef would call the note, which counts as a clef mix-up. If that name also fits the next line or
+  space along, the page mentions the miscount too.
+- **Typing has two limits.** Typed answers widen the range, though they don't show that you know the
+  octave. And double sharps and flats, which the page never writes, can't be typed.
 - **A note counts for one slip at most,** though every wrong key is explained. Playing the previous
   note's key again within a quarter of a second is ignored, and so is the second half of a double
   click that began off the piano.
 - **The latest slip is practiced first,** if its clef is among those chosen. Traps then take turns,
   and each is let go after two phrases in which you get past it.
+- **Accidentals are one trap,** with one card and one count, and the latest accidental slip replaces
+  the earlier one.
+- **A sign that you carried too far is set again,** with its clef and key signature, and a heading
+  and a tip of its own. For another octave, the note that had the sign has it again, and the missed
+  note comes later in that bar. For the barline, the sign is in force on the missed note's line or
+  space as the first bar ends, and the second has that note. Either way it's under no accidental.
+- **Only a phrase that sets that slip counts** towards its two. "Practice accidentals" sets it too,
+  while it's waiting, its clef is among those chosen and its notes are open.
+- **Nothing is marked while the help is open,** or its "Start over?" question, nor is it marked
+  afterwards. A MIDI key still sounds, and the pedal doesn't bring the next phrase.
 
 ## What's proved
 
