@@ -1,6 +1,10 @@
 // Lets a test write music as text, such as "F#4 G4 Fn4". An "n" is a written natural.
+import json
+import ./attempt { Attempt }
+import ./focus { Focus }
 import ./notation { Bar, Clef, Note, Phrase, Signature }
 import ./pitch { Letter, Pitch, Place, Sign }
+import ./progress { Progress }
 import ./range { Range, Stage }
 
 pub fn place_of(name: Str) -> Place {
@@ -42,4 +46,21 @@ pub fn range_at(clef: Clef, stage: Stage) -> Range {
   }
 
   range
+}
+
+// Someone who has reached this stage in both clefs.
+pub fn progress_at(stage: Stage) -> Progress {
+  ranges = `{"treble":{"clef":"treble","stage":STAGE},"bass":{"clef":"bass","stage":STAGE}}`
+  json.decode<Progress>(ranges.replace("STAGE", "{stage}"))
+}
+
+// Plays the whole phrase correctly, except that `wrong` is tried first for its last note.
+pub fn slip_at_end(edit progress: Progress, phrase: Phrase, wrong: Int) {
+  var attempt = Attempt(phrase, Focus { clef: phrase.first.clef, place: 0 })
+  for index, cue in phrase.cues() {
+    if index == phrase.size() - 1 { progress.hear(cue, attempt.press(wrong, 1s), 3s) }
+    progress.hear(cue, attempt.press(cue.key(), 1s), 3s)
+  }
+
+  _ = progress.finish(attempt)
 }

@@ -1,0 +1,75 @@
+// What the page does after a sign has been carried too far.
+import json
+import test_tabs { BrowserTab, open_blank_tab }
+import ../rules/notation { Phrase }
+import ../rules/shorthand { key_of, phrase_of, progress_at, slip_at_end }
+import ./player { play_phrase, text_of }
+import ./reader { barline_of, position, read_score }
+
+with test_tabs
+
+// Opens the page for someone with every note open, who has just played `wrong` for the last note.
+fn open_after(phrase: Phrase, wrong: Str) -> BrowserTab {
+  var progress = progress_at(9)
+  slip_at_end(edit progress, phrase, key_of(wrong))
+  tab = open_blank_tab()
+  tab.store(:local, "progress", json.encode(progress))
+  tab.visit("/")
+  tab
+}
+
+// Whether the first bar has `marked` with a sign beside it, and then `plain` with none.
+fn first_bar_has(tab: BrowserTab, marked: Str, plain: Str) -> Bool {
+  barline = barline_of(tab)
+  var is_past_sign = false
+  for index, note in read_score(tab) {
+    if position(tab, ".score .note:nth-child({index + 1}) .head").0 > barline { break }
+    if is_past_sign and not note.is_marked and note.name() == plain { return true }
+    if note.is_marked and note.name() == marked { is_past_sign = true }
+  }
+
+  false
+}
+
+test "a sharp that was carried to another octave is set in two phrases, and then let go" {
+  tab = open_after(phrase_of("F#4 A4 F5"), "F#5")
+  for to_go in ["2 clean phrases to go", "1 clean phrase to go"] {
+    expect text_of(tab, ".setting, .traps footer span") == "Treble clef, C major | {to_go}"
+    expect first_bar_has(tab, "F♯4", "F5")
+    play_phrase(tab)
+    tab.click("Next phrase")
+  }
+
+  expect text_of(tab, ".reason, .traps footer span") == ""
+  expect text_of(tab, ".traps strong") == "0 slips | 0 slips | 0 slips | 1 slip"
+}
+
+test "a natural that was carried to another octave is set in its own clef and key" {
+  tab = open_after(phrase_of("Bn3 F3 B2", clef: :bass, signature: -1), "B2")
+  expect text_of(tab, ".setting") == "Bass clef, F major"
+  expect first_bar_has(tab, "B3", "B♭2")
+}
+
+test "Practice sets a carried sign that's waiting, and the other clef's phrases don't count" {
+  tab = open_after(phrase_of("F#4 A4 F5"), "F#5")
+  tab.click("Practice accidentals")
+  expect text_of(tab, ".setting") == "Treble clef, C major" and first_bar_has(tab, "F♯4", "F5")
+  tab.click("Bass")
+  for _ in 0..2 {
+    tab.click("Practice accidentals")
+    expect text_of(tab, ".setting").starts_with("Bass clef")
+    play_phrase(tab)
+    expect text_of(tab, ".advice h3") == "A clean read"
+  }
+
+  tab.click("Both")
+  expect text_of(tab, ".traps footer span") == "2 clean phrases to go"
+  expect first_bar_has(tab, "F♯4", "F5")
+}
+
+test "a sharp that was forgotten or overlooked still has to be held" {
+  tab = open_after(phrase_of(each("F#4 G4 F4", "F#4")), "F4")
+  expect first_bar_has(tab, "F♯4", "F♯4")
+  expect text_of(tab, ".lesson h2, .advice h3")
+    == "Hold it until the barline | A sign lasts for its bar"
+}
