@@ -1,7 +1,7 @@
 // What a phrase is written to practice.
 import json { Json }
-import ./diagnosis { Misreading, Trap, diagnose }
-import ./notation { Clef, Cue, Phrase, Signature, in_key }
+import ./diagnosis { Misreading, Trap, diagnose, marked_in_other_octave }
+import ./notation { Clef, Cue, Phrase, Signature, in_key, last_marked }
 import ./pitch { Pitch, Place, Sign }
 
 // A note, and the trap to set on it. With no trap, the phrase just practices the note. `sign` is
@@ -83,4 +83,28 @@ pub fn Focus.is_set_in(self, phrase: Phrase) -> Bool {
   }
 
   false
+}
+
+// After a sign has been carried too far, a note only tests for that if the same wrong key would be
+// the very same slip there.
+pub proof fn a_carried_sign_can_be_carried_again(cue: Cue, key: u8, again: Cue) {
+  require key != cue.key()
+  require diagnose(cue, key).cause is :held_past_barline | :borrowed_from_octave
+  require focus_on_slip(cue, diagnose(cue, key)) is some(focus) and focus.is_tested_by(again)
+
+  spec slip = diagnose(cue, key)
+  claim again.clef == cue.clef and again.signature == cue.signature
+  claim again.note.place == cue.note.place and not again.is_under_accidental()
+  claim key != again.key() and diagnose(again, key) == slip
+
+  // The sign comes from where it did before.
+  spec sign = slip.pitch.sign
+  claim if slip.cause == :held_past_barline {
+    last_marked(again.last_bar, cue.note.place) is some(at)
+      and again.last_bar[at].accidental == sign
+  } else {
+    marked_in_other_octave(cue, sign) is some(at) and any note in again.earlier {
+      note.place == cue.earlier[at].place and note.accidental == sign
+    }
+  }
 }
