@@ -84,3 +84,43 @@ test "any carried sign is let go after just two phrases in which it could be car
 
   expect phrases_left(progress) is none
 }
+
+test "the latest accidental slip replaces the earlier one, whose phrase no longer counts" {
+  slips = [("F#4 F5", "F#5"), ("F#4 | F4", "F#4"), ("G#4 G4", "G4")]
+  (earlier, latest) = each((0, 2), (1, 2), (2, 0), (2, 1), (1, 0))
+  var progress = progress_at(9), rng = random.new(1)
+  slip_at_end(edit progress, phrase_of(slips[earlier].0), key_of(slips[earlier].1))
+
+  // This is left on the stand in one tab, while the second slip is made in another.
+  stale = next_attempt(progress, :both, edit rng)
+  slip_at_end(edit progress, phrase_of(slips[latest].0), key_of(slips[latest].1))
+  play_cleanly(edit progress, stale)
+  expect progress.troubles.size == 1 and progress.troubles[0].focus != stale.focus
+  expect phrases_left(progress) == 2 and progress.slips_in(:accidental) == 2
+}
+
+test "a follow-up doesn't count if the carried sign's note had to be shown" {
+  var progress = progress_at(9), rng = random.new(1)
+  slip_at_end(edit progress, phrase_of(each("F#4 F5", "F#5 | F5")), key_of("F#5"))
+  var attempt = next_attempt(progress, :both, edit rng)
+  for cue in attempt.phrase.cues() {
+    if cue.key() == key_of("F5") { attempt.show_answer() }
+    _ = attempt.press(cue.key(), 1s)
+  }
+
+  _ = progress.finish(attempt)
+  expect phrases_left(progress) == 2
+}
+
+// Starting over in another tab closes notes that are still on the stand in this one.
+test "a carried sign waits while the note that it came from is closed" {
+  var progress = progress_at(0), rng = random.new(1)
+  slip_at_end(edit progress, phrase_of("G#5 G4"), key_of("G#4"))
+  planned = next_attempt(progress, :treble, edit rng)
+  for attempt in [planned, requested_attempt(:accidental, progress, :treble, edit rng)] {
+    expect attempt.phrase.cues().all(cue => cue.note.place != place_of("G5"))
+    play_cleanly(edit progress, attempt)
+  }
+
+  expect phrases_left(progress) == 2
+}

@@ -11,7 +11,8 @@ const drafts = 24
 
 // `first` and `second` are the ranges for the two bars, which may be in different clefs.
 pub fn compose(focus: Focus, first: Range, second: Range, edit rng: Rng) -> Phrase {
-  require first.clef == focus.clef and first.has(focus.place)
+  require first.clef == focus.clef and first.has(focus.place) and first.has(focus.marked_place())
+  require focus.carry is none or (second.clef == focus.clef and second.has(focus.place))
   claim focus.is_set_in(result)
   claim result.first.clef == first.clef and result.second.clef == second.clef
   claim every note in result.first.notes { first.has(note.place) }
@@ -47,11 +48,12 @@ fn edges_practiced(bar: Bar, range: Range) -> Int {
 fn plain_phrase(focus: Focus, second: Range) -> Phrase {
   accidental: Sign? = if focus.trap == :accidental { focus.sign } else { none }
   note = Note { place: focus.place, beats: 2 }
-  middle_c = Note { place: 0, beats: 2 }
+  marked = Note { place: focus.marked_place(), accidental, beats: 2 }
+  closing = if focus.carry == :past_barline { note } else { Note { place: 0, beats: 2 } }
   Phrase {
     signature: focus.signature,
-    first: Bar { clef: focus.clef, notes: [Note { ..note, accidental }, note] },
-    second: Bar { clef: second.clef, notes: [middle_c, middle_c] },
+    first: Bar { clef: focus.clef, notes: [marked, note] },
+    second: Bar { clef: second.clef, notes: [closing, closing] },
   }
 }
 
@@ -70,8 +72,12 @@ fn draft(focus: Focus, first: Range, second: Range, edit rng: Rng) -> Phrase {
   edit echoed = closing.notes[rng.below(closing.notes.size)]
   echoed.place = echo
 
-  // Now and then the accidental is written again, so the second bar can't be played by habit.
-  if focus.trap == :accidental and rng.chance(0.25) { echoed.accidental = focus.sign }
+  // Now and then the accidental is written again, so the second bar can't be played by habit. That
+  // would make a carried sign right, so it's only for a forgotten one.
+  if focus.trap == :accidental and focus.carry is none and rng.chance(0.25) {
+    echoed.accidental = focus.sign
+  }
+
   Phrase { signature: focus.signature, first: opening, second: closing }
 }
 
@@ -80,7 +86,7 @@ fn set_trap(edit notes: List<Note>, focus: Focus, range: Range, edit rng: Rng) {
     some(:accidental) => {
       // Another note comes in between, which leaves time to forget.
       marked = rng.below(notes.size - 2)
-      notes[marked].place = focus.place
+      notes[marked].place = focus.marked_place()
       notes[marked].accidental = focus.sign
       notes[rng.between(marked + 2, notes.size - 1)].place = focus.place
     }

@@ -1,4 +1,5 @@
 import random
+import ./diagnosis { Carry }
 import ./notation { Clef }
 import ./range { Stage }
 import ./shorthand { place_of, range_at }
@@ -40,6 +41,13 @@ test "an accidental trap brings the note back in its bar, and again after the ba
   phrase = composed(Focus { trap: :accidental, clef: :treble, place, sign: :sharp }, seed)
   expect phrase.cues().any(cue => cue.note.accidental is none and cue.pitch().full_name() == "F♯4")
   expect phrase.second.notes.any(note => note.place == place)
+}
+
+test "a carried sign doesn't need the last resort either" (seed: Int) {
+  for carry in [Carry.past_barline, :from_octave(place_of("C5")), :from_octave(place_of("C6"))] {
+    focus = Focus { trap: :accidental, clef: :treble, place: place_of("C4"), sign: :sharp, carry }
+    expect composed(focus, seed, stage: 9) != plain_phrase(focus, range_at(:treble, 9))
+  }
 }
 
 test "phrases vary, avoid repeating a key, and mostly end on the home chord" {

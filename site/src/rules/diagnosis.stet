@@ -2,7 +2,7 @@
 // do and seeing which of them lands on that key.
 import json { Json }
 import ./notation { Cue, in_key, pitch_after }
-import ./pitch { Letter, Pitch, Sign, letter_at, nearest_key, spell }
+import ./pitch { Letter, Pitch, Place, Sign, letter_at, nearest_key, spell }
 
 // The kinds of mistake that a phrase can be written to practice.
 pub type Trap = clef | line | signature | accidental
@@ -67,6 +67,20 @@ pub fn marked_in_other_octave(cue: Cue, sign: Sign) -> Size? {
     steps = note.place - cue.note.place
     note.accidental == sign and steps != 0 and steps % 7 == 0
   })
+}
+
+// How an accidental was taken too far. The place is that of the note that had it.
+pub type Carry = past_barline | from_octave(Place)
+
+pub Carry is Json
+
+// How a reader who gave the note this wrong sign would have carried it there, if they did.
+pub fn carry_to(cue: Cue, sign: Sign) -> Carry? {
+  match try source_of_sign(cue, sign) {
+    :held_past_barline => :past_barline
+    :borrowed_from_octave => :from_octave(cue.earlier[try marked_in_other_octave(cue, sign)].place)
+    else => none
+  }
 }
 
 // The space or the line next door, or the next line or space along. It may be read with the note's

@@ -1,11 +1,12 @@
 // What a phrase is written to practice.
 import json { Json }
-import ./diagnosis { Misreading, Trap, diagnose, marked_in_other_octave }
+import ./diagnosis { Carry, Misreading, Trap, carry_to, diagnose, marked_in_other_octave }
 import ./notation { Clef, Cue, Phrase, Signature, in_key, last_marked }
 import ./pitch { Pitch, Place, Sign }
 
 // A note, and the trap to set on it. With no trap, the phrase just practices the note. `sign` is
-// the accidental to write, and `mistaken_for` is the place that the note was miscounted as.
+// the accidental to write, and `mistaken_for` is the place that the note was miscounted as. With
+// a `carry`, the trap is to take that accidental too far, and otherwise it's to forget it.
 pub data Focus {
   trap: Trap? = none,
   clef: Clef,
@@ -13,7 +14,8 @@ pub data Focus {
   signature: Signature = 0,
   sign: Sign = :natural,
   mistaken_for: Place? = none,
-} where can_catch_out(trap, in_key(place, signature).sign, sign)
+  carry: Carry? = none,
+} where can_catch_out(trap, in_key(place, signature).sign, sign) and can_carry(trap, carry, place)
 
 pub Focus is Json
 
@@ -24,6 +26,21 @@ fn can_catch_out(trap: Trap?, in_signature: Sign, accidental: Sign) -> Bool {
     some(:accidental) => accidental != in_signature
     else => true
   }
+}
+
+// Only an accidental can be carried, and only to a note of the same letter.
+fn can_carry(trap: Trap?, carry: Carry?, place: Place) -> Bool {
+  match carry {
+    none => true
+    some(:past_barline) => trap == :accidental
+    some(:from_octave(source)) =>
+      trap == :accidental and source != place and (source - place) % 7 == 0
+  }
+}
+
+// The line or space that the accidental is written on.
+pub fn Focus.marked_place(self) -> Place {
+  if @carry is some(:from_octave(source)) { source } else { @place }
 }
 
 // The focus that sets the same trap again. Clefs and lines are practiced with no key signature, so
@@ -45,7 +62,9 @@ pub fn focus_on_slip(cue: Cue, slip: Misreading) -> Focus? {
   signature: Signature = if trap is :clef | :line { 0 } else { cue.signature }
   usual = in_key(place, signature).sign
   sign = if cue.pitch().sign != usual { cue.pitch().sign } else { slip.pitch.sign }
-  Focus { trap, clef: cue.clef, place, signature, sign, mistaken_for: Place.of(slip.pitch.place) }
+  mistaken_for = Place.of(slip.pitch.place)
+  carry = if trap == :accidental { carry_to(cue, slip.pitch.sign) } else { none }
+  Focus { trap, clef: cue.clef, place, signature, sign, mistaken_for, carry }
 }
 
 // Whichever wrong key is played, it can be explained, and its trap can be set again.
@@ -62,11 +81,15 @@ pub fn Focus.is_tested_by(self, cue: Cue) -> Bool {
     cue.pitch() == in_key(@place, cue.signature) and cue.key() != Pitch { place: @place }.key()
   }
 
-  claim if result and @trap == :accidental {
+  claim if result and @trap == :accidental and @carry is none {
     cue.note.accidental is none and cue.key() != in_key(@place, cue.signature).key()
   }
 
   if cue.clef != @clef or cue.note.place != @place { return false }
+  if @carry is not none {
+    return cue.signature == @signature and carry_to(cue, @sign) == @carry
+  }
+
   match @trap {
     some(:signature) => not cue.is_under_accidental() and cue.pitch().sign != :natural
     some(:accidental) =>

@@ -33,11 +33,9 @@ pub fn next_attempt(progress: Progress, clefs: Clefs, edit rng: Rng) -> Attempt 
   claim is_fair(result, progress, clefs)
   claim result.focus.is_set_in(result.phrase)
 
-  // It's for the most pressing trouble whose note is open, in a clef that's been chosen.
-  spec pressing = progress.troubles.first_where(trouble => {
-    clefs.allow(trouble.focus.clef) and progress.range(trouble.focus.clef).has(trouble.focus.place)
-  })
-
+  // It's for the most pressing trouble that's within reach.
+  spec pressing =
+    progress.troubles.first_where(trouble => is_in_reach(trouble.focus, progress, clefs))
   claim if pressing is some(trouble) { result.focus == trouble.focus }
 
   if next_trouble(progress, clefs) is some(trouble) {
@@ -54,6 +52,17 @@ pub fn requested_attempt(trap: Trap, progress: Progress, clefs: Clefs, edit rng:
   claim is_fair(result, progress, clefs)
   claim result.focus.trap == trap and result.focus.is_set_in(result.phrase)
 
+  // A carried sign that's waiting is set again, since no other phrase would count towards it.
+  claim if progress.trouble_with(trap)?.focus is some(waiting) and waiting.carry is not none {
+    if is_in_reach(waiting, progress, clefs) { result.focus == waiting }
+  }
+
+  if progress.trouble_with(trap)?.focus is some(waiting)
+      and waiting.carry is not none
+      and can_set(waiting, progress, clefs) {
+    return attempt_on(waiting, progress, clefs, edit rng)
+  }
+
   range = progress.range(clef_in_turn(progress, clefs))
   attempt_on(choose_focus(trap, range, edit rng), progress, clefs, edit rng)
 }
@@ -68,12 +77,21 @@ spec fn is_fair(attempt: Attempt, progress: Progress, clefs: Clefs) -> Bool {
     }
 }
 
+// Whether its clef has been chosen, and its note is open, as is any that a sign was carried from.
+spec fn is_in_reach(focus: Focus, progress: Progress, clefs: Clefs) -> Bool {
+  range = progress.range(focus.clef)
+  clefs.allow(focus.clef)
+    and range.has(focus.place)
+    and if focus.carry is some(:from_octave(source)) { range.has(source) } else { true }
+}
+
 pub fn next_trouble(progress: Progress, clefs: Clefs) -> Trouble? {
   progress.troubles.first_where(trouble => can_set(trouble.focus, progress, clefs))
 }
 
 fn can_set(focus: Focus, progress: Progress, clefs: Clefs) -> Bool {
-  clefs.allow(focus.clef) and progress.range(focus.clef).has(focus.place)
+  range = progress.range(focus.clef)
+  clefs.allow(focus.clef) and range.has(focus.place) and range.has(focus.marked_place())
 }
 
 fn clef_in_turn(progress: Progress, clefs: Clefs) -> Clef {

@@ -151,7 +151,8 @@ pub fn Progress.finish(edit self, attempt: Attempt) -> List<Clef> {
   // the back of the queue, or leaves it if this was its last phrase.
   spec queue = old @troubles
   claim if queue.find_where(trouble => trouble.focus.trap == attempt.focus.trap) is some(at)
-      and gets_past_trap(attempt) {
+      and gets_past_trap(attempt)
+      and counts_towards(attempt, queue[at].focus) {
     (eased, others) = (queue[at], queue[..at] + queue[at + 1..])
     if eased.phrases_left > 1 {
       @troubles == others + [Trouble { focus: eased.focus, phrases_left: eased.phrases_left - 1 }]
@@ -195,6 +196,15 @@ spec fn gets_past_trap(attempt: Attempt) -> Bool {
     and every cue in attempt.missed_cues() { not attempt.focus.is_tested_by(cue) }
 }
 
+// Carrying a sign too far and forgetting it are opposite habits. So if either the phrase or the
+// slip is about carrying, the phrase has to set that very slip, and no note that does may be
+// missed.
+spec fn counts_towards(attempt: Attempt, slip: Focus) -> Bool {
+  (slip.carry is none and attempt.focus.carry is none)
+    or (slip.is_set_in(attempt.phrase)
+      and every cue in attempt.missed_cues() { not slip.is_tested_by(cue) })
+}
+
 // Whether the phrase used this range, and missed none of its edges.
 fn speaks_for(attempt: Attempt, range: Range) -> Bool {
   is_used = attempt.phrase.first.clef == range.clef or attempt.phrase.second.clef == range.clef
@@ -208,6 +218,15 @@ fn ease_trouble(edit troubles: List<Trouble>, attempt: Attempt) {
   at = troubles.find_where(trouble => trouble.focus.trap == attempt.focus.trap) else return
   if attempt.played.any(outcome => outcome.trap() == attempt.focus.trap) { return }
   if attempt.missed_cues().any(cue => attempt.focus.is_tested_by(cue)) { return }
+
+  // The phrase may have been written for another of this trap's slips, as when it's in the other
+  // clef.
+  waiting = troubles[at].focus
+  if waiting.carry is not none or attempt.focus.carry is not none {
+    if not waiting.is_set_in(attempt.phrase) { return }
+    if attempt.missed_cues().any(cue => waiting.is_tested_by(cue)) { return }
+  }
+
   eased = troubles.remove(at)
   if eased.phrases_left > 1 {
     troubles.push(Trouble { ..eased, phrases_left: eased.phrases_left - 1 })

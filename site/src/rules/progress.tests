@@ -108,3 +108,14 @@ test "progress survives being saved, and keeps only recent times" {
   expect (progress.phrases_played, progress.times_ms.size) == (30, 24)
   expect json.decode<Progress>(json.encode(progress)) == progress
 }
+
+test "progress that was saved before a focus had a carry loads whole" {
+  saved = `{"treble":{"clef":"treble","stage":9,"readings":[[3,["quick"]],[10,["missed"]]]},`
+    + `"bass":{"clef":"bass","stage":9,"readings":[[-4,["missed"]]]},`
+    + `"slips":[["line",1],["accidental",1]],"troubles":[`
+    + `{"focus":{"trap":"accidental","clef":"treble","place":10,"signature":0,"sign":"sharp",`
+    + `"mistaken_for":10},"phrases_left":2},`
+    + `{"focus":{"trap":"line","clef":"bass","place":-4,"signature":0,"sign":"natural",`
+    + `"mistaken_for":-3},"phrases_left":2}],"phrases_played":2,"times_ms":[1000,1000]}`
+  expect json.encode(json.decode<Progress>(saved)) == saved
+}
