@@ -1,9 +1,9 @@
 // What the page does after a sign has been carried too far.
 import json
-import test_tabs { BrowserTab, open_blank_tab }
+import test_tabs { BrowserTab, css, open_blank_tab }
 import ../rules/notation { Phrase }
 import ../rules/shorthand { key_of, phrase_of, progress_at, slip_at_end }
-import ./player { play_phrase, text_of }
+import ./player { play, play_phrase, text_of }
 import ./reader { barline_of, position, read_score }
 
 with test_tabs
@@ -72,4 +72,39 @@ test "a sharp that was forgotten or overlooked still has to be held" {
   expect first_bar_has(tab, "F♯4", "F♯4")
   expect text_of(tab, ".lesson h2, .advice h3")
     == "Hold it until the barline | A sign lasts for its bar"
+}
+
+test "the heading and the tip say that a sign stays in its octave" {
+  tab = open_after(phrase_of("Bn3 F3 B2", clef: :bass, signature: -1), "B2")
+  expect text_of(tab, ".lesson h2, .advice h3")
+    == "Leave it in its octave | A sign stays in its octave"
+  expect text_of(tab, ".advice p")
+    .starts_with("A natural beside a note is only for that line or space.")
+  expect text_of(tab, ".advice text") == "B3 | B♭2" and tab.count(css(".figure .barline")) == 0
+  expect [1, 2].map(nth => position(tab, ".figure :nth-child({nth} of .head)").1) == [-25, 10]
+}
+
+test "the heading and the tip say that the barline ends a sign" {
+  tab = open_after(phrase_of("Fn4 | F4", signature: 1), "F4")
+  expect text_of(tab, ".lesson h2, .advice h3")
+    == "Let it go at the barline | The barline ends a sign"
+  expect text_of(tab, ".advice p").starts_with("A natural beside a note stops at the barline.")
+  expect text_of(tab, ".advice text") == "F4 | F♯4" and tab.count(css(".figure .barline")) == 1
+}
+
+test "carrying the sign again in a follow-up starts its two phrases afresh" {
+  tab = open_after(phrase_of("F#4 A4 F5"), "F#5")
+  play_phrase(tab)
+  tab.click("Next phrase")
+  notes = read_score(tab)
+  marked = notes.find_where(note => note.is_marked) else panic("no note has a sign")
+  at = marked
+    + (notes[marked..].find_where(note => note.name() == "F5") else panic("no F5 follows"))
+  play(tab, notes[..at])
+  tab.click("F♯5 or G♭5")
+  expect text_of(tab, ".verdict") == "That sign stays in its octave"
+  play(tab, notes[at..])
+  tab.click("Next phrase")
+  expect text_of(tab, ".traps footer span") == "2 clean phrases to go"
+  expect first_bar_has(tab, "F♯4", "F5")
 }

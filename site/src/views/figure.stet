@@ -2,7 +2,7 @@
 import ../rules/notation { Clef, Note, Signature }
 import ./staff { ClefSign, KeySignature, NoteMark, StaffLines, signature_spacing }
 
-pub data Sample { note: Note, label: Text }
+pub data Sample { note: Note, label: Text, starts_bar: Bool = false }
 
 const clef_width = 40
 const note_width = 56
@@ -23,6 +23,9 @@ pub view Figure(clef: Clef, samples: [Sample], signature: Signature = 0) {
     <KeySignature clef={clef} signature={signature} x={clef_width + 3}/>
     for index, sample in samples key index {
       x = start + note_width * index + note_width / 2
+      if sample.starts_bar {
+        <path class="barline" d="M{x - note_width / 2} -20h1v40h-1Z"/>
+      }
       <NoteMark note={sample.note} clef={clef} x={x}/>
       <text x={if samples.size == 1 { width / 2 } else { x }} y="59">
         {sample.label}

@@ -1,8 +1,8 @@
 // Says what the phrase on the stand is for.
-import ../rules/diagnosis { Trap }
+import ../rules/diagnosis { Carry, Trap }
 import ../rules/focus { Focus }
 import ../rules/notation { Clef, Note, Signature, in_key }
-import ../rules/pitch { Place }
+import ../rules/pitch { Pitch, Place }
 import ../rules/range { landmarks }
 import ../session
 import ./figure { Figure, Sample }
@@ -10,19 +10,21 @@ import ./score { describe, tint }
 import ./staff { signature_places }
 import ./wording
 
-table title(trap: Trap?) -> Str {
-  none              => "Out from the landmarks"
-  some(:clef)       => "Mind the clef"
-  some(:line)       => "Count the lines"
-  some(:signature)  => "Remember the key signature"
-  some(:accidental) => "Hold it until the barline"
+table title(trap: Trap?, carry: Carry?) -> Str {
+  none              | _                     => "Out from the landmarks"
+  some(:clef)       | _                     => "Mind the clef"
+  some(:line)       | _                     => "Count the lines"
+  some(:signature)  | _                     => "Remember the key signature"
+  some(:accidental) | none                  => "Hold it until the barline"
+  some(:accidental) | some(:past_barline)   => "Let it go at the barline"
+  some(:accidental) | some(:from_octave(_)) => "Leave it in its octave"
 }
 
 pub view LessonHeading() {
   trap = session.attempt.focus.trap
 
   <header class="lesson {tint(trap)}">
-    <h2>{title(trap)}</h2>
+    <h2>{title(trap, session.attempt.focus.carry)}</h2>
     <p class="setting">{describe(session.attempt.phrase)}</p>
     if session.is_follow_up and trap is some(known) {
       <p class="reason">"Written for your {wording.slip_name(known)}"</p>
@@ -52,6 +54,7 @@ pub view Tip(focus: Focus) {
       </div>
     }
     some(:signature) => <SignatureTip clef={focus.clef} signature={focus.signature}/>
+    some(:accidental) if focus.carry is not none => <CarryTip focus={focus}/>
     some(:accidental) => <AccidentalTip clef={focus.clef}/>
   }
 }
@@ -90,4 +93,35 @@ view AccidentalTip(clef: Clef) {
   <h3>"A sign lasts for its bar"</h3>
   <p>"A sharp, flat or natural holds for its line or space until the next barline."</p>
   <div class="figures"><Figure clef={clef} samples={samples}/></div>
+}
+
+view CarryTip(focus: Focus) {
+  (source, sign) = (focus.marked_place(), focus.sign)
+  starts_bar = focus.carry == :past_barline
+  samples = [
+    Sample {
+      note: Note { place: source, accidental: sign },
+      label: Pitch { place: source, sign }.full_name(),
+    },
+    Sample {
+      note: Note { place: focus.place },
+      label: in_key(focus.place, focus.signature).full_name(),
+      starts_bar,
+    },
+  ]
+
+  if starts_bar {
+    <h3>"The barline ends a sign"</h3>
+    <p>
+      "A {sign.name} beside a note stops at the barline. The next bar goes back to the key signature."
+    </p>
+  } else {
+    <h3>"A sign stays in its octave"</h3>
+    <p>
+      "A {sign.name} beside a note is only for that line or space. Other octaves follow the key signature."
+    </p>
+  }
+  <div class="figures">
+    <Figure clef={focus.clef} signature={focus.signature} samples={samples}/>
+  </div>
 }
