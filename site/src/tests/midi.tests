@@ -80,3 +80,29 @@ test "a browser that won't connect says why, and the button goes off" {
   expect tab.is_visible(why)
   expect tab.attribute("Use a MIDI piano", "aria-pressed") == "false"
 }
+
+test "keys aren't marked behind the help, and the pedal doesn't bring the next phrase" {
+  tab = open_tab("/")
+  tab.click("Use a MIDI piano")
+  notes = read_score(tab)
+  tab.click("How it works")
+  for key in [62, 65, 71, notes[0].key()] { send([0x90, u8(key), 80]) }
+  tab.click("Back to the piano")
+  wait(1s)
+  expect tab.stored(:local, "progress") is none
+  expect read_score(tab) == notes and tab.count(css(".key.wrong, .note .name")) == 0
+
+  send([0x90, u8(notes[0].key()), 80])
+  expect text_of(tab, ".note.clean .name") == notes[0].name()
+  for note in notes[1..] { send([0x90, u8(note.key()), 80]) }
+  tab.click("How it works")
+  send([0xb0, 64, 100])
+  tab.click("Back to the piano")
+
+  // The pedal is still down, so pressing it further isn't a new press.
+  send([0xb0, 64, 127])
+  expect read_score(tab) == notes and text_of(tab, ".advice h3") == "A clean read"
+  send([0xb0, 64, 0])
+  send([0xb0, 64, 127])
+  expect text_of(tab, ".setting") == "Bass clef, C major"
+}
