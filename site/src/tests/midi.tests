@@ -1,7 +1,7 @@
 import test_tabs { BrowserTab, css, open_tab, wait }
 import ../midi_port { Midi }
-import ./player { f_sharp_as_accidental, open_at, play_phrase, text_of }
-import ./reader { read_score }
+import ./player { f_sharp_as_accidental, open_at, play, play_phrase, text_of }
+import ./reader { Seen, read_score }
 
 with test_tabs, Midi = FakePiano {}
 
@@ -105,4 +105,43 @@ test "keys aren't marked behind the help, and the pedal doesn't bring the next p
   send([0xb0, 64, 0])
   send([0xb0, 64, 127])
   expect text_of(tab, ".setting") == "Bass clef, C major"
+}
+
+// The music, all that's marked on it or said about it, and what's saved.
+fn state_of(tab: BrowserTab) -> (List<Seen>, Text, Text?) {
+  (read_score(tab), text_of(tab, ".instrument"), tab.stored(:local, "progress"))
+}
+
+test "nothing that's played or typed behind a dialog changes the phrase or the progress" {
+  set_time_limit(120s)
+  tab = open_at(9, trouble: f_sharp_as_accidental)
+  tab.click("Sound")
+  tab.click("Use a MIDI piano")
+  notes = read_score(tab)
+  notes_left = each(3, 1, 0)
+  play(tab, notes[..notes.size - notes_left])
+  tab.press("#")
+  before = state_of(tab)
+  keys = notes.flat_map(note => [note.key() + 2, note.key()])
+
+  // These open the help, put its question on top, and take the question away again.
+  for button in ["How it works", "Start over", "Cancel"] {
+    tab.click(button)
+    for key in keys { Midi.unsent.push([0x90, u8(key), 80]) }
+    for depth in [127, 0] { send([0xb0, 64, u8(depth)]) }
+    for key in ["a", "b", "c", "d", "e", "f", "g", "-", "s", "n"] { tab.press(key) }
+    expect Midi.unsent.is_empty() and tab.stored(:local, "progress") == before.2
+  }
+
+  tab.press("escape")
+  wait(1s)
+  expect tab.count(css("dialog")) == 0 and state_of(tab) == before
+}
+
+test "the piano is marked again once the drill has been started over" {
+  tab = open_at(9, trouble: f_sharp_as_accidental)
+  for button in ["Use a MIDI piano", "How it works", "Start over", "Erase"] { tab.click(button) }
+  first = read_score(tab)[0]
+  send([0x90, u8(first.key()), 80])
+  expect text_of(tab, ".note.clean .name") == first.name()
 }
