@@ -42,7 +42,7 @@ fn receive(message: Message) {
   match message {
     :key_down(key) => session.press(key)
     :pedal(is_down) => {
-      if is_down and not @is_pedal_down and session.attempt.is_finished() { session.next_phrase() }
+      if is_down and not @is_pedal_down { session.press_pedal() }
       @is_pedal_down = is_down
     }
     :other => {}

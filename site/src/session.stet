@@ -37,6 +37,9 @@ pub var struck: Int? = none
 // A sharp or a flat that's been typed, and is waiting for its letter.
 pub var typed_sign = Sign.natural
 
+// The help hides the music, and stays open under its "Start over?" question.
+pub var is_help_open = false
+
 // When the current note became the one to play.
 var note_began = Clock.monotonic()
 
@@ -85,6 +88,10 @@ pub fn start_over() {
   next_phrase()
 }
 
+pub fn open_help() { @is_help_open = true }
+
+pub fn close_help() { @is_help_open = false }
+
 pub fn toggle_typed_sign(sign: Sign) {
   if @attempt.is_finished() { return }
   @typed_sign = if @typed_sign == sign { :natural } else { sign }
@@ -101,6 +108,9 @@ action strike(key: Int) {
 
 pub fn press(key: Int) {
   strike(key)
+
+  // A dialog keeps clicks and typing from the page, but not a MIDI piano.
+  if @is_help_open { return }
   @typed_sign = :natural
   cue = @attempt.cue() else return
   verdict = @attempt.press(key, Clock.monotonic() - @note_began)
@@ -119,6 +129,10 @@ fn move_on() {
   if not @attempt.is_finished() { return }
   finished = @attempt
   @widened = @saved.change(it => it.finish(finished))
+}
+
+pub fn press_pedal() {
+  if @attempt.is_finished() and not @is_help_open { next_phrase() }
 }
 
 pub fn show_answer() {

@@ -7,8 +7,6 @@ import ../session
 import ./help { Help }
 
 pub view Toolbar() {
-  var shows_help = false
-
   chosen = preferences.chosen
 
   <div class="toolbar">
@@ -32,11 +30,11 @@ pub view Toolbar() {
     <Tool label="Use a MIDI piano" aria-pressed={midi.is_listening} on.click={midi.toggle()}>
       <Icon name={icons.keyboard_music}/>
     </Tool>
-    <Tool label="How it works" on.click={@shows_help = true}>
+    <Tool label="How it works" on.click={session.open_help()}>
       <Icon name={icons.circle_question_mark}/>
     </Tool>
   </div>
-  if @shows_help { <Help on.close={@shows_help = false}/> }
+  if session.is_help_open { <Help on.close={session.close_help()}/> }
 }
 
 view Tool(label: Str, children: view(), ...button) {
