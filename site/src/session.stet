@@ -25,6 +25,9 @@ pub var is_follow_up = @next_trap is not none
 // The latest wrong key on the current note.
 pub var mistake: Misreading? = none
 
+// Whether that was typed as a name, and so had no octave.
+pub var was_mistake_typed = false
+
 // The clefs whose ranges widened at the end of this phrase.
 pub var widened: List<Clef> = []
 
@@ -106,7 +109,7 @@ action strike(key: Int) {
   @struck = none
 }
 
-pub fn press(key: Int) {
+pub fn press(key: Int, is_typed: Bool = false) {
   strike(key)
 
   // A dialog keeps clicks and typing from the page, but not a MIDI piano.
@@ -118,7 +121,10 @@ pub fn press(key: Int) {
   @saved.change(it => it.hear(cue, verdict, time_limit))
   match verdict {
     :right(_) => move_on()
-    :wrong(misreading, _) => @mistake = misreading
+    :wrong(misreading, _) => {
+      @mistake = misreading
+      @was_mistake_typed = is_typed
+    }
     :ignored => {}
   }
 }

@@ -254,3 +254,18 @@ pub fn key_for_name(cue: Cue, letter: Letter, sign: Sign) -> Int {
   twin = in_other_clef(cue).key()
   if nearest_key(letter, sign, twin) == twin { twin } else { nearest_key(letter, sign, cue.key()) }
 }
+
+// The next line or space along has the other clef's letter, so a typed name could mean either. This
+// is that note, unless it has a sign that no miscount would give it.
+pub fn neighbor_named_as_other_clef(cue: Cue) -> Pitch? {
+  spec twin = in_other_clef(cue)
+  claim any place in [cue.note.place - 2, cue.note.place + 2] {
+    namesake = Pitch { place, sign: twin.sign }
+    (place - twin.place) % 7 == 0
+      and result == if fits_a_neighbor(cue, namesake.key()) { some(namesake) } else { none }
+  }
+
+  steps = if cue.clef == :treble { 2 } else { -2 }
+  neighbor = Pitch { ..in_other_clef(cue), place: cue.note.place + steps }
+  if misread_line(cue, neighbor.key()) is none { none } else { neighbor }
+}

@@ -83,3 +83,35 @@ test "letters don't play while the help is open" {
   tab.click("Back to the piano")
   expect tab.count(css(".key.wrong")) == 0
 }
+
+test "a typed letter that fits both is a clef mix-up, and the miscount is mentioned" {
+  (trouble, written, letter, twin, way) = each(
+    (`{"trap":"line","clef":"treble","place":4}`, "G4", "b", "B2", "high"),
+    (`{"trap":"line","clef":"bass","place":-4}`, "F3", "d", "D5", "low"),
+  )
+  tab = open_at(9, trouble: trouble)
+  _ = play_until(tab, note => note.name() == written)
+  tab.press(letter)
+  expect text_of(tab, ".traps strong") == "1 slip | 0 slips | 0 slips | 0 slips"
+  expect text_of(tab, ".advice p").ends_with("it's {written}. It could also be one line too {way}.")
+
+  // A clicked key shows its octave, which is too far away for a miscount.
+  tab.click(twin)
+  expect text_of(tab, ".advice p").ends_with("it's {written}.")
+}
+
+test "typed answers widen the range" {
+  tab = open_tab("/")
+  tab.click("Treble")
+  for _ in 0..3 {
+    for note in read_score(tab) {
+      wait(1s)
+      tab.press(note.name()[..1].lower_ascii())
+    }
+
+    if tab.count(css(".widened")) > 0 { break }
+    tab.press("n")
+  }
+
+  expect text_of(tab, ".widened") == "Your treble range now has F4 and A4."
+}

@@ -50,7 +50,7 @@ view Correction(cue: Cue, mistake: Misreading) {
   differs_by_sign = reading.place == cue.note.place
 
   <h3 class="verdict">{wording.headline(mistake.cause)}</h3>
-  <p>{wording.explain(cue, mistake)}</p>
+  <p>{wording.explain(cue, mistake, session.was_mistake_typed)}</p>
   <div class="figures">
     <div class="written">
       <OneNote

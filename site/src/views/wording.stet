@@ -1,5 +1,5 @@
 // What the coach says about a note.
-import ../rules/diagnosis { Cause, Misreading, Trap, fits_other_clef }
+import ../rules/diagnosis { Cause, Misreading, Trap, fits_other_clef, neighbor_named_as_other_clef }
 import ../rules/notation { Clef, Cue }
 import ../rules/pitch { Pitch, Place, letter_at }
 import ../rules/range { landmarks }
@@ -16,8 +16,11 @@ pub table headline(cause: Cause) -> Str {
   :unexplained           => "Not that one"
 }
 
-pub fn explain(cue: Cue, mistake: Misreading) -> Text {
-  "You played {mistake.pitch.full_name()}. {reason(cue, mistake)}"
+pub fn explain(cue: Cue, mistake: Misreading, was_typed: Bool) -> Text {
+  advice = "You played {mistake.pitch.full_name()}. {reason(cue, mistake)}"
+  if not was_typed or mistake.cause != :other_clef { return advice }
+  neighbor = neighbor_named_as_other_clef(cue) else return advice
+  "{advice} It could also be {how_far_off(cue, neighbor)}."
 }
 
 fn reason(cue: Cue, mistake: Misreading) -> Text {
@@ -40,13 +43,17 @@ fn reason(cue: Cue, mistake: Misreading) -> Text {
   }
 }
 
-fn miscount(cue: Cue, wrong: Pitch) -> Text {
+fn how_far_off(cue: Cue, wrong: Pitch) -> Text {
   steps = wrong.place - cue.note.place
   distance = if steps.abs() == 1 { "step" } else { line_or_space(wrong.place) }
   way = if steps > 0 { "high" } else { "low" }
+  "one {distance} too {way}"
+}
+
+fn miscount(cue: Cue, wrong: Pitch) -> Text {
   could_be_clef = fits_other_clef(cue, wrong.key())
   doubt = if could_be_clef { ", or else the {cue.clef.other().name} clef's letter" } else { "" }
-  "That's one {distance} too {way}{doubt}. {directions(cue)}"
+  "That's {how_far_off(cue, wrong)}{doubt}. {directions(cue)}"
 }
 
 // How to find the note from the nearest landmark.

@@ -1,5 +1,6 @@
-import ../rules/diagnosis { diagnose }
-import ../rules/notation { Signature }
+import ../rules/diagnosis { diagnose, in_other_clef }
+import ../rules/notation { Note, Signature }
+import ../rules/pitch { Sign }
 import ../rules/shorthand { key_of, phrase_of }
 
 // Why the coach says that the phrase's last note was played as `played`.
@@ -31,3 +32,29 @@ expect said("Fn4 G4 F4", "F#4", signature: 1)
 expect said("F#4 | F4", "F#4") == "The sharp only held for its own bar, so this is F4."
 expect said("C#4 C5", "C#5") == "A sharp only holds for its own line or space, so this is C5."
 expect said("C#4", "C#5") == "This is C♯4: the landmark middle C, made sharp."
+
+test "the other clef's name could also be the next line or space along, but only if it's typed" (
+  clef: Clef,
+  signature: Signature,
+  place: Place,
+  accidental: Sign?,
+) {
+  cue = Cue { clef, signature, note: Note { place, accidental } }
+  mistake = diagnose(cue, in_other_clef(cue).key())
+  spot = if place % 2 == 0 { "line" } else { "space" }
+  way = if clef == :treble { "high" } else { "low" }
+  clicked = explain(cue, mistake, false)
+  expect not clicked.contains("could also")
+  expect explain(cue, mistake, true) == "{clicked} It could also be one {spot} too {way}."
+}
+
+test "a typed name isn't called a miscount if the neighbor wouldn't have its sign" {
+  cue = phrase_of("F#4 G4 F4").cue(2)
+  expect explain(cue, diagnose(cue, key_of("A#2")), true)
+    == "You played A♯2. This space is A♯ in the bass clef, but in the treble clef it's F♯4."
+}
+
+test "a typed name keeps its letter, though its key is also the next step's" {
+  cue = phrase_of("C#4", clef: :bass, signature: -1).cue(0)
+  expect explain(cue, diagnose(cue, key_of("A#5")), true).ends_with("also be one line too low.")
+}
