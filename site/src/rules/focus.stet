@@ -108,6 +108,16 @@ pub fn Focus.is_set_in(self, phrase: Phrase) -> Bool {
   false
 }
 
+// A forgotten sign is never practiced as a carried one, nor a carried one as forgotten.
+pub proof fn only_a_carried_sign_has_a_carry(cue: Cue, key: u8) {
+  require key != cue.key()
+
+  spec slip = diagnose(cue, key)
+  claim if focus_on_slip(cue, slip) is some(focus) {
+    (focus.carry is not none) == (slip.cause is :held_past_barline | :borrowed_from_octave)
+  }
+}
+
 // After a sign has been carried too far, a note only tests for that if the same wrong key would be
 // the very same slip there.
 pub proof fn a_carried_sign_can_be_carried_again(cue: Cue, key: u8, again: Cue) {
