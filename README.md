@@ -53,7 +53,9 @@ Where the brief is silent:
 - **Only a phrase that sets that slip counts** towards its two. "Practice accidentals" sets it too,
   while it's waiting, its clef is among those chosen and its notes are open.
 - **Nothing is marked while the help is open,** or its "Start over?" question, nor is it marked
-  afterwards. A MIDI key still sounds, and the pedal doesn't bring the next phrase.
+  afterwards. A MIDI key still sounds, and the pedal doesn't bring the next phrase. The waiting
+  note's clock keeps running.
+- **Keys sound in equal temperament,** with A4 at 440 Hz.
 
 ## What's proved
 
@@ -88,18 +90,23 @@ The claims are in site/src/rules, which has no state or views, apart from one in
   tested.
 - **The queue.** A counted slip goes to the front, and the latest is still there when the phrase
   ends. Only the trap that was practiced is eased, and only if you got past it. It then goes to the
-  back, and is let go the second time.
+  back, and is let go the second time. A carried sign is only eased by a phrase that sets it, with no
+  miss on a note that does.
 - **The next phrase,** whether it's planned or asked for, has only open notes in the chosen clefs.
-  It's for the trap that you asked for, or else for the first in the queue whose note is among
-  those. It has that note, and for a key signature or an accidental, has it where forgetting the
-  sign gives a wrong key. Such a slip is remembered with its signature and the accidental that was
-  missed, but that the phrase has those very signs is only tested.
+  It's for the trap that you asked for, or else for the first in the queue whose notes are among
+  those. It has the missed note, and for a forgotten key signature or accidental, has it where
+  forgetting the sign gives a wrong key. Such a slip is remembered with its signature and the
+  accidental that was missed, but that the phrase has those very signs is only tested.
+- **A carried sign's follow-up** has the slip's clef, key signature and sign, placed as the rule
+  above says, so the same wrong key would be the very same slip. "Practice accidentals" gives such a
+  phrase whenever the slip is waiting and can be set.
 - **MIDI** notes and the pedal are decoded as the standard says.
 
 The proofs stop at the page. rules/whole_phrase.stet joins them up for any run of keys and "Show
 me", but that session.stet makes the same calls, with the right key and time, is only tested. A
 claim also says nothing of a call that panics or never ends. Explaining a wrong key is proved to
-return, but writing a phrase is only tested to, for every trap at every pair of stages.
+return, but writing a phrase is only tested to, for every trap at every pair of stages, and for
+carried signs that are drawn at random.
 
 ## What's checked as it runs
 
@@ -115,10 +122,11 @@ Imaginary pupils with one bad habit each check that the drill finds that habit a
 So is everything on the screen, along with timing, saving and playing in two tabs. The page tests
 have a reader of their own, which plays from the shapes and positions in the drawing and shares no
 code with the rules. They also play a fake MIDI piano, type with and without Shift, double-click
-the buttons that uncover the piano, and tab to every tooltip.
+the buttons that uncover the piano, tab to every tooltip, and play behind the help and its question.
 
-No test listens to the sound, or runs site/src/midi_port.stet, which gets the MIDI messages from the
-browser. Each has been checked by hand in Chromium, with a pretend piano and not a real one.
+The tones that each of the 128 MIDI keys is given are tested. No test checks that the browser then
+plays them, or runs site/src/midi_port.stet, which gets the MIDI messages from the browser. Each has
+been checked by hand in Chromium, with a pretend piano and not a real one.
 
 ## Stet's parts
 
