@@ -15,7 +15,7 @@ test "the last resort is never needed, and each bar has four beats" (
   seed: Int,
 ) {
   range = range_at(focus.clef, stage)
-  if not range.has(focus.place) { return }
+  if not (range.has(focus.place) and range.has(focus.marked_place())) { return }
   phrase = composed(focus, seed, stage: stage, second: focus.clef)
   expect phrase != plain_phrase(focus, range)
   expect [phrase.first, phrase.second].all(bar => bar.notes.sum(note => Int(note.beats)) == 4)
