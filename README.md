@@ -3,7 +3,8 @@
 A note reading drill for adult piano beginners. You play a two-bar phrase on a drawn piano. When a
 key is wrong, the page works out why: the other clef, a miscounted line, a forgotten key signature
 or a misread accidental. It shows you on the staff, and writes the next phrase around that trap.
-You start with three landmark notes in each clef, and more open as you get quicker.
+You start with three landmark notes in each clef, and more open as you get quicker. Choose "Treble",
+"Bass", "Both" to take them in turn on one staff, or "Grand staff" to read the two together.
 
     stet run --watch    # serves the page
     stet release        # writes it to site/dist
@@ -15,13 +16,16 @@ Chromium.
 
 ## The rules that it keeps
 
-From the brief:
+These always hold:
 
-1. A sharp, flat or natural holds for its line or space until the bar ends.
+1. A sharp, flat or natural decides later notes on its own line or space of its own staff until the
+   bar ends, and no others.
 2. Any spelling of the right key is correct.
 3. The range never widens while its edge notes are being missed.
+4. Every grand staff phrase uses both staves, with only notes that are open in each one's clef.
+5. You never finish four planned follow-ups without finishing a fresh phrase between them.
 
-Where the brief is silent:
+In more detail:
 
 - **Each clef has its own range,** so a missed edge note in one doesn't hold the other's. An edge
   note is an open note with a closed one beside it, which includes those beside the gaps between
@@ -42,8 +46,8 @@ Where the brief is silent:
 - **A note counts for one slip at most,** though every wrong key is explained. Playing the previous
   note's key again within a quarter of a second is ignored, and so is the second half of a double
   click that began off the piano.
-- **The latest slip is practiced first,** if its clef is among those chosen. Traps then take turns,
-  and each is let go after two phrases in which you get past it.
+- **The latest slip is practiced first,** if its clef is among those chosen and no fresh phrase is
+  due. Traps then take turns, and each is let go after two phrases in which you get past it.
 - **Accidentals are one trap,** with one card and one count, and the latest accidental slip replaces
   the earlier one.
 - **A sign that you carried too far is set again,** with its clef and key signature, and a heading
@@ -56,6 +60,38 @@ Where the brief is silent:
   afterwards. A MIDI key still sounds, and the pedal doesn't bring the next phrase. The waiting
   note's clock keeps running.
 - **Keys sound in equal temperament,** with A4 at 440 Hz.
+- **Every phrase is in 4/4,** and says so between its key signature and its first note. The highlight
+  takes in the note's accidental, and covers only the note's own staff.
+
+Fresh phrases, under every choice:
+
+- **A fresh phrase is planned as if no trap were waiting.** Once you've finished three follow-ups in
+  a row, planned phrases are fresh until you finish one, and no follow-up is promised. Under "Both",
+  that phrase starts in the clef that the last follow-up's first note wasn't in.
+- **They take their kinds in turn,** however many other phrases come between: plain reading, an
+  accidental, the clefs, plain reading and a key signature. A clef that has only its landmarks gets
+  plain reading. One that happens to practice a waiting trap counts towards it, as "Practice" does.
+- **"Practice" phrases, skipping, reloading and changing your choice** neither add to the run of
+  follow-ups nor end it.
+- **Tabs share the run.** When one finishes the third follow-up, a follow-up that's still unfinished
+  in another is replaced with a fresh phrase.
+
+The grand staff:
+
+- **The tune passes between the staves,** a note at a time. Every phrase has at least two notes on
+  each, and changes staff inside a bar.
+- **A note belongs to its staff's clef,** for its range, readings and slips, so one phrase can widen
+  both ranges. A slip is followed up in its own clef, whichever choice it was made under.
+- **A clef mix-up's follow-up** also has the other staff's note on the same line or space, or else
+  the nearest open one.
+- **A sign is carried to the other staff** if a note is under no accidental, and you give it one
+  that's in force on its letter, in any octave, on the other staff. A sign that has been replaced or
+  is in the last bar isn't in force. This wins over a forgotten signature or a miscount, and loses to
+  a sign carried on the note's own staff.
+- **That slip follows the rules for carried signs.** Its follow-ups keep the key signature, the sign,
+  and both notes on their staves, in one bar. Under the other three choices it waits.
+- **About three in eight of its accidental phrases set that slip,** by chance, if they're fresh or no
+  accidental slip is waiting.
 
 ## What's proved
 
