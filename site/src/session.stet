@@ -65,7 +65,7 @@ fn planned_attempt() -> Attempt {
 fn begin(take next: Attempt) {
   play_back.stop()
   @sounding = none
-  @is_follow_up = @progress.troubles.any(trouble => trouble.focus == next.focus)
+  @is_follow_up = next.origin != :fresh and @progress.troubles.any(it => it.focus == next.focus)
   @attempt = next
   @mistake = none
   @widened = []

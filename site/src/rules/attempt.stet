@@ -22,15 +22,22 @@ pub fn Outcome.trap(self) -> Trap? { (try @slip).cause.trap }
 
 pub type Verdict = ignored | right(Outcome) | wrong(Misreading, is_counted: Bool)
 
+// Why a phrase was written. The page plans fresh phrases and follow-ups, and the reader asks for
+// the rest.
+pub type Origin = fresh | follow_up | requested
+
 pub type Attempt {
   pub readonly phrase: Phrase,
   pub readonly focus: Focus,
+  pub readonly origin: Origin,
   pub readonly played: List<Outcome> = [],
   pub readonly current: Outcome = Outcome {},
 }
   claim @played.size <= @phrase.size()
 
-pub fn Attempt.new(take phrase: Phrase, focus: Focus) -> Attempt { Attempt { phrase, focus } }
+pub fn Attempt.new(take phrase: Phrase, focus: Focus, origin: Origin = :requested) -> Attempt {
+  Attempt { phrase, focus, origin }
+}
 
 pub fn Attempt.is_finished(self) -> Bool { @played.size >= @phrase.size() }
 
@@ -49,7 +56,7 @@ fn Attempt.is_bounce(self, key: Int, time: Duration) -> Bool {
 pub fn Attempt.press(edit self, key: Int, time: Duration) -> Verdict {
   claim (result is :right(_)) == (old @cue() is some(cue) and cue.key() == key)
   claim @played.size == old @played.size + if result is :right(_) { 1 } else { 0 }
-  claim @phrase == old @phrase and @focus == old @focus
+  claim @phrase == old @phrase and @focus == old @focus and @origin == old @origin
 
   // The only wrong key that's let off is the previous note's, within a quarter of a second.
   spec at = old @played.size

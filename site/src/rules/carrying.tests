@@ -1,19 +1,12 @@
 // What's practiced after a sign has been carried too far.
 import random
-import ./attempt { Attempt }
 import ./diagnosis { diagnose }
 import ./notation { Bar, Clef, Note, Phrase, Signature, in_key }
 import ./pitch { Pitch, Sign }
 import ./planner { Clefs, next_attempt, requested_attempt }
 import ./progress { Progress }
 import ./range { Stage }
-import ./shorthand { key_of, phrase_of, place_of, progress_at, slip_at_end }
-
-fn play_cleanly(edit progress: Progress, take attempt: Attempt) {
-  for cue in attempt.phrase.cues() { progress.hear(cue, attempt.press(cue.key(), 1s), 3s) }
-
-  _ = progress.finish(attempt)
-}
+import ./shorthand { key_of, phrase_of, place_of, play_cleanly, progress_at, slip_at_end }
 
 fn phrases_left(progress: Progress) -> Int? { progress.trouble_with(:accidental)?.phrases_left }
 

@@ -1,7 +1,7 @@
 // Decides what the next phrase is about.
 import json { Json }
 import random { Rng }
-import ./attempt { Attempt, Outcome }
+import ./attempt { Attempt, Origin, Outcome }
 import ./composer { compose }
 import ./diagnosis { Trap }
 import ./focus { Focus }
@@ -25,32 +25,55 @@ pub fn Clefs.allow(self, clef: Clef) -> Bool {
   (@only else clef) == clef
 }
 
-// With no trouble to work on, these come round in turn, to find any that there is. There's an odd
-// number of them, so that each comes up in both clefs.
+// Fresh phrases take these in turn, to find any trouble that there is. There's an odd number of
+// them, so that each comes up in both clefs.
 const routine: List<Trap?> = [none, :accidental, :clef, none, :signature]
 
 pub fn next_attempt(progress: Progress, clefs: Clefs, edit rng: Rng) -> Attempt {
   claim is_fair(result, progress, clefs)
   claim result.focus.is_set_in(result.phrase)
 
-  // It's for the most pressing trouble that's within reach.
+  // It's for the most pressing trouble that's within reach, unless three follow-ups came in a row.
   spec pressing =
     progress.troubles.first_where(trouble => is_in_reach(trouble.focus, progress, clefs))
-  claim if pressing is some(trouble) { result.focus == trouble.focus }
-
-  if next_trouble(progress, clefs) is some(trouble) {
-    return attempt_on(trouble.focus, progress, clefs, edit rng)
+  claim if pressing is some(trouble) and progress.follow_ups.size < 3 {
+    result.origin == :follow_up and result.focus == trouble.focus
+  } else {
+    result.origin == :fresh
   }
 
-  range = progress.range(clef_in_turn(progress, clefs))
-  trap = if range.stage == 0 { none } else { routine[progress.phrases_played % routine.size] }
-  attempt_on(choose_focus(trap, range, edit rng), progress, clefs, edit rng)
+  // The page promises a follow-up just when one is coming.
+  claim next_trouble(progress, clefs)?.focus
+    == if result.origin == :follow_up { some(result.focus) } else { none }
+
+  // Fresh phrases take their kinds in turn, and the one that ends a run changes clef.
+  claim if result.origin == :fresh and progress.range(result.focus.clef).stage > 0 {
+    result.focus.trap == routine[progress.fresh_turn().floor_mod(5)]
+  }
+
+  claim if clefs == :both and progress.follow_ups.size >= 3 {
+    result.phrase.first.clef != progress.follow_ups.last()
+  }
+
+  if next_trouble(progress, clefs) is some(trouble) {
+    return attempt_on(trouble.focus, :follow_up, progress, clefs, edit rng)
+  }
+
+  range = progress.range(fresh_clef(progress, clefs))
+  trap = if range.stage == 0 {
+    none
+  } else {
+    routine[progress.fresh_turn().floor_mod(routine.size)]
+  }
+
+  attempt_on(choose_focus(trap, range, edit rng), :fresh, progress, clefs, edit rng)
 }
 
 // A phrase for a trap that the reader has asked for.
 pub fn requested_attempt(trap: Trap, progress: Progress, clefs: Clefs, edit rng: Rng) -> Attempt {
   claim is_fair(result, progress, clefs)
   claim result.focus.trap == trap and result.focus.is_set_in(result.phrase)
+  claim result.origin == :requested
 
   // A carried sign that's waiting is set again, since no other phrase would count towards it.
   claim if progress.trouble_with(trap)?.focus is some(waiting) and waiting.carry is not none {
@@ -60,11 +83,11 @@ pub fn requested_attempt(trap: Trap, progress: Progress, clefs: Clefs, edit rng:
   if progress.trouble_with(trap)?.focus is some(waiting)
       and waiting.carry is not none
       and can_set(waiting, progress, clefs) {
-    return attempt_on(waiting, progress, clefs, edit rng)
+    return attempt_on(waiting, :requested, progress, clefs, edit rng)
   }
 
   range = progress.range(clef_in_turn(progress, clefs))
-  attempt_on(choose_focus(trap, range, edit rng), progress, clefs, edit rng)
+  attempt_on(choose_focus(trap, range, edit rng), :requested, progress, clefs, edit rng)
 }
 
 // Whether the attempt starts with a clean slate, and asks only for open notes in the chosen clefs.
@@ -85,7 +108,9 @@ spec fn is_in_reach(focus: Focus, progress: Progress, clefs: Clefs) -> Bool {
     and if focus.carry is some(:from_octave(source)) { range.has(source) } else { true }
 }
 
+// The trouble that the next planned phrase will follow up, if it isn't to be a fresh one.
 pub fn next_trouble(progress: Progress, clefs: Clefs) -> Trouble? {
+  if progress.is_fresh_due() { return none }
   progress.troubles.first_where(trouble => can_set(trouble.focus, progress, clefs))
 }
 
@@ -98,9 +123,25 @@ fn clef_in_turn(progress: Progress, clefs: Clefs) -> Clef {
   clefs.only else Clef.all[progress.phrases_played % 2]
 }
 
-fn attempt_on(focus: Focus, progress: Progress, clefs: Clefs, edit rng: Rng) -> Attempt {
+// A run of follow-ups can keep to one clef, so the fresh phrase that ends it takes the other.
+fn fresh_clef(progress: Progress, clefs: Clefs) -> Clef {
+  if progress.is_fresh_due() and progress.follow_ups.last() is some(last) {
+    return clefs.only else last.other()
+  }
+
+  clef_in_turn(progress, clefs)
+}
+
+fn attempt_on(
+  focus: Focus,
+  origin: Origin,
+  progress: Progress,
+  clefs: Clefs,
+  edit rng: Rng,
+) -> Attempt {
   second_clef = if focus.trap == :clef and clefs == :both { focus.clef.other() } else { focus.clef }
-  Attempt(compose(focus, progress.range(focus.clef), progress.range(second_clef), edit rng), focus)
+  phrase = compose(focus, progress.range(focus.clef), progress.range(second_clef), edit rng)
+  Attempt(phrase, focus, origin: origin)
 }
 
 // Picks a note that can carry the trap, and if possible one that the range is waiting on.

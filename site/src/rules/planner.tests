@@ -20,6 +20,13 @@ fn first_guess(pupil: Pupil, cue: Cue) -> Int {
   }
 }
 
+// After a natural, ignoring the key signature gives the same key as carrying that natural too far.
+fn follows_natural(cue: Cue) -> Bool {
+  place = cue.note.place
+  cue.last_bar.any(note => note.accidental == :natural and note.place == place)
+    or cue.earlier.any(note => note.accidental == :natural and (note.place - place) % 7 == 0)
+}
+
 fn study(pupil: Pupil, phrases: Int, seed: Int, clefs: Clefs = :both) -> Progress {
   var progress = Progress(), rng = random.new(seed)
   for _ in 0..phrases {
@@ -27,7 +34,12 @@ fn study(pupil: Pupil, phrases: Int, seed: Int, clefs: Clefs = :both) -> Progres
     for cue in attempt.phrase.cues() {
       expect clefs.allow(cue.clef) and progress.range(cue.clef).has(cue.note.place)
       guess = first_guess(pupil, cue)
-      progress.hear(cue, attempt.press(guess, 1s), 3s)
+      verdict = attempt.press(guess, 1s)
+      if pupil == :blind_to_signatures and verdict is :wrong(slip, _) {
+        expect slip.cause.trap == if follows_natural(cue) { :accidental } else { :signature }
+      }
+
+      progress.hear(cue, verdict, 3s)
       if guess != cue.key() { progress.hear(cue, attempt.press(cue.key(), 2s), 3s) }
     }
 
@@ -50,7 +62,8 @@ test "a flawless pupil opens every note" {
 test "the drill finds each pupil's habit, and blames no other" {
   seed = each(0..5)
   expect traps_found(study(:treble_minded, 20, seed)) == [:clef]
-  expect traps_found(study(:blind_to_signatures, 20, seed)) == [:signature]
+  expect traps_found(study(:blind_to_signatures, 20, seed)) is [:signature]
+    | [:signature, :accidental]
   expect traps_found(study(:forgetful, 20, seed)) == [:accidental]
   expect traps_found(study(:lost_at_treble_c, 20, seed)) == [:line]
 }

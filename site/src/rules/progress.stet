@@ -8,6 +8,7 @@ import ./pitch { Place }
 import ./range { Range, Reading, last_stage }
 
 const clean_phrases_needed = 2
+const most_follow_ups_in_a_row = 3
 const times_kept = 24
 
 // A phrase's first note gets extra time, to take in the clef and the key signature.
@@ -19,6 +20,8 @@ pub data Trouble { focus: Focus, phrases_left: Int = clean_phrases_needed }
 pub Trouble is Json
 
 // `troubles` has the most pressing first, and `times_ms` has each recent phrase's time for a note.
+// `follow_ups` has the clef that each follow-up since the last fresh phrase started in. `detours`
+// is how many of the phrases played weren't fresh, so progress from before it keeps its turn.
 pub type Progress {
   treble: Range = Range(:treble),
   bass: Range = Range(:bass),
@@ -26,6 +29,8 @@ pub type Progress {
   pub readonly troubles: List<Trouble> = [],
   pub readonly phrases_played: Size = 0,
   pub readonly times_ms: List<Int> = [],
+  pub readonly follow_ups: List<Clef> = [],
+  detours: Size = 0,
 } where treble.clef == :treble and bass.clef == :bass
 
 pub Progress is Json
@@ -43,6 +48,11 @@ pub fn Progress.slips_in(self, trap: Trap) -> Int { @slips.get(trap) else 0 }
 pub fn Progress.trouble_with(self, trap: Trap) -> Trouble? {
   @troubles.first_where(trouble => trouble.focus.trap == trap)
 }
+
+pub fn Progress.is_fresh_due(self) -> Bool { @follow_ups.size >= most_follow_ups_in_a_row }
+
+// This goes up by one with each fresh phrase that's finished.
+pub fn Progress.fresh_turn(self) -> Int { @phrases_played - @detours }
 
 fn Progress.record(edit self, cue: Cue, reading: Reading) {
   match cue.clef {
@@ -70,6 +80,7 @@ spec fn adds_reading(before: Progress, after: Progress, cue: Cue, reading: Readi
 pub fn Progress.miss(edit self, cue: Cue) {
   claim adds_reading(old self, self, cue, :missed)
   claim @troubles == old @troubles and @slips == old @slips
+  claim @follow_ups == old @follow_ups and @fresh_turn() == old @fresh_turn()
 
   @record(cue, :missed)
 }
@@ -77,6 +88,7 @@ pub fn Progress.miss(edit self, cue: Cue) {
 // Takes in how a key was marked. A right one is quick if it came within `time_limit`.
 pub fn Progress.hear(edit self, cue: Cue, verdict: Verdict, time_limit: Duration) {
   claim every clef: Clef { @range(clef).stage == old @range(clef).stage }
+  claim @follow_ups == old @follow_ups and @fresh_turn() == old @fresh_turn()
   claim if verdict is :wrong(_, _) { @range(cue.clef).standing(cue.note.place) == :being_missed }
   claim if verdict is :wrong(slip, true) and slip.cause.trap is not none {
     @troubles.first() is some(trouble) and trouble.focus == focus_on_slip(cue, slip)
@@ -163,7 +175,18 @@ pub fn Progress.finish(edit self, attempt: Attempt) -> List<Clef> {
     @troubles == queue
   }
 
+  // Only a follow-up adds to the run, and only a fresh phrase ends it or moves the kinds on.
+  claim match attempt.origin {
+    :follow_up => @follow_ups == old @follow_ups + [attempt.phrase.first.clef]
+    :fresh => @follow_ups.is_empty()
+    :requested => @follow_ups == old @follow_ups
+  }
+
+  claim @fresh_turn() == old @fresh_turn() + if attempt.origin == :fresh { 1 } else { 0 }
+
   @phrases_played += 1
+  if attempt.origin == :fresh { @follow_ups.clear() } else { @detours += 1 }
+  if attempt.origin == :follow_up { @follow_ups.push(attempt.phrase.first.clef) }
   @times_ms.push(attempt.typical_time().ms())
   if @times_ms.size > times_kept { _ = @times_ms.remove(0) }
   ease_trouble(edit @troubles, attempt)

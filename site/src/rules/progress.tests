@@ -117,5 +117,7 @@ test "progress that was saved before a focus had a carry loads whole" {
     + `"mistaken_for":10},"phrases_left":2},`
     + `{"focus":{"trap":"line","clef":"bass","place":-4,"signature":0,"sign":"natural",`
     + `"mistaken_for":-3},"phrases_left":2}],"phrases_played":2,"times_ms":[1000,1000]}`
-  expect json.encode(json.decode<Progress>(saved)) == saved
+  progress = json.decode<Progress>(saved)
+  expect json.encode(progress) == saved[..saved.size - 1] + `,"follow_ups":[],"detours":0}`
+  expect progress.fresh_turn() == 2
 }

@@ -54,6 +54,13 @@ pub fn progress_at(stage: Stage) -> Progress {
   json.decode<Progress>(ranges.replace("STAGE", "{stage}"))
 }
 
+// Plays the whole phrase correctly and quickly.
+pub fn play_cleanly(edit progress: Progress, take attempt: Attempt) {
+  for cue in attempt.phrase.cues() { progress.hear(cue, attempt.press(cue.key(), 1s), 3s) }
+
+  _ = progress.finish(attempt)
+}
+
 // Plays the whole phrase correctly, except that `wrong` is tried first for its last note.
 pub fn slip_at_end(edit progress: Progress, phrase: Phrase, wrong: Int) {
   var attempt = Attempt(phrase, Focus { clef: phrase.first.clef, place: 0 })

@@ -26,6 +26,10 @@ pub view Help(on.close) {
       "that slipped your mind. The page looks for it, and writes the next phrases around that "
       "trap until you get past it twice."
     </p>
+    <p>
+      "After three of those follow-ups in a row, you get a fresh phrase. Once you've finished it, "
+      "any traps that are waiting come back. Skipping a phrase or pressing Practice doesn't count."
+    </p>
     <h3>"Typing"</h3>
     <p>
       "You can also name a note with the keys A to G. Any spelling counts, so G♭ will do for F♯."
