@@ -75,6 +75,12 @@ fn begin(take next: Attempt) {
 
 pub fn next_phrase() { begin(planned_attempt()) }
 
+task make_way_for_fresh_phrase {
+  run while @progress.has_overtaken(@attempt)
+
+  next_phrase()
+}
+
 pub fn practice(trap: Trap) {
   var rng = fresh_rng()
   begin(planner.requested_attempt(trap, @progress, preferences.chosen.clefs, edit rng))

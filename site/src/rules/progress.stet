@@ -51,6 +51,12 @@ pub fn Progress.trouble_with(self, trap: Trap) -> Trouble? {
 
 pub fn Progress.is_fresh_due(self) -> Bool { @follow_ups.size >= most_follow_ups_in_a_row }
 
+// Whether finishing this phrase would make a fourth follow-up in a row. That can only be if the
+// run was completed in another tab, after the phrase was planned.
+pub fn Progress.has_overtaken(self, attempt: Attempt) -> Bool {
+  attempt.origin == :follow_up and not attempt.is_finished() and @is_fresh_due()
+}
+
 // This goes up by one with each fresh phrase that's finished.
 pub fn Progress.fresh_turn(self) -> Int { @phrases_played - @detours }
 

@@ -1,5 +1,5 @@
 // What the page does after three follow-ups in a row.
-import test_tabs { BrowserTab, css }
+import test_tabs { BrowserTab, css, open_tab }
 import ./player { open_at, play, play_phrase, strike, text_of }
 import ./reader { read_score, white_key }
 
@@ -48,4 +48,24 @@ test "a fresh phrase is due until one is finished, and then the waiting trap ret
 fn expect_fresh(tab: BrowserTab) {
   expect text_of(tab, ".lesson h2, .reason") == "Hold it until the barline"
   expect text_of(tab, ".setting").starts_with("Bass clef")
+}
+
+test "a follow-up that's open in another tab can't be a fourth in a row" {
+  set_time_limit(120s)
+  one = open_at(9, trouble: `{"trap":"line","clef":"treble","place":4}`)
+  two = open_tab("/")
+  begun = read_score(two)
+  play(two, begun[..begun.size - 1])
+  for _ in 0..3 {
+    expect text_of(two, ".reason") == "Written for your miscounted line"
+    expect two.count(css(".note.clean")) == begun.size - 1
+    one.press("n")
+    miscount_first_note(one)
+  }
+
+  // The tab that finished the third keeps its summary.
+  expect text_of(one, ".findings li") == "1 miscounted line"
+  expect text_of(two, ".lesson h2, .reason, .note .name") == "Out from the landmarks"
+  play_phrase(two)
+  expect text_of(one, ".next") == "The next phrase works on your miscounted line."
 }
