@@ -41,13 +41,9 @@ test "any carried sign is let go after just two phrases in which it could be car
     else panic("two are left")
 
   // A sign on the note's own line or space is carried past the barline.
-  (marked, plain) = (Note { place: source, accidental: sign }, Note { place })
+  (marked, plain) = (Note { clef, place: source, accidental: sign }, Note { clef, place })
   bars: List<List<Note>> = if source == place { [[marked], [plain]] } else { [[], [marked, plain]] }
-  phrase = Phrase {
-    signature,
-    first: Bar { clef, notes: bars[0] },
-    second: Bar { clef, notes: bars[1] },
-  }
+  phrase = Phrase { signature, first: Bar { notes: bars[0] }, second: Bar { notes: bars[1] } }
 
   wrong = Pitch { place, sign }.key()
   slip_at_end(edit progress, phrase, wrong)
@@ -65,7 +61,9 @@ test "any carried sign is let go after just two phrases in which it could be car
 
     expect attempt.phrase.first.notes.any(note => note.place == source and note.accidental == sign)
     expect attempt.phrase.cues().all(cue => {
-      cue.clef == clef and cue.signature == signature and progress.range(clef).has(cue.note.place)
+      cue.note.clef == clef
+        and cue.signature == signature
+        and progress.range(clef).has(cue.note.place)
     })
 
     expect attempt.phrase.cues().any(cue => {

@@ -14,9 +14,9 @@ pub fn compose(focus: Focus, first: Range, second: Range, edit rng: Rng) -> Phra
   require first.clef == focus.clef and first.has(focus.place) and first.has(focus.marked_place())
   require focus.carry is none or (second.clef == focus.clef and second.has(focus.place))
   claim focus.is_set_in(result)
-  claim result.first.clef == first.clef and result.second.clef == second.clef
-  claim every note in result.first.notes { first.has(note.place) }
-  claim every note in result.second.notes { second.has(note.place) }
+  claim not result.first.notes.is_empty() and not result.second.notes.is_empty()
+  claim every note in result.first.notes { note.clef == first.clef and first.has(note.place) }
+  claim every note in result.second.notes { note.clef == second.clef and second.has(note.place) }
 
   var best: Phrase? = none, best_worth = Int.min_value()
   for _ in 0..drafts {
@@ -37,23 +37,29 @@ pub fn compose(focus: Focus, first: Range, second: Range, edit rng: Rng) -> Phra
 }
 
 fn fits(bar: Bar, range: Range) -> Bool {
-  bar.clef == range.clef and bar.notes.all(note => range.has(note.place))
+  not bar.notes.is_empty()
+    and bar.notes.all(note => note.clef == range.clef and range.has(note.place))
 }
 
 fn edges_practiced(bar: Bar, range: Range) -> Int {
-  range.unsettled_edges().count(edge => bar.notes.any(note => note.place == edge))
+  range.unsettled_edges().count(edge => bar.notes.any(note => note.is_on(range.clef, edge)))
 }
 
 // The last resort is dull, but can be proved to suit. Every range has middle C.
 fn plain_phrase(focus: Focus, second: Range) -> Phrase {
   accidental: Sign? = if focus.trap == :accidental { focus.sign } else { none }
-  note = Note { place: focus.place, beats: 2 }
-  marked = Note { place: focus.marked_place(), accidental, beats: 2 }
-  closing = if focus.carry == :past_barline { note } else { Note { place: 0, beats: 2 } }
+  note = Note { clef: focus.clef, place: focus.place, beats: 2 }
+  marked = Note { ..note, place: focus.marked_place(), accidental }
+  closing = if focus.carry == :past_barline {
+    note
+  } else {
+    Note { clef: second.clef, place: 0, beats: 2 }
+  }
+
   Phrase {
     signature: focus.signature,
-    first: Bar { clef: focus.clef, notes: [marked, note] },
-    second: Bar { clef: second.clef, notes: [closing, closing] },
+    first: Bar { notes: [marked, note] },
+    second: Bar { notes: [closing, closing] },
   }
 }
 

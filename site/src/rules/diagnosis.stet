@@ -43,7 +43,7 @@ fn source_of_sign(cue: Cue, sign: Sign) -> Cause? {
   if cue.is_under_accidental() and not is_left_by_forgetting(cue, sign) { return none }
   if cue.note.accidental is not none { return :overlooked_accidental }
   if cue.is_under_accidental() { return :forgot_accidental }
-  if pitch_after(cue.last_bar, cue.note.place, cue.signature).sign == sign {
+  if pitch_after(cue.last_bar, cue.note.clef, cue.note.place, cue.signature).sign == sign {
     return :held_past_barline
   }
 
@@ -57,15 +57,15 @@ fn is_left_by_forgetting(cue: Cue, sign: Sign) -> Bool {
   place = cue.note.place
   sign == :natural
     or sign == in_key(place, cue.signature).sign
-    or cue.earlier.any(note => note.place == place and note.accidental == sign)
+    or cue.earlier.any(note => note.is_on(cue.note.clef, place) and note.accidental == sign)
 }
 
-// The position in the bar of an earlier note with this accidental, whole octaves away from the
-// cue's.
+// The position in the bar of an earlier note with this accidental, on the cue's staff and whole
+// octaves away.
 pub fn marked_in_other_octave(cue: Cue, sign: Sign) -> Size? {
   cue.earlier.find_last_where(note => {
     steps = note.place - cue.note.place
-    note.accidental == sign and steps != 0 and steps % 7 == 0
+    note.clef == cue.note.clef and note.accidental == sign and steps != 0 and steps % 7 == 0
   })
 }
 
@@ -95,7 +95,7 @@ fn misread_line(cue: Cue, key: Int) -> Misreading? {
 
   for steps in [1, -1, 2, -2] {
     place = cue.note.place + steps
-    in_bar = pitch_after(cue.earlier, place, cue.signature)
+    in_bar = pitch_after(cue.earlier, cue.note.clef, place, cue.signature)
     for pitch in [cue.pitch_at(place), in_bar, Pitch { place }] {
       if pitch.key() == key { return Misreading { cause: :miscounted, pitch } }
     }
@@ -104,13 +104,14 @@ fn misread_line(cue: Cue, key: Int) -> Misreading? {
   none
 }
 
-// What this note would be if its bar had the other clef. The bar's accidentals stay on their lines.
+// What this note would be if its staff had the other clef. The bar's accidentals stay on their
+// lines.
 pub fn in_other_clef(cue: Cue) -> Pitch {
-  claim cue.clef.other().height_of(result.place) == cue.clef.height_of(cue.note.place)
+  claim cue.note.clef.other().height_of(result.place) == cue.note.clef.height_of(cue.note.place)
   claim result.sign
     == if is_marked(cue) { cue.pitch().sign } else { in_key(result.place, cue.signature).sign }
 
-  place = cue.clef.twin_of(cue.note.place)
+  place = cue.note.clef.twin_of(cue.note.place)
   if cue.is_under_accidental() { return Pitch { place, sign: cue.pitch().sign } }
   in_key(place, cue.signature)
 }
@@ -136,7 +137,7 @@ pub fn diagnose(cue: Cue, key: Int) -> Misreading {
   // A trap is only blamed for a key that it could have led to.
   spec steps = result.pitch.place - cue.note.place
   claim if result.cause.trap == :clef {
-    (result.pitch.place - cue.clef.twin_of(cue.note.place)) % 7 == 0
+    (result.pitch.place - cue.note.clef.twin_of(cue.note.place)) % 7 == 0
   }
 
   claim if result.cause.trap == :line { 1 <= steps.abs() <= 2 }
@@ -168,16 +169,21 @@ pub fn diagnose(cue: Cue, key: Int) -> Misreading {
 
 // Whether the bar has an accidental on the note's line or space, beside the note or before it.
 spec fn is_marked(cue: Cue) -> Bool {
-  cue.note.accidental is not none
-    or any note in cue.earlier { note.place == cue.note.place and note.accidental is not none }
+  cue.note.accidental is not none or any note in cue.earlier {
+    note.clef == cue.note.clef and note.place == cue.note.place and note.accidental is not none
+  }
 }
 
-// Whether an earlier accidental could have suggested this sign. It would be on the same line or
-// space in the last bar, or on the same letter in this one.
+// Whether an earlier accidental could have suggested this sign. It would be on the same staff, and
+// on the same line or space in the last bar, or on the same letter in this one.
 spec fn is_suggested(cue: Cue, sign: Sign) -> Bool {
-  place = cue.note.place
-  (any note in cue.last_bar { note.accidental == sign and note.place == place })
-    or (any note in cue.earlier { note.accidental == sign and (note.place - place) % 7 == 0 })
+  (clef, place) = (cue.note.clef, cue.note.place)
+  (any note in cue.last_bar {
+    note.accidental == sign and note.clef == clef and note.place == place
+  })
+    or (any note in cue.earlier {
+      note.accidental == sign and note.clef == clef and (note.place - place) % 7 == 0
+    })
 }
 
 pub proof fn a_signature_is_told_from_an_accidental(cue: Cue, key: Int) {
@@ -222,7 +228,7 @@ spec fn fits_a_neighbor(cue: Cue, key: Int) -> Bool {
   any away in [-2, -1, 1, 2] {
     place = cue.note.place + away
     key == cue.pitch_at(place).key()
-      or key == pitch_after(cue.earlier, place, cue.signature).key()
+      or key == pitch_after(cue.earlier, cue.note.clef, place, cue.signature).key()
       or key == Pitch { place }.key()
   }
 }
@@ -265,7 +271,7 @@ pub fn neighbor_named_as_other_clef(cue: Cue) -> Pitch? {
       and result == if fits_a_neighbor(cue, namesake.key()) { some(namesake) } else { none }
   }
 
-  steps = if cue.clef == :treble { 2 } else { -2 }
+  steps = if cue.note.clef == :treble { 2 } else { -2 }
   neighbor = Pitch { ..in_other_clef(cue), place: cue.note.place + steps }
   if misread_line(cue, neighbor.key()) is none { none } else { neighbor }
 }

@@ -64,6 +64,14 @@ test "an accidental can be taken too far" {
   expect cause("C#4 G4 C5", "C#5") == :borrowed_from_octave
 }
 
+test "a sign is only carried past the barline, or forgotten, on its own staff" {
+  expect cause("^C#4 _G3 | ^C4", "C#4") == :held_past_barline
+  expect cause("^C#4 _G3 | _C4", "C#4") == :unexplained
+  expect cause("^Cn4 _G3 | _C4", "C4", signature: 2) == :forgot_signature
+  expect cause("^C#4 _Cn4 ^C4", "C4") == :forgot_accidental
+  expect cause("^D#4 _Db4 ^D4", "Db4") == :unexplained
+}
+
 test "the right name in another octave isn't blamed on a trap" {
   expect cause("C5", each("C4", "C3", "C6")) == :wrong_octave
 }

@@ -48,7 +48,7 @@ pub fn Focus.marked_place(self) -> Place {
 pub fn focus_on_slip(cue: Cue, slip: Misreading) -> Focus? {
   claim (result is none) == (slip.cause.trap is none)
   claim if result is some(focus) {
-    focus.trap == slip.cause.trap and focus.clef == cue.clef and focus.place == cue.note.place
+    focus.trap == slip.cause.trap and focus.clef == cue.note.clef and focus.place == cue.note.place
   }
 
   // A sign is practiced in the key where it was misread, and a missed accidental is written again.
@@ -64,7 +64,7 @@ pub fn focus_on_slip(cue: Cue, slip: Misreading) -> Focus? {
   sign = if cue.pitch().sign != usual { cue.pitch().sign } else { slip.pitch.sign }
   mistaken_for = Place.of(slip.pitch.place)
   carry = if trap == :accidental { carry_to(cue, slip.pitch.sign) } else { none }
-  Focus { trap, clef: cue.clef, place, signature, sign, mistaken_for, carry }
+  Focus { trap, clef: cue.note.clef, place, signature, sign, mistaken_for, carry }
 }
 
 // Whichever wrong key is played, it can be explained, and its trap can be set again.
@@ -76,7 +76,7 @@ pub proof fn every_slip_can_be_practiced(cue: Cue, key: u8) {
 
 // Whether this is the note in focus, written so that falling into the trap gives a wrong key.
 pub fn Focus.is_tested_by(self, cue: Cue) -> Bool {
-  claim if result { cue.clef == @clef and cue.note.place == @place }
+  claim if result { cue.note.clef == @clef and cue.note.place == @place }
   claim if result and @trap == :signature {
     cue.pitch() == in_key(@place, cue.signature) and cue.key() != Pitch { place: @place }.key()
   }
@@ -85,7 +85,7 @@ pub fn Focus.is_tested_by(self, cue: Cue) -> Bool {
     cue.note.accidental is none and cue.key() != in_key(@place, cue.signature).key()
   }
 
-  if cue.clef != @clef or cue.note.place != @place { return false }
+  if cue.note.clef != @clef or cue.note.place != @place { return false }
   if @carry is not none {
     return cue.signature == @signature and carry_to(cue, @sign) == @carry
   }
@@ -126,18 +126,18 @@ pub proof fn a_carried_sign_can_be_carried_again(cue: Cue, key: u8, again: Cue) 
   require focus_on_slip(cue, diagnose(cue, key)) is some(focus) and focus.is_tested_by(again)
 
   spec slip = diagnose(cue, key)
-  claim again.clef == cue.clef and again.signature == cue.signature
+  claim again.note.clef == cue.note.clef and again.signature == cue.signature
   claim again.note.place == cue.note.place and not again.is_under_accidental()
   claim key != again.key() and diagnose(again, key) == slip
 
   // The sign comes from where it did before.
   spec sign = slip.pitch.sign
   claim if slip.cause == :held_past_barline {
-    last_marked(again.last_bar, cue.note.place) is some(at)
+    last_marked(again.last_bar, again.note.clef, cue.note.place) is some(at)
       and again.last_bar[at].accidental == sign
   } else {
     marked_in_other_octave(cue, sign) is some(at) and any note in again.earlier {
-      note.place == cue.earlier[at].place and note.accidental == sign
+      note.clef == cue.note.clef and note.place == cue.earlier[at].place and note.accidental == sign
     }
   }
 }

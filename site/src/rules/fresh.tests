@@ -48,7 +48,9 @@ test "someone who always miscounts gets a fresh phrase in every four, and each k
   kinds: List<Trap?> = [none, :accidental, :clef, none, :signature]
   expect planned.filter(it => it.origin == :fresh).map(it => it.focus.trap) == kinds + kinds
   if clefs == :both {
-    for index, attempt in planned { expect attempt.phrase.first.clef == Clef.all[index / 4 % 2] }
+    for index, attempt in planned {
+      expect attempt.phrase.first.clef() == Clef.all[index / 4 % 2]
+    }
   }
 }
 
@@ -76,7 +78,7 @@ test "Practice phrases neither add to a run nor end it, and don't move the kinds
 
   play_cleanly(edit progress, requested_attempt(:signature, progress, :both, edit rng))
   fresh = next_attempt(progress, :both, edit rng)
-  expect (fresh.origin, fresh.focus.trap, fresh.phrase.first.clef) == (:fresh, none, :bass)
+  expect (fresh.origin, fresh.focus.trap, fresh.phrase.first.clef()) == (:fresh, none, :bass)
 }
 
 test "the run carries on through a change of clefs" {

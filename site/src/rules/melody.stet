@@ -30,10 +30,10 @@ fn wander(range: Range, start: Place, rhythm: [Beats], edit rng: Rng) -> Bar {
   for beats in rhythm {
     weights = places.map(next => if next == place { 0.0 } else { 1.0 / F64((next - place).pow(2)) })
     place = places[rng.weighted(weights) else panic("a range has at least three notes")]
-    notes.push(Note { place, beats })
+    notes.push(Note { clef: range.clef, place, beats })
   }
 
-  Bar { clef: range.clef, notes }
+  Bar { notes }
 }
 
 table move_cost(steps: Int, semitones: Int) -> Int {

@@ -69,19 +69,25 @@ pub proof fn each_signature_gives_a_major_scale(signature: Signature, step: Int)
 
 pub type Beats = Int where 1 <= it <= 3
 
-// `accidental` is the sign that's written beside the note, if there is one.
-pub data Note { place: Place, accidental: Sign? = none, beats: Beats = 1 }
-pub data Bar { clef: Clef, notes: List<Note> }
+// `clef` is that of the staff that the note is on. `accidental` is the sign that's written beside
+// it, if there is one.
+pub data Note { clef: Clef, place: Place, accidental: Sign? = none, beats: Beats = 1 }
+pub data Bar { notes: List<Note> }
 pub data Phrase { signature: Signature, first: Bar, second: Bar }
 
-// The position of the last of these notes that has an accidental on this line or space.
-pub fn last_marked(notes: [Note], place: Int) -> Size? {
-  notes.find_last_where(note => note.place == place and note.accidental is not none)
+pub fn Note.is_on(self, clef: Clef, place: Int) -> Bool { @clef == clef and @place == place }
+
+// The clef that the bar starts in.
+pub fn Bar.clef(self) -> Clef { @notes[0].clef }
+
+// The position of the last of these notes that has an accidental on this staff's line or space.
+pub fn last_marked(notes: [Note], clef: Clef, place: Int) -> Size? {
+  notes.find_last_where(note => note.is_on(clef, place) and note.accidental is not none)
 }
 
-// The pitch of a place, once these notes of a bar have gone by.
-pub fn pitch_after(notes: [Note], place: Int, signature: Signature) -> Pitch {
-  if last_marked(notes, place) is some(at) and notes[at].accidental is some(sign) {
+// The pitch of a place on this staff, once these notes of a bar have gone by.
+pub fn pitch_after(notes: [Note], clef: Clef, place: Int, signature: Signature) -> Pitch {
+  if last_marked(notes, clef, place) is some(at) and notes[at].accidental is some(sign) {
     return Pitch { place, sign }
   }
 
@@ -89,9 +95,8 @@ pub fn pitch_after(notes: [Note], place: Int, signature: Signature) -> Pitch {
 }
 
 // A note, with all that a reader has seen on reaching it. `earlier` is what came before it in its
-// own bar. `last_bar` has no effect on the note, but can explain a mistake.
+// own bar, on either staff. `last_bar` has no effect on the note, but can explain a mistake.
 pub data Cue {
-  clef: Clef,
   signature: Signature = 0,
   last_bar: List<Note> = [],
   earlier: List<Note> = [],
@@ -101,7 +106,7 @@ pub data Cue {
 // The pitch that this note would have if it were written at `place`.
 pub fn Cue.pitch_at(self, place: Int) -> Pitch {
   if @note.accidental is some(sign) { return Pitch { place, sign } }
-  pitch_after(@earlier, place, @signature)
+  pitch_after(@earlier, @note.clef, place, @signature)
 }
 
 pub fn Cue.pitch(self) -> Pitch { @pitch_at(@note.place) }
@@ -110,17 +115,18 @@ pub fn Cue.key(self) -> Int { @pitch().key() }
 
 // Whether an accidental decides this note, be it its own or an earlier one.
 pub fn Cue.is_under_accidental(self) -> Bool {
-  @note.accidental is not none or last_marked(@earlier, @note.place) is not none
+  @note.accidental is not none or last_marked(@earlier, @note.clef, @note.place) is not none
 }
 
 pub fn Phrase.size(self) -> Int { @first.notes.size + @second.notes.size }
+
+pub fn Phrase.notes(self) -> List<Note> { @first.notes + @second.notes }
 
 // Notes are counted from the start of the phrase, straight through the barline.
 pub fn Phrase.cue(self, index: Int) -> Cue {
   require 0 <= index < @size()
   claim result.note == note_at(self, index) and result.signature == @signature
   spec barline = @first.notes.size
-  claim result.clef == if index < barline { @first.clef } else { @second.clef }
   claim if index < barline {
     result.last_bar.is_empty() and result.earlier == @first.notes[..index]
   } else {
@@ -131,13 +137,7 @@ pub fn Phrase.cue(self, index: Int) -> Cue {
   bar = if is_first { @first } else { @second }
   at = if is_first { index } else { index - @first.notes.size }
   last_bar: List<Note> = if is_first { [] } else { @first.notes }
-  Cue {
-    clef: bar.clef,
-    signature: @signature,
-    last_bar,
-    earlier: bar.notes[..at],
-    note: bar.notes[at],
-  }
+  Cue { signature: @signature, last_bar, earlier: bar.notes[..at], note: bar.notes[at] }
 }
 
 pub fn Phrase.cues(self) -> List<Cue> { List.filled_by(@size(), index => @cue(index)) }
@@ -147,11 +147,13 @@ spec fn note_at(phrase: Phrase, index: Int) -> Note {
   if index < barline { phrase.first.notes[index] } else { phrase.second.notes[index - barline] }
 }
 
-// Whether the note at `marked` has an accidental, in the same bar and place as the one at `index`.
+// Whether the note at `marked` has an accidental, in the same bar, staff and place as the one at
+// `index`.
 spec fn marks(phrase: Phrase, marked: Int, index: Int) -> Bool {
   barline = phrase.first.notes.size
   note = note_at(phrase, marked)
   (marked < barline) == (index < barline)
+    and note.clef == note_at(phrase, index).clef
     and note.place == note_at(phrase, index).place
     and note.accidental is not none
 }
@@ -165,7 +167,8 @@ pub proof fn an_accidental_holds(phrase: Phrase, marked: Int, index: Int) {
   claim phrase.cue(index).pitch().sign == note_at(phrase, marked).accidental
 }
 
-// It doesn't reach an earlier note, another octave or the next bar. Those follow the key signature.
+// It doesn't reach an earlier note, another octave, the other staff or the next bar. Those follow
+// the key signature.
 pub proof fn an_accidental_goes_no_further(phrase: Phrase, index: Int) {
   require 0 <= index < phrase.size()
   require every marked in 0..=index { not marks(phrase, marked, index) }

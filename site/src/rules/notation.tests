@@ -11,6 +11,12 @@ test "an accidental holds from its note to the barline" {
 
 test "an accidental leaves other octaves alone" { expect sounded("C#4 C5 C4") == "C♯4 C5 C♯4" }
 
+test "an accidental holds on its own staff while the tune is away, and never reaches the other" {
+  expect sounded("^C#4 _C4 ^C4 _F3") == "C♯4 C4 C♯4 F3"
+  expect sounded("_Cn4 ^C4 _C4 | _C4 ^C4", signature: 2) == "C4 C♯4 C4 C♯4 C♯4"
+  expect sounded("^B#3 _Bb3 ^B3 _B3") == "B♯3 B♭3 B♯3 B♭3"
+}
+
 test "a later accidental replaces an earlier one" {
   expect sounded("F#4 Fn4 G4 F4") == "F♯4 F4 G4 F4"
 }

@@ -52,7 +52,7 @@ pub fn next_attempt(progress: Progress, clefs: Clefs, edit rng: Rng) -> Attempt 
   }
 
   claim if clefs == :both and progress.follow_ups.size >= 3 {
-    result.phrase.first.clef != progress.follow_ups.last()
+    result.phrase.first.clef() != progress.follow_ups.last()
   }
 
   if next_trouble(progress, clefs) is some(trouble) {
@@ -96,7 +96,7 @@ spec fn is_fair(attempt: Attempt, progress: Progress, clefs: Clefs) -> Bool {
     and attempt.current == Outcome {}
     and every index in 0..attempt.phrase.size() {
       cue = attempt.phrase.cue(index)
-      clefs.allow(cue.clef) and progress.range(cue.clef).has(cue.note.place)
+      clefs.allow(cue.note.clef) and progress.range(cue.note.clef).has(cue.note.place)
     }
 }
 

@@ -12,7 +12,7 @@ type Pupil = flawless | treble_minded | blind_to_signatures | forgetful | lost_a
 fn first_guess(pupil: Pupil, cue: Cue) -> Int {
   place = cue.note.place
   match pupil {
-    :treble_minded if cue.clef == :bass => in_other_clef(cue).key()
+    :treble_minded if cue.note.clef == :bass => in_other_clef(cue).key()
     :blind_to_signatures if not cue.is_under_accidental() => Pitch { place }.key()
     :forgetful if cue.note.accidental is none => in_key(place, cue.signature).key()
     :lost_at_treble_c if place == 7 => cue.pitch_at(place - 2).key()
@@ -32,7 +32,7 @@ fn study(pupil: Pupil, phrases: Int, seed: Int, clefs: Clefs = :both) -> Progres
   for _ in 0..phrases {
     var attempt = next_attempt(progress, clefs, edit rng)
     for cue in attempt.phrase.cues() {
-      expect clefs.allow(cue.clef) and progress.range(cue.clef).has(cue.note.place)
+      expect clefs.allow(cue.note.clef) and progress.range(cue.note.clef).has(cue.note.place)
       guess = first_guess(pupil, cue)
       verdict = attempt.press(guess, 1s)
       if pupil == :blind_to_signatures and verdict is :wrong(slip, _) {
@@ -118,7 +118,7 @@ test "a phrase can be written for every trap, at any two stages" {
       for trap in Trap.all {
         for clefs in Clefs.all {
           phrase = requested_attempt(trap, progress, clefs, edit rng).phrase
-          expect (phrase.first.clef != phrase.second.clef) == (trap == :clef and clefs == :both)
+          expect (phrase.first.clef() != phrase.second.clef()) == (trap == :clef and clefs == :both)
           for bar in [phrase.first, phrase.second] {
             expect bar.notes.sum(note => Int(note.beats)) == 4
           }

@@ -61,7 +61,7 @@ pub fn Progress.has_overtaken(self, attempt: Attempt) -> Bool {
 pub fn Progress.fresh_turn(self) -> Int { @phrases_played - @detours }
 
 fn Progress.record(edit self, cue: Cue, reading: Reading) {
-  match cue.clef {
+  match cue.note.clef {
     :treble => @treble.record(cue.note.place, reading)
     :bass => @bass.record(cue.note.place, reading)
   }
@@ -73,7 +73,7 @@ spec fn adds_reading(before: Progress, after: Progress, cue: Cue, reading: Readi
     (was, now) = (before.range(clef), after.range(clef))
     now.stage == was.stage and every place: Place {
       kept = was.recent(place)
-      if clef == cue.clef and place == cue.note.place {
+      if clef == cue.note.clef and place == cue.note.place {
         now.recent(place) == kept[max(0, kept.size - 2)..] + [reading]
       } else {
         now.recent(place) == kept
@@ -95,7 +95,10 @@ pub fn Progress.miss(edit self, cue: Cue) {
 pub fn Progress.hear(edit self, cue: Cue, verdict: Verdict, time_limit: Duration) {
   claim every clef: Clef { @range(clef).stage == old @range(clef).stage }
   claim @follow_ups == old @follow_ups and @fresh_turn() == old @fresh_turn()
-  claim if verdict is :wrong(_, _) { @range(cue.clef).standing(cue.note.place) == :being_missed }
+  claim if verdict is :wrong(_, _) {
+    @range(cue.note.clef).standing(cue.note.place) == :being_missed
+  }
+
   claim if verdict is :wrong(slip, true) and slip.cause.trap is not none {
     @troubles.first() is some(trouble) and trouble.focus == focus_on_slip(cue, slip)
   }
@@ -183,7 +186,7 @@ pub fn Progress.finish(edit self, attempt: Attempt) -> List<Clef> {
 
   // Only a follow-up adds to the run, and only a fresh phrase ends it or moves the kinds on.
   claim match attempt.origin {
-    :follow_up => @follow_ups == old @follow_ups + [attempt.phrase.first.clef]
+    :follow_up => @follow_ups == old @follow_ups + [attempt.phrase.first.clef()]
     :fresh => @follow_ups.is_empty()
     :requested => @follow_ups == old @follow_ups
   }
@@ -192,7 +195,7 @@ pub fn Progress.finish(edit self, attempt: Attempt) -> List<Clef> {
 
   @phrases_played += 1
   if attempt.origin == :fresh { @follow_ups.clear() } else { @detours += 1 }
-  if attempt.origin == :follow_up { @follow_ups.push(attempt.phrase.first.clef) }
+  if attempt.origin == :follow_up { @follow_ups.push(attempt.phrase.first.clef()) }
   @times_ms.push(attempt.typical_time().ms())
   if @times_ms.size > times_kept { _ = @times_ms.remove(0) }
   ease_trouble(edit @troubles, attempt)
@@ -206,14 +209,17 @@ pub fn Progress.finish(edit self, attempt: Attempt) -> List<Clef> {
 spec fn is_struggling(range: Range, attempt: Attempt) -> Bool {
   any place: Place {
     range.is_edge(place)
-      and (range.recent(place).has(:missed)
-        or any cue in attempt.missed_cues() { cue.clef == range.clef and cue.note.place == place })
+      and (range.recent(place).has(:missed) or any cue in attempt.missed_cues() {
+        cue.note.clef == range.clef and cue.note.place == place
+      })
   }
 }
 
 spec fn earns_more(range: Range, attempt: Attempt) -> Bool {
   range.stage < last_stage
-    and [attempt.phrase.first.clef, attempt.phrase.second.clef].has(range.clef)
+    and (any index in 0..attempt.phrase.size() {
+      attempt.phrase.cue(index).note.clef == range.clef
+    })
     and not is_struggling(range, attempt)
     and every place: Place {
       if range.is_edge(place) { range.recent(place).count(it => it == :quick) >= 2 }
@@ -236,10 +242,9 @@ spec fn counts_towards(attempt: Attempt, slip: Focus) -> Bool {
 
 // Whether the phrase used this range, and missed none of its edges.
 fn speaks_for(attempt: Attempt, range: Range) -> Bool {
-  is_used = attempt.phrase.first.clef == range.clef or attempt.phrase.second.clef == range.clef
-  is_used
+  attempt.phrase.notes().any(note => note.clef == range.clef)
     and not attempt.missed_cues()
-      .any(cue => cue.clef == range.clef and range.is_edge(cue.note.place))
+      .any(cue => cue.note.clef == range.clef and range.is_edge(cue.note.place))
 }
 
 // A trouble that's been eased goes to the back, so that several of them take turns.

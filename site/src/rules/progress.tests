@@ -74,6 +74,36 @@ test "missing middle C in one clef doesn't hold the other back" {
   expect (progress.treble.stage, progress.bass.standing(0)) == (1, :being_missed)
 }
 
+// Only the landmarks are open, and each has three quick readings in its clef.
+fn ready_to_widen() -> Progress {
+  var progress = Progress()
+  for cue in phrase_of("^C4 ^G4 ^C5 _C3 _F3 _C4").cues() {
+    for _ in 0..3 { progress.record(cue, :quick) }
+  }
+
+  progress
+}
+
+test "one phrase on two staves can widen both ranges" {
+  var progress = ready_to_widen()
+  play(edit progress, "^G4 _C4 _F3 | ^C4 ^C5", "G4 C4 F3 C4 C5")
+  expect (progress.treble.stage, progress.bass.stage) == (1, 1)
+}
+
+test "missing the lower staff's middle C holds only the bass" {
+  var progress = ready_to_widen()
+  play(edit progress, "^G4 _C4 _F3 | ^C4 ^C5", "G4 D4 C4 F3 C4 C5")
+  expect (progress.treble.stage, progress.bass.stage) == (1, 0)
+  expect progress.treble.recent(0) == [:quick, :quick, :quick]
+  expect progress.bass.recent(0) == [:quick, :quick, :missed]
+}
+
+test "the other staff's first note gets no extra time" {
+  var progress = Progress()
+  play(edit progress, "^C4 _C4", "C4 C4", time: 5s)
+  expect (progress.treble.recent(0), progress.bass.recent(0)) == ([:quick], [:slow])
+}
+
 test "troubles take turns, and each goes after two clean phrases" {
   var progress = Progress()
   play(edit progress, "G4 C5", "B2 G4 D5 C5")

@@ -1,4 +1,5 @@
-// Lets a test write music as text, such as "F#4 G4 Fn4". An "n" is a written natural.
+// Lets a test write music as text, such as "F#4 G4 Fn4". An "n" is a written natural. A "^"
+// before a note puts it on the upper staff, and a "_" on the lower.
 import json
 import ./attempt { Attempt }
 import ./focus { Focus }
@@ -24,11 +25,14 @@ pub fn key_of(name: Str) -> Int {
   Pitch { place: place_of(name), sign: accidental_of(name[1]) else :natural }.key()
 }
 
+pub fn note_of(word: Str, clef: Clef = :treble) -> Note {
+  if word.strip_prefix("^") is some(name) { return note_of(name, clef: :treble) }
+  if word.strip_prefix("_") is some(name) { return note_of(name, clef: :bass) }
+  Note { clef, place: place_of(word), accidental: accidental_of(word[1]) }
+}
+
 fn bar_of(clef: Clef, text: Str) -> Bar {
-  notes = text.words()
-    .list()
-    .map(name => Note { place: place_of(name), accidental: accidental_of(name[1]) })
-  Bar { clef, notes }
+  Bar { notes: text.words().list().map(word => note_of(word, clef: clef)) }
 }
 
 // A "|" stands for the barline.
@@ -63,7 +67,7 @@ pub fn play_cleanly(edit progress: Progress, take attempt: Attempt) {
 
 // Plays the whole phrase correctly, except that `wrong` is tried first for its last note.
 pub fn slip_at_end(edit progress: Progress, phrase: Phrase, wrong: Int) {
-  var attempt = Attempt(phrase, Focus { clef: phrase.first.clef, place: 0 })
+  var attempt = Attempt(phrase, Focus { clef: phrase.cue(0).note.clef, place: 0 })
   for index, cue in phrase.cues() {
     if index == phrase.size() - 1 { progress.hear(cue, attempt.press(wrong, 1s), 3s) }
     progress.hear(cue, attempt.press(cue.key(), 1s), 3s)

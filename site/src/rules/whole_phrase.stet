@@ -19,8 +19,8 @@ pub fn play_through(
 ) -> Story {
   // One stumble on an edge note holds its range, however well the rest of the phrase goes.
   claim every cue in result.stumbles {
-    if (old progress).range(cue.clef).is_edge(cue.note.place) {
-      progress.range(cue.clef).stage == (old progress).range(cue.clef).stage
+    if (old progress).range(cue.note.clef).is_edge(cue.note.place) {
+      progress.range(cue.note.clef).stage == (old progress).range(cue.note.clef).stage
     }
   }
 

@@ -15,13 +15,13 @@ pub fn clue_for(attempt: Attempt, mistake: Misreading?, spaced: Spacing) -> Clue
   slip = try mistake
   (phrase, index) = (attempt.phrase, attempt.played.size)
   (place, bar_start) = (cue.note.place, index - cue.earlier.size)
-  (x, y) = (spaced.notes[index], y_of(cue.clef, place))
+  (x, y) = (spaced.notes[index], y_of(cue.note.clef, place))
   source = match slip.cause {
     :forgot_signature => return Clue { from: signature_x - 7, to: last_barline, y }
     :miscounted => return Clue { from: x - 24, to: x + 24, y }
     :overlooked_accidental => index
-    :forgot_accidental => bar_start + (try last_marked(cue.earlier, place))
-    :held_past_barline => try last_marked(cue.last_bar, place)
+    :forgot_accidental => bar_start + (try last_marked(cue.earlier, cue.note.clef, place))
+    :held_past_barline => try last_marked(cue.last_bar, cue.note.clef, place)
     :borrowed_from_octave => bar_start + (try marked_in_other_octave(cue, slip.pitch.sign))
     :other_clef | :wrong_octave | :unexplained => return none
   }
@@ -34,5 +34,5 @@ fn reach_of(source: Int, phrase: Phrase, spaced: Spacing) -> Clue {
   cue = phrase.cue(source)
   x = spaced.notes[source]
   to = if x < spaced.barline { spaced.barline } else { last_barline }
-  Clue { from: x - 22, to, y: y_of(cue.clef, cue.note.place), source }
+  Clue { from: x - 22, to, y: y_of(cue.note.clef, cue.note.place), source }
 }

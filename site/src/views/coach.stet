@@ -2,7 +2,7 @@
 import browser
 import icons { Icon }
 import ../rules/diagnosis { Misreading, in_other_clef }
-import ../rules/notation { Clef, Cue, Note }
+import ../rules/notation { Clef, Cue }
 import ../rules/pitch { Pitch, Place, Sign }
 import ../session
 import ./figure { Figure, Sample }
@@ -46,7 +46,7 @@ pub view Coach() {
 view Correction(cue: Cue, mistake: Misreading) {
   is_other_clef = mistake.cause == :other_clef
   reading = if is_other_clef { in_other_clef(cue) } else { mistake.pitch }
-  is_far_off = cue.clef.height_of(reading.place).abs() > 8
+  is_far_off = cue.note.clef.height_of(reading.place).abs() > 8
   differs_by_sign = reading.place == cue.note.place
 
   <h3 class="verdict">{wording.headline(mistake.cause)}</h3>
@@ -55,7 +55,7 @@ view Correction(cue: Cue, mistake: Misreading) {
     <div class="written">
       <OneNote
         caption="It says"
-        clef={cue.clef}
+        clef={cue.note.clef}
         pitch={cue.pitch()}
         shows_natural={differs_by_sign}
       />
@@ -63,7 +63,7 @@ view Correction(cue: Cue, mistake: Misreading) {
     <div class="misread">
       <OneNote
         caption={if is_other_clef { "You read" } else { "You played" }}
-        clef={if is_other_clef or is_far_off { cue.clef.other() } else { cue.clef }}
+        clef={if is_other_clef or is_far_off { cue.note.clef.other() } else { cue.note.clef }}
         pitch={reading}
         shows_natural={differs_by_sign}
       />
@@ -74,14 +74,14 @@ view Correction(cue: Cue, mistake: Misreading) {
 view Answer(cue: Cue) {
   <h3>"Play the green key"</h3>
   <p>{wording.directions(cue)}</p>
-  <div class="figures"><OneNote caption="It says" clef={cue.clef} pitch={cue.pitch()}/></div>
+  <div class="figures"><OneNote caption="It says" clef={cue.note.clef} pitch={cue.pitch()}/></div>
 }
 
 // A key that's beyond what the drill ever writes gets no figure.
 view OneNote(caption: Str, clef: Clef, pitch: Pitch, shows_natural: Bool = false) {
   place = Place.of(pitch.place) else return
   accidental: Sign? = if pitch.sign != :natural or shows_natural { pitch.sign } else { none }
-  sample = Sample { note: Note { place, accidental }, label: "{caption} {pitch.full_name()}" }
+  sample = Sample { place, accidental, label: "{caption} {pitch.full_name()}" }
 
   <Figure clef={clef} samples={[sample]}/>
 }

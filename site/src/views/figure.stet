@@ -1,8 +1,9 @@
 // A scrap of staff with a few named notes on it, to illustrate a point.
 import ../rules/notation { Clef, Note, Signature }
+import ../rules/pitch { Place, Sign }
 import ./staff { ClefSign, KeySignature, NoteMark, StaffLines, signature_spacing }
 
-pub data Sample { note: Note, label: Text, starts_bar: Bool = false }
+pub data Sample { place: Place, accidental: Sign? = none, label: Text, starts_bar: Bool = false }
 
 const clef_width = 40
 const note_width = 56
@@ -26,7 +27,7 @@ pub view Figure(clef: Clef, samples: [Sample], signature: Signature = 0) {
       if sample.starts_bar {
         <path class="barline" d="M{x - note_width / 2} -20h1v40h-1Z"/>
       }
-      <NoteMark note={sample.note} clef={clef} x={x}/>
+      <NoteMark note={Note { clef, place: sample.place, accidental: sample.accidental }} x={x}/>
       <text x={if samples.size == 1 { width / 2 } else { x }} y="59">
         {sample.label}
       </text>

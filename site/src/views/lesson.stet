@@ -1,7 +1,7 @@
 // Says what the phrase on the stand is for.
 import ../rules/diagnosis { Carry, Trap }
 import ../rules/focus { Focus }
-import ../rules/notation { Clef, Note, Signature, in_key }
+import ../rules/notation { Clef, Signature, in_key }
 import ../rules/pitch { Pitch, Place }
 import ../rules/range { landmarks }
 import ../session
@@ -59,9 +59,7 @@ pub view Tip(focus: Focus) {
   }
 }
 
-fn landmark(place: Place) -> Sample {
-  Sample { note: Note { place }, label: wording.landmark_name(place) }
-}
+fn landmark(place: Place) -> Sample { Sample { place, label: wording.landmark_name(place) } }
 
 view Landmarks(clef: Clef) {
   <div class="figures"><Figure clef={clef} samples={landmarks(clef).map(landmark)}/></div>
@@ -72,10 +70,7 @@ view SignatureTip(clef: Clef, signature: Signature) {
   names = places.map(place => in_key(place, signature).name())
   first = places.first() else return
   octaves = [first, if clef.height_of(first) > 0 { first - 7 } else { first + 7 }]
-  samples = octaves.map(place => Sample {
-    note: Note { place },
-    label: in_key(place, signature).full_name(),
-  })
+  samples = octaves.map(place => Sample { place, label: in_key(place, signature).full_name() })
 
   <h3>"This key has {names.join(", ")}"</h3>
   <p>"The signs beside the clef apply in every bar, and in every octave."</p>
@@ -85,9 +80,9 @@ view SignatureTip(clef: Clef, signature: Signature) {
 view AccidentalTip(clef: Clef) {
   place: Place = if clef == :treble { 3 } else { -4 }
   samples = [
-    Sample { note: Note { place, accidental: :sharp }, label: "F♯" },
-    Sample { note: Note { place: place + 1 }, label: "G" },
-    Sample { note: Note { place }, label: "still F♯" },
+    Sample { place, accidental: :sharp, label: "F♯" },
+    Sample { place: place + 1, label: "G" },
+    Sample { place, label: "still F♯" },
   ]
 
   <h3>"A sign lasts for its bar"</h3>
@@ -99,12 +94,9 @@ view CarryTip(focus: Focus) {
   (source, sign) = (focus.marked_place(), focus.sign)
   starts_bar = focus.carry == :past_barline
   samples = [
+    Sample { place: source, accidental: sign, label: Pitch { place: source, sign }.full_name() },
     Sample {
-      note: Note { place: source, accidental: sign },
-      label: Pitch { place: source, sign }.full_name(),
-    },
-    Sample {
-      note: Note { place: focus.place },
+      place: focus.place,
       label: in_key(focus.place, focus.signature).full_name(),
       starts_bar,
     },

@@ -8,7 +8,7 @@ import ./spacing { signature_x, space_out, staff_width }
 import ./staff { ClefSign, KeySignature, NoteMark, StaffLines }
 
 pub fn describe(phrase: Phrase) -> Text {
-  (first, second) = (phrase.first.clef, phrase.second.clef)
+  (first, second) = (phrase.first.clef(), phrase.second.clef())
   change = if first == second { "" } else { " then {second.name}" }
   "{first.label}{change} clef, {home_note(phrase.signature).name()} major"
 }
@@ -65,8 +65,8 @@ pub view Score(attempt: Attempt, mistake: Misreading?, sounding: Int?) {
 // All of the staff but its notes. If `trap` has just caught the reader on `cue`, the clef or the
 // sign that they missed is lit.
 view Frame(phrase: Phrase, barline: Int, cue: Cue?, trap: Trap?) {
-  (first, second) = (phrase.first.clef, phrase.second.clef)
-  lit_clef = if trap == :clef { cue?.clef } else { none }
+  (first, second) = (phrase.first.clef(), phrase.second.clef())
+  lit_clef = if trap == :clef { cue?.note.clef } else { none }
   lit_letter = if trap == :signature { cue.map(it => letter_at(it.note.place)) } else { none }
 
   <StaffLines width={staff_width}/>
@@ -87,7 +87,7 @@ view MarkedNote(cue: Cue, x: Int, outcome: Outcome?, is_sign_lit: Bool) {
     class.clean={outcome?.is_missed() == false}
     class.missed={outcome?.is_missed() == true}
   >
-    <NoteMark note={cue.note} clef={cue.clef} x={x} is_sign_lit={is_sign_lit}/>
+    <NoteMark note={cue.note} x={x} is_sign_lit={is_sign_lit}/>
     if outcome is some(done) {
       <text class="name" x={x} y="61">{cue.pitch().full_name()}</text>
       <text class="time" x={x} y="72">

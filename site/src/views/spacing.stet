@@ -18,9 +18,10 @@ pub data Spacing { notes: List<Int>, barline: Int }
 fn share_of(note: Note) -> Int { 2 + note.beats }
 
 pub fn space_out(phrase: Phrase) -> Spacing {
-  all_notes = phrase.first.notes + phrase.second.notes
+  all_notes = phrase.notes()
   start = signature_x + signature_spacing * phrase.signature.abs() + room_before_bar
-  gap = barline_width + if phrase.first.clef == phrase.second.clef { 0 } else { clef_change_width }
+  gap = barline_width
+    + if phrase.first.clef() == phrase.second.clef() { 0 } else { clef_change_width }
   room = staff_width - start - gap
 
   notes = List.filled_by(all_notes.size, index => {

@@ -60,8 +60,8 @@ pub view NoteHead(x: Int, y: Int, is_hollow: Bool = false) {
   <path class="head" d={outline} transform="translate({x} {y})"/>
 }
 
-pub view NoteMark(note: Note, clef: Clef, x: Int, is_sign_lit: Bool = false) {
-  y = y_of(clef, note.place)
+pub view NoteMark(note: Note, x: Int, is_sign_lit: Bool = false) {
+  y = y_of(note.clef, note.place)
 
   <NoteHead x={x} y={y} is_hollow={note.beats > 1}/>
 

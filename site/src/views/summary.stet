@@ -1,6 +1,6 @@
 // What the coach says at the end of a phrase.
 import ../rules/diagnosis { Trap }
-import ../rules/notation { Clef, Note }
+import ../rules/notation { Clef }
 import ../rules/pitch { Pitch }
 import ../rules/range { opened_at }
 import ../session
@@ -38,8 +38,7 @@ view NewNotes(clef: Clef) {
 
   // There's only room for a picture when this is all the news.
   if session.widened.size == 1 and session.next_trap is none {
-    samples =
-      places.map(place => Sample { note: Note { place }, label: Pitch { place }.full_name() })
+    samples = places.map(place => Sample { place, label: Pitch { place }.full_name() })
     <div class="figures"><Figure clef={clef} samples={samples}/></div>
   }
 }

@@ -28,8 +28,8 @@ fn reason(cue: Cue, mistake: Misreading) -> Text {
   (name, sign) = (right.full_name(), right.sign.name)
   spot = line_or_space(right.place)
   match mistake.cause {
-    :other_clef => "This {spot} is {wrong.name()} in the {cue.clef.other().name} clef, "
-      + "but in the {cue.clef.name} clef it's {name}."
+    :other_clef => "This {spot} is {wrong.name()} in the {cue.note.clef.other().name} clef, "
+      + "but in the {cue.note.clef.name} clef it's {name}."
     :miscounted => miscount(cue, wrong)
     :forgot_signature => "The key signature makes every {letter_at(right.place).label} {sign}, "
       + "in every octave, so this is {name}."
@@ -52,14 +52,19 @@ fn how_far_off(cue: Cue, wrong: Pitch) -> Text {
 
 fn miscount(cue: Cue, wrong: Pitch) -> Text {
   could_be_clef = fits_other_clef(cue, wrong.key())
-  doubt = if could_be_clef { ", or else the {cue.clef.other().name} clef's letter" } else { "" }
+  doubt = if could_be_clef {
+    ", or else the {cue.note.clef.other().name} clef's letter"
+  } else {
+    ""
+  }
+
   "That's {how_far_off(cue, wrong)}{doubt}. {directions(cue)}"
 }
 
 // How to find the note from the nearest landmark.
 pub fn directions(cue: Cue) -> Text {
   pitch = cue.pitch()
-  landmark = nearest_landmark(cue.clef, pitch.place)
+  landmark = nearest_landmark(cue.note.clef, pitch.place)
   (start, steps) = (landmark_name(landmark), pitch.place - landmark)
   way = if steps > 0 { "above" } else { "below" }
   route = if steps == 0 {

@@ -39,7 +39,7 @@ test "the other clef's name could also be the next line or space along, but only
   place: Place,
   accidental: Sign?,
 ) {
-  cue = Cue { clef, signature, note: Note { place, accidental } }
+  cue = Cue { signature, note: Note { clef, place, accidental } }
   mistake = diagnose(cue, in_other_clef(cue).key())
   spot = if place % 2 == 0 { "line" } else { "space" }
   way = if clef == :treble { "high" } else { "low" }
