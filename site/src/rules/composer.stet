@@ -3,42 +3,75 @@
 import random { Rng }
 import ./focus { Focus }
 import ./melody
-import ./notation { Bar, Note, Phrase }
+import ./notation { Bar, Clef, Note, Phrase }
 import ./pitch { Place, Sign }
 import ./range { Range }
 
 const drafts = 24
 
-// `first` and `second` are the ranges for the two bars, which may be in different clefs.
-pub fn compose(focus: Focus, first: Range, second: Range, edit rng: Rng) -> Phrase {
-  require first.clef == focus.clef and first.has(focus.place) and first.has(focus.marked_place())
-  require focus.carry is none or (second.clef == focus.clef and second.has(focus.place))
-  claim focus.is_set_in(result)
-  claim not result.first.notes.is_empty() and not result.second.notes.is_empty()
-  claim every note in result.first.notes { note.clef == first.clef and first.has(note.place) }
-  claim every note in result.second.notes { note.clef == second.clef and second.has(note.place) }
+// How a phrase uses the clefs. With `clef_change`, the second bar has the other one.
+pub type Layout = one_clef | clef_change | grand_staff
 
+// `own` is the range of the focus's clef, and `other` is the other clef's.
+pub fn compose(focus: Focus, layout: Layout, own: Range, other: Range, edit rng: Rng) -> Phrase {
+  require own.clef == focus.clef and other.clef != focus.clef
+  require own.has(focus.place) and own.has(focus.marked_place())
+  require focus.carry is none or layout != :clef_change
+  claim focus.is_set_in(result)
+  claim is_laid_out(result, layout, focus.clef)
+  claim every note in result.notes() { is_open(note, own, other) }
+  spec echoed = echo_of(focus, layout, other)
+  claim any note in result.second.notes { note.is_on(echoed.clef, echoed.place) }
+
+  echo = echo_of(focus, layout, other)
   var best: Phrase? = none, best_worth = Int.min_value()
   for _ in 0..drafts {
-    phrase = draft(focus, first, second, edit rng)
+    phrase = draft(focus, echo, layout, own, other, edit rng)
     worth = melody.charm(phrase)
-      + 2 * (edges_practiced(phrase.first, first) + edges_practiced(phrase.second, second))
+      + 2 * [phrase.first, phrase.second].sum(
+        bar => edges_practiced(bar, own) + edges_practiced(bar, other)
+      )
     if worth > best_worth { (best, best_worth) = (phrase, worth) }
   }
 
   if best is some(phrase)
       and focus.is_set_in(phrase)
-      and fits(phrase.first, first)
-      and fits(phrase.second, second) {
+      and is_laid_out(phrase, layout, focus.clef)
+      and phrase.notes().all(note => is_open(note, own, other))
+      and phrase.second.notes.any(note => note.is_on(echo.clef, echo.place)) {
     return phrase
   }
 
-  plain_phrase(focus, second)
+  plain_phrase(focus, echo, layout)
 }
 
-fn fits(bar: Bar, range: Range) -> Bool {
-  not bar.notes.is_empty()
-    and bar.notes.all(note => note.clef == range.clef and range.has(note.place))
+// The note that comes back in the second bar. For a clef trap in both clefs, it's on the same line
+// or space of the other one, or as near as that range allows.
+fn echo_of(focus: Focus, layout: Layout, other: Range) -> Note {
+  if layout == :clef_change or (layout == :grand_staff and focus.trap == :clef) {
+    return Note {
+      clef: other.clef,
+      place: closest(other.places(), focus.clef.twin_of(focus.place)),
+    }
+  }
+
+  Note { clef: focus.clef, place: focus.place }
+}
+
+fn is_laid_out(phrase: Phrase, layout: Layout, clef: Clef) -> Bool {
+  match layout {
+    :one_clef => is_all_in(phrase.first, clef) and is_all_in(phrase.second, clef)
+    :clef_change => is_all_in(phrase.first, clef) and is_all_in(phrase.second, clef.other())
+    :grand_staff => phrase.first.changes_staff() and phrase.second.changes_staff()
+  }
+}
+
+fn is_all_in(bar: Bar, clef: Clef) -> Bool {
+  not bar.notes.is_empty() and bar.notes.all(note => note.clef == clef)
+}
+
+fn is_open(note: Note, own: Range, other: Range) -> Bool {
+  if note.clef == own.clef { own.has(note.place) } else { other.has(note.place) }
 }
 
 fn edges_practiced(bar: Bar, range: Range) -> Int {
@@ -46,55 +79,71 @@ fn edges_practiced(bar: Bar, range: Range) -> Int {
 }
 
 // The last resort is dull, but can be proved to suit. Every range has middle C.
-fn plain_phrase(focus: Focus, second: Range) -> Phrase {
+fn plain_phrase(focus: Focus, echo: Note, layout: Layout) -> Phrase {
+  is_grand = layout == :grand_staff
   accidental: Sign? = if focus.trap == :accidental { focus.sign } else { none }
-  note = Note { clef: focus.clef, place: focus.place, beats: 2 }
+  note = Note { clef: focus.clef, place: focus.place, beats: if is_grand { 1 } else { 2 } }
   marked = Note { ..note, place: focus.marked_place(), accidental }
-  closing = if focus.carry == :past_barline {
-    note
-  } else {
-    Note { clef: second.clef, place: 0, beats: 2 }
-  }
-
-  Phrase {
-    signature: focus.signature,
-    first: Bar { notes: [marked, note] },
-    second: Bar { notes: [closing, closing] },
-  }
+  echoed = Note { ..echo, beats: 2 }
+  first: List<Note> = if is_grand { [marked, note, middle_c_across(note)] } else { [marked, note] }
+  second: List<Note> = [echoed, if is_grand { middle_c_across(echoed) } else { echoed }]
+  Phrase { signature: focus.signature, first: Bar { notes: first }, second: Bar { notes: second } }
 }
 
-fn draft(focus: Focus, first: Range, second: Range, edit rng: Rng) -> Phrase {
-  // After a change of clef, the same line or space comes back as a different note.
-  echo = if second.clef == focus.clef {
-    focus.place
-  } else {
-    closest(second.places(), focus.clef.twin_of(focus.place))
-  }
+fn middle_c_across(note: Note) -> Note { Note { clef: note.clef.other(), place: 0, beats: 2 } }
 
-  var opening = melody.opening_bar(first, focus.place, edit rng)
-  var closing = melody.closing_bar(second, echo, edit rng)
-  set_trap(edit opening.notes, focus, first, edit rng)
+fn draft(
+  focus: Focus,
+  echo: Note,
+  layout: Layout,
+  own: Range,
+  other: Range,
+  edit rng: Rng,
+) -> Phrase {
+  second = if echo.clef == own.clef { own } else { other }
+  across = if echo.clef == own.clef { other } else { own }
+  var opening = melody.opening_bar(own, focus.place, edit rng)
+  var closing = melody.closing_bar(second, echo.place, edit rng)
+  trap_at = set_trap(edit opening.notes, focus, own, edit rng)
 
-  edit echoed = closing.notes[rng.below(closing.notes.size)]
-  echoed.place = echo
+  echo_at = rng.below(closing.notes.size)
+  closing.notes[echo_at].place = echo.place
 
   // Now and then the accidental is written again, so the second bar can't be played by habit. That
   // would make a carried sign right, so it's only for a forgotten one.
   if focus.trap == :accidental and focus.carry is none and rng.chance(0.25) {
-    echoed.accidental = focus.sign
+    closing.notes[echo_at].accidental = focus.sign
+  }
+
+  if layout == :grand_staff {
+    hand_over(edit opening.notes, trap_at, other, edit rng)
+    hand_over(edit closing.notes, [echo_at], across, edit rng)
   }
 
   Phrase { signature: focus.signature, first: opening, second: closing }
 }
 
-fn set_trap(edit notes: List<Note>, focus: Focus, range: Range, edit rng: Rng) {
+// Moves some of a bar's notes to this range's staff, but none at the positions that are `kept`.
+fn hand_over(edit notes: List<Note>, kept: [Int], range: Range, edit rng: Rng) {
+  free = List.filled_by(notes.size, at => Int(at)).filter(at => not kept.has(at))
+  from = rng.below(free.size)
+  moved = free[from..=rng.between(from, free.size - 1)]
+  near = rng.choice(range.places()) else panic("a range has at least three notes")
+  tune = melody.wander(range, near, moved.map(at => notes[at].beats), edit rng)
+  for index, at in moved { notes[at] = tune.notes[index] }
+}
+
+// Returns the positions of the notes that make up the trap.
+fn set_trap(edit notes: List<Note>, focus: Focus, range: Range, edit rng: Rng) -> List<Int> {
   match focus.trap {
     some(:accidental) => {
       // Another note comes in between, which leaves time to forget.
       marked = rng.below(notes.size - 2)
       notes[marked].place = focus.marked_place()
       notes[marked].accidental = focus.sign
-      notes[rng.between(marked + 2, notes.size - 1)].place = focus.place
+      later = rng.between(marked + 2, notes.size - 1)
+      notes[later].place = focus.place
+      [marked, later]
     }
     some(:line) => {
       // The note stands beside the one that it was taken for, so the eye can compare them.
@@ -105,8 +154,14 @@ fn set_trap(edit notes: List<Note>, focus: Focus, range: Range, edit rng: Rng) {
       if rng.chance(0.5) {
         (notes[at].place, notes[at + 1].place) = (notes[at + 1].place, focus.place)
       }
+
+      [at, at + 1]
     }
-    else => notes[rng.below(notes.size)].place = focus.place
+    else => {
+      at = rng.below(notes.size)
+      notes[at].place = focus.place
+      [at]
+    }
   }
 }
 

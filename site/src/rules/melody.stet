@@ -24,7 +24,7 @@ pub fn closing_bar(range: Range, near: Place, edit rng: Rng) -> Bar {
 }
 
 // A random walk over the open notes, which prefers short moves.
-fn wander(range: Range, start: Place, rhythm: [Beats], edit rng: Rng) -> Bar {
+pub fn wander(range: Range, start: Place, rhythm: [Beats], edit rng: Rng) -> Bar {
   places = range.places()
   var notes = List<Note>(), place = start
   for beats in rhythm {

@@ -80,6 +80,8 @@ pub fn Note.is_on(self, clef: Clef, place: Int) -> Bool { @clef == clef and @pla
 // The clef that the bar starts in.
 pub fn Bar.clef(self) -> Clef { @notes[0].clef }
 
+pub fn Bar.changes_staff(self) -> Bool { @notes.any(note => note.clef != @clef()) }
+
 // The position of the last of these notes that has an accidental on this staff's line or space.
 pub fn last_marked(notes: [Note], clef: Clef, place: Int) -> Size? {
   notes.find_last_where(note => note.is_on(clef, place) and note.accidental is not none)

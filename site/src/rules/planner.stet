@@ -2,7 +2,7 @@
 import json { Json }
 import random { Rng }
 import ./attempt { Attempt, Origin, Outcome }
-import ./composer { compose }
+import ./composer { Layout, compose }
 import ./diagnosis { Trap }
 import ./focus { Focus }
 import ./notation { Clef, Signature, in_key }
@@ -139,9 +139,17 @@ fn attempt_on(
   clefs: Clefs,
   edit rng: Rng,
 ) -> Attempt {
-  second_clef = if focus.trap == :clef and clefs == :both { focus.clef.other() } else { focus.clef }
-  phrase = compose(focus, progress.range(focus.clef), progress.range(second_clef), edit rng)
-  Attempt(phrase, focus, origin: origin)
+  (own, other) = (progress.range(focus.clef), progress.range(focus.clef.other()))
+  Attempt(
+    compose(focus, layout_for(clefs, focus.trap), own, other, edit rng),
+    focus,
+    origin: origin,
+  )
+}
+
+table layout_for(clefs: Clefs, trap: Trap?) -> Layout {
+  :both | some(:clef) => :clef_change
+  _     | _           => :one_clef
 }
 
 // Picks a note that can carry the trap, and if possible one that the range is waiting on.
