@@ -12,10 +12,10 @@ fn clue_after(written: Str, keys: Str) -> Clue? {
 }
 
 test "an accidental in the second bar reaches to the end" {
-  expect clue_after("G4 | F#4 F4", "G4 F#4 F4") == Clue { from: 178, to: 392, y: 15, source: 1 }
+  expect clue_after("G4 | F#4 F4", "G4 F#4 F4") == Clue { from: 178, to: 412, y: 15, source: 1 }
 }
 
 test "an accidental that was taken too far is shown where it really holds" {
   expect clue_after("F#4 | G4 F4", "F#4 G4 F#4") == Clue { from: 78, to: 150, y: 15, source: 0 }
-  expect clue_after("G4 | C#4 C5", "G4 C#4 C#5") == Clue { from: 178, to: 392, y: 30, source: 1 }
+  expect clue_after("G4 | C#4 C5", "G4 C#4 C#5") == Clue { from: 178, to: 412, y: 30, source: 1 }
 }

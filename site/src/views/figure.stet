@@ -15,7 +15,7 @@ pub view Figure(clef: Clef, samples: [Sample], signature: Signature = 0) {
 
   <svg
     class="figure"
-    viewBox="0 -48 {width} 112"
+    viewBox="0 -54 {width} 124"
     role="img"
     aria-label="{clef.label} clef: {labels}"
   >
@@ -28,7 +28,7 @@ pub view Figure(clef: Clef, samples: [Sample], signature: Signature = 0) {
         <path class="barline" d="M{x - note_width / 2} -20h1v40h-1Z"/>
       }
       <NoteMark note={Note { clef, place: sample.place, accidental: sample.accidental }} x={x}/>
-      <text x={if samples.size == 1 { width / 2 } else { x }} y="59">
+      <text x={if samples.size == 1 { width / 2 } else { x }} y="66">
         {sample.label}
       </text>
     }

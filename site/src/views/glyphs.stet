@@ -26,3 +26,8 @@ pub const natural = "M-3.2-13.4h1v20h-1ZM2.2-6.6h1v20h-1Z"
 
 pub const filled_head = "M-5.9 2.6a6.45 4.5-24 1 0 11.8-5.2a6.45 4.5-24 1 0-11.8 5.2Z"
 pub const hollow_head = filled_head + "M-4.6 2.8a5.38 2.1-31 1 1 9.2-5.6a5.38 2.1-31 1 1-9.2 5.6Z"
+
+// A time signature's figure, which is two spaces tall.
+pub const four =
+  "M-2.6-9.6h6.4C1.6-5.4-2-.6-5.8 3.4H1V-2.4l4-4.2v10h2.6v1.4H5v2.4c0 1 .8 1.3 2.2 1.3"
+    + "v1.1H-1.2V8.5C.2 8.5 1 8.2 1 7.2V4.8H-7.6V3.4C-4.6-.4-2.8-5-2.6-9.6Z"

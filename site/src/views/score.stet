@@ -1,11 +1,11 @@
 // The phrase that's being played, marked as far as the reader has got.
 import ../rules/attempt { Attempt, Outcome }
 import ../rules/diagnosis { Misreading, Trap }
-import ../rules/notation { Cue, Phrase, home_note }
+import ../rules/notation { Cue, Note, Phrase, home_note }
 import ../rules/pitch { letter_at }
 import ./clue { clue_for }
-import ./spacing { signature_x, space_out, staff_width }
-import ./staff { ClefSign, KeySignature, NoteMark, StaffLines }
+import ./spacing { meter_x, signature_x, space_out, staff_width }
+import ./staff { ClefSign, KeySignature, NoteMark, StaffLines, TimeSignature, y_of }
 
 pub fn describe(phrase: Phrase) -> Text {
   (first, second) = (phrase.first.clef(), phrase.second.clef())
@@ -29,10 +29,9 @@ pub view Score(attempt: Attempt, mistake: Misreading?, sounding: Int?) {
   live spaced = space_out(@phrase)
   live clue = clue_for(attempt, mistake, @spaced)
 
-  <svg class="score" viewBox="0 -52 {staff_width} 128" role="img" aria-label={describe(@phrase)}>
-    if @spaced.notes.get(sounding else attempt.played.size) is some(x) {
-      <rect class="cursor" x={x - 12} y="-49" width="24" height="98" rx="7"/>
-    }
+  <svg class="score" viewBox="0 -60 {staff_width} 141" role="img" aria-label={describe(@phrase)}>
+    current = sounding else attempt.played.size
+    if @spaced.notes.get(current) is some(x) { <Cursor note={@phrase.cue(current).note} x={x}/> }
     if @clue is some(clue) {
       <rect
         class="clue"
@@ -62,6 +61,15 @@ pub view Score(attempt: Attempt, mistake: Misreading?, sounding: Int?) {
   </svg>
 }
 
+// It spans the note's staff, and stretches to take in its ledger lines and its accidental.
+view Cursor(note: Note, x: Int) {
+  y = y_of(note.clef, note.place)
+  left = x - if note.accidental is none { 12 } else { 22 }
+  (top, bottom) = (min(-38, y - 20), max(38, y + 16))
+
+  <rect class="cursor" x={left} y={top} width={x + 12 - left} height={bottom - top} rx="7"/>
+}
+
 // All of the staff but its notes. If `trap` has just caught the reader on `cue`, the clef or the
 // sign that they missed is lit.
 view Frame(phrase: Phrase, barline: Int, cue: Cue?, trap: Trap?) {
@@ -73,6 +81,7 @@ view Frame(phrase: Phrase, barline: Int, cue: Cue?, trap: Trap?) {
   <path class="barlines" d="M{barline} -20h1v40h-1ZM{staff_width - 8} -20h1v40h-1Zm4 0h4v40h-4Z"/>
   <g class="first-clef"><ClefSign clef={first} x={6} is_lit={lit_clef == first}/></g>
   <KeySignature clef={first} signature={phrase.signature} x={signature_x} lit={lit_letter}/>
+  <TimeSignature x={meter_x(phrase.signature)}/>
   if second != first {
     <g class="second-clef">
       <ClefSign clef={second} x={barline - 28} scale={0.85} is_lit={lit_clef == second}/>
@@ -89,8 +98,8 @@ view MarkedNote(cue: Cue, x: Int, outcome: Outcome?, is_sign_lit: Bool) {
   >
     <NoteMark note={cue.note} x={x} is_sign_lit={is_sign_lit}/>
     if outcome is some(done) {
-      <text class="name" x={x} y="61">{cue.pitch().full_name()}</text>
-      <text class="time" x={x} y="72">
+      <text class="name" x={x} y="67">{cue.pitch().full_name()}</text>
+      <text class="time" x={x} y="78">
         if done.is_missed() { "missed" } else { {seconds(done.time.ms())} }
       </text>
     }

@@ -47,6 +47,12 @@ pub view KeySignature(clef: Clef, signature: Signature, x: Int, lit: Letter? = n
   </g>
 }
 
+pub view TimeSignature(x: Int) {
+  <g class="meter">
+    for y in [-10, 10] { <path d={glyphs.four} transform="translate({x} {y})"/> }
+  </g>
+}
+
 view LedgerLines(x: Int, y: Int) {
   for distance in 30..=y.abs() by 10 {
     <path class="ledger" d="M{x - 10} {if y < 0 { -distance } else { distance }}h20"/>
