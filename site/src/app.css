@@ -7,11 +7,14 @@ h1 em { font-weight: 400; color: var(--muted-foreground) }
 /* The top row's height is fixed, so that the keys never move under a finger as the advice changes. */
 .instrument { display: grid; grid-template: "sheet coach" 22rem "piano piano" auto / minmax(0, 1fr) 22rem }
 
+/* Two staves take the height that the masthead and the piano leave. */
+.instrument.grand { grid-template-rows: clamp(22rem, 100vh - 18rem, 32rem) auto }
+
 .sheet {
   grid-area: sheet;
   outline: none;
   display: grid;
-  grid-template-rows: auto 1fr;
+  grid-template-rows: auto minmax(0, 1fr);
   align-items: center;
   padding: 1.25rem clamp(0.6rem, 2.5vw, 2rem) 0.75rem;
   background: var(--paper);
@@ -20,6 +23,6 @@ h1 em { font-weight: 400; color: var(--muted-foreground) }
 }
 
 @media (max-width: 56rem) {
-  .instrument { grid-template: "sheet" "piano" "coach" / minmax(0, 1fr) }
+  .instrument, .instrument.grand { grid-template: "sheet" "piano" "coach" / minmax(0, 1fr) }
   .sheet { padding-top: 0.75rem; border-radius: 14px 14px 0 0 }
 }

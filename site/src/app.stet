@@ -24,7 +24,10 @@ view Page() {
       <h1>"Reading Notes " <em>"on the Staff"</em></h1>
       <Toolbar/>
     </header>
-    <div class="instrument {tint(session.mistake?.cause.trap)}">
+    <div
+      class="instrument {tint(session.mistake?.cause.trap)}"
+      class.grand={session.attempt.phrase.is_grand()}
+    >
       <section id="sheet" class="sheet" tabindex="-1" aria-label="Music">
         <LessonHeading/>
         <Score attempt={session.attempt} mistake={session.mistake} sounding={session.sounding}/>

@@ -124,6 +124,9 @@ pub fn Phrase.size(self) -> Int { @first.notes.size + @second.notes.size }
 
 pub fn Phrase.notes(self) -> List<Note> { @first.notes + @second.notes }
 
+// Only a grand staff can change clef inside a bar, and each of its phrases does.
+pub fn Phrase.is_grand(self) -> Bool { @first.changes_staff() or @second.changes_staff() }
+
 // Notes are counted from the start of the phrase, straight through the barline.
 pub fn Phrase.cue(self, index: Int) -> Cue {
   require 0 <= index < @size()

@@ -5,22 +5,23 @@ import ./attempt { Attempt, Origin, Outcome }
 import ./composer { Layout, compose }
 import ./diagnosis { Trap }
 import ./focus { Focus }
-import ./notation { Clef, Signature, in_key }
+import ./notation { Clef, Phrase, Signature, in_key }
 import ./pitch { Letter, Place, Sign, letter_at }
 import ./progress { Progress, Trouble }
 import ./range { Range, Stage }
 
 // The clefs that the reader has chosen to practice.
-pub table Clefs | label: Str | only: Clef? {
-  both          | "Both"     | none
-  treble        | "Treble"   | :treble
-  bass          | "Bass"     | :bass
+pub table Clefs | label: Str    | only: Clef? {
+  both          | "Both"        | none
+  treble        | "Treble"      | :treble
+  bass          | "Bass"        | :bass
+  grand         | "Grand staff" | none
 }
 
 pub Clefs is Json
 
 pub fn Clefs.allow(self, clef: Clef) -> Bool {
-  claim result == ((self, clef) is (:both, _) | (:treble, :treble) | (:bass, :bass))
+  claim result == ((self, clef) is (:both | :grand, _) | (:treble, :treble) | (:bass, :bass))
 
   (@only else clef) == clef
 }
@@ -30,7 +31,7 @@ pub fn Clefs.allow(self, clef: Clef) -> Bool {
 const routine: List<Trap?> = [none, :accidental, :clef, none, :signature]
 
 pub fn next_attempt(progress: Progress, clefs: Clefs, edit rng: Rng) -> Attempt {
-  claim is_fair(result, progress, clefs)
+  claim is_fair(result, progress, clefs) and suits_staves(result, progress, clefs)
   claim result.focus.is_set_in(result.phrase)
 
   // It's for the most pressing trouble that's within reach, unless three follow-ups came in a row.
@@ -71,7 +72,7 @@ pub fn next_attempt(progress: Progress, clefs: Clefs, edit rng: Rng) -> Attempt 
 
 // A phrase for a trap that the reader has asked for.
 pub fn requested_attempt(trap: Trap, progress: Progress, clefs: Clefs, edit rng: Rng) -> Attempt {
-  claim is_fair(result, progress, clefs)
+  claim is_fair(result, progress, clefs) and suits_staves(result, progress, clefs)
   claim result.focus.trap == trap and result.focus.is_set_in(result.phrase)
   claim result.origin == :requested
 
@@ -98,6 +99,31 @@ spec fn is_fair(attempt: Attempt, progress: Progress, clefs: Clefs) -> Bool {
       cue = attempt.phrase.cue(index)
       clefs.allow(cue.note.clef) and progress.range(cue.note.clef).has(cue.note.place)
     }
+}
+
+// A grand staff's phrase has two notes on each staff and crosses inside a bar, and no other does.
+spec fn suits_staves(attempt: Attempt, progress: Progress, clefs: Clefs) -> Bool {
+  (phrase, focus) = (attempt.phrase, attempt.focus)
+  phrase.is_grand() == (clefs == :grand)
+    and if clefs == :grand {
+      (every clef: Clef { phrase.notes().count(note => note.clef == clef) >= 2 })
+        and (any bar in [phrase.first, phrase.second] {
+          any one in bar.notes {
+            any another in bar.notes { one.clef != another.clef }
+          }
+        })
+        and if focus.trap == :clef { has_twin(phrase, focus, progress.range(focus.clef.other())) }
+    }
+}
+
+// Whether the other staff has a note on the focus's line or space, or else the nearest open one.
+spec fn has_twin(phrase: Phrase, focus: Focus, other: Range) -> Bool {
+  twin = focus.clef.twin_of(focus.place)
+  any note in phrase.second.notes {
+    note.clef == other.clef and every place: Place {
+      if other.has(place) { (note.place - twin).abs() <= (place - twin).abs() }
+    }
+  }
 }
 
 // Whether its clef has been chosen, and its note is open, as is any that a sign was carried from.
@@ -148,8 +174,9 @@ fn attempt_on(
 }
 
 table layout_for(clefs: Clefs, trap: Trap?) -> Layout {
-  :both | some(:clef) => :clef_change
-  _     | _           => :one_clef
+  :grand | _           => :grand_staff
+  :both  | some(:clef) => :clef_change
+  _      | _           => :one_clef
 }
 
 // Picks a note that can carry the trap, and if possible one that the range is waiting on.

@@ -54,7 +54,7 @@ fn traps_found(progress: Progress) -> List<Trap> {
 }
 
 test "a flawless pupil opens every note" {
-  progress = study(:flawless, 50, each(0..5))
+  progress = study(:flawless, 50, each(0..5), clefs: each(:both, :grand))
   expect Clef.all.all(clef => progress.range(clef).stage == last_stage)
   expect traps_found(progress).is_empty()
 }
@@ -118,7 +118,12 @@ test "a phrase can be written for every trap, at any two stages" {
       for trap in Trap.all {
         for clefs in Clefs.all {
           phrase = requested_attempt(trap, progress, clefs, edit rng).phrase
-          expect (phrase.first.clef() != phrase.second.clef()) == (trap == :clef and clefs == :both)
+          expect phrase.is_grand() == (clefs == :grand)
+          if clefs != :grand {
+            expect (phrase.first.clef() != phrase.second.clef())
+              == (trap == :clef and clefs == :both)
+          }
+
           for bar in [phrase.first, phrase.second] {
             expect bar.notes.sum(note => Int(note.beats)) == 4
           }

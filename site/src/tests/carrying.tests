@@ -4,7 +4,7 @@ import test_tabs { BrowserTab, css, open_blank_tab }
 import ../rules/notation { Phrase }
 import ../rules/shorthand { key_of, phrase_of, progress_at, slip_at_end }
 import ./player { play, play_phrase, text_of }
-import ./reader { barline_of, position, read_score }
+import ./reader { position, read_score }
 
 with test_tabs
 
@@ -20,10 +20,9 @@ fn open_after(phrase: Phrase, wrong: Str) -> BrowserTab {
 
 // Whether the first bar has `marked` with a sign beside it, and then `plain` with none.
 fn first_bar_has(tab: BrowserTab, marked: Str, plain: Str) -> Bool {
-  barline = barline_of(tab)
   var is_past_sign = false
-  for index, note in read_score(tab) {
-    if position(tab, ".score .note:nth-child({index + 1}) .head").0 > barline { break }
+  for note in read_score(tab) {
+    if note.bar > 1 { break }
     if is_past_sign and not note.is_marked and note.name() == plain { return true }
     if note.is_marked and note.name() == marked { is_past_sign = true }
   }

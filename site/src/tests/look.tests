@@ -1,8 +1,8 @@
 // Where things are drawn, as Chromium lays them out.
 import test_tabs { BoundingBox, BrowserTab, css, wait }
 import ../views/glyphs
-import ./player { open_at, play }
-import ./reader { position, read_score }
+import ./player { open_at, play, strike }
+import ./reader { position, read_score, staff_selector, white_key }
 
 with test_tabs
 
@@ -36,13 +36,20 @@ test "a phrase has a 4/4 between its key signature and its first note's accident
   expect meter.x + meter.width < box_of(tab, ".score .cursor").x
 }
 
-test "the highlight takes in its note and its accidental, and no other note" {
+test "the highlight takes in its note and its accidental, and no other note or staff" {
   set_time_limit(120s)
   tab = open_at(9, trouble: each(outermost_signs))
+  tab.click(each("Both", "Grand staff"))
   notes = read_score(tab)
   for current, note in notes {
     wait(1s)
     cursor = box_of(tab, ".score .cursor")
+    if tab.count(css(".score .staff")) == 2 {
+      (own, other) = if note.is_treble { (1, 2) } else { (2, 1) }
+      expect cursor.overlaps(box_of(tab, "{staff_selector(own)} .staff-lines"))
+      expect not cursor.overlaps(box_of(tab, "{staff_selector(other)} .staff-lines"))
+    }
+
     if note.is_marked {
       expect is_inside(box_of(tab, ".score .note:nth-child({current + 1}) .sign"), cursor)
     }
@@ -59,9 +66,10 @@ test "the highlight takes in its note and its accidental, and no other note" {
 test "notes, signs, names and corrections don't collide" {
   set_time_limit(120s)
   tab = open_at(9, trouble: each(outermost_signs))
+  tab.click(each("Both", "Grand staff"))
   tab.resize(390, 844)
   notes = read_score(tab)
-  var boxes: List<BoundingBox> = [box_of(tab, ".score .meter")]
+  var boxes: List<BoundingBox> = [box_of(tab, ".lesson"), box_of(tab, "{staff_selector(1)} .meter")]
   for index, note in notes {
     tab.click("Show me")
     if note.is_marked {
@@ -85,4 +93,23 @@ test "notes, signs, names and corrections don't collide" {
     )
     boxes.append(own)
   }
+}
+
+test "both staves and the whole piano show without scrolling, and the piano stays put" {
+  set_time_limit(120s)
+  (width, height) = each((1366, 768), (390, 844))
+  window = BoundingBox { x: 0.0, y: 0.0, width: F64(width), height: F64(height) }
+  tab = open_at(9)
+  tab.resize(width, height)
+  tab.click("Grand staff")
+  piano = box_of(tab, ".piano")
+  expect is_inside(box_of(tab, ".masthead"), window) and is_inside(piano, window)
+  expect is_inside(box_of(tab, ".score"), box_of(tab, ".sheet"))
+  expect is_inside(box_of(tab, ".sheet"), window) and not tab.overflows_horizontally(css("html"))
+
+  first = read_score(tab)[0]
+  strike(tab, white_key(first.step + if first.is_treble { -2 } else { 2 }))
+  expect box_of(tab, ".piano") == piano
+  tab.press("n")
+  expect box_of(tab, ".piano") == piano and tab.count(css(".reason")) == 1
 }

@@ -8,7 +8,7 @@ const semitones = [0, 2, 4, 5, 7, 9, 11]
 
 // `step` counts white keys up from C0. `shift` is in semitones, and is what the note really gets,
 // whereas `signature_shift` is what the key signature alone would give it.
-pub data Seen { is_treble: Bool, step: Int, shift: Int, signature_shift: Int, is_marked: Bool }
+pub data Seen { is_treble: Bool, step: Int, shift: Int, signature_shift: Int, is_marked: Bool, bar: Int }
 
 pub fn white_key(step: Int) -> Int { 12 + 12 * (step / 7) + semitones[step % 7] }
 
@@ -47,16 +47,35 @@ pub fn step_at(y: Int, is_treble: Bool) -> Int {
   (if is_treble { 34 } else { 22 }) - y / 5
 }
 
-// The shift that the key signature gives each letter.
-pub fn read_signature(tab: BrowserTab) -> List<Int> {
+// The shift that the key signature gives each letter, on the first staff or the second.
+pub fn read_signature(tab: BrowserTab, nth_staff: Int = 1) -> List<Int> {
   var shifts = List.filled(7, 0)
-  is_treble = is_treble_clef(tab, ".score .first-clef .clef")
-  for nth in 1..=tab.count(css(".score .signature .sign")) {
-    sign = ".score .signature .sign:nth-child({nth})"
+  staff = staff_selector(nth_staff)
+  is_treble = is_treble_clef(tab, "{staff} .clef")
+  for nth in 1..=tab.count(css("{staff} .signature .sign")) {
+    sign = "{staff} .signature .sign:nth-child({nth})"
     shifts[step_at(position(tab, sign).1, is_treble) % 7] = shift_of(tab, sign)
   }
 
   shifts
+}
+
+pub fn staff_selector(nth: Int) -> Text { ".score > :nth-child({nth} of .staff)" }
+
+// `middle` is the height of the middle line.
+data Staff { middle: Int, is_treble: Bool, signature: List<Int> }
+
+fn read_staves(tab: BrowserTab) -> List<Staff> {
+  var staves = List<Staff>()
+  for nth in 1..=tab.count(css(".score .staff")) {
+    staves.push(Staff {
+      middle: position(tab, staff_selector(nth)).1,
+      is_treble: is_treble_clef(tab, "{staff_selector(nth)} .clef"),
+      signature: read_signature(tab, nth_staff: nth),
+    })
+  }
+
+  staves
 }
 
 pub fn barline_of(tab: BrowserTab) -> Int {
@@ -64,24 +83,28 @@ pub fn barline_of(tab: BrowserTab) -> Int {
 }
 
 pub fn read_score(tab: BrowserTab) -> List<Seen> {
-  signature = read_signature(tab)
+  staves = read_staves(tab)
   barline = barline_of(tab)
   changes_clef = tab.count(css(".score .second-clef")) == 1
   var seen = List<Seen>(), accidentals = Map<(Bool, Int), Int>()
   for nth in 1..=tab.count(css(".score .note")) {
     note = ".score .note:nth-child({nth})"
-    (x, y) = position(tab, "{note} .head")
-    clef = if x > barline and changes_clef { "second" } else { "first" }
-    is_treble = is_treble_clef(tab, ".score .{clef}-clef .clef")
+    drop = position(tab, note).1
+    (x, head_y) = position(tab, "{note} .head")
+    (y, is_late) = (drop + head_y, x > barline)
+
+    // A note belongs to the staff that it's nearest to.
+    staff = staves.min_by(it => (y - it.middle).abs()) else panic("there's no staff")
+    is_treble = if is_late and changes_clef { is_treble_clef(tab, ".score .second-clef .clef") } else { staff.is_treble }
     is_marked = tab.count(css("{note} .sign")) == 1
     if is_marked {
-      accidentals[(x > barline, position(tab, "{note} .sign").1)] = shift_of(tab, "{note} .sign")
+      accidentals[(is_late, drop + position(tab, "{note} .sign").1)] = shift_of(tab, "{note} .sign")
     }
 
-    step = step_at(y, is_treble)
-    signature_shift = signature[step % 7]
-    shift = accidentals.get((x > barline, y)) else signature_shift
-    seen.push(Seen { is_treble, step, shift, signature_shift, is_marked })
+    step = step_at(y - staff.middle, is_treble)
+    signature_shift = staff.signature[step % 7]
+    shift = accidentals.get((is_late, y)) else signature_shift
+    seen.push(Seen { is_treble, step, shift, signature_shift, is_marked, bar: if is_late { 2 } else { 1 } })
   }
 
   seen

@@ -1,8 +1,8 @@
 // Where to run a highlighter over the music, to show what a mistake missed.
 import ../rules/attempt { Attempt }
 import ../rules/diagnosis { Misreading, marked_in_other_octave }
-import ../rules/notation { Phrase, last_marked }
-import ./spacing { Spacing, signature_x, staff_width }
+import ../rules/notation { Note, Phrase, last_marked }
+import ./spacing { Spacing, signature_x, staff_width, staff_y }
 import ./staff { y_of }
 
 // A stretch of one line or space. `source` is the note whose accidental it starts from.
@@ -15,7 +15,7 @@ pub fn clue_for(attempt: Attempt, mistake: Misreading?, spaced: Spacing) -> Clue
   slip = try mistake
   (phrase, index) = (attempt.phrase, attempt.played.size)
   (place, bar_start) = (cue.note.place, index - cue.earlier.size)
-  (x, y) = (spaced.notes[index], y_of(cue.note.clef, place))
+  (x, y) = (spaced.notes[index], line_of(cue.note, phrase))
   source = match slip.cause {
     :forgot_signature => return Clue { from: signature_x - 7, to: last_barline, y }
     :miscounted => return Clue { from: x - 24, to: x + 24, y }
@@ -29,10 +29,14 @@ pub fn clue_for(attempt: Attempt, mistake: Misreading?, spaced: Spacing) -> Clue
   reach_of(source, phrase, spaced)
 }
 
+fn line_of(note: Note, phrase: Phrase) -> Int {
+  staff_y(phrase, note.clef) + y_of(note.clef, note.place)
+}
+
 // How far the accidental on this note holds.
 fn reach_of(source: Int, phrase: Phrase, spaced: Spacing) -> Clue {
   cue = phrase.cue(source)
   x = spaced.notes[source]
   to = if x < spaced.barline { spaced.barline } else { last_barline }
-  Clue { from: x - 22, to, y: y_of(cue.note.clef, cue.note.place), source }
+  Clue { from: x - 22, to, y: line_of(cue.note, phrase), source }
 }

@@ -19,3 +19,9 @@ test "an accidental that was taken too far is shown where it really holds" {
   expect clue_after("F#4 | G4 F4", "F#4 G4 F#4") == Clue { from: 78, to: 150, y: 15, source: 0 }
   expect clue_after("G4 | C#4 C5", "G4 C#4 C#5") == Clue { from: 178, to: 412, y: 30, source: 1 }
 }
+
+test "a clue is on its note's own staff" {
+  expect clue_after("^G4 | _F#3 ^G4", "G4 F3")
+    == Clue { from: 178, to: 412, y: 110 - 10, source: 1 }
+  expect clue_after("_C4 ^C4 | ^G4", "D4") == Clue { from: 76, to: 124, y: 110 - 30 }
+}

@@ -19,7 +19,7 @@ pub view Coach() {
         } else if session.attempt.is_answer_showing() {
           <Answer cue={cue}/>
         } else {
-          <Tip focus={session.attempt.focus}/>
+          <Tip focus={session.attempt.focus} is_grand={session.attempt.phrase.is_grand()}/>
         }
       } else {
         <Summary/>

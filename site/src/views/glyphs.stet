@@ -31,3 +31,9 @@ pub const hollow_head = filled_head + "M-4.6 2.8a5.38 2.1-31 1 1 9.2-5.6a5.38 2.
 pub const four =
   "M-2.6-9.6h6.4C1.6-5.4-2-.6-5.8 3.4H1V-2.4l4-4.2v10h2.6v1.4H5v2.4c0 1 .8 1.3 2.2 1.3"
     + "v1.1H-1.2V8.5C.2 8.5 1 8.2 1 7.2V4.8H-7.6V3.4C-4.6-.4-2.8-5-2.6-9.6Z"
+
+// Half of a brace, which is 75 tall. Its point is at y = 0, and its tip is at x = 0.
+pub const half_brace = stroke([
+  (-11.0, 0.0, 0.4), (-7.4, 5.0, 1.6), (-5.6, 16.0, 3.2), (-6.6, 36.0, 4.0), (-7.2, 54.0, 3.2),
+  (-5.0, 67.0, 1.6), (0.0, 75.0, 0.4),
+])

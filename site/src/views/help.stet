@@ -30,6 +30,12 @@ pub view Help(on.close) {
       "After three of those follow-ups in a row, you get a fresh phrase. Once you've finished it, "
       "any traps that are waiting come back. Skipping a phrase or pressing Practice doesn't count."
     </p>
+    <h3>"The grand staff"</h3>
+    <p>
+      "Choose Grand staff to read the treble above the bass, as in piano music. The tune passes "
+      "between them, and each note counts for its own staff's clef. A sharp, flat or natural beside "
+      "a note holds on that staff until the barline, and never reaches the other."
+    </p>
     <h3>"Typing"</h3>
     <p>
       "You can also name a note with the keys A to G. Any spelling counts, so G♭ will do for F♯."

@@ -33,8 +33,13 @@ pub view LessonHeading() {
 }
 
 // What the coach says while all is going well.
-pub view Tip(focus: Focus) {
+pub view Tip(focus: Focus, is_grand: Bool) {
   match focus.trap {
+    none if is_grand => {
+      <h3>"Play the highlighted note"</h3>
+      <p>"Each staff has three landmarks. Middle C is on both, and is the gold C4."</p>
+      for clef in Clef.all { <Landmarks clef={clef}/> }
+    }
     none => {
       <h3>"Play the highlighted note"</h3>
       <p>"Middle C is the gold C4 on the piano. Find each note from these three landmarks."</p>

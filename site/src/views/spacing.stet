@@ -1,5 +1,5 @@
 // Spaces a phrase's notes along the staff.
-import ../rules/notation { Note, Phrase, Signature }
+import ../rules/notation { Clef, Note, Phrase, Signature }
 import ./staff { signature_spacing }
 
 pub const staff_width = 420
@@ -12,6 +12,10 @@ const barline_width = 16
 // This leaves room for an accidental on a bar's first note.
 const room_before_bar = 26
 
+// From a grand staff's upper middle line to its lower. A note on a ledger line between them is at
+// least twice as far from the other staff as from its own.
+pub const staff_distance = 110
+
 // `notes` has each note's x, in the order that they're played.
 pub data Spacing { notes: List<Int>, barline: Int }
 
@@ -23,11 +27,20 @@ pub fn meter_x(signature: Signature) -> Int {
   signature_x + signature_spacing * signature.abs() + 6
 }
 
+// Where the middle line is, of the staff that has this clef's notes.
+pub fn staff_y(phrase: Phrase, clef: Clef) -> Int {
+  if phrase.is_grand() and clef == :bass { staff_distance } else { 0 }
+}
+
+// Whether a single staff takes the other clef for its second bar.
+pub fn changes_clef(phrase: Phrase) -> Bool {
+  not phrase.is_grand() and phrase.first.clef() != phrase.second.clef()
+}
+
 pub fn space_out(phrase: Phrase) -> Spacing {
   all_notes = phrase.notes()
   start = signature_x + signature_spacing * phrase.signature.abs() + meter_width + room_before_bar
-  gap = barline_width
-    + if phrase.first.clef() == phrase.second.clef() { 0 } else { clef_change_width }
+  gap = barline_width + if changes_clef(phrase) { clef_change_width } else { 0 }
   room = staff_width - start - gap
 
   notes = List.filled_by(all_notes.size, index => {

@@ -17,22 +17,24 @@ pub view Toolbar() {
         </button>
       }
     </div>
-    <Tool
-      label="Key names"
-      aria-pressed={chosen.shows_key_names}
-      on.click={preferences.toggle_key_names()}
-    >
-      <Icon name={icons.case_upper}/>
-    </Tool>
-    <Tool label="Sound" aria-pressed={chosen.is_sound_on} on.click={preferences.toggle_sound()}>
-      <Icon name={if chosen.is_sound_on { icons.volume_2 } else { icons.volume_x }}/>
-    </Tool>
-    <Tool label="Use a MIDI piano" aria-pressed={midi.is_listening} on.click={midi.toggle()}>
-      <Icon name={icons.keyboard_music}/>
-    </Tool>
-    <Tool label="How it works" on.click={session.open_help()}>
-      <Icon name={icons.circle_question_mark}/>
-    </Tool>
+    <div class="tools">
+      <Tool
+        label="Key names"
+        aria-pressed={chosen.shows_key_names}
+        on.click={preferences.toggle_key_names()}
+      >
+        <Icon name={icons.case_upper}/>
+      </Tool>
+      <Tool label="Sound" aria-pressed={chosen.is_sound_on} on.click={preferences.toggle_sound()}>
+        <Icon name={if chosen.is_sound_on { icons.volume_2 } else { icons.volume_x }}/>
+      </Tool>
+      <Tool label="Use a MIDI piano" aria-pressed={midi.is_listening} on.click={midi.toggle()}>
+        <Icon name={icons.keyboard_music}/>
+      </Tool>
+      <Tool label="How it works" on.click={session.open_help()}>
+        <Icon name={icons.circle_question_mark}/>
+      </Tool>
+    </div>
   </div>
   if session.is_help_open { <Help on.close={session.close_help()}/> }
 }
