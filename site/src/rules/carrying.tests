@@ -3,10 +3,10 @@ import random
 import ./diagnosis { diagnose }
 import ./notation { Bar, Clef, Note, Phrase, Signature, in_key }
 import ./pitch { Pitch, Sign }
-import ./planner { Clefs, next_attempt, requested_attempt }
+import ./planner { Clefs, next_attempt, next_trouble, requested_attempt }
 import ./progress { Progress }
 import ./range { Stage }
-import ./shorthand { key_of, phrase_of, place_of, play_cleanly, progress_at, slip_at_end }
+import ./shorthand { key_of, note_of, phrase_of, place_of, play_cleanly, progress_at, slip_at_end }
 
 fn phrases_left(progress: Progress) -> Int? { progress.trouble_with(:accidental)?.phrases_left }
 
@@ -114,4 +114,69 @@ test "a carried sign waits while the note that it came from is closed" {
   }
 
   expect phrases_left(progress) == 2
+}
+
+// Whether one bar has `marked`, and later `plain` under no accidental.
+fn has_pair(phrase: Phrase, marked: Note, plain: Note) -> Bool {
+  phrase.cues().any(cue => {
+    cue.note.is_on(plain.clef, plain.place)
+      and not cue.is_under_accidental()
+      and cue.earlier.any(note => Note { ..note, beats: 1 } == marked)
+  })
+}
+
+test "any sign that's carried across waits for the grand staff, and is let go after two there" (
+  clef: Clef,
+  stage: Stage,
+  signature: Signature,
+  seed: Int,
+) {
+  var progress = progress_at(stage), rng = random.new(seed)
+  pairs = progress.range(clef).places().flat_map(place => {
+    progress.range(clef.other()).places().filter(it => (it - place) % 7 == 0).map(it => (it, place))
+  })
+
+  (source, place) = rng.choice(pairs) else panic("both staves have middle C")
+  sign = rng.choice(Sign.all.filter(it => it != in_key(place, signature).sign))
+    else panic("two are left")
+  (marked, plain) =
+    (Note { clef: clef.other(), place: source, accidental: sign }, Note { clef, place })
+  phrase = Phrase { signature, first: Bar { notes: [marked, plain] }, second: Bar { notes: [] } }
+  slip_at_end(edit progress, phrase, Pitch { place, sign }.key())
+
+  for left in [2, 1] {
+    for clefs in [Clefs.both, :treble, :bass] {
+      expect next_trouble(progress, clefs) is none
+      play_cleanly(edit progress, next_attempt(progress, clefs, edit rng))
+      play_cleanly(edit progress, requested_attempt(:accidental, progress, clefs, edit rng))
+    }
+
+    expect phrases_left(progress) == left
+    attempt = if rng.chance(0.5) {
+      next_attempt(progress, :grand, edit rng)
+    } else {
+      requested_attempt(:accidental, progress, :grand, edit rng)
+    }
+
+    expect attempt.phrase.signature == signature and has_pair(attempt.phrase, marked, plain)
+    play_cleanly(edit progress, attempt)
+  }
+
+  expect phrases_left(progress) is none and progress.slips_in(:accidental) == 1
+}
+
+test "a sign that's carried to another octave on the grand staff is set again under any choice" (
+  seed: Int,
+) {
+  var progress = progress_at(9), rng = random.new(seed)
+  slip_at_end(edit progress, phrase_of("^F#4 _F#3 ^F5"), key_of("F#5"))
+  for clefs in [Clefs.grand, :treble, :both] {
+    expect has_pair(next_attempt(progress, clefs, edit rng).phrase, note_of("^F#4"), note_of("^F5"))
+  }
+}
+
+test "a sign waits while the other staff's note that it came from is closed" {
+  var progress = progress_at(0)
+  slip_at_end(edit progress, phrase_of("_G#3 ^G4"), key_of("G#4"))
+  expect phrases_left(progress) == 2 and next_trouble(progress, :grand) is none
 }

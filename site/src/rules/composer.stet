@@ -15,7 +15,8 @@ pub type Layout = one_clef | clef_change | grand_staff
 // `own` is the range of the focus's clef, and `other` is the other clef's.
 pub fn compose(focus: Focus, layout: Layout, own: Range, other: Range, edit rng: Rng) -> Phrase {
   require own.clef == focus.clef and other.clef != focus.clef
-  require own.has(focus.place) and own.has(focus.marked_place())
+  require own.has(focus.place) and is_open(marked_note(focus), own, other)
+  require focus.marked_clef() == focus.clef or layout == :grand_staff
   require focus.carry is none or layout != :clef_change
   claim focus.is_set_in(result)
   claim is_laid_out(result, layout, focus.clef)
@@ -43,6 +44,12 @@ pub fn compose(focus: Focus, layout: Layout, own: Range, other: Range, edit rng:
   }
 
   plain_phrase(focus, echo, layout)
+}
+
+// The note that an accidental trap's sign is written beside.
+fn marked_note(focus: Focus) -> Note {
+  accidental: Sign? = if focus.trap == :accidental { focus.sign } else { none }
+  Note { clef: focus.marked_clef(), place: focus.marked_place(), accidental }
 }
 
 // The note that comes back in the second bar. For a clef trap in both clefs, it's on the same line
@@ -81,9 +88,8 @@ fn edges_practiced(bar: Bar, range: Range) -> Int {
 // The last resort is dull, but can be proved to suit. Every range has middle C.
 fn plain_phrase(focus: Focus, echo: Note, layout: Layout) -> Phrase {
   is_grand = layout == :grand_staff
-  accidental: Sign? = if focus.trap == :accidental { focus.sign } else { none }
   note = Note { clef: focus.clef, place: focus.place, beats: if is_grand { 1 } else { 2 } }
-  marked = Note { ..note, place: focus.marked_place(), accidental }
+  marked = Note { ..marked_note(focus), beats: note.beats }
   echoed = Note { ..echo, beats: 2 }
   first: List<Note> = if is_grand { [marked, note, middle_c_across(note)] } else { [marked, note] }
   second: List<Note> = [echoed, if is_grand { middle_c_across(echoed) } else { echoed }]
@@ -139,8 +145,7 @@ fn set_trap(edit notes: List<Note>, focus: Focus, range: Range, edit rng: Rng) -
     some(:accidental) => {
       // Another note comes in between, which leaves time to forget.
       marked = rng.below(notes.size - 2)
-      notes[marked].place = focus.marked_place()
-      notes[marked].accidental = focus.sign
+      notes[marked] = Note { ..marked_note(focus), beats: notes[marked].beats }
       later = rng.between(marked + 2, notes.size - 1)
       notes[later].place = focus.place
       [marked, later]

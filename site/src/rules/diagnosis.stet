@@ -15,6 +15,7 @@ pub table Cause         | trap: Trap? {
   forgot_accidental     | :accidental
   held_past_barline     | :accidental
   borrowed_from_octave  | :accidental
+  borrowed_from_staff   | :accidental
   other_clef            | :clef
   miscounted            | :line
   wrong_octave          | none
@@ -48,6 +49,7 @@ fn source_of_sign(cue: Cue, sign: Sign) -> Cause? {
   }
 
   if marked_in_other_octave(cue, sign) is not none { return :borrowed_from_octave }
+  if marked_on_other_staff(cue, sign) is not none { return :borrowed_from_staff }
   if sign == :natural { :forgot_signature } else { none }
 }
 
@@ -69,8 +71,19 @@ pub fn marked_in_other_octave(cue: Cue, sign: Sign) -> Size? {
   })
 }
 
+// The position in the bar of a note on the other staff that has put this accidental on the cue's
+// letter, in any octave. One that has since been replaced doesn't count.
+pub fn marked_on_other_staff(cue: Cue, sign: Sign) -> Size? {
+  cue.earlier.find_last_where(note => {
+    note.clef != cue.note.clef
+      and note.accidental == sign
+      and (note.place - cue.note.place) % 7 == 0
+      and pitch_after(cue.earlier, note.clef, note.place, cue.signature).sign == sign
+  })
+}
+
 // How an accidental was taken too far. The place is that of the note that had it.
-pub type Carry = past_barline | from_octave(Place)
+pub type Carry = past_barline | from_octave(Place) | from_staff(Place)
 
 pub Carry is Json
 
@@ -79,6 +92,7 @@ pub fn carry_to(cue: Cue, sign: Sign) -> Carry? {
   match try source_of_sign(cue, sign) {
     :held_past_barline => :past_barline
     :borrowed_from_octave => :from_octave(cue.earlier[try marked_in_other_octave(cue, sign)].place)
+    :borrowed_from_staff => :from_staff(cue.earlier[try marked_on_other_staff(cue, sign)].place)
     else => none
   }
 }
@@ -174,9 +188,27 @@ spec fn is_marked(cue: Cue) -> Bool {
   }
 }
 
-// Whether an earlier accidental could have suggested this sign. It would be on the same staff, and
-// on the same line or space in the last bar, or on the same letter in this one.
+// Whether an earlier accidental could have suggested this sign.
 spec fn is_suggested(cue: Cue, sign: Sign) -> Bool {
+  is_suggested_on_own_staff(cue, sign) or is_in_force_on_other_staff(cue, sign)
+}
+
+// Whether it's written on the note's letter, earlier in this bar on the other staff, and no other
+// sign has followed it on that line or space.
+spec fn is_in_force_on_other_staff(cue: Cue, sign: Sign) -> Bool {
+  any at, note in cue.earlier {
+    note.clef != cue.note.clef
+      and note.accidental == sign
+      and (note.place - cue.note.place) % 7 == 0
+      and every after in (at + 1)..cue.earlier.size {
+        later = cue.earlier[after]
+        later.clef != note.clef or later.place != note.place or later.accidental is none
+      }
+  }
+}
+
+// Whether it's on the same line or space in the last bar, or on the same letter in this one.
+spec fn is_suggested_on_own_staff(cue: Cue, sign: Sign) -> Bool {
   (clef, place) = (cue.note.clef, cue.note.place)
   (any note in cue.last_bar {
     note.accidental == sign and note.clef == clef and note.place == place
@@ -206,6 +238,30 @@ pub proof fn a_signature_is_told_from_an_accidental(cue: Cue, key: Int) {
   claim if cause.trap == :signature { is_plain and not is_marked(cue) }
   claim if cause is :forgot_accidental | :overlooked_accidental {
     is_marked(cue) and cause.trap == :accidental
+  }
+}
+
+// A sign is carried to the other staff if it's in force there and the note is under no accidental.
+// That beats any other explanation but a sign that's carried on the note's own staff.
+pub proof fn a_sign_can_be_carried_to_the_other_staff(cue: Cue, sign: Sign) {
+  require sign != cue.pitch().sign
+
+  spec played = Pitch { place: cue.note.place, sign }
+  spec slip = diagnose(cue, played.key())
+  spec fits = not is_marked(cue) and is_in_force_on_other_staff(cue, sign)
+  claim if slip.cause == :borrowed_from_staff { fits }
+  claim if fits { slip.pitch == played and slip.cause.trap == :accidental }
+
+  spec is_held_over =
+    pitch_after(cue.last_bar, cue.note.clef, cue.note.place, cue.signature) == played
+  spec is_in_other_octave = any note in cue.earlier {
+    note.clef == cue.note.clef
+      and note.accidental == sign
+      and (note.place - cue.note.place) % 7 == 0
+  }
+
+  claim if fits {
+    (slip.cause == :borrowed_from_staff) == not (is_held_over or is_in_other_octave)
   }
 }
 

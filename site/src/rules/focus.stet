@@ -1,6 +1,8 @@
 // What a phrase is written to practice.
 import json { Json }
-import ./diagnosis { Carry, Misreading, Trap, carry_to, diagnose, marked_in_other_octave }
+import ./diagnosis {
+  Carry, Misreading, Trap, carry_to, diagnose, marked_in_other_octave, marked_on_other_staff,
+}
 import ./notation { Clef, Cue, Phrase, Signature, in_key, last_marked }
 import ./pitch { Pitch, Place, Sign }
 
@@ -35,12 +37,18 @@ fn can_carry(trap: Trap?, carry: Carry?, place: Place) -> Bool {
     some(:past_barline) => trap == :accidental
     some(:from_octave(source)) =>
       trap == :accidental and source != place and (source - place) % 7 == 0
+    some(:from_staff(source)) => trap == :accidental and (source - place) % 7 == 0
   }
 }
 
 // The line or space that the accidental is written on.
 pub fn Focus.marked_place(self) -> Place {
-  if @carry is some(:from_octave(source)) { source } else { @place }
+  if @carry is some(:from_octave(source) | :from_staff(source)) { source } else { @place }
+}
+
+// The clef of the staff that the accidental is written on.
+pub fn Focus.marked_clef(self) -> Clef {
+  if @carry is some(:from_staff(_)) { @clef.other() } else { @clef }
 }
 
 // The focus that sets the same trap again. Clefs and lines are practiced with no key signature, so
@@ -114,7 +122,8 @@ pub proof fn only_a_carried_sign_has_a_carry(cue: Cue, key: u8) {
 
   spec slip = diagnose(cue, key)
   claim if focus_on_slip(cue, slip) is some(focus) {
-    (focus.carry is not none) == (slip.cause is :held_past_barline | :borrowed_from_octave)
+    (focus.carry is not none)
+      == (slip.cause is :held_past_barline | :borrowed_from_octave | :borrowed_from_staff)
   }
 }
 
@@ -123,6 +132,7 @@ pub proof fn only_a_carried_sign_has_a_carry(cue: Cue, key: u8) {
 pub proof fn a_carried_sign_can_be_carried_again(cue: Cue, key: u8, again: Cue) {
   require key != cue.key()
   require diagnose(cue, key).cause is :held_past_barline | :borrowed_from_octave
+    | :borrowed_from_staff
   require focus_on_slip(cue, diagnose(cue, key)) is some(focus) and focus.is_tested_by(again)
 
   spec slip = diagnose(cue, key)
@@ -135,6 +145,10 @@ pub proof fn a_carried_sign_can_be_carried_again(cue: Cue, key: u8, again: Cue) 
   claim if slip.cause == :held_past_barline {
     last_marked(again.last_bar, again.note.clef, cue.note.place) is some(at)
       and again.last_bar[at].accidental == sign
+  } else if slip.cause == :borrowed_from_staff {
+    marked_on_other_staff(cue, sign) is some(at) and any note in again.earlier {
+      note.clef != cue.note.clef and note.place == cue.earlier[at].place and note.accidental == sign
+    }
   } else {
     marked_in_other_octave(cue, sign) is some(at) and any note in again.earlier {
       note.clef == cue.note.clef and note.place == cue.earlier[at].place and note.accidental == sign

@@ -127,11 +127,14 @@ spec fn has_twin(phrase: Phrase, focus: Focus, other: Range) -> Bool {
 }
 
 // Whether its clef has been chosen, and its note is open, as is any that a sign was carried from.
+// A sign from the other staff needs the grand staff.
 spec fn is_in_reach(focus: Focus, progress: Progress, clefs: Clefs) -> Bool {
   range = progress.range(focus.clef)
-  clefs.allow(focus.clef)
-    and range.has(focus.place)
-    and if focus.carry is some(:from_octave(source)) { range.has(source) } else { true }
+  clefs.allow(focus.clef) and range.has(focus.place) and match focus.carry {
+    some(:from_octave(source)) => range.has(source)
+    some(:from_staff(source)) => clefs == :grand and progress.range(focus.clef.other()).has(source)
+    else => true
+  }
 }
 
 // The trouble that the next planned phrase will follow up, if it isn't to be a fresh one.
@@ -141,8 +144,10 @@ pub fn next_trouble(progress: Progress, clefs: Clefs) -> Trouble? {
 }
 
 fn can_set(focus: Focus, progress: Progress, clefs: Clefs) -> Bool {
-  range = progress.range(focus.clef)
-  clefs.allow(focus.clef) and range.has(focus.place) and range.has(focus.marked_place())
+  clefs.allow(focus.clef)
+    and (focus.marked_clef() == focus.clef or clefs == :grand)
+    and progress.range(focus.clef).has(focus.place)
+    and progress.range(focus.marked_clef()).has(focus.marked_place())
 }
 
 fn clef_in_turn(progress: Progress, clefs: Clefs) -> Clef {

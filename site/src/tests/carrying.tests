@@ -1,10 +1,10 @@
 // What the page does after a sign has been carried too far.
 import json
-import test_tabs { BrowserTab, css, open_blank_tab }
+import test_tabs { BrowserTab, css, open_blank_tab, wait }
 import ../rules/notation { Phrase }
 import ../rules/shorthand { key_of, phrase_of, progress_at, slip_at_end }
 import ./player { play, play_phrase, text_of }
-import ./reader { position, read_score }
+import ./reader { Seen, position, read_score }
 
 with test_tabs
 
@@ -106,4 +106,60 @@ test "carrying the sign again in a follow-up starts its two phrases afresh" {
   tab.click("Next phrase")
   expect text_of(tab, ".traps footer span") == "2 clean phrases to go"
   expect first_bar_has(tab, "F♯4", "F5")
+}
+
+// The position of a lower C4 that follows a written upper C♯4 in its bar.
+fn c_after_upper_sharp(notes: [Seen]) -> Int {
+  marked = notes.find_where(note => note.is_treble and note.is_marked and note.name() == "C♯4")
+    else panic("there's no upper C♯4")
+  later = notes[marked..].find_where(note => {
+    not note.is_treble
+      and not note.is_marked
+      and note.name() == "C4"
+      and note.bar == notes[marked].bar
+  })
+
+  marked + (later else panic("no lower C4 follows it"))
+}
+
+test "a sharp that was carried to the other staff waits for the grand staff, and is let go there" {
+  set_time_limit(120s)
+  tab = open_after(phrase_of("^C#4 _C4"), "C#4")
+  for _ in 0..2 {
+    expect tab.count(css(".reason, .next")) == 0
+    tab.click("Practice accidentals")
+    play_phrase(tab)
+  }
+
+  tab.click("Grand staff")
+  for to_go in ["2 clean phrases to go", "1 clean phrase to go"] {
+    expect text_of(tab, ".setting, .traps footer span") == "Grand staff, C major | {to_go}"
+    notes = read_score(tab)
+    expect c_after_upper_sharp(notes) > 0
+    play(tab, notes)
+    tab.click("Next phrase")
+  }
+
+  expect text_of(tab, ".reason, .traps footer span") == ""
+  expect text_of(tab, ".traps strong") == "0 slips | 0 slips | 0 slips | 1 slip"
+}
+
+test "a sign that's carried to the other staff has its own heading, tip and explanation" {
+  tab = open_after(phrase_of("^C#4 _C4"), "C#4")
+  tab.click("Grand staff")
+  expect text_of(tab, ".lesson h2, .advice h3")
+    == "Leave it on its staff | A sign stays on its staff"
+  expect text_of(tab, ".advice p").starts_with("A sharp on the upper staff never reaches the lower")
+  expect text_of(tab, ".advice text") == "upper C♯4 | lower C4"
+  expect [1, 2].map(nth => position(tab, ".figure:nth-child({nth}) .head").1) == [30, -30]
+
+  notes = read_score(tab)
+  play(tab, notes[..c_after_upper_sharp(notes)])
+  wait(1s)
+  tab.click("C♯4 or D♭4")
+  expect text_of(tab, ".verdict") == "That sign stays on its staff"
+  expect text_of(tab, ".advice p")
+    == "You played C♯4. The sharp on the upper staff doesn't reach the lower one, so this is C4."
+  expect text_of(tab, ".traps strong") == "0 slips | 0 slips | 0 slips | 2 slips"
+  expect position(tab, ".score .lit").1 == 30
 }

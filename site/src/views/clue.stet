@@ -1,6 +1,6 @@
 // Where to run a highlighter over the music, to show what a mistake missed.
 import ../rules/attempt { Attempt }
-import ../rules/diagnosis { Misreading, marked_in_other_octave }
+import ../rules/diagnosis { Misreading, marked_in_other_octave, marked_on_other_staff }
 import ../rules/notation { Note, Phrase, last_marked }
 import ./spacing { Spacing, signature_x, staff_width, staff_y }
 import ./staff { y_of }
@@ -23,6 +23,7 @@ pub fn clue_for(attempt: Attempt, mistake: Misreading?, spaced: Spacing) -> Clue
     :forgot_accidental => bar_start + (try last_marked(cue.earlier, cue.note.clef, place))
     :held_past_barline => try last_marked(cue.last_bar, cue.note.clef, place)
     :borrowed_from_octave => bar_start + (try marked_in_other_octave(cue, slip.pitch.sign))
+    :borrowed_from_staff => bar_start + (try marked_on_other_staff(cue, slip.pitch.sign))
     :other_clef | :wrong_octave | :unexplained => return none
   }
 

@@ -25,3 +25,8 @@ test "a clue is on its note's own staff" {
     == Clue { from: 178, to: 412, y: 110 - 10, source: 1 }
   expect clue_after("_C4 ^C4 | ^G4", "D4") == Clue { from: 76, to: 124, y: 110 - 30 }
 }
+
+test "a sign that was carried across is shown on the staff where it holds" {
+  expect clue_after("^G4 | _C#4 ^C4", "G4 C#4 C#4")
+    == Clue { from: 178, to: 412, y: 110 - 30, source: 1 }
+}

@@ -18,6 +18,7 @@ table title(trap: Trap?, carry: Carry?) -> Str {
   some(:accidental) | none                  => "Hold it until the barline"
   some(:accidental) | some(:past_barline)   => "Let it go at the barline"
   some(:accidental) | some(:from_octave(_)) => "Leave it in its octave"
+  some(:accidental) | some(:from_staff(_))  => "Leave it on its staff"
 }
 
 pub view LessonHeading() {
@@ -59,6 +60,7 @@ pub view Tip(focus: Focus, is_grand: Bool) {
       </div>
     }
     some(:signature) => <SignatureTip clef={focus.clef} signature={focus.signature}/>
+    some(:accidental) if focus.carry is some(:from_staff(_)) => <StaffTip focus={focus}/>
     some(:accidental) if focus.carry is not none => <CarryTip focus={focus}/>
     some(:accidental) => <AccidentalTip clef={focus.clef}/>
   }
@@ -120,5 +122,27 @@ view CarryTip(focus: Focus) {
   }
   <div class="figures">
     <Figure clef={focus.clef} signature={focus.signature} samples={samples}/>
+  </div>
+}
+
+view StaffTip(focus: Focus) {
+  (source, sign) = (focus.marked_place(), focus.sign)
+  (from, to) = (wording.staff_name(focus.marked_clef()), wording.staff_name(focus.clef))
+  marked = Sample {
+    place: source,
+    accidental: sign,
+    label: "{from} {Pitch { place: source, sign }.full_name()}",
+  }
+
+  plain = Sample {
+    place: focus.place,
+    label: "{to} {in_key(focus.place, focus.signature).full_name()}",
+  }
+
+  <h3>"A sign stays on its staff"</h3>
+  <p>"A {sign.name} on the {from} staff never reaches the {to} one, even at the same pitch."</p>
+  <div class="figures">
+    <Figure clef={focus.marked_clef()} signature={focus.signature} samples={[marked]}/>
+    <Figure clef={focus.clef} signature={focus.signature} samples={[plain]}/>
   </div>
 }

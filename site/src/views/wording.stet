@@ -12,6 +12,7 @@ pub table headline(cause: Cause) -> Str {
   :forgot_accidental     => "The earlier sign still holds"
   :held_past_barline     => "The barline ended that sign"
   :borrowed_from_octave  => "That sign stays in its octave"
+  :borrowed_from_staff   => "That sign stays on its staff"
   :wrong_octave          => "Right name, wrong octave"
   :unexplained           => "Not that one"
 }
@@ -39,6 +40,9 @@ fn reason(cue: Cue, mistake: Misreading) -> Text {
     :held_past_barline => "The {wrong.sign.name} only held for its own bar, so this is {name}."
     :borrowed_from_octave =>
       "A {wrong.sign.name} only holds for its own line or space, " + "so this is {name}."
+    :borrowed_from_staff =>
+      "The {wrong.sign.name} on the {staff_name(cue.note.clef.other())} staff "
+        + "doesn't reach the {staff_name(cue.note.clef)} one, so this is {name}."
     :wrong_octave | :unexplained => directions(cue)
   }
 }
@@ -84,6 +88,11 @@ fn nearest_landmark(clef: Clef, place: Int) -> Int {
 pub fn landmark_name(place: Int) -> Text {
   region = if place == 0 { "middle" } else if place > 0 { "treble" } else { "bass" }
   "{region} {letter_at(place).label}"
+}
+
+pub table staff_name(clef: Clef) -> Str {
+  :treble => "upper"
+  :bass   => "lower"
 }
 
 // Middle C is on a line in both clefs.

@@ -31,6 +31,13 @@ expect said("Fn4 G4 F4", "F#4", signature: 1)
 
 expect said("F#4 | F4", "F#4") == "The sharp only held for its own bar, so this is F4."
 expect said("C#4 C5", "C#5") == "A sharp only holds for its own line or space, so this is C5."
+
+expect said("^C#4 _C4", "C#4")
+  == "The sharp on the upper staff doesn't reach the lower one, so this is C4."
+
+expect said("_Bn2 ^B4", "B4", signature: -1)
+  == "The natural on the lower staff doesn't reach the upper one, so this is B♭4."
+
 expect said("C#4", "C#5") == "This is C♯4: the landmark middle C, made sharp."
 
 test "the other clef's name could also be the next line or space along, but only if it's typed" (
