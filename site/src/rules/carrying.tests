@@ -180,3 +180,41 @@ test "a sign waits while the other staff's note that it came from is closed" {
   slip_at_end(edit progress, phrase_of("_G#3 ^G4"), key_of("G#4"))
   expect phrases_left(progress) == 2 and next_trouble(progress, :grand) is none
 }
+
+// Whether some wrong key would be a sign carried to the other staff, whatever the phrase is for.
+fn can_be_carried_across(phrase: Phrase) -> Bool {
+  phrase.cues().any(cue => {
+    Sign.all
+      .map(sign => Pitch { place: cue.note.place, sign }.key())
+      .any(key => key != cue.key() and diagnose(cue, key).cause == :borrowed_from_staff)
+  })
+}
+
+test "with no slip waiting, a quarter to a half of the accidental phrases can be carried across" {
+  set_time_limit(120s)
+  (stage, is_planned) = each((0, false), (1, true), (4, false), (9, true))
+  var progress = progress_at(stage), rng = random.new(1)
+
+  // The second fresh phrase is for an accidental.
+  play_cleanly(edit progress, next_attempt(progress, :grand, edit rng))
+  attempts = List.filled_by(200, _ => {
+    if is_planned {
+      next_attempt(progress, :grand, edit rng)
+    } else {
+      requested_attempt(:accidental, progress, :grand, edit rng)
+    }
+  })
+
+  expect attempts.all(attempt => attempt.focus.trap == :accidental)
+  expect attempts.all(
+    attempt => can_be_carried_across(attempt.phrase) == (attempt.focus.carry is not none)
+  )
+  expect 50 <= attempts.count(attempt => can_be_carried_across(attempt.phrase)) <= 100
+}
+
+test "on the grand staff, Practice always counts towards a forgotten sign" (seed: Int) {
+  var progress = progress_at(9), rng = random.new(seed)
+  slip_at_end(edit progress, phrase_of("F#4 G4 F4"), key_of("F4"))
+  play_cleanly(edit progress, requested_attempt(:accidental, progress, :grand, edit rng))
+  expect phrases_left(progress) == 1
+}

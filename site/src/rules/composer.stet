@@ -1,6 +1,7 @@
 // Writes a two-bar phrase around a focus. It makes many random drafts and checks the best one, so
 // the claims don't depend on how the drafts are made.
 import random { Rng }
+import ./diagnosis { marked_on_other_staff }
 import ./focus { Focus }
 import ./melody
 import ./notation { Bar, Clef, Note, Phrase }
@@ -8,6 +9,9 @@ import ./pitch { Place, Sign }
 import ./range { Range }
 
 const drafts = 24
+
+// This outweighs any amount of charm.
+const stray_trap_cost = 1000
 
 // How a phrase uses the clefs. With `clef_change`, the second bar has the other one.
 pub type Layout = one_clef | clef_change | grand_staff
@@ -32,6 +36,7 @@ pub fn compose(focus: Focus, layout: Layout, own: Range, other: Range, edit rng:
       + 2 * [phrase.first, phrase.second].sum(
         bar => edges_practiced(bar, own) + edges_practiced(bar, other)
       )
+      - if has_stray_trap(phrase, focus) { stray_trap_cost } else { 0 }
     if worth > best_worth { (best, best_worth) = (phrase, worth) }
   }
 
@@ -79,6 +84,13 @@ fn is_all_in(bar: Bar, clef: Clef) -> Bool {
 
 fn is_open(note: Note, own: Range, other: Range) -> Bool {
   if note.clef == own.clef { own.has(note.place) } else { other.has(note.place) }
+}
+
+// Whether the sign could be carried to the other staff, in a phrase that isn't about that.
+fn has_stray_trap(phrase: Phrase, focus: Focus) -> Bool {
+  focus.trap == :accidental
+    and focus.marked_clef() == focus.clef
+    and phrase.cues().any(cue => marked_on_other_staff(cue, focus.sign) is not none)
 }
 
 fn edges_practiced(bar: Bar, range: Range) -> Int {

@@ -3,7 +3,7 @@ import json { Json }
 import random { Rng }
 import ./attempt { Attempt, Origin, Outcome }
 import ./composer { Layout, compose }
-import ./diagnosis { Trap }
+import ./diagnosis { Carry, Trap }
 import ./focus { Focus }
 import ./notation { Clef, Phrase, Signature, in_key }
 import ./pitch { Letter, Place, Sign, letter_at }
@@ -29,6 +29,10 @@ pub fn Clefs.allow(self, clef: Clef) -> Bool {
 // Fresh phrases take these in turn, to find any trouble that there is. There's an odd number of
 // them, so that each comes up in both clefs.
 const routine: List<Trap?> = [none, :accidental, :clef, none, :signature]
+
+// How often a new accidental phrase on the grand staff is about carrying the sign to the other
+// staff.
+const crossing_chance = 0.375
 
 pub fn next_attempt(progress: Progress, clefs: Clefs, edit rng: Rng) -> Attempt {
   claim is_fair(result, progress, clefs) and suits_staves(result, progress, clefs)
@@ -67,7 +71,8 @@ pub fn next_attempt(progress: Progress, clefs: Clefs, edit rng: Rng) -> Attempt 
     routine[progress.fresh_turn().floor_mod(routine.size)]
   }
 
-  attempt_on(choose_focus(trap, range, edit rng), :fresh, progress, clefs, edit rng)
+  across = staff_to_cross(trap, range.clef, progress, clefs, edit rng)
+  attempt_on(choose_focus(trap, range, across, edit rng), :fresh, progress, clefs, edit rng)
 }
 
 // A phrase for a trap that the reader has asked for.
@@ -88,7 +93,15 @@ pub fn requested_attempt(trap: Trap, progress: Progress, clefs: Clefs, edit rng:
   }
 
   range = progress.range(clef_in_turn(progress, clefs))
-  attempt_on(choose_focus(trap, range, edit rng), :requested, progress, clefs, edit rng)
+
+  // A phrase about the other staff wouldn't count towards a forgotten sign that's waiting.
+  across = if progress.trouble_with(trap) is none {
+    staff_to_cross(trap, range.clef, progress, clefs, edit rng)
+  } else {
+    none
+  }
+
+  attempt_on(choose_focus(trap, range, across, edit rng), :requested, progress, clefs, edit rng)
 }
 
 // Whether the attempt starts with a clean slate, and asks only for open notes in the chosen clefs.
@@ -184,16 +197,29 @@ table layout_for(clefs: Clefs, trap: Trap?) -> Layout {
   _      | _           => :one_clef
 }
 
+// The other staff's range, if the phrase is to have a sign there that could be carried to this
+// clef.
+fn staff_to_cross(
+  trap: Trap?,
+  clef: Clef,
+  progress: Progress,
+  clefs: Clefs,
+  edit rng: Rng,
+) -> Range? {
+  is_crossing = clefs == :grand and trap == :accidental and rng.chance(crossing_chance)
+  if is_crossing { progress.range(clef.other()) } else { none }
+}
+
 // Picks a note that can carry the trap, and if possible one that the range is waiting on.
-fn choose_focus(trap: Trap?, range: Range, edit rng: Rng) -> Focus {
+fn choose_focus(trap: Trap?, range: Range, across: Range?, edit rng: Rng) -> Focus {
   claim result.trap == trap and result.clef == range.clef and range.has(result.place)
 
   var signs = if trap is some(:clef | :line) { 0 } else { most_signs(range.stage) }
 
   // A small range may have no note that a small key signature touches.
-  while possible_focuses(trap, range, signs).is_empty() { signs += 1 }
+  while possible_focuses(trap, range, across, signs).is_empty() { signs += 1 }
 
-  possible = possible_focuses(trap, range, signs)
+  possible = possible_focuses(trap, range, across, signs)
   edges = range.unsettled_edges()
   rng.choice(possible.filter(focus => edges.has(focus.place)))
     else possible[rng.below(possible.size)]
@@ -208,13 +234,14 @@ table most_signs(stage: Stage) -> Int {
   else  => 4
 }
 
-fn possible_focuses(trap: Trap?, range: Range, signs: Int) -> List<Focus> {
+fn possible_focuses(trap: Trap?, range: Range, across: Range?, signs: Int) -> List<Focus> {
   claim every focus in result {
     focus.trap == trap and focus.clef == range.clef and range.has(focus.place)
   }
 
   var focuses = List<Focus>()
   for place in range.places() {
+    carries = carries_to(place, across)
     for signature in -signs..=signs {
       usual = in_key(place, signature).sign
       if trap == :signature and usual == :natural { continue }
@@ -224,11 +251,21 @@ fn possible_focuses(trap: Trap?, range: Range, signs: Int) -> List<Focus> {
         :natural
       }
 
-      focuses.push(Focus { trap, clef: range.clef, place, signature, sign })
+      for carry in carries {
+        focuses.push(Focus { trap, clef: range.clef, place, signature, sign, carry })
+      }
     }
   }
 
   focuses
+}
+
+// Each way for a sign to be carried to this place from the other staff, or else just no carry.
+fn carries_to(place: Place, across: Range?) -> List<Carry?> {
+  other = across else return [none]
+  other.places()
+    .filter(source => (source - place) % 7 == 0)
+    .map(source => some(Carry.from_staff(source)))
 }
 
 // The accidental that real music in this key would most likely put on a letter. In the furthest
