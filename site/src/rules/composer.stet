@@ -24,11 +24,14 @@ pub fn compose(focus: Focus, layout: Layout, own: Range, other: Range, edit rng:
   require focus.carry is none or layout != :clef_change
   claim focus.is_set_in(result)
   claim is_laid_out(result, layout, focus.clef)
-  claim every note in result.notes() { is_open(note, own, other) }
-  spec echoed = echo_of(focus, layout, other)
-  claim any note in result.second.notes { note.is_on(echoed.clef, echoed.place) }
+  claim every note in result.first.notes { is_open(note, own, other) }
+  claim every note in result.second.notes { is_open(note, own, other) }
+  claim if layout == :grand_staff and focus.trap == :clef {
+    any note in result.second.notes { is_twin(note, focus, other) }
+  }
 
   echo = echo_of(focus, layout, other)
+  prove if layout == :grand_staff and focus.trap == :clef { is_twin(echo, focus, other) }
   var best: Phrase? = none, best_worth = Int.min_value()
   for _ in 0..drafts {
     phrase = draft(focus, echo, layout, own, other, edit rng)
@@ -43,12 +46,22 @@ pub fn compose(focus: Focus, layout: Layout, own: Range, other: Range, edit rng:
   if best is some(phrase)
       and focus.is_set_in(phrase)
       and is_laid_out(phrase, layout, focus.clef)
-      and phrase.notes().all(note => is_open(note, own, other))
+      and phrase.first.notes.all(note => is_open(note, own, other))
+      and phrase.second.notes.all(note => is_open(note, own, other))
       and phrase.second.notes.any(note => note.is_on(echo.clef, echo.place)) {
     return phrase
   }
 
   plain_phrase(focus, echo, layout)
+}
+
+// Whether the note is on the other staff, on the focus's line or space or else the nearest open
+// one.
+pub spec fn is_twin(note: Note, focus: Focus, other: Range) -> Bool {
+  wanted = focus.clef.twin_of(focus.place)
+  note.clef == other.clef and every place: Place {
+    if other.has(place) { (note.place - wanted).abs() <= (place - wanted).abs() }
+  }
 }
 
 // The note that an accidental trap's sign is written beside.
@@ -99,13 +112,26 @@ fn edges_practiced(bar: Bar, range: Range) -> Int {
 
 // The last resort is dull, but can be proved to suit. Every range has middle C.
 fn plain_phrase(focus: Focus, echo: Note, layout: Layout) -> Phrase {
+  require focus.marked_clef() == focus.clef or layout == :grand_staff
+  require focus.carry is none or echo.is_on(focus.clef, focus.place)
+  require echo.accidental is none
+  claim focus.is_set_in(result)
+
   is_grand = layout == :grand_staff
   note = Note { clef: focus.clef, place: focus.place, beats: if is_grand { 1 } else { 2 } }
   marked = Note { ..marked_note(focus), beats: note.beats }
   echoed = Note { ..echo, beats: 2 }
   first: List<Note> = if is_grand { [marked, note, middle_c_across(note)] } else { [marked, note] }
   second: List<Note> = [echoed, if is_grand { middle_c_across(echoed) } else { echoed }]
-  Phrase { signature: focus.signature, first: Bar { notes: first }, second: Bar { notes: second } }
+  phrase = Phrase {
+    signature: focus.signature,
+    first: Bar { notes: first },
+    second: Bar { notes: second },
+  }
+
+  prove if focus.carry == :past_barline { focus.is_tested_by(phrase.cue(phrase.first.notes.size)) }
+  prove if focus.carry != :past_barline { focus.is_tested_by(phrase.cue(1)) }
+  phrase
 }
 
 fn middle_c_across(note: Note) -> Note { Note { clef: note.clef.other(), place: 0, beats: 2 } }
@@ -183,5 +209,8 @@ fn set_trap(edit notes: List<Note>, focus: Focus, range: Range, edit rng: Rng) -
 }
 
 fn closest(places: [Place], wanted: Int) -> Place {
+  claim places.has(result)
+  claim every place in places { (result - wanted).abs() <= (place - wanted).abs() }
+
   places.min_by(place => (place - wanted).abs()) else panic("a range has at least three notes")
 }

@@ -2,10 +2,10 @@
 import json { Json }
 import random { Rng }
 import ./attempt { Attempt, Origin, Outcome }
-import ./composer { Layout, compose }
+import ./composer { Layout, compose, is_twin }
 import ./diagnosis { Carry, Trap }
 import ./focus { Focus }
-import ./notation { Clef, Phrase, Signature, in_key }
+import ./notation { Clef, Signature, in_key }
 import ./pitch { Letter, Place, Sign, letter_at }
 import ./progress { Progress, Trouble }
 import ./range { Range, Stage }
@@ -119,24 +119,22 @@ spec fn suits_staves(attempt: Attempt, progress: Progress, clefs: Clefs) -> Bool
   (phrase, focus) = (attempt.phrase, attempt.focus)
   phrase.is_grand() == (clefs == :grand)
     and if clefs == :grand {
-      (every clef: Clef { phrase.notes().count(note => note.clef == clef) >= 2 })
+      (every clef: Clef {
+        phrase.first.notes.count(note => note.clef == clef)
+            + phrase.second.notes.count(note => note.clef == clef)
+          >= 2
+      })
         and (any bar in [phrase.first, phrase.second] {
           any one in bar.notes {
             any another in bar.notes { one.clef != another.clef }
           }
         })
-        and if focus.trap == :clef { has_twin(phrase, focus, progress.range(focus.clef.other())) }
+        and if focus.trap == :clef {
+          any note in phrase.second.notes {
+            is_twin(note, focus, progress.range(focus.clef.other()))
+          }
+        }
     }
-}
-
-// Whether the other staff has a note on the focus's line or space, or else the nearest open one.
-spec fn has_twin(phrase: Phrase, focus: Focus, other: Range) -> Bool {
-  twin = focus.clef.twin_of(focus.place)
-  any note in phrase.second.notes {
-    note.clef == other.clef and every place: Place {
-      if other.has(place) { (note.place - twin).abs() <= (place - twin).abs() }
-    }
-  }
 }
 
 // Whether its clef has been chosen, and its note is open, as is any that a sign was carried from.
@@ -183,12 +181,15 @@ fn attempt_on(
   clefs: Clefs,
   edit rng: Rng,
 ) -> Attempt {
+  require clefs.allow(focus.clef)
+  claim result.focus == focus and result.origin == origin and focus.is_set_in(result.phrase)
+  claim is_fair(result, progress, clefs)
+  claim suits_staves(result, progress, clefs)
+  claim clefs == :grand or result.phrase.first.clef() == focus.clef
+
   (own, other) = (progress.range(focus.clef), progress.range(focus.clef.other()))
-  Attempt(
-    compose(focus, layout_for(clefs, focus.trap), own, other, edit rng),
-    focus,
-    origin: origin,
-  )
+  phrase = compose(focus, layout_for(clefs, focus.trap), own, other, edit rng)
+  Attempt(phrase, focus, origin: origin)
 }
 
 table layout_for(clefs: Clefs, trap: Trap?) -> Layout {

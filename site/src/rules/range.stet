@@ -69,7 +69,11 @@ pub fn Range.has(self, place: Int) -> Bool {
   opening_stage(@clef, place) is some(stage) and stage <= @stage
 }
 
-pub fn Range.places(self) -> List<Place> { all_places().filter(place => @has(place)) }
+pub fn Range.places(self) -> List<Place> {
+  claim every place: Place { result.has(place) == @has(place) }
+
+  all_places().filter(place => @has(place))
+}
 
 // An edge note has a closed note beside it. Until the notes around the landmarks have joined up,
 // that's more than just the lowest and the highest.

@@ -8,7 +8,14 @@ const semitones = [0, 2, 4, 5, 7, 9, 11]
 
 // `step` counts white keys up from C0. `shift` is in semitones, and is what the note really gets,
 // whereas `signature_shift` is what the key signature alone would give it.
-pub data Seen { is_treble: Bool, step: Int, shift: Int, signature_shift: Int, is_marked: Bool, bar: Int }
+pub data Seen {
+  is_treble: Bool,
+  step: Int,
+  shift: Int,
+  signature_shift: Int,
+  is_marked: Bool,
+  bar: Int,
+}
 
 pub fn white_key(step: Int) -> Int { 12 + 12 * (step / 7) + semitones[step % 7] }
 
@@ -95,7 +102,12 @@ pub fn read_score(tab: BrowserTab) -> List<Seen> {
 
     // A note belongs to the staff that it's nearest to.
     staff = staves.min_by(it => (y - it.middle).abs()) else panic("there's no staff")
-    is_treble = if is_late and changes_clef { is_treble_clef(tab, ".score .second-clef .clef") } else { staff.is_treble }
+    is_treble = if is_late and changes_clef {
+      is_treble_clef(tab, ".score .second-clef .clef")
+    } else {
+      staff.is_treble
+    }
+
     is_marked = tab.count(css("{note} .sign")) == 1
     if is_marked {
       accidentals[(is_late, drop + position(tab, "{note} .sign").1)] = shift_of(tab, "{note} .sign")
@@ -104,7 +116,14 @@ pub fn read_score(tab: BrowserTab) -> List<Seen> {
     step = step_at(y - staff.middle, is_treble)
     signature_shift = staff.signature[step % 7]
     shift = accidentals.get((is_late, y)) else signature_shift
-    seen.push(Seen { is_treble, step, shift, signature_shift, is_marked, bar: if is_late { 2 } else { 1 } })
+    seen.push(Seen {
+      is_treble,
+      step,
+      shift,
+      signature_shift,
+      is_marked,
+      bar: if is_late { 2 } else { 1 },
+    })
   }
 
   seen
