@@ -113,3 +113,15 @@ test "both staves and the whole piano show without scrolling, and the piano stay
   tab.press("n")
   expect box_of(tab, ".piano") == piano and tab.count(css(".reason")) == 1
 }
+
+test "the help explains the grand staff and fresh phrases, and fits a laptop's screen" {
+  tab = open_at(0)
+  tab.resize(1366, 768)
+  tab.click("How it works")
+  wait(1s)
+  for words in ["Choose Grand staff", "never reaches the other", "you get a fresh phrase"] {
+    expect tab.has_text(css("dialog"), words)
+  }
+
+  expect is_inside(tab.bounding_box("Back to the piano"), box_of(tab, "dialog"))
+}

@@ -15,7 +15,7 @@ pub view Help(on.close) {
     }
   }
 
-  <dialog.Dialog aria-labelledby="help-title" on.close={on.close()}>
+  <dialog.Dialog class="help" aria-labelledby="help-title" on.close={on.close()}>
     <h2 id="help-title" tabindex="-1" autofocus>"Reading with this drill"</h2>
     <p>
       "Play the highlighted note on the piano. Only the key matters, so don't worry about rhythm. "
@@ -34,7 +34,8 @@ pub view Help(on.close) {
     <p>
       "Choose Grand staff to read the treble above the bass, as in piano music. The tune passes "
       "between them, and each note counts for its own staff's clef. A sharp, flat or natural beside "
-      "a note holds on that staff until the barline, and never reaches the other."
+      "a note holds on that staff until the barline, and never reaches the other. If you carry "
+      "one across, its follow-ups only come on the grand staff."
     </p>
     <h3>"Typing"</h3>
     <p>
