@@ -4,7 +4,7 @@ import ./diagnosis { in_other_clef }
 import ./notation { Cue }
 import ./pitch { Pitch }
 import ./range { last_stage }
-import ./shorthand { key_of, phrase_of }
+import ./shorthand { key_of, phrase_of, progress_at }
 
 // Imaginary pupils, each of whom has one habit.
 type Pupil = flawless | treble_minded | blind_to_signatures | forgetful | lost_at_treble_c
@@ -130,5 +130,34 @@ test "a phrase can be written for every trap, at any two stages" {
         }
       }
     }
+  }
+}
+
+test "a pupil who plays wild keys and keeps changing the choice always gets a fair phrase" (
+  stage: Stage,
+  seed: Int,
+) {
+  set_time_limit(120s)
+  var progress = progress_at(stage), rng = random.new(seed), run = 0
+  for _ in 0..12 {
+    clefs = if rng.chance(0.6) { Clefs.grand } else { Clefs.all[rng.below(3)] }
+    is_planned = rng.chance(0.75)
+    var attempt = if is_planned {
+      next_attempt(progress, clefs, edit rng)
+    } else {
+      requested_attempt(Trap.all[rng.below(4)], progress, clefs, edit rng)
+    }
+
+    if attempt.origin == :fresh { run = 0 }
+    if attempt.origin == :follow_up { run += 1 }
+    expect run <= 3 and attempt.phrase.is_grand() == (clefs == :grand)
+    expect attempt.phrase.notes().all(note => progress.range(note.clef).has(note.place))
+    for cue in attempt.phrase.cues() {
+      guess = cue.key() + [0, 0, 0, 0, 1, -1, 2, 21, -21][rng.below(9)]
+      progress.hear(cue, attempt.press(guess, 1s), 3s)
+      if guess != cue.key() { progress.hear(cue, attempt.press(cue.key(), 2s), 3s) }
+    }
+
+    _ = progress.finish(attempt)
   }
 }
