@@ -90,8 +90,8 @@ The grand staff:
   a sign carried on the note's own staff.
 - **That slip follows the rules for carried signs.** Its follow-ups keep the key signature, the sign,
   and both notes on their staves, in one bar. Under the other three choices it waits.
-- **About three in eight of its accidental phrases set that slip,** by chance, if they're fresh or no
-  accidental slip is waiting.
+- **About three in eight of the grand staff's accidental phrases set that slip,** by chance, if
+  they're fresh or no accidental slip is waiting. The others steer clear of it.
 
 ## What's proved
 
@@ -101,8 +101,8 @@ The claims are in site/src/rules, which has no state or views, apart from one in
   clef has its G or F on the right line, and each key signature has the signs that the circle of
   fifths gives it. Every note that can be written is within the piano's compass. The names that are
   printed for them are only tested.
-- **Accidentals.** One decides each later note on its line or space in its bar, until another
-  replaces it. Every other note follows the key signature.
+- **Accidentals.** One decides each later note on its line or space of its staff in its bar, until
+  another replaces it. Every other note follows the key signature.
 - **Marking.** A key is marked right exactly when it's the note's key. Any other is a miss, except
   the previous note's within a quarter of a second. A typed name finds the note's key exactly when
   it's a spelling of it, and otherwise the other clef's key or the nearest of that name.
@@ -116,6 +116,7 @@ The claims are in site/src/rules, which has no state or views, apart from one in
   phrase has one on that letter, and you played the plain note, the signature's or an earlier
   accidental's. Other ties between traps are only tested, as is the other clef's letter in another
   octave.
+- **The other staff.** A sign is put down to it exactly when the rule above says so.
 - **Readings.** A wrong key or "Show me" adds a miss to its note, and a right first try adds a quick
   or a slow reading. The key that corrects a miss adds none. No other note's readings change, and
   finishing a phrase changes none, so a miss is remembered until three more readings of its note.
@@ -129,20 +130,29 @@ The claims are in site/src/rules, which has no state or views, apart from one in
   back, and is let go the second time. A carried sign is only eased by a phrase that sets it, with no
   miss on a note that does.
 - **The next phrase,** whether it's planned or asked for, has only open notes in the chosen clefs.
-  It's for the trap that you asked for, or else for the first in the queue whose notes are among
-  those. It has the missed note, and for a forgotten key signature or accidental, has it where
-  forgetting the sign gives a wrong key. Such a slip is remembered with its signature and the
-  accidental that was missed, but that the phrase has those very signs is only tested.
+  It's for the trap that you asked for, or else for the first in the queue that those can set,
+  unless a fresh phrase is due. It has the missed note in its own clef, and for a forgotten key
+  signature or accidental, has it where forgetting the sign gives a wrong key. Such a slip is
+  remembered with its signature and the accidental that was missed, but that the phrase has those
+  very signs is only tested.
+- **A grand staff phrase** has at least two notes on each staff, and changes staff inside a bar,
+  which no other choice's phrase does. One for a clef mix-up has the other staff's note on the same
+  line or space, or the nearest open one.
+- **Fresh phrases.** At most three follow-ups are finished without a fresh phrase between them, in
+  any number of tabs that have heard of each other's progress. Only finishing a follow-up adds to the
+  run, and only finishing a fresh phrase ends it or moves on to the next kind. Under "Both", the one
+  that's due starts in the other clef. The trap that's promised next is the one that would be
+  planned. The order of the kinds, and that a fresh phrase ignores the waiting traps, are only tested.
 - **A carried sign's follow-up** has the slip's clef, key signature and sign, placed as the rule
   above says, so the same wrong key would be the very same slip. "Practice accidentals" gives such a
   phrase whenever the slip is waiting and can be set.
 - **MIDI** notes and the pedal are decoded as the standard says.
 
 The proofs stop at the page. rules/whole_phrase.stet joins them up for any run of keys and "Show
-me", but that session.stet makes the same calls, with the right key and time, is only tested. A
-claim also says nothing of a call that panics or never ends. Explaining a wrong key is proved to
-return, but writing a phrase is only tested to, for every trap at every pair of stages, and for
-carried signs that are drawn at random.
+me", and rules/whole_sitting.stet for any run of phrases. That session.stet makes the same calls,
+with the right key and time, is only tested. A claim also says nothing of a call that panics or never
+ends. Explaining a wrong key is proved to return, but writing a phrase is only tested to, for every
+trap and choice at every pair of stages, and for slips that are drawn at random.
 
 ## What's checked as it runs
 
@@ -152,13 +162,17 @@ and the drill starts afresh if it doesn't pass.
 
 ## What's only tested
 
-The rest of composing is tested: changes of clef, neighboring notes and four beats to a bar.
-Imaginary pupils with one bad habit each check that the drill finds that habit and no other.
+The rest of composing is tested: changes of clef, neighboring notes, four beats to a bar, and how
+often a sign can be carried to the other staff. Imaginary pupils with one bad habit each check that
+the drill finds that habit and no other, except that ignoring the key signature after a natural
+counts as carrying the natural.
 
 So is everything on the screen, along with timing, saving and playing in two tabs. The page tests
 have a reader of their own, which plays from the shapes and positions in the drawing and shares no
 code with the rules. They also play a fake MIDI piano, type with and without Shift, double-click
 the buttons that uncover the piano, tab to every tooltip, and play behind the help and its question.
+In Chromium, they measure the highlight, the space between notes, signs and names for the outermost
+notes, and that the grand staff and the piano fit 1366×768 and 390×844.
 
 The tones that each of the 128 MIDI keys is given are tested. No test checks that the browser then
 plays them, or runs site/src/midi_port.stet, which gets the MIDI messages from the browser. Each has
