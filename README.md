@@ -3,8 +3,9 @@
 A note reading drill for adult piano beginners. You play a two-bar phrase on a drawn piano. When a
 key is wrong, the page works out why: the other clef, a miscounted line, a forgotten key signature
 or a misread accidental. It shows you on the staff, and writes the next phrase around that trap.
-You start with three landmark notes in each clef, and more open as you get quicker. Choose "Treble",
-"Bass", "Both" to take them in turn on one staff, or "Grand staff" to read the two together.
+You start with three landmark notes in each clef, and more open as you get quicker, or when you press
+"Open more treble notes" or "Open more bass notes". Choose "Treble", "Bass", "Both" to take them in
+turn on one staff, or "Grand staff" to read the two together.
 
     stet run --watch    # serves the page
     stet release        # writes it to site/dist
@@ -21,9 +22,11 @@ These always hold:
 1. A sharp, flat or natural decides later notes on its own line or space of its own staff until the
    bar ends, and no others.
 2. Any spelling of the right key is correct.
-3. The range never widens while its edge notes are being missed.
+3. The range never widens while its edge notes are being missed, even if you press "Open more".
 4. Every grand staff phrase uses both staves, with only notes that are open in each one's clef.
 5. You never finish four planned follow-ups without finishing a fresh phrase between them.
+6. "Open more" opens nothing but its own clef's next notes, and never closes one.
+7. "Open more" changes no reading, slip, waiting trap or time, nor when a fresh phrase is due.
 
 In more detail:
 
@@ -62,6 +65,20 @@ In more detail:
 - **Keys sound in equal temperament,** with A4 at 440 Hz.
 - **Every phrase is in 4/4,** and says so between its key signature and its first note. The highlight
   takes in the note's accidental, and covers only the note's own staff.
+
+The "Open more" buttons, under "Your range":
+
+- **A press opens one step at once,** the notes that would have opened next in that clef, whether or
+  not it's chosen. The range is saved, and goes on widening from there. Once every note of a clef is
+  open, its button goes.
+- **A missed edge note holds the button too.** The ticket that asked for the buttons doesn't mention
+  rule 3, so it stands. While one of a clef's edge notes is being missed, its button is dimmed and
+  opens nothing, and its line of advice names the note. It works again as soon as that note has been
+  read right three times, however slowly. A miss on any other note doesn't hold it.
+- **The phrase on the stand stays as it is,** with its marks and its summary, and the waiting note's
+  clock keeps running.
+- **The clef's panel says what the latest press opened,** in the tab where it was pressed, until the
+  next phrase begins there or another tab starts over.
 
 Fresh phrases, under every choice:
 
