@@ -88,3 +88,13 @@ test "the run carries on through a change of clefs" {
   _ = miscount_through(edit progress, 1, :treble, 1)
   expect Clefs.all.all(clefs => next_attempt(progress, clefs, edit rng).origin == :fresh)
 }
+
+test "opening more notes changes nothing else that's saved, so a fresh phrase comes when it's due" {
+  var progress = progress_at(8), rng = random.new(1)
+  phrases = each(3, 4)
+  _ = miscount_through(edit progress, phrases, :treble, 1)
+  before = json.encode(progress)
+  expect progress.open_more(:bass)
+  expect json.encode(progress) == before.replace(`"bass","stage":8`, `"bass","stage":9`)
+  expect (next_attempt(progress, :both, edit rng).origin == :fresh) == (phrases == 4)
+}

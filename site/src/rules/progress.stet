@@ -5,7 +5,7 @@ import ./diagnosis { Trap }
 import ./focus { Focus, focus_on_slip }
 import ./notation { Clef, Cue }
 import ./pitch { Place }
-import ./range { Range, Reading, last_stage }
+import ./range { Range, Reading, last_stage, opening_stage }
 
 const clean_phrases_needed = 2
 const most_follow_ups_in_a_row = 3
@@ -142,6 +142,30 @@ fn Progress.add_trouble(edit self, focus: Focus) {
   @slips.get_or_insert(trap, 0) += 1
   @troubles.retain(trouble => trouble.focus.trap != trap)
   @troubles.insert(0, Trouble { focus })
+}
+
+// Opens this clef's next notes because the reader asked, and returns whether it did.
+pub fn Progress.open_more(edit self, clef: Clef) -> Bool {
+  spec was = old @range(clef)
+  spec is_held = any place: Place { was.is_edge(place) and was.recent(place).has(:missed) }
+  claim result == (not is_held and was.stage < last_stage)
+  claim @range(clef).stage == was.stage + if result { 1 } else { 0 }
+
+  // No note closes, and only this clef's next ones open.
+  claim every place: Place {
+    @range(clef).has(place)
+      == (was.has(place) or (result and opening_stage(clef, place) == was.stage + 1))
+  }
+
+  // No reading, slip, trouble or time changes, and nor does the run of follow-ups.
+  claim every place: Place { @range(clef).recent(place) == was.recent(place) }
+  claim identical(@range(clef.other()), old @range(clef.other()))
+  claim identical(self, Progress { ..old self, treble: @treble, bass: @bass })
+
+  match clef {
+    :treble => @treble.open_more()
+    :bass => @bass.open_more()
+  }
 }
 
 // Takes in a finished phrase, and returns the clefs whose ranges widened.

@@ -98,6 +98,20 @@ test "missing the lower staff's middle C holds only the bass" {
   expect progress.bass.recent(0) == [:quick, :quick, :missed]
 }
 
+test "a missed middle C refuses a request in its own clef only" {
+  var progress = Progress()
+  play(edit progress, "F3 | C4", "F3 D4 C4", clef: :bass)
+  expect not progress.open_more(:bass) and progress.open_more(:treble)
+  expect (progress.treble.stage, progress.bass.stage) == (1, 0)
+}
+
+test "a phrase that would have widened the range doesn't add a second step to a request" {
+  var progress = ready_to_widen()
+  expect progress.open_more(:treble)
+  play(edit progress, "^G4 _C4 _F3 | ^C4 ^C5", "G4 C4 F3 C4 C5")
+  expect (progress.treble.stage, progress.bass.stage) == (1, 1)
+}
+
 test "the other staff's first note gets no extra time" {
   var progress = Progress()
   play(edit progress, "^C4 _C4", "C4 C4", time: 5s)

@@ -106,6 +106,15 @@ pub fn Range.unsettled_edges(self) -> List<Place> {
   all_places().filter(place => @is_edge(place) and @standing(place) != :fluent)
 }
 
+// The edge notes that keep the range from widening, even on request.
+pub fn Range.missed_edges(self) -> List<Place> {
+  claim every place: Place {
+    result.has(place) == (@is_edge(place) and @recent(place).has(:missed))
+  }
+
+  all_places().filter(place => @is_edge(place) and @standing(place) == :being_missed)
+}
+
 pub fn Range.record(edit self, place: Place, reading: Reading) {
   claim @stage == old @stage and @clef == old @clef
   claim @recent(place).last() == reading
@@ -120,7 +129,7 @@ pub fn Range.record(edit self, place: Place, reading: Reading) {
   @readings[place] = recent[max(0, recent.size - readings_kept)..]
 }
 
-// Opens the next notes if the edges allow it. Nothing else changes the stage.
+// Opens the next notes if the edges have been read quickly enough.
 pub fn Range.widen(edit self) -> Bool {
   claim identical(self, Range { ..old self, stage: @stage })
   claim @stage == old @stage + if result { 1 } else { 0 }
@@ -135,7 +144,17 @@ pub fn Range.widen(edit self) -> Bool {
     if old @is_edge(place) and old @recent(place).has(:missed) { not result }
   }
 
-  if @stage == last_stage or not @unsettled_edges().is_empty() { return false }
+  @unsettled_edges().is_empty() and @open_more()
+}
+
+// Opens the next notes without waiting for quick readings. Nothing else changes the stage.
+pub fn Range.open_more(edit self) -> Bool {
+  claim identical(self, Range { ..old self, stage: @stage })
+  claim @stage == old @stage + if result { 1 } else { 0 }
+  spec is_held = any place: Place { old @is_edge(place) and old @recent(place).has(:missed) }
+  claim result == (not is_held and old @stage < last_stage)
+
+  if @stage == last_stage or not @missed_edges().is_empty() { return false }
   @stage += 1
   true
 }

@@ -48,3 +48,32 @@ test "every stage has a new edge to learn, so none is skipped" {
   var range = range_at(each(Clef.treble, Clef.bass), each(0..=last_stage))
   expect not range.widen()
 }
+
+test "asking opens one step at a time with nothing read, until every note is open" {
+  var range = Range(:treble)
+  for step in ["F4 A4", "D4 B4", "E4 D5", "B3 E5", "A3 F5", "G5", "A5", "B5", "C6"] {
+    before = range.places()
+    expect range.open_more()
+    expect names(range.places().filter(place => not before.has(place))) == step
+  }
+
+  expect not range.open_more() and range.places().size == 17
+}
+
+test "a missed edge note refuses a request until it's been read right three times, however slowly" {
+  var range = range_at(:treble, 1)
+  edge = place_of(each("C4", "F4", "A4", "C5"))
+  range.record(edge, :missed)
+  for _ in 0..3 {
+    expect not range.open_more() and range.stage == 1
+    range.record(edge, :slow)
+  }
+
+  expect range.open_more()
+}
+
+test "a miss that isn't at an edge doesn't refuse a request" {
+  var range = range_at(:treble, 1)
+  range.record(place_of("G4"), :missed)
+  expect range.open_more()
+}

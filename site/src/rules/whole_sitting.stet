@@ -3,11 +3,12 @@
 import random { Rng }
 import ./attempt { Attempt }
 import ./diagnosis { Trap }
+import ./notation { Clef }
 import ./planner { Clefs, next_attempt, requested_attempt }
 import ./progress { Progress }
 
 // Going on, skipping, reloading and changing the clefs all plan a phrase.
-pub type Deed = plan | practice(Trap) | press(key: u8, time: Duration) | show_me
+pub type Deed = plan | practice(Trap) | press(key: u8, time: Duration) | show_me | open_more(Clef)
 
 pub data Step { tab: Size, clefs: Clefs, deed: Deed }
 
@@ -31,6 +32,7 @@ pub fn longest_run(
     match step.deed {
       :plan => attempt = next_attempt(progress, step.clefs, edit rng)
       :practice(trap) => attempt = requested_attempt(trap, progress, step.clefs, edit rng)
+      :open_more(clef) => _ = progress.open_more(clef)
       :show_me => {
         cue = attempt.cue() else continue
         attempt.show_answer()
