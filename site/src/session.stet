@@ -4,10 +4,10 @@ import storage
 import ./preferences
 import ./rules/attempt { Attempt }
 import ./rules/diagnosis { Misreading, Trap }
-import ./rules/notation { Clef }
 import ./rules/pitch { Sign }
 import ./rules/planner { Clefs }
 import ./rules/progress { Progress }
+import ./rules/range { Range }
 import ./sound
 
 const beat = 480ms
@@ -28,8 +28,8 @@ pub var mistake: Misreading? = none
 // Whether that was typed as a name, and so had no octave.
 pub var was_mistake_typed = false
 
-// The clefs whose ranges widened at the end of this phrase.
-pub var widened: List<Clef> = []
+// The ranges that widened at the end of this phrase, as they were then.
+pub var widened: List<Range> = []
 
 // The note that's sounding, while the phrase is being played back.
 pub var sounding: Int? = none
@@ -140,7 +140,7 @@ fn move_on() {
   @note_began = Clock.monotonic()
   if not @attempt.is_finished() { return }
   finished = @attempt
-  @widened = @saved.change(it => it.finish(finished))
+  @widened = @saved.change(it => it.finish(finished).map(clef => it.range(clef)))
 }
 
 pub fn press_pedal() {

@@ -1,5 +1,7 @@
 import test_tabs { css, open_tab }
-import ./player { f_sharp_in_signature, open_at, play, play_phrase, play_until, strike, text_of }
+import ./player {
+  f_sharp_in_signature, open_at, play, play_phrase, play_until, strike, text_of, widens_within,
+}
 import ./reader { read_score, white_key }
 
 with test_tabs
@@ -28,6 +30,15 @@ test "two tabs that play at once add to the same record" {
     expect text_of(tab, ".traps strong") == "1 slip | 1 slip | 0 slips | 0 slips"
     expect tab.count(css(".plot li")) == 2
   }
+}
+
+test "a summary goes on naming its own notes when another tab widens the range further" {
+  tab = open_tab("/")
+  tab.click("Treble")
+  expect widens_within(tab, 3, 1s)
+  tab.store(:local, "progress", `{"treble":{"clef":"treble","stage":2}}`)
+  expect text_of(tab, ".range-treble small") == "7 of 17 notes"
+  expect text_of(tab, ".widened, .advice text") == "Your treble range now has F4 and A4. | F4 | A4"
 }
 
 test "a slip on a note that another tab has closed doesn't bring that note back" {

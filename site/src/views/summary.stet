@@ -1,8 +1,7 @@
 // What the coach says at the end of a phrase.
 import ../rules/diagnosis { Trap }
-import ../rules/notation { Clef }
 import ../rules/pitch { Pitch }
-import ../rules/range { opened_at }
+import ../rules/range { Range, opened_at }
 import ../session
 import ./figure { Figure, Sample }
 import ./score { seconds, tint }
@@ -25,20 +24,20 @@ pub view Summary() {
       }
     }
   </ul>
-  for clef in session.widened { <NewNotes clef={clef}/> }
+  for range in session.widened key range.clef { <NewNotes range={range}/> }
   if session.next_trap is some(trap) {
     <p class="next">"The next phrase works on your {wording.slip_name(trap)}."</p>
   }
 }
 
-view NewNotes(clef: Clef) {
-  places = opened_at(clef, session.progress.range(clef).stage)
+view NewNotes(range: Range) {
+  places = opened_at(range.clef, range.stage)
 
-  <p class="widened">"Your {clef.name} range now has {wording.listed(places)}."</p>
+  <p class="widened">{wording.newest_notes(range)}</p>
 
   // There's only room for a picture when this is all the news.
   if session.widened.size == 1 and session.next_trap is none {
     samples = places.map(place => Sample { place, label: Pitch { place }.full_name() })
-    <div class="figures"><Figure clef={clef} samples={samples}/></div>
+    <div class="figures"><Figure clef={range.clef} samples={samples}/></div>
   }
 }

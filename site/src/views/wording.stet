@@ -2,7 +2,7 @@
 import ../rules/diagnosis { Cause, Misreading, Trap, fits_other_clef, neighbor_named_as_other_clef }
 import ../rules/notation { Clef, Cue }
 import ../rules/pitch { Pitch, Place, letter_at }
-import ../rules/range { landmarks }
+import ../rules/range { Range, landmarks, opened_at }
 
 pub table headline(cause: Cause) -> Str {
   :other_clef            => "That's the other clef"
@@ -105,6 +105,10 @@ pub table slip_name(trap: Trap) -> Str {
   :line       => "miscounted line"
   :signature  => "forgotten key signature"
   :accidental => "misread accidental"
+}
+
+pub fn newest_notes(range: Range) -> Text {
+  "Your {range.clef.name} range now has {listed(opened_at(range.clef, range.stage))}."
 }
 
 // A list such as "C4, G4 and C5".
