@@ -4,6 +4,7 @@ import storage
 import ./preferences
 import ./rules/attempt { Attempt }
 import ./rules/diagnosis { Misreading, Trap }
+import ./rules/notation { Clef }
 import ./rules/pitch { Sign }
 import ./rules/planner { Clefs }
 import ./rules/progress { Progress }
@@ -30,6 +31,9 @@ pub var was_mistake_typed = false
 
 // The ranges that widened at the end of this phrase, as they were then.
 pub var widened: List<Range> = []
+
+// The ranges that the reader has opened further during this phrase, as the latest press left them.
+pub var opened = Map<Clef, Range>()
 
 // The note that's sounding, while the phrase is being played back.
 pub var sounding: Int? = none
@@ -69,6 +73,7 @@ fn begin(take next: Attempt) {
   @attempt = next
   @mistake = none
   @widened = []
+  @opened.clear()
   @typed_sign = :natural
   @note_began = Clock.monotonic()
 }
@@ -90,6 +95,10 @@ pub fn choose_clefs(clefs: Clefs) {
   if clefs == preferences.chosen.clefs { return }
   preferences.set_clefs(clefs)
   next_phrase()
+}
+
+pub fn open_more(clef: Clef) {
+  if @saved.change(it => it.open_more(clef)) { @opened[clef] = @progress.range(clef) }
 }
 
 pub fn start_over() {

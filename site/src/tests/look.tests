@@ -114,6 +114,26 @@ test "both staves and the whole piano show without scrolling, and the piano stay
   expect box_of(tab, ".piano") == piano and tab.count(css(".reason")) == 1
 }
 
+test "each Open more button fits its panel, and stays put as it's pressed" {
+  set_time_limit(120s)
+  (width, height) = each((1366, 768), (390, 844))
+  tab = open_at(0)
+  tab.resize(width, height)
+  for clef in ["bass", "treble"] {
+    (panel, button) = (".range-{clef}", ".range-{clef} button")
+    tab.hover(css(button))
+    first = box_of(tab, button)
+    for _ in 0..9 {
+      expect box_of(tab, button) == first and is_inside(first, box_of(tab, panel))
+      expect not tab.overflows_horizontally(css(button))
+      tab.click(css(button))
+      expect is_inside(box_of(tab, "{panel} .opened"), box_of(tab, panel))
+    }
+  }
+
+  expect not tab.overflows_horizontally(css("html"))
+}
+
 test "the help explains the grand staff and fresh phrases, and fits a laptop's screen" {
   tab = open_at(0)
   tab.resize(1366, 768)

@@ -1,7 +1,10 @@
 .clefs { display: grid; grid-template-columns: repeat(auto-fit, minmax(min(20rem, 100%), 1fr)); gap: 1rem 2.5rem; margin-top: 0.75rem }
 h3 { margin: 0; font-size: 1.05rem }
 h3 small { margin-left: 0.4rem; color: var(--muted-foreground); font: 0.85rem var(--font-sans) }
-.outlook { margin: 0 }
+.clefs > div { outline: none }
+button { margin-bottom: 0.5rem }
+.outlook, .opened { margin: 0 }
+.opened { color: var(--right); font-weight: 600 }
 
 svg { display: block; width: 100%; margin-block: 0.4rem; fill: currentColor }
 text { font-size: 12px; text-anchor: middle }

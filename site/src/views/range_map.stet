@@ -4,7 +4,7 @@ import ../rules/pitch { Place, letter_at }
 import ../rules/range { Range, Standing, landmarks, last_stage, places_of }
 import ../session
 import ./staff { ClefSign, NoteHead, StaffLines, y_of }
-import ./wording { listed }
+import ./wording { listed, newest_notes }
 
 const map_width = 480
 
@@ -12,7 +12,8 @@ pub view RangeMap() {
   <section class="panel" aria-labelledby="range-title">
     <h2 id="range-title">"Your range"</h2>
     <p class="muted">
-      "It widens once each edge note's last three readings have no miss, and two are quick."
+      "It widens once each edge note's last three readings have no miss, and two are quick, "
+      "or when you press its Open more button. It never widens while you're missing an edge note."
     </p>
     <div class="clefs">
       for clef in [Clef.bass, Clef.treble] { <ClefRange range={session.progress.range(clef)}/> }
@@ -31,7 +32,8 @@ pub view RangeMap() {
 view ClefRange(range: Range) {
   places = places_of(range.clef)
 
-  <div class="range-{range.clef.name}">
+  // The tabindex catches the focus when the button goes.
+  <div class="range-{range.clef.name}" tabindex="-1">
     <h3>
       "{range.clef.label} clef " <small>"{range.places().size} of {places.size} notes"</small>
     </h3>
@@ -46,8 +48,27 @@ view ClefRange(range: Range) {
         <MapNote range={range} place={place} x={58 + 25 * index}/>
       }
     </svg>
-    <p class="outlook">{outlook(range)}</p>
+    // This is above the words, so that it stays under a finger as they change.
+    if range.stage < last_stage { <OpenMore range={range}/> }
+    <p id="outlook-{range.clef.name}" class="outlook">{outlook(range)}</p>
+    <p class="opened" role="status">
+      // Another tab may have started over since.
+      if session.opened.get(range.clef) is some(opened) and opened.stage <= range.stage {
+        {newest_notes(opened)}
+      }
+    </p>
   </div>
+}
+
+// A typed miss can hold the range while this has the focus, which `disabled` would take away.
+view OpenMore(range: Range) {
+  <button
+    aria-disabled={not range.missed_edges().is_empty()}
+    aria-describedby="outlook-{range.clef.name}"
+    on.click={session.open_more(range.clef)}
+  >
+    "Open more {range.clef.name} notes"
+  </button>
 }
 
 table class_of(is_open: Bool, standing: Standing) -> Literal {
@@ -72,7 +93,7 @@ view MapNote(range: Range, place: Place, x: Int) {
 
 fn outlook(range: Range) -> Text {
   waiting = range.unsettled_edges()
-  missed = waiting.filter(place => range.standing(place) == :being_missed)
+  missed = range.missed_edges()
   if range.stage == last_stage { return "Every note is open." }
   if not missed.is_empty() { return "Held here while you're missing {listed(missed)}." }
   if waiting.is_empty() {
