@@ -134,7 +134,7 @@ test "each Open more button fits its panel, and stays put as it's pressed" {
   expect not tab.overflows_horizontally(css("html"))
 }
 
-test "the help explains the grand staff and fresh phrases, and fits a laptop's screen" {
+test "the help explains the grand staff, fresh phrases and Open more, and fits a laptop's screen" {
   tab = open_at(0)
   tab.resize(1366, 768)
   tab.click("How it works")
@@ -143,5 +143,6 @@ test "the help explains the grand staff and fresh phrases, and fits a laptop's s
     expect tab.has_text(css("dialog"), words)
   }
 
+  expect tab.has_text(css("dialog"), "Open more treble notes or Open more bass notes")
   expect is_inside(tab.bounding_box("Back to the piano"), box_of(tab, "dialog"))
 }

@@ -1,2 +1,2 @@
 h2 { outline: none }
-.help { width: min(44rem, 100vw - 2rem); max-width: none }
+.help { width: min(56rem, 100vw - 2rem); max-width: none }

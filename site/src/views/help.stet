@@ -30,6 +30,10 @@ pub view Help(on.close) {
       "After three of those follow-ups in a row, you get a fresh phrase. Once you've finished it, "
       "any traps that are waiting come back. Skipping a phrase or pressing Practice doesn't count."
     </p>
+    <p>
+      "For new notes without waiting, press Open more treble notes or Open more bass notes, under "
+      "Your range. If you've missed one of that clef's edge notes, first read it right three times."
+    </p>
     <h3>"The grand staff"</h3>
     <p>
       "Choose Grand staff to read the treble above the bass, as in piano music. The tune passes "
