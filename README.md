@@ -34,9 +34,9 @@ In more detail:
   note is an open note with a closed one beside it, which includes those beside the gaps between
   landmarks.
 - **A note is being missed** if one of its last three readings was a wrong key or "Show me".
-- **A range widens** by a note or two at the end of a phrase that used it and missed none of its
-  edges, if each edge note's last three readings have no miss and two are quick. Quick is within 3
-  seconds unless you choose otherwise, and a phrase's first note gets 2 more. Rhythm isn't marked.
+- **A range widens by itself,** a note or two at the end of a phrase that used it and missed none of
+  its edges, if each edge note's last three readings have no miss and two are quick. Quick is within
+  3 seconds unless you choose otherwise, and a phrase's first note gets 2 more. Rhythm isn't marked.
 - **If a key fits two traps,** the misreading closest to the written note is counted. The other
   clef's letter counts in any octave, except when it's also the next line or space along. That's
   counted as a miscount, and the page mentions both. An accidental is only blamed for a key that
@@ -139,9 +139,12 @@ The claims are in site/src/rules, which has no state or views, apart from one in
   finishing a phrase changes none, so a miss is remembered until three more readings of its note.
 - **Widening.** Playing a key never widens a range. Finishing a phrase widens it by one stage
   exactly when the rule above says so, until every note is open. One wrong key or "Show me" on an
-  edge note holds it, however the rest of the phrase goes. The lowest and highest notes are always
-  edges, and each note opens beside one that opened earlier. Which notes each stage opens is only
-  tested.
+  edge note keeps that phrase from widening it, however the rest goes. The lowest and highest notes
+  are always edges, and each note opens beside one that opened earlier. Which notes each stage opens
+  is only tested.
+- **"Open more"** opens its clef's next stage exactly when there is one and none of that clef's edge
+  notes is being missed. It opens no other note and closes none, and changes nothing else in your
+  progress. That it leaves the phrase, its summary and its clock alone is only tested.
 - **The queue.** A counted slip goes to the front, and the latest is still there when the phrase
   ends. Only the trap that was practiced is eased, and only if you got past it. It then goes to the
   back, and is let go the second time. A carried sign is only eased by a phrase that sets it, with no
@@ -166,10 +169,10 @@ The claims are in site/src/rules, which has no state or views, apart from one in
 - **MIDI** notes and the pedal are decoded as the standard says.
 
 The proofs stop at the page. rules/whole_phrase.stet joins them up for any run of keys and "Show
-me", and rules/whole_sitting.stet for any run of phrases. That session.stet makes the same calls,
-with the right key and time, is only tested. A claim also says nothing of a call that panics or never
-ends. Explaining a wrong key is proved to return, but writing a phrase is only tested to, for every
-trap and choice at every pair of stages, and for slips that are drawn at random.
+me", and rules/whole_sitting.stet for any run of phrases and "Open more". That session.stet makes
+the same calls, with the right key, time and clef, is only tested. A claim also says nothing of a call
+that panics or never ends. Explaining a wrong key is proved to return, but writing a phrase is only
+tested to, for every trap and choice at every pair of stages, and for slips that are drawn at random.
 
 ## What's checked as it runs
 
@@ -189,7 +192,7 @@ have a reader of their own, which plays from the shapes and positions in the dra
 code with the rules. They also play a fake MIDI piano, type with and without Shift, double-click
 the buttons that uncover the piano, tab to every tooltip, and play behind the help and its question.
 In Chromium, they measure the highlight, the space between notes, signs and names for the outermost
-notes, and that the grand staff and the piano fit 1366×768 and 390×844.
+notes, and that the grand staff, the piano and the "Open more" buttons fit 1366×768 and 390×844.
 
 The tones that each of the 128 MIDI keys is given are tested. No test checks that the browser then
 plays them, or runs site/src/midi_port.stet, which gets the MIDI messages from the browser. Each has
