@@ -112,67 +112,70 @@ The grand staff:
 
 ## What's proved
 
-The claims are in site/src/rules, which has no state or views, apart from one in site/src/midi.stet.
+These are proved of the rules in site/src/rules, and of one function in site/src/midi.stet. The
+proofs stop at the page: that it hands those rules the right key, time and clef, and shows and saves
+their answers, is only tested.
 
-- **Notes and keys.** Each spelled note is the key that you'd reach by walking from middle C. Each
-  clef has its G or F on the right line, and each key signature has the signs that the circle of
-  fifths gives it. Every note that can be written is within the piano's compass. The names that are
-  printed for them are only tested.
+- **Notes and keys.** Each written note is the key that you'd reach by walking from middle C, and is
+  within the piano's compass. Each clef has its G or F on the right line, and each key signature has
+  the signs that the circle of fifths gives it. The printed names are only tested.
 - **Accidentals.** One decides each later note on its line or space of its staff in its bar, until
   another replaces it. Every other note follows the key signature.
-- **Marking.** A key is marked right exactly when it's the note's key. Any other is a miss, except
-  the previous note's within a quarter of a second. A typed name finds the note's key exactly when
-  it's a spelling of it, and otherwise the other clef's key or the nearest of that name.
-- **Explaining.** The note that you're said to have played is the key that you did play, and a trap
-  is only blamed for a note on a line or space that it could lead to. The other clef's note, a note
-  up to two steps away and the note without its sharp or flat are always put down to a trap. A note
-  up to two steps away is a miscount, unless a sign on the page could explain the same key.
-- **Signature or accidental.** Doing without an accidental is blamed on that accidental. The
-  signature is only blamed for the plain white key of a note that's under no accidental, and always
-  is, unless an earlier natural could have suggested that key. No accidental is blamed unless the
-  phrase has one on that letter, and you played the plain note, the signature's or an earlier
-  accidental's. Other ties between traps are only tested, as is the other clef's letter in another
-  octave.
-- **The other staff.** A sign is put down to it exactly when the rule above says so.
+- **Marking.** A key is marked right exactly when it's the note's key, however soon it comes. Any
+  other is a miss, except the previous note's within a quarter of a second. A typed name finds the
+  note's key exactly when it's a spelling of it, and otherwise the other clef's key or the nearest of
+  that name.
+- **Explaining.** Every wrong key gets an explanation, which names the key that you did play. A trap
+  is only blamed for a line or space that it could lead to. The other clef's note is a clef mix-up.
+  A note up to two steps away is a miscount, unless a sign on the page could explain the same key.
+  Other ties between traps are only tested, as is the other clef's letter in another octave.
+- **Signature or accidental.** Leaving out an accidental is blamed on that accidental. Leaving out
+  the signature's sharp or flat is blamed on the signature, unless an earlier natural could have
+  suggested it, and nothing else is. No accidental is blamed unless the phrase has one on that letter,
+  and you played the plain note, the signature's or an earlier accidental's.
+- **The other staff.** You're told that you carried a sign to the other staff exactly when the rule
+  above says so.
 - **Readings.** A wrong key or "Show me" adds a miss to its note, and a right first try adds a quick
   or a slow reading. The key that corrects a miss adds none. No other note's readings change, and
   finishing a phrase changes none, so a miss is remembered until three more readings of its note.
-- **Widening.** Playing a key never widens a range. Finishing a phrase widens it by one stage
-  exactly when the rule above says so, until every note is open. One wrong key or "Show me" on an
-  edge note keeps that phrase from widening it, however the rest goes. The lowest and highest notes
-  are always edges, and each note opens beside one that opened earlier. Which notes each stage opens
-  is only tested.
-- **"Open more"** opens its clef's next stage exactly when there is one and none of that clef's edge
-  notes is being missed. It opens no other note and closes none, and changes nothing else in your
-  progress. That it leaves the phrase, its summary and its clock alone is only tested.
-- **The queue.** A counted slip goes to the front, and the latest is still there when the phrase
-  ends. Only the trap that was practiced is eased, and only if you got past it. It then goes to the
-  back, and is let go the second time. A carried sign is only eased by a phrase that sets it, with no
-  miss on a note that does.
-- **The next phrase,** whether it's planned or asked for, has only open notes in the chosen clefs.
-  It's for the trap that you asked for, or else for the first in the queue that those can set,
-  unless a fresh phrase is due. It has the missed note in its own clef, and for a forgotten key
-  signature or accidental, has it where forgetting the sign gives a wrong key. Such a slip is
-  remembered with its signature and the accidental that was missed, but that the phrase has those
-  very signs is only tested.
+- **Widening.** A range widens a step at a time, and each new note is beside an open one. Which notes
+  each step opens is only tested. The lowest and highest notes are always edges.
+  - **By itself,** it widens only at the end of a phrase, and exactly when the rule above says so.
+    One wrong key or "Show me" on an edge note stops that, however well you play the rest.
+  - **"Open more"** opens its clef's next step exactly when there is one and none of that clef's edge
+    notes is being missed. It opens no other note, closes none and changes nothing else in your
+    progress. That it leaves the phrase, its summary and its clock alone is only tested.
+- **Waiting traps.** Each trap remembers only its latest slip, and the latest of all is first in line,
+  even once its phrase has ended. A phrase counts towards a trap only if it was written for that trap
+  and you got past it. The trap then goes to the back of the line, and is let go the second time. For
+  a carried sign, the phrase has to set that very slip. For any other slip, it needn't have the missed
+  note, or even its clef.
+- **The next phrase** has only open notes in the chosen clefs. After "Practice", it's for the trap
+  that you asked for. Otherwise it follows up the first waiting trap that your choice and range allow,
+  or is fresh if there's none or a fresh phrase is due. A follow-up is promised only when it's coming.
+- **A follow-up** has the missed note in its own clef, which a "Practice" phrase may not. After a
+  forgotten key signature or accidental, forgetting the sign there gives a wrong key again. That it's
+  the very same signature or accidental is only tested.
+- **A carried sign's follow-up** has the slip's clef, key signature and sign, placed as the rule
+  above says, so the same wrong key would be the very same slip. "Practice accidentals" gives such a
+  phrase whenever the slip is waiting, and your choice and range allow it.
 - **A grand staff phrase** has at least two notes on each staff, and changes staff inside a bar,
   which no other choice's phrase does. One for a clef mix-up has the other staff's note on the same
   line or space, or the nearest open one.
-- **Fresh phrases.** At most three follow-ups are finished without a fresh phrase between them, in
-  any number of tabs that have heard of each other's progress. Only finishing a follow-up adds to the
-  run, and only finishing a fresh phrase ends it or moves on to the next kind. Under "Both", the one
-  that's due starts in the other clef. The trap that's promised next is the one that would be
-  planned. The order of the kinds, and that a fresh phrase ignores the waiting traps, are only tested.
-- **A carried sign's follow-up** has the slip's clef, key signature and sign, placed as the rule
-  above says, so the same wrong key would be the very same slip. "Practice accidentals" gives such a
-  phrase whenever the slip is waiting and can be set.
+- **Fresh phrases.** You finish at most three follow-ups without a fresh phrase between them, in any
+  number of tabs that have heard of each other's progress. Only finishing a follow-up adds to that
+  count, and only finishing a fresh phrase clears it or moves on to the next kind. Under "Both", the
+  fresh phrase that's due starts in the clef that the last follow-up didn't. The order of the kinds,
+  and that a fresh phrase ignores the waiting traps, are only tested.
 - **MIDI** notes and the pedal are decoded as the standard says.
 
-The proofs stop at the page. rules/whole_phrase.stet joins them up for any run of keys and "Show
-me", and rules/whole_sitting.stet for any run of phrases and "Open more". That session.stet makes
-the same calls, with the right key, time and clef, is only tested. A claim also says nothing of a call
-that panics or never ends. Explaining a wrong key is proved to return, but writing a phrase is only
-tested to, for every trap and choice at every pair of stages, and for slips that are drawn at random.
+Most of these are proved for one key, press or phrase at a time. Three are also proved for a whole
+run of them. rules/whole_phrase.stet covers the missed edge note and the latest slip's place in line,
+over any phrase with no "Open more" in the middle. rules/whole_sitting.stet covers the limit of three
+follow-ups, over any run of phrases and presses.
+
+That the page always manages to write a phrase isn't proved. It's tested for every trap, choice and
+pair of ranges, and for slips that are drawn at random.
 
 ## What's checked as it runs
 
