@@ -61,3 +61,55 @@ These look deliberate, but could hurt a reader.
 
 Typing `+`, `+`, F for G4 is a miscount that holds the button. The owner has already ruled that
 double sharps can't be typed.
+
+## 2027-01-08, a second review, at 7ec8fe6
+
+Two bugs, both with a MIDI piano. The first saves slips that the reader never made. The code is as
+it was for the review above, whose bugs and questions I don't repeat.
+
+### What I tried
+
+I looked where that review didn't, on the built page in Chromium. The piano was a pretend one, put in
+place of the browser's MIDI access, so site/src/midi_port.stet ran. I didn't try a real piano or
+another browser, and I measured the sound without hearing it.
+
+- MIDI: plugging in late, switching off and on, floods of clock messages, the pedal and hidden tabs.
+  About 7,000 random keys, bytes and button presses gave no panic.
+- "Hear it": its pitches and timing, and stopping it with "Next phrase".
+- About 7,500 wrong keys. Each explanation's names, direction, landmark, figure and lit key agreed
+  with my own reading of the score, and fitted the coach's panel at 1366×768.
+- 15,000 accidental phrases on the grand staff, with narrow, full and unequal ranges. All had four
+  beats to a bar and two notes on each staff. Three in eight set the other-staff slip, and no others.
+- Storage that's blocked, or full and then freed, and progress in the first version's format.
+- The piano by arrows and a held Enter, double clicks and taps on "Next phrase", Escape through both
+  dialogs, twelve window sizes, dark mode and forced colors.
+
+### Bugs, worst first
+
+1. **A MIDI piano is marked while the page is hidden.**
+   - Input: with no progress, choose "Treble" and press "Use a MIDI piano". Switch to another tab, as
+     you would for a score or a video. Play C4 up to C5 and back six times, with the pedal after each.
+   - Right: nothing is marked. The ticket in 0bbf616 calls it a fault to save misses and hold the
+     range "for music that I couldn't see". That was behind the help, and this is the same harm.
+   - Seen: 12 miscounted lines, 2 clef mix-ups, two waiting traps and two finished phrases were saved.
+     The treble said "Held here while you're missing C4, G4 and C5." Only "Start over" clears the counts.
+   - It also spoils right playing. Turn the piano on in two tabs, and play the front one's phrase
+     correctly. In three tries out of three it said "A clean read", and the treble range was held by
+     misses from the hidden tab. I sent each key to both tabs.
+2. **The pedal's first press is lost if it was down when the piano was switched off.**
+   - Input: press "Use a MIDI piano", hold the pedal down, and press the button again. Let the pedal
+     up, and press the button a third time. Finish the phrase, and press the pedal.
+   - Right: the next phrase. The page has just said "After a phrase, its pedal brings the next."
+   - Seen: nothing happened until a second press.
+
+### For the owner to decide
+
+1. **Should a brushed key count against the next note?** With G4 and then C5 to play, I sent G4 and,
+   15 ms later, a very soft A4, as a finger that lands on two keys would. C5 got a miss and a miscounted
+   line, "one space too low", which held the range. Nobody could have read it in that time.
+2. **Should a letter that's typed twice be ignored, as a key that's clicked twice is?** Typing G twice,
+   0.08 s apart, is let off in G4 C5. In G4 C4 the second means G3, so C4 is missed and the range is held.
+3. **Should the grand staff fit a phone on its side?** At 844×390, the top staff to the foot of the
+   piano takes 481 pixels. With the whole piano in view, the treble staff is off the screen.
+4. **Should the page work in forced colors,** as under Windows' high contrast? In the light scheme, the
+   black keys are white, the key for "Show me" isn't green, and the "Sound" button is blank while it's on.
