@@ -145,3 +145,40 @@ test "the piano is marked again once the drill has been started over" {
   send([0x90, u8(first.key()), 80])
   expect text_of(tab, ".note.clean .name") == first.name()
 }
+
+test "scales that are played while the page is hidden aren't marked, then or afterwards" {
+  set_time_limit(120s)
+  tab = open_tab("/")
+  for button in ["Treble", "Use a MIDI piano"] { tab.click(button) }
+  notes = read_score(tab)
+  tab.hide()
+  for _ in 0..6 {
+    for key in [60, 62, 64, 65, 67, 69, 71, 72, 71, 69, 67, 65, 64, 62, 60] {
+      send([0x90, u8(key), 80])
+    }
+
+    for depth in [127, 0] { send([0xb0, 64, u8(depth)]) }
+  }
+
+  tab.show()
+  wait(1s)
+  expect text_of(tab, ".traps strong") == "0 slips | 0 slips | 0 slips | 0 slips"
+  expect tab.stored(:local, "progress") is none
+  expect read_score(tab) == notes and tab.count(css(".key.wrong, .note .name")) == 0
+  send([0x90, u8(notes[0].key()), 80])
+  expect text_of(tab, ".note.clean .name") == notes[0].name()
+}
+
+test "a pedal that was let up while the page was hidden brings the next phrase at its next press" {
+  tab = open_tab("/")
+  tab.click("Use a MIDI piano")
+  notes = read_score(tab)
+  play(tab, notes[..2])
+  send([0xb0, 64, 127])
+  tab.hide()
+  send([0xb0, 64, 0])
+  tab.show()
+  play(tab, notes[2..])
+  send([0xb0, 64, 127])
+  expect text_of(tab, ".setting") == "Bass clef, C major"
+}
