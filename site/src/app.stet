@@ -3,6 +3,7 @@ import widgets/dialog
 import widgets/toasts
 import widgets/tooltips
 import ./midi_port { BrowserMidi, Midi }
+import ./rules/attempt { Attempt }
 import ./session
 import ./typing
 import ./views/coach { Coach }
@@ -17,6 +18,9 @@ import ./views/trap_cards { TrapCards }
 const config = site.Config { base: "./", permissions: [:feature(:midi)] }
 
 with Midi = BrowserMidi {}
+
+// However a key reaches the page, it's marked in the one place that asks if the music can be seen.
+claim never uses Attempt.press except [session.press]
 
 view Page() {
   <main on.keydown={typing.hear(event)}>

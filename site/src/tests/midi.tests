@@ -1,4 +1,4 @@
-import test_tabs { BrowserTab, css, open_tab, wait }
+import test_tabs { BrowserTab, becomes_true, css, open_tab, wait }
 import ../midi_port { Midi }
 import ./player { f_sharp_as_accidental, open_at, play, play_phrase, text_of }
 import ./reader { Seen, read_score }
@@ -181,4 +181,31 @@ test "a pedal that was let up while the page was hidden brings the next phrase a
   play(tab, notes[2..])
   send([0xb0, 64, 127])
   expect text_of(tab, ".setting") == "Bass clef, C major"
+}
+
+test "nothing that's played while the page is hidden sounds, or changes the phrase or the progress" {
+  set_time_limit(120s)
+  tab = open_at(9, trouble: f_sharp_as_accidental)
+  tab.click("Use a MIDI piano")
+  notes = read_score(tab)
+  play(tab, notes[..notes.size - each(3, 1, 0)])
+  tab.press("#")
+  wait(1s)
+  before = state_of(tab)
+  tab.hide()
+
+  // A key that sounds is drawn as struck.
+  always(
+    () => tab.count(css(".key.struck")) == 0,
+    () => {
+      for key in notes.flat_map(note => [note.key() + 2, note.key()]) { send([0x90, u8(key), 80]) }
+      for depth in [127, 0] { send([0xb0, 64, u8(depth)]) }
+      tab.show()
+      wait(1s)
+    },
+  )
+
+  expect Midi.unsent.is_empty() and state_of(tab) == before
+  Midi.unsent.push([0x90, 60, 80])
+  expect becomes_true(1s, () => tab.count(css(".key.struck")) == 1)
 }
