@@ -62,6 +62,9 @@ In more detail:
 - **Nothing is marked while the help is open,** or its "Start over?" question, nor is it marked
   afterwards. A MIDI key still sounds, and the pedal doesn't bring the next phrase. The waiting
   note's clock keeps running.
+- **A hidden page takes no notice of a MIDI piano,** so it gives no mark, sound or next phrase, then
+  or afterwards. The waiting note's clock keeps running. A page that's showing is still marked without
+  the focus, so switch its piano off if you play something else in a window beside it.
 - **Keys sound in equal temperament,** with A4 at 440 Hz.
 - **Every phrase is in 4/4,** and says so between its key signature and its first note. The highlight
   takes in the note's accidental, and covers only the note's own staff.

@@ -66,6 +66,7 @@ task listen {
         kind: :success,
       )
       :sent(bytes) => receive(decode(bytes))
+      :overdue(bytes) => if decode(bytes) is :pedal(is_down) { @is_pedal_down = is_down }
       else => return give_up("The page has stopped hearing your piano.")
     }
   }

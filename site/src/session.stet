@@ -125,9 +125,9 @@ action strike(key: Int) {
 }
 
 pub fn press(key: Int, is_typed: Bool = false) {
+  // A MIDI piano reaches a page that's hidden or behind a dialog, which clicks and typing don't.
+  if not Window.is_visible() { return }
   strike(key)
-
-  // A dialog keeps clicks and typing from the page, but not a MIDI piano.
   if @is_help_open { return }
   @typed_sign = :natural
   cue = @attempt.cue() else return
@@ -153,7 +153,7 @@ fn move_on() {
 }
 
 pub fn press_pedal() {
-  if @attempt.is_finished() and not @is_help_open { next_phrase() }
+  if @attempt.is_finished() and Window.is_visible() and not @is_help_open { next_phrase() }
 }
 
 pub fn show_answer() {

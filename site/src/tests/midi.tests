@@ -8,6 +8,7 @@ with test_tabs, Midi = FakePiano {}
 shared type FakePiano {
   connection: Midi.connect = :connected(has_piano: true),
   unsent: List<List<u8>> = [],
+  overdue: List<List<u8>> = [],
 }
 
 FakePiano is Midi {
@@ -15,6 +16,7 @@ FakePiano is Midi {
 
   // A fake that times out at once is asked again later.
   fn next_event(edit self) -> Midi.next_event {
+    if not @overdue.is_empty() { return :overdue(@overdue.remove(0)) }
     if @unsent.is_empty() { :timed_out } else { :sent(@unsent.remove(0)) }
   }
 }
@@ -208,4 +210,21 @@ test "nothing that's played while the page is hidden sounds, or changes the phra
   expect Midi.unsent.is_empty() and state_of(tab) == before
   Midi.unsent.push([0x90, 60, 80])
   expect becomes_true(1s, () => tab.count(css(".key.struck")) == 1)
+}
+
+test "what a frozen page is handed when it comes back only tells it where the pedal is" {
+  tab = open_tab("/")
+  tab.click("Use a MIDI piano")
+  notes = read_score(tab)
+  Midi.overdue = [[0x90, 38, 80], [0x90, u8(notes[0].key()), 80]]
+  wait(1s)
+  expect Midi.overdue.is_empty() and tab.stored(:local, "progress") is none
+
+  play(tab, notes)
+  Midi.overdue = [[0xb0, 64, 100]]
+  send([0xb0, 64, 127])
+  expect read_score(tab) == notes
+  Midi.overdue = [[0xb0, 64, 0]]
+  send([0xb0, 64, 127])
+  expect text_of(tab, ".setting") == "Bass clef, C major"
 }
