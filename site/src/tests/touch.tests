@@ -49,3 +49,63 @@ test "a swipe from the piano scrolls and marks nothing, and a long tap that slip
   tab.tap("D2")
   expect tab.name_of(css(".key.wrong")) == "D2"
 }
+
+test "no swipe marks anything, whichever key it begins on and whichever way it goes" {
+  set_time_limit(120s)
+  tab = open_phone()
+  first = read_score(tab)[0].name()
+  (key, rest) = each((first, 0s), (first, 1s), ("D2", 0s), ("D2", 1s))
+
+  // The page can't scroll for the first of these, and the last three set off sideways.
+  paths: List<List<(F64, F64)>> = [
+    [(0.0, 120.0)],
+    [(0.0, -25.0)],
+    [(40.0, -90.0)],
+    [(0.0, -80.0), (0.0, 0.0)],
+    [(60.0, 0.0)],
+    [(60.0, 0.0), (0.0, -100.0)],
+    [(60.0, 0.0), (0.0, 0.0)],
+  ]
+  for path in paths {
+    land(tab, key)
+    wait(rest)
+    for (right, down) in path { slide(tab, key, right, down) }
+    tab.finger_up()
+    expect tab.stored(:local, "progress") is none
+    expect tab.count(css(".key.wrong, .note .name")) == 0
+    wait(1s)
+  }
+
+  tab.tap(first)
+  expect text_of(tab, ".note.clean .name") == first
+}
+
+test "fingers that overlap play in the order that they landed, and are timed from then" {
+  set_time_limit(120s)
+  tab = open_phone()
+  notes = read_score(tab)[..3].map(note => note.name())
+  for index, name in notes {
+    wait(1s * (index + 1))
+    land(tab, name, finger: index + 1)
+  }
+
+  for finger in each([1, 2, 3], [3, 2, 1], [2, 1, 3]) {
+    wait(500ms)
+    tab.finger_up(finger: finger)
+  }
+
+  expect tab.texts(css(".note.clean .name")) == notes
+  expect text_of(tab, ".note .time") == "1.0 s | 2.0 s | 3.0 s"
+}
+
+test "the mouse plays a key as it goes down, wherever it goes next" {
+  tab = open_phone()
+  first = read_score(tab)[0].name()
+  tab.point_at(first, 12.0, 75.0)
+  tab.pointer_down()
+  expect text_of(tab, ".note.clean .name") == first
+  wait(1s)
+  tab.point_at(first, 12.0, -125.0)
+  tab.pointer_up()
+  expect text_of(tab, ".note .name, .verdict") == first
+}
