@@ -65,6 +65,12 @@ In more detail:
 - **A hidden page takes no notice of a MIDI piano,** so it gives no mark, sound or next phrase, then
   or afterwards. The waiting note's clock keeps running. A page that's showing is still marked without
   the focus, so switch its piano off if you play something else in a window beside it.
+- **A swipe that begins on the piano marks nothing,** though its key sounds, and one that goes up or
+  down scrolls the page. A finger or a pen is swiping once the page scrolls, or it has gone 20 pixels
+  in any direction. The mouse plays a key as it goes down.
+- **A tap is marked as the finger lifts,** however long it's held, and is timed from when it landed.
+  Fingers that overlap are marked in the order that they landed, so a tap waits for any earlier finger
+  that's still on the piano.
 - **Keys sound in equal temperament,** with A4 at 440 Hz.
 - **Every phrase is in 4/4,** and says so between its key signature and its first note. The highlight
   takes in the note's accidental, and covers only the note's own staff.

@@ -47,7 +47,7 @@ pub var typed_sign = Sign.natural
 // The help hides the music, and stays open under its "Start over?" question.
 pub var is_help_open = false
 
-// When the current note became the one to play.
+// When the phrase began, or else when its previous note was played.
 var note_began = Clock.monotonic()
 
 // The piano key to point out, if any.
@@ -115,7 +115,7 @@ pub fn toggle_typed_sign(sign: Sign) {
   @typed_sign = if @typed_sign == sign { :natural } else { sign }
 }
 
-action strike(key: Int) {
+pub action strike(key: Int) {
   restart if running
 
   sound.strike(key)
@@ -124,18 +124,24 @@ action strike(key: Int) {
   @struck = none
 }
 
+// A MIDI piano reaches a page that's hidden or behind a dialog, which clicks and typing don't.
+fn can_see_music() -> Bool { Window.is_visible() and not @is_help_open }
+
 pub fn press(key: Int, is_typed: Bool = false) {
-  // A MIDI piano reaches a page that's hidden or behind a dialog, which clicks and typing don't.
-  if not Window.is_visible() { return }
-  strike(key)
-  if @is_help_open { return }
+  if Window.is_visible() { strike(key) }
+  mark(key, Clock.monotonic(), is_typed: is_typed)
+}
+
+// A tap is marked some time after it was played, and by then its note may have gone.
+pub fn mark(key: Int, played_at: MonotonicTime, is_typed: Bool = false) {
+  if not can_see_music() or played_at < @note_began { return }
   @typed_sign = :natural
   cue = @attempt.cue() else return
-  verdict = @attempt.press(key, Clock.monotonic() - @note_began)
+  verdict = @attempt.press(key, played_at - @note_began)
   time_limit = preferences.chosen.pace.time_limit
   @saved.change(it => it.hear(cue, verdict, time_limit))
   match verdict {
-    :right(_) => move_on()
+    :right(_) => move_on(played_at)
     :wrong(misreading, _) => {
       @mistake = misreading
       @was_mistake_typed = is_typed
@@ -144,16 +150,16 @@ pub fn press(key: Int, is_typed: Bool = false) {
   }
 }
 
-fn move_on() {
+fn move_on(played_at: MonotonicTime) {
   @mistake = none
-  @note_began = Clock.monotonic()
+  @note_began = played_at
   if not @attempt.is_finished() { return }
   finished = @attempt
   @widened = @saved.change(it => it.finish(finished).map(clef => it.range(clef)))
 }
 
 pub fn press_pedal() {
-  if @attempt.is_finished() and Window.is_visible() and not @is_help_open { next_phrase() }
+  if @attempt.is_finished() and can_see_music() { next_phrase() }
 }
 
 pub fn show_answer() {

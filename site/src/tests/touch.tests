@@ -109,3 +109,24 @@ test "the mouse plays a key as it goes down, wherever it goes next" {
   tab.pointer_up()
   expect text_of(tab, ".note .name, .verdict") == first
 }
+
+test "a finger that's interrupted, or outlasts its phrase, marks nothing and holds up no later tap" {
+  set_time_limit(120s)
+  tab = open_phone()
+  land(tab, "D2")
+  wait(1s)
+  interruption = each("a call", "a new phrase", "the help")
+  match interruption {
+    "a call" => tab.cancel_touch()
+    "a new phrase" => tab.press("n")
+    else => tab.press_in("How it works", "enter")
+  }
+
+  if interruption != "a call" { tab.finger_up() }
+  if interruption == "the help" { tab.press("escape") }
+  wait(1s)
+  expect tab.stored(:local, "progress") is none
+  first = read_score(tab)[0].name()
+  tab.tap(first)
+  expect text_of(tab, ".note.clean .name") == first
+}

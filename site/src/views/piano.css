@@ -10,7 +10,7 @@
   box-shadow: 0 18px 30px -18px #0009;
   user-select: none;
   -webkit-user-select: none;
-  touch-action: none;
+  touch-action: pan-y;
 }
 
 .fallboard { position: absolute; inset: 0 0 auto; margin: 0; color: #bfa77c; font-size: 0.75rem; line-height: 1.7rem; text-align: center }

@@ -6,6 +6,7 @@ import ../preferences
 import ../rules/pitch { highest_key, is_black, lowest_key, middle_c, spell }
 import ../session
 import ../sound
+import ../touch
 
 pub view Piano() {
   // The Tab key stops at just one of the keys, and the arrows go on from there.
@@ -25,7 +26,10 @@ pub view Piano() {
     class="piano"
     role="group"
     aria-label="Piano"
-    on.mount={double_click.watch_around(element)}
+    on.mount={
+      double_click.watch_around(element)
+      touch.follow_fingers()
+    }
     on.keydown={move_focus(event)}
   >
     <p class="fallboard" class.waiting={session.typed_sign != :natural}>
@@ -54,8 +58,14 @@ fn label_of(key: Int) -> Text {
   if is_black(key) { "{name} or {spell(key, as_flat: true).full_name()}" } else { name }
 }
 
-// A key plays as it goes down, like a real one, and doesn't take the focus. A click that has no
-// count came from the keyboard or a screen reader, so it had no pointerdown.
+// The mouse plays a key as it goes down, like a real one. A finger or a pen may be scrolling.
+fn go_down(key: Int, event: PointerEvent) {
+  if event.button != 0 or double_click.began_off_piano(event) { return }
+  if event.touch or event.pen { touch.land(key, event) } else { session.press(key) }
+}
+
+// A key doesn't take the focus. A click that has no count came from the keyboard or a screen
+// reader, so it had no pointerdown.
 view Key(number: Int, ...button) {
   live is_answer = session.lit_key == number
   live is_wrong = session.mistake?.pitch.key() == number
@@ -67,9 +77,7 @@ view Key(number: Int, ...button) {
     class.wrong={@is_wrong}
     class.struck={session.struck == number}
     aria-label={label_of(number)}
-    on.pointerdown={
-      if event.button == 0 and not double_click.began_off_piano(event) { session.press(number) }
-    }
+    on.pointerdown={go_down(number, event)}
     on.pointerup={sound.wake()}
     on.mousedown={event.prevent_default()}
     on.click={if event.click_count == 0 { session.press(number) }}
