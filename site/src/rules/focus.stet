@@ -127,6 +127,29 @@ pub proof fn only_a_carried_sign_has_a_carry(cue: Cue, key: u8) {
   }
 }
 
+// After a sign has been forgotten, a note only tests for that if it has the same sign from the same
+// source, so that forgetting it there would be the same slip.
+pub proof fn a_forgotten_sign_can_be_forgotten_again(cue: Cue, key: u8, again: Cue) {
+  require key != cue.key()
+  require focus_on_slip(cue, diagnose(cue, key)) is some(focus) and focus.is_tested_by(again)
+
+  spec slip = diagnose(cue, key)
+  spec place = cue.note.place
+  claim again.note.is_on(cue.note.clef, place)
+  claim if slip.cause == :forgot_signature {
+    again.pitch() == cue.pitch() and diagnose(again, key) == slip
+  }
+
+  // The page never writes an accidental that only repeats the key signature.
+  claim if slip.cause is :forgot_accidental | :overlooked_accidental
+      and cue.pitch() != in_key(place, cue.signature) {
+    unmarked = in_key(place, again.signature).key()
+    again.pitch() == cue.pitch()
+      and unmarked != again.key()
+      and diagnose(again, unmarked).cause == :forgot_accidental
+  }
+}
+
 // After a sign has been carried too far, a note only tests for that if the same wrong key would be
 // the very same slip there.
 pub proof fn a_carried_sign_can_be_carried_again(cue: Cue, key: u8, again: Cue) {

@@ -81,8 +81,8 @@ pub fn requested_attempt(trap: Trap, progress: Progress, clefs: Clefs, edit rng:
   claim result.focus.trap == trap and result.focus.is_set_in(result.phrase)
   claim result.origin == :requested
 
-  // A carried sign that's waiting is set again, since no other phrase would count towards it.
-  claim if progress.trouble_with(trap)?.focus is some(waiting) and waiting.carry is not none {
+  // A slip that's waiting is set again, since only a phrase that sets it counts towards it.
+  claim if progress.trouble_with(trap)?.focus is some(waiting) {
     if is_in_reach(waiting, progress, clefs) { result.focus == waiting }
   }
 

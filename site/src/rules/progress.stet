@@ -192,6 +192,11 @@ pub fn Progress.finish(edit self, attempt: Attempt) -> List<Clef> {
     @troubles.first() == latest
   }
 
+  // A slip is kept as it is by any phrase that didn't give the reader a chance to make it again.
+  claim every trouble in old @troubles {
+    trouble.focus.is_set_in(attempt.phrase) or @troubles.has(trouble)
+  }
+
   // Only the trap that was practiced is eased, and only if the reader got past it. It then goes to
   // the back of the queue, or leaves it if this was its last phrase.
   spec queue = old @troubles
@@ -255,13 +260,10 @@ spec fn gets_past_trap(attempt: Attempt) -> Bool {
     and every cue in attempt.missed_cues() { not attempt.focus.is_tested_by(cue) }
 }
 
-// Carrying a sign too far and forgetting it are opposite habits. So if either the phrase or the
-// slip is about carrying, the phrase has to set that very slip, and no note that does may be
-// missed.
+// The phrase has to set that very slip, and no note that does may be missed.
 spec fn counts_towards(attempt: Attempt, slip: Focus) -> Bool {
-  (slip.carry is none and attempt.focus.carry is none)
-    or (slip.is_set_in(attempt.phrase)
-      and every cue in attempt.missed_cues() { not slip.is_tested_by(cue) })
+  slip.is_set_in(attempt.phrase)
+    and every cue in attempt.missed_cues() { not slip.is_tested_by(cue) }
 }
 
 // Whether the phrase used this range, and missed none of its edges.

@@ -1,0 +1,84 @@
+// Which phrases count towards a slip that's waiting.
+import random
+import ./attempt { Attempt }
+import ./diagnosis { Trap, diagnose }
+import ./focus { Focus }
+import ./notation { Cue, Phrase, Signature }
+import ./planner { Clefs, next_attempt, requested_attempt }
+import ./range { Stage }
+import ./shorthand { key_of, phrase_of, place_of, play_cleanly, progress_at, slip_at_end }
+
+// The keys within two octaves that would be this trap's slip.
+fn keys_into(trap: Trap, cue: Cue) -> List<Int> {
+  List
+    .filled_by(49, at => cue.key() - 24 + at)
+    .filter(key => key != cue.key() and diagnose(cue, key).cause.trap == trap)
+}
+
+fn gives_chance(phrase: Phrase, trap: Trap, missed: Cue) -> Bool {
+  phrase.cues().any(cue => {
+    cue.note.is_on(missed.note.clef, missed.note.place)
+      and (trap is :clef | :line or cue.key() == missed.key())
+      and not keys_into(trap, cue).is_empty()
+  })
+}
+
+test "whatever is chosen or pressed, only a phrase in which a slip could be made again eases it" (
+  trap: Trap,
+  stage: Stage,
+  seed: Int,
+) {
+  set_time_limit(120s)
+  var progress = progress_at(stage), rng = random.new(seed)
+  var first = requested_attempt(trap, progress, Clefs.all[rng.below(4)], edit rng)
+  missed = rng.choice(first.phrase.cues().filter(cue => not keys_into(trap, cue).is_empty()))
+    else panic("the phrase sets its trap")
+  while first.cue() != missed {
+    _ = first.press(first.cue()?.key() else panic("it's to come"), 1s)
+  }
+
+  wrong = rng.choice(keys_into(trap, missed)) else panic("the note has such a key")
+  progress.hear(missed, first.press(wrong, 1s), 3s)
+
+  for _ in 0..8 {
+    left = progress.trouble_with(trap)?.phrases_left else return
+    clefs = Clefs.all[rng.below(4)]
+    is_requested = rng.chance(0.5)
+    attempt = if is_requested {
+      requested_attempt(trap, progress, clefs, edit rng)
+    } else {
+      next_attempt(progress, clefs, edit rng)
+    }
+
+    play_cleanly(edit progress, attempt)
+    is_eased = progress.trouble_with(trap)?.phrases_left != left
+    if is_eased { expect gives_chance(attempt.phrase, trap, missed) }
+    if is_requested and clefs == :grand { expect is_eased }
+  }
+}
+
+// Each of these is left on the stand in one tab, while the slip is made in another.
+test "a phrase for the same trap counts only if it has the sign that was forgotten" {
+  (trap, slip, slip_signature, written, signature, left): (
+    Trap,
+    Str,
+    Signature,
+    Str,
+    Signature,
+    Int,
+  ) = each(
+    (:signature, "D5", -4, "D5", 4, 2),
+    (:signature, "D5", 4, "D5", 4, 1),
+    (:signature, "B4", -1, "B4", -3, 1),
+    (:accidental, "G#4 G4", 0, "Gb4 G4", -2, 2),
+    (:accidental, "G#4 G4", 0, "G#4 G4", 1, 1),
+  )
+  var progress = progress_at(9)
+  note = slip[slip.size - 2..]
+  slip_at_end(edit progress, phrase_of(slip, signature: slip_signature), key_of(note))
+  phrase = phrase_of(written, signature: signature)
+  sign = phrase.cue(0).pitch().sign
+  focus = Focus { trap, clef: :treble, place: place_of(note), signature, sign }
+  play_cleanly(edit progress, Attempt(phrase, focus))
+  expect progress.trouble_with(trap)?.phrases_left == left
+}
