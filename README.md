@@ -51,14 +51,16 @@ In more detail:
   click that began off the piano.
 - **The latest slip is practiced first,** if its clef is among those chosen and no fresh phrase is
   due. Traps then take turns, and each is let go after two phrases in which you get past it.
-- **Accidentals are one trap,** with one card and one count, and the latest accidental slip replaces
-  the earlier one.
+- **Only a phrase that sets the slip counts** towards its two. It's written for that trap and has the
+  missed note in its own clef. After a forgotten sign, the note has the same sign again, from a key
+  signature or an earlier accidental as it was before, though the key may be another.
+- **"Practice" sets the waiting slip,** if its clef is among those chosen and its notes are open.
+- **A trap's later slip replaces its earlier one.** Accidentals are one trap, with one card and one
+  count.
 - **A sign that you carried too far is set again,** with its clef and key signature, and a heading
   and a tip of its own. For another octave, the note that had the sign has it again, and the missed
   note comes later in that bar. For the barline, the sign is in force on the missed note's line or
   space as the first bar ends, and the second has that note. Either way it's under no accidental.
-- **Only a phrase that sets that slip counts** towards its two. "Practice accidentals" sets it too,
-  while it's waiting, its clef is among those chosen and its notes are open.
 - **Nothing is marked while the help is open,** or its "Start over?" question, nor is it marked
   afterwards. A MIDI key still sounds, and the pedal doesn't bring the next phrase. The waiting
   note's clock keeps running.
@@ -96,7 +98,7 @@ Fresh phrases, under every choice:
   that phrase starts in the clef that the last follow-up's first note wasn't in.
 - **They take their kinds in turn,** however many other phrases come between: plain reading, an
   accidental, the clefs, plain reading and a key signature. A clef that has only its landmarks gets
-  plain reading. One that happens to practice a waiting trap counts towards it, as "Practice" does.
+  plain reading. One that happens to set a waiting slip counts towards it, as "Practice" does.
 - **"Practice" phrases, skipping, reloading and changing your choice** neither add to the run of
   follow-ups nor end it.
 - **Tabs share the run.** When one finishes the third follow-up, a follow-up that's still unfinished
@@ -116,8 +118,8 @@ The grand staff:
   a sign carried on the note's own staff.
 - **That slip follows the rules for carried signs.** Its follow-ups keep the key signature, the sign,
   and both notes on their staves, in one bar. Under the other three choices it waits.
-- **About three in eight of the grand staff's accidental phrases set that slip,** by chance, if
-  they're fresh or no accidental slip is waiting. The others steer clear of it.
+- **About three in eight of the grand staff's accidental phrases set that slip,** by chance, unless
+  they're written for a waiting slip. The others steer clear of it.
 
 ## What's proved
 

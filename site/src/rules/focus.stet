@@ -99,9 +99,12 @@ pub fn Focus.is_tested_by(self, cue: Cue) -> Bool {
   }
 
   match @trap {
-    some(:signature) => not cue.is_under_accidental() and cue.pitch().sign != :natural
-    some(:accidental) =>
-      cue.note.accidental is none and cue.pitch() != in_key(@place, cue.signature)
+    some(:signature) => cue.pitch() == in_key(@place, @signature)
+      and not cue.is_under_accidental()
+      and carry_to(cue, :natural) is none
+    some(:accidental) => cue.pitch().sign == @sign
+      and cue.note.accidental is none
+      and cue.pitch() != in_key(@place, cue.signature)
     else => true
   }
 }

@@ -86,21 +86,12 @@ pub fn requested_attempt(trap: Trap, progress: Progress, clefs: Clefs, edit rng:
     if is_in_reach(waiting, progress, clefs) { result.focus == waiting }
   }
 
-  if progress.trouble_with(trap)?.focus is some(waiting)
-      and waiting.carry is not none
-      and can_set(waiting, progress, clefs) {
+  if progress.trouble_with(trap)?.focus is some(waiting) and can_set(waiting, progress, clefs) {
     return attempt_on(waiting, :requested, progress, clefs, edit rng)
   }
 
   range = progress.range(clef_in_turn(progress, clefs))
-
-  // A phrase about the other staff wouldn't count towards a forgotten sign that's waiting.
-  across = if progress.trouble_with(trap) is none {
-    staff_to_cross(trap, range.clef, progress, clefs, edit rng)
-  } else {
-    none
-  }
-
+  across = staff_to_cross(trap, range.clef, progress, clefs, edit rng)
   attempt_on(choose_focus(trap, range, across, edit rng), :requested, progress, clefs, edit rng)
 }
 

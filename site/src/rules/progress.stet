@@ -282,10 +282,8 @@ fn ease_trouble(edit troubles: List<Trouble>, attempt: Attempt) {
   // The phrase may have been written for another of this trap's slips, as when it's in the other
   // clef.
   waiting = troubles[at].focus
-  if waiting.carry is not none or attempt.focus.carry is not none {
-    if not waiting.is_set_in(attempt.phrase) { return }
-    if attempt.missed_cues().any(cue => waiting.is_tested_by(cue)) { return }
-  }
+  if not waiting.is_set_in(attempt.phrase) { return }
+  if attempt.missed_cues().any(cue => waiting.is_tested_by(cue)) { return }
 
   eased = troubles.remove(at)
   if eased.phrases_left > 1 {
