@@ -55,6 +55,8 @@ In more detail:
   missed note in its own clef. After a forgotten sign, the note has the same sign again, from a key
   signature or an earlier accidental as it was before, though the key may be another.
 - **"Practice" sets the waiting slip,** if its clef is among those chosen and its notes are open.
+- **While your choice keeps a slip waiting,** its card says which clef it's waiting for, or that it
+  needs the grand staff, in place of the phrases to go.
 - **A trap's later slip replaces its earlier one.** Accidentals are one trap, with one card and one
   count.
 - **A sign that you carried too far is set again,** with its clef and key signature, and a heading

@@ -145,9 +145,15 @@ pub fn next_trouble(progress: Progress, clefs: Clefs) -> Trouble? {
   progress.troubles.first_where(trouble => can_set(trouble.focus, progress, clefs))
 }
 
+// The choice that a slip is waiting for, if this one can't set it.
+pub fn choice_awaited(focus: Focus, clefs: Clefs) -> Clefs? {
+  if focus.marked_clef() != focus.clef and clefs != :grand { return :grand }
+  if clefs.allow(focus.clef) { return none }
+  if focus.clef == :treble { :treble } else { :bass }
+}
+
 fn can_set(focus: Focus, progress: Progress, clefs: Clefs) -> Bool {
-  clefs.allow(focus.clef)
-    and (focus.marked_clef() == focus.clef or clefs == :grand)
+  choice_awaited(focus, clefs) is none
     and progress.range(focus.clef).has(focus.place)
     and progress.range(focus.marked_clef()).has(focus.marked_place())
 }

@@ -1,6 +1,6 @@
 // A slip waits until it has been practiced.
 import test_tabs { BrowserTab, css }
-import ./player { open_at, play, play_phrase, play_until, text_of }
+import ./player { f_sharp_in_signature, open_at, play, play_phrase, play_until, text_of }
 import ./reader { read_score }
 
 with test_tabs
@@ -23,6 +23,7 @@ test "a forgotten flat in the bass waits through any number of treble phrases" {
     tab.click("Next phrase")
   }
 
+  expect outlook(tab) == "Waiting for the bass clef"
   tab.click("Bass")
   expect outlook(tab) == "2 clean phrases to go"
   expect text_of(tab, ".lesson p")
@@ -37,5 +38,32 @@ test "Practice sets the miscounted note in its own clef, and two of those let it
     expect read_score(tab).any(note => not note.is_treble and note.name() == "D3")
     play_phrase(tab)
     expect outlook(tab) == left
+  }
+}
+
+const carried_across =
+  `{"trap":"accidental","clef":"bass","place":0,"sign":"sharp","carry":{"from_staff":0}}`
+
+test "a card says what its slip is waiting for, under just the choices that can't set it" {
+  (to_go, for_grand) = ("2 clean phrases to go", "Waiting for the grand staff")
+  (trouble, expected) = each(
+    (f_sharp_in_signature, [to_go, to_go, "Waiting for the treble clef", to_go]),
+    (`{"trap":"clef","clef":"bass","place":0}`, [to_go, "Waiting for the bass clef", to_go, to_go]),
+    (carried_across, [for_grand, for_grand, for_grand, to_go]),
+  )
+  tab = open_at(9, trouble: trouble)
+  for index, choice in ["Both", "Treble", "Bass", "Grand staff"] {
+    tab.click(choice)
+    expect outlook(tab) == expected[index]
+  }
+}
+
+test "the longest of those fits its card" {
+  tab = open_at(9, trouble: carried_across)
+  for width in [320, 390, 550, 1090, 1366] {
+    tab.resize(width, 800)
+    expect outlook(tab) == "Waiting for the grand staff"
+    expect not tab.overflows_horizontally(css(".traps .trap-accidental footer"))
+    expect not tab.overflows_horizontally(css("html"))
   }
 }

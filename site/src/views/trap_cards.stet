@@ -1,6 +1,8 @@
 // A card for each trap, with how often it has caught the reader.
+import ../preferences
 import ../rules/diagnosis { Trap }
-import ../rules/progress { Progress }
+import ../rules/planner { Clefs, choice_awaited }
+import ../rules/progress { Progress, Trouble }
 import ../session
 import ./score { tint }
 
@@ -23,6 +25,14 @@ fn practice(trap: Trap) {
   Window.focus("sheet")
 }
 
+fn outlook(trouble: Trouble, clefs: Clefs) -> Text {
+  match choice_awaited(trouble.focus, clefs) {
+    none => "{trouble.phrases_left.with_noun("clean phrase", "clean phrases")} to go"
+    some(:grand) => "Waiting for the grand staff"
+    some(awaited) => "Waiting for the {awaited.name} clef"
+  }
+}
+
 view TrapCard(trap: Trap, progress: Progress) {
   (title, meaning) = card_for(trap)
   slips = progress.slips_in(trap)
@@ -37,7 +47,7 @@ view TrapCard(trap: Trap, progress: Progress) {
         "Practice"
       </button>
       if progress.trouble_with(trap) is some(trouble) {
-        <span>"{trouble.phrases_left.with_noun("clean phrase", "clean phrases")} to go"</span>
+        <span>{outlook(trouble, preferences.chosen.clefs)}</span>
       }
     </footer>
   </article>
