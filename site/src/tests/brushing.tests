@@ -1,0 +1,56 @@
+// Keys that are caught by accident, just after the right one.
+import test_tabs { BrowserTab, css, open_tab, wait }
+import ./player { text_of }
+import ./reader { read_score }
+
+with test_tabs
+
+// Skips to a phrase of treble landmarks that begins with G4 and then this note.
+fn open_on_g_and(second: Str) -> BrowserTab {
+  tab = open_tab("/")
+  for button in ["Sound", "Treble"] { tab.click(button) }
+  while read_score(tab)[..2].map(note => note.name()) != ["G4", second] { tab.press("n") }
+  wait(1s)
+  tab
+}
+
+fn expect_no_miss(tab: BrowserTab, played: Str) {
+  expect text_of(tab, ".note .name, .verdict") == played
+  expect text_of(tab, ".traps strong") == "0 slips | 0 slips | 0 slips | 0 slips"
+  expect tab.attribute("Open more treble notes", "aria-disabled") == "false"
+}
+
+test "a key that's brushed just after the right one doesn't count against the next note" {
+  set_time_limit(120s)
+  tab = open_on_g_and("C5")
+  tab.click("G4")
+  wait(15ms)
+  tab.click("A4")
+  expect_no_miss(tab, "G4")
+  wait(85ms)
+  tab.click("C5")
+  expect_no_miss(tab, "G4 | C5")
+}
+
+test "an ignored key doesn't lengthen the quarter of a second" {
+  set_time_limit(120s)
+  tab = open_on_g_and("C5")
+  tab.click("G4")
+  for gap in [200ms, 100ms] {
+    wait(gap)
+    tab.click("A4")
+  }
+
+  // A second miss would have lit the answer.
+  expect tab.name_of(css(".key.wrong")) == "A4" and tab.count(css(".key.answer")) == 0
+  expect text_of(tab, ".traps strong") == "0 slips | 1 slip | 0 slips | 0 slips"
+}
+
+test "a letter that's typed twice isn't a miss, though it means another key the second time" {
+  set_time_limit(120s)
+  tab = open_on_g_and("C4")
+  tab.press("g")
+  wait(80ms)
+  tab.press("g")
+  expect_no_miss(tab, "G4")
+}
