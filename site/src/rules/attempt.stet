@@ -58,10 +58,9 @@ pub fn Attempt.press(edit self, key: Int, time: Duration) -> Verdict {
   claim @played.size == old @played.size + if result is :right(_) { 1 } else { 0 }
   claim @phrase == old @phrase and @focus == old @focus and @origin == old @origin
 
-  // The only wrong key that's let off is the previous note's, within a quarter of a second.
-  spec at = old @played.size
+  // A wrong key is let off just when it's within a quarter of a second of the previous note.
   claim if old @cue() is some(cue) and key != cue.key() {
-    if time < 250ms and at > 0 and key == @phrase.cue(at - 1).key() {
+    if time < 250ms and old @played.size > 0 {
       result == :ignored
     } else {
       result is :wrong(misreading, _) and misreading == diagnose(cue, key)

@@ -54,3 +54,21 @@ test "a letter that's typed twice isn't a miss, though it means another key the 
   tab.press("g")
   expect_no_miss(tab, "G4")
 }
+
+test "the quarter of a second is the same for a click, a typed letter and Enter on a key" {
+  set_time_limit(120s)
+  tab = open_tab("/")
+  (way, gap) = (each("click", "type", "enter"), each(240ms, 260ms))
+  first = read_score(tab)[0].name()
+  for name in [first, "D4"] {
+    wait(gap)
+    match way {
+      "click" => tab.click(name)
+      "type" => tab.press(name[..1].lower_ascii())
+      else => tab.press_in(name, "enter")
+    }
+  }
+
+  expect tab.count(css(".note.clean")) == 1
+  expect tab.count(css(".key.wrong")) == if gap < 250ms { 0 } else { 1 }
+}

@@ -47,6 +47,17 @@ test "a wrong MIDI key is named in its own octave, even beyond the drawn piano" 
   }
 }
 
+test "a MIDI key that's brushed is ignored after the right key, and is a miss before it" {
+  tab = open_tab("/")
+  tab.click("Use a MIDI piano")
+  right = u8(read_score(tab)[0].key())
+  (keys, clean) = each(([right, right + 2], 1), ([right + 2, right], 0))
+  for key in keys { Midi.unsent.push([0x90, key, 80]) }
+  wait(1s)
+  expect tab.count(css(".note .name")) == 1 and tab.count(css(".note.clean")) == clean
+  expect tab.count(css(".key.wrong")) == 0
+}
+
 test "the pedal brings the next phrase only as it goes down after the last note" {
   tab = open_tab("/")
   tab.click("Use a MIDI piano")

@@ -98,6 +98,41 @@ test "fingers that overlap play in the order that they landed, and are timed fro
   expect text_of(tab, ".note .time") == "1.0 s | 2.0 s | 3.0 s"
 }
 
+test "a finger that lands just after the right one is ignored, whichever lifts first" {
+  set_time_limit(120s)
+  tab = open_phone()
+  first = read_score(tab)[0].name()
+  land(tab, first)
+  wait(15ms)
+  land(tab, "D2", finger: 2)
+  for finger in each([1, 2], [2, 1]) {
+    wait(600ms)
+    tab.finger_up(finger: finger)
+  }
+
+  expect text_of(tab, ".note .name, .verdict") == first and tab.count(css(".note.clean")) == 1
+}
+
+test "a long tap's quarter of a second runs from when it's marked, and doesn't cover the hold" {
+  set_time_limit(120s)
+  tab = open_phone()
+  first = read_score(tab)[0].name()
+  (after_lift, misses) = each((none, 1), (some(200ms), 0), (some(300ms), 1))
+  land(tab, first)
+  wait(1s)
+  if after_lift is none { land(tab, "D2", finger: 2) }
+  wait(1s)
+  tab.finger_up()
+  if after_lift is some(gap) {
+    wait(gap)
+    land(tab, "D2", finger: 2)
+  }
+
+  wait(1s)
+  tab.finger_up(finger: 2)
+  expect tab.count(css(".note.clean")) == 1 and tab.count(css(".key.wrong")) == misses
+}
+
 test "the mouse plays a key as it goes down, wherever it goes next" {
   tab = open_phone()
   first = read_score(tab)[0].name()
