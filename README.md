@@ -46,9 +46,14 @@ In more detail:
   space along, the page mentions the miscount too.
 - **Typing has two limits.** Typed answers widen the range, though they don't show that you know the
   octave. And double sharps and flats, which the page never writes, can't be typed.
-- **A note counts for one slip at most,** though every wrong key is explained. Playing the previous
-  note's key again within a quarter of a second is ignored, and so is the second half of a double
-  click that began off the piano.
+- **A note counts for one slip at most,** though every miss is explained. The second half of a double
+  click that began off the piano is ignored.
+- **A brushed key is ignored,** however it's played. That's any wrong key less than a quarter of a
+  second after the phrase's previous note was marked right, and it doesn't lengthen that time. For a
+  finger that lands while the previous note's is still down, the time runs from when that one landed.
+- **Brushing has two limits.** The right key is right however soon it comes, even if it repeats the
+  previous note's, so a double click can play two notes. And a brush that lands before the right key
+  is still a miss.
 - **The latest slip is practiced first,** if its clef is among those chosen and no fresh phrase is
   due. Traps then take turns, and each is let go after two phrases in which you get past it.
 - **Only a phrase that sets the slip counts** towards its two. It's written for that trap and has the

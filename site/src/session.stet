@@ -50,6 +50,9 @@ pub var is_help_open = false
 // When the phrase began, or else when its previous note was played.
 var note_began = Clock.monotonic()
 
+// How long the previous note's key was held before it was marked, as a tap's is.
+var held = 0s
+
 // The piano key to point out, if any.
 pub live lit_key = if @sounding is some(index) {
   some(@attempt.phrase.cue(index).key())
@@ -137,7 +140,7 @@ pub fn mark(key: Int, played_at: MonotonicTime, is_typed: Bool = false) {
   if not can_see_music() or played_at < @note_began { return }
   @typed_sign = :natural
   cue = @attempt.cue() else return
-  verdict = @attempt.press(key, played_at - @note_began)
+  verdict = @attempt.press(key, played_at - @note_began, held: @held)
   time_limit = preferences.chosen.pace.time_limit
   @saved.change(it => it.hear(cue, verdict, time_limit))
   match verdict {
@@ -153,6 +156,7 @@ pub fn mark(key: Int, played_at: MonotonicTime, is_typed: Bool = false) {
 fn move_on(played_at: MonotonicTime) {
   @mistake = none
   @note_began = played_at
+  @held = Clock.monotonic() - played_at
   if not @attempt.is_finished() { return }
   finished = @attempt
   @widened = @saved.change(it => it.finish(finished).map(clef => it.range(clef)))

@@ -4,8 +4,8 @@ import ./focus { Focus }
 import ./notation { Cue, Phrase }
 import ./pitch { Pitch }
 
-// A key that sounds again this soon was a double click, and not a reading of the next note.
-const bounce_time = 250ms
+// Nobody reads this fast, so a wrong key that comes this soon after a right one was only brushed.
+const brush_time = 250ms
 
 // How one note went. `slip` is its first wrong key that fits a trap. Later ones are mostly hunting,
 // so they aren't counted.
@@ -46,21 +46,24 @@ pub fn Attempt.cue(self) -> Cue? {
   if @is_finished() { none } else { @phrase.cue(@played.size) }
 }
 
-fn Attempt.is_bounce(self, key: Int, time: Duration) -> Bool {
-  time < bounce_time
-    and 0 < @played.size <= @phrase.size()
-    and @phrase.cue(@played.size - 1).key() == key
+fn Attempt.is_brush(self, time: Duration, held: Duration) -> Bool {
+  gap = if time < held { time } else { time - held }
+  gap < brush_time and not @played.is_empty()
 }
 
-// `time` is how long the note has been waiting. Only the right key moves on to the next note.
-pub fn Attempt.press(edit self, key: Int, time: Duration) -> Verdict {
+// Only the right key moves on to the next note. `time` is how long it is since the previous note
+// was played, or the phrase began. `held` is how much of that went by before the previous note was
+// marked, since a tap isn't marked until the finger lifts.
+pub fn Attempt.press(edit self, key: Int, time: Duration, held: Duration = 0s) -> Verdict {
   claim (result is :right(_)) == (old @cue() is some(cue) and cue.key() == key)
   claim @played.size == old @played.size + if result is :right(_) { 1 } else { 0 }
   claim @phrase == old @phrase and @focus == old @focus and @origin == old @origin
 
-  // A wrong key is let off just when it's within a quarter of a second of the previous note.
+  // A wrong key is let off just when it's within a quarter of a second of the previous note's being
+  // marked. If that's still to come, the quarter of a second is from when it was played.
+  spec gap = if time < held { time } else { time - held }
   claim if old @cue() is some(cue) and key != cue.key() {
-    if time < 250ms and old @played.size > 0 {
+    if gap < 250ms and old @played.size > 0 {
       result == :ignored
     } else {
       result is :wrong(misreading, _) and misreading == diagnose(cue, key)
@@ -92,7 +95,7 @@ pub fn Attempt.press(edit self, key: Int, time: Duration) -> Verdict {
     return :right(outcome)
   }
 
-  if @is_bounce(key, time) { return :ignored }
+  if @is_brush(time, held) { return :ignored }
 
   misreading = diagnose(cue, key)
   is_counted = @current.slip is none and misreading.cause.trap is not none

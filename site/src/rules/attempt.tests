@@ -28,13 +28,19 @@ test "a double click isn't a miss of the next note, but a slow repeat is" {
   expect attempt.press(key_of("G4"), 1s) is :wrong(_, true)
 }
 
-test "only the previous key is let off, and only for a quarter of a second" {
+test "any wrong key is let off, but only for a quarter of a second" {
   var attempt = attempt_at("C4 G4 | A4")
   for name in ["C4", "G4"] { _ = attempt.press(key_of(name), 1s) }
-  expect attempt.press(key_of("G4"), 249ms) == :ignored
+  wrong = key_of(each("G4", "C4", "B4"))
+  for time in [0ms, 249ms] { expect attempt.press(wrong, time) == :ignored }
   expect not attempt.current.is_missed()
-  (name, time) = each(("G4", 250ms), ("C4", 0ms), ("B4", 0ms))
-  expect attempt.press(key_of(name), time) is :wrong(_, _)
+  expect attempt.press(wrong, 250ms) is :wrong(_, _)
+}
+
+test "a first note lets off no key, and the right key is right however soon it's repeated" {
+  var attempt = attempt_at("C5 C5")
+  expect attempt.press(key_of("D5"), 0ms) is :wrong(_, _)
+  for _ in 0..2 { expect attempt.press(key_of("C5"), 0ms) is :right(_) }
 }
 
 test "a note that was shown counts as missed" {

@@ -8,7 +8,12 @@ import ./planner { Clefs, next_attempt, requested_attempt }
 import ./progress { Progress }
 
 // Going on, skipping, reloading and changing the clefs all plan a phrase.
-pub type Deed = plan | practice(Trap) | press(key: u8, time: Duration) | show_me | open_more(Clef)
+pub type Deed =
+  | plan
+  | practice(Trap)
+  | press(key: u8, time: Duration, held: Duration)
+  | show_me
+  | open_more(Clef)
 
 pub data Step { tab: Size, clefs: Clefs, deed: Deed }
 
@@ -38,9 +43,9 @@ pub fn longest_run(
         attempt.show_answer()
         progress.miss(cue)
       }
-      :press(key, time) => {
+      :press(key, time, held) => {
         cue = attempt.cue() else continue
-        progress.hear(cue, attempt.press(key, time), 3s)
+        progress.hear(cue, attempt.press(key, time, held: held), 3s)
         if not attempt.is_finished() { continue }
         _ = progress.finish(attempt)
         if attempt.origin == :fresh { run = 0 }

@@ -100,6 +100,7 @@ test "carrying the sign again in a follow-up starts its two phrases afresh" {
   at = marked
     + (notes[marked..].find_where(note => note.name() == "F5") else panic("no F5 follows"))
   play(tab, notes[..at])
+  wait(1s)
   tab.click("F♯5 or G♭5")
   expect text_of(tab, ".verdict") == "That sign stays in its octave"
   play(tab, notes[at..])

@@ -31,7 +31,11 @@ test "the range is held for as long as an edge note is missed or has to be shown
   stumble = each("D5", "Show me")
   for _ in 0..3 {
     for note in read_score(tab) {
-      if note.name() == "C5" { tab.click(stumble) }
+      if note.name() == "C5" {
+        wait(1s)
+        tab.click(stumble)
+      }
+
       play(tab, [note])
     }
 
