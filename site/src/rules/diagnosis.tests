@@ -110,3 +110,16 @@ test "a typed name from the other clef goes to that clef's key" {
   expect key_for_name(last_cue("G4"), :b, :natural) == key_of("B2")
   expect key_for_name(last_cue("G4"), :a, :natural) == key_of("A4")
 }
+
+test "the other clef's letter is a clef mix-up without the key signature's sign too" {
+  expect cause("D5", each("F3", "F4", "F#3"), signature: 1) == :other_clef
+  expect cause("D5", "F5", signature: 1) == :miscounted
+  expect cause("D5", "E3", signature: 1) == :unexplained
+  expect cause("D3", each("B4", "Bb4"), clef: :bass, signature: -1) == :other_clef
+  expect cause("D3", "B2", clef: :bass, signature: -1) == :miscounted
+}
+
+test "the other clef's letter is a clef mix-up without the note's accidental too" {
+  expect cause(each("C#5", "C#5 D5 C5"), "E3") == :other_clef
+  expect cause("C#5", "C5") == :overlooked_accidental
+}

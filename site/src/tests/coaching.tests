@@ -98,3 +98,32 @@ test "the tips draw each landmark on its own line or space" {
   expect text_of(tab, ".advice text") == "treble G | bass F"
   expect [1, 2].map(nth => position(tab, ".figure:nth-child({nth}) .head").1) == [10, -10]
 }
+
+const d_in_g_major = `{"trap":"line","clef":"treble","place":8,"signature":1}`
+
+test "a clef mix-up that leaves out the sign is counted, and is explained by the key that was played" {
+  tab = open_at(9, trouble: d_in_g_major)
+  rest = play_until(tab, note => note.name() == "D5")
+  (key, played, doubt) = each(
+    ("F3", "F3", ""),
+    ("F4", "F4", ""),
+    ("f", "F3", " It could also be one line too high."),
+  )
+  if key == "f" { tab.press(key) } else { tab.click(key) }
+  expect text_of(tab, ".traps strong") == "1 slip | 0 slips | 0 slips | 0 slips"
+  expect text_of(tab, ".advice p")
+    == "You played {played}. This line is F in the bass clef if you leave out the sharp, "
+      + "but in the treble clef it's D5.{doubt}"
+  expect text_of(tab, ".advice text") == "It says D5 | You read F3"
+  expect tab.count(css(".misread .sign")) == 0 and tab.name_of(css(".key.wrong")) == played
+  play(tab, rest)
+  expect text_of(tab, ".next") == "The next phrase works on your clef mix-up."
+}
+
+test "the next line along mentions the other clef's letter, with or without its sign" {
+  tab = open_at(9, trouble: d_in_g_major)
+  _ = play_until(tab, note => note.name() == "D5")
+  tab.click(each("F5", "F♯5 or G♭5"))
+  expect text_of(tab, ".verdict") == "A miscounted line"
+  expect text_of(tab, ".advice p").contains("one line too high, or else the bass clef's letter.")
+}
