@@ -301,6 +301,36 @@ pub proof fn a_neighbor_is_a_miscount(cue: Cue, key: Int) {
   claim if not fits_a_sign { diagnose(cue, key).cause.trap == :line }
 }
 
+// Whether the key has the letter that the other clef gives the note's line or space, in any octave,
+// either plain or with the sign that it would have there.
+spec fn has_other_clefs_letter(cue: Cue, key: Int) -> Bool {
+  twin = cue.note.clef.twin_of(cue.note.place)
+  sign = if is_marked(cue) { cue.pitch().sign } else { in_key(twin, cue.signature).sign }
+  (key - Pitch { place: twin }.key()).floor_mod(12) == 0
+    or (key - Pitch { place: twin, sign }.key()).floor_mod(12) == 0
+}
+
+// The other clef's letter always leads to a follow-up. It's a clef mix-up unless it fits a
+// misreading that's closer to the written note, and no other key is one.
+pub proof fn the_other_clefs_letter_is_a_slip(cue: Cue, key: u8) {
+  require key != cue.key()
+
+  spec trap = diagnose(cue, key).cause.trap
+  spec is_close = fits_a_neighbor(cue, key) or (key - Pitch { place: cue.note.place }.key()).abs() <= 1
+  claim if has_other_clefs_letter(cue, key) { trap is not none }
+  claim if has_other_clefs_letter(cue, key) and not is_close { trap == :clef }
+  claim if trap == :clef { has_other_clefs_letter(cue, key) }
+  claim fits_other_clef(cue, key) == has_other_clefs_letter(cue, key)
+}
+
+// Typing that letter is always a clef mix-up, and typing any other name never is.
+pub proof fn the_other_clefs_name_is_a_mix_up(cue: Cue, letter: Letter, sign: Sign) {
+  spec key = key_for_name(cue, letter, sign)
+  claim if key != cue.key() {
+    (diagnose(cue, key).cause == :other_clef) == has_other_clefs_letter(cue, key)
+  }
+}
+
 // A typed name has no octave. It means the key of that name that's closest to the written note,
 // unless it's just what the other clef would call the note, which is then the likelier mistake.
 pub fn key_for_name(cue: Cue, letter: Letter, sign: Sign) -> Int {

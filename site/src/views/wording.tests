@@ -65,3 +65,20 @@ test "a typed name keeps its letter, though its key is also the next step's" {
   cue = phrase_of("C#4", clef: :bass, signature: -1).cue(0)
   expect explain(cue, diagnose(cue, key_of("A#5")), true).ends_with("also be one line too low.")
 }
+
+test "a clef mix-up names the key that was played, and says if that leaves out a sign" (
+  clef: Clef,
+  signature: Signature,
+  place: Place,
+  accidental: Sign?,
+  is_plain: Bool,
+) {
+  cue = Cue { signature, note: Note { clef, place, accidental } }
+  signed = in_other_clef(cue)
+  played = if is_plain { Pitch { place: signed.place } } else { signed }
+  advice = explain(cue, diagnose(cue, played.key()), true)
+  expect advice.starts_with("You played {played.full_name()}.")
+  expect advice.contains(" is {played.name()} in the {clef.other().name} clef")
+  expect advice.contains("leave out the {signed.sign.name}") == (played != signed)
+  expect advice.contains("It could also be one")
+}
