@@ -38,12 +38,13 @@ In more detail:
   its edges, if each edge note's last three readings have no miss and two are quick. Quick is within
   3 seconds unless you choose otherwise, and a phrase's first note gets 2 more. Rhythm isn't marked.
 - **If a key fits two traps,** the misreading closest to the written note is counted. The other
-  clef's letter counts in any octave, except when it's also the next line or space along. That's
-  counted as a miscount, and the page mentions both. An accidental is only blamed for a key that
-  forgetting it, or carrying it too far, would give. So F♯ for G♯ isn't taken for a G♭.
+  clef's letter counts in any octave, with the sign that it would have there or on its plain white
+  key, except when it's also the next line or space along. That's counted as a miscount, and the page
+  mentions both. An accidental is only blamed for a key that forgetting it, or carrying it too far,
+  would give. So F♯ for G♯ isn't taken for a G♭.
 - **A typed name has no octave.** It means the nearest key of that name, unless it's what the other
-  clef would call the note, which counts as a clef mix-up. If that name also fits the next line or
-  space along, the page mentions the miscount too.
+  clef would call the note, with its sign or without, which counts as a clef mix-up. If that name also
+  fits the next line or space along, the page mentions the miscount too.
 - **Typing has two limits.** Typed answers widen the range, though they don't show that you know the
   octave. And double sharps and flats, which the page never writes, can't be typed.
 - **A note counts for one slip at most,** though every miss is explained. The second half of a double

@@ -137,9 +137,14 @@ fn moved_to(pitch: Pitch, key: Int) -> Pitch? {
   Pitch { ..pitch, place: pitch.place + 7 * semitones.floor_div(12) }
 }
 
-// Someone who mixes up the clefs often finds the other clef's letter under the hand that they were
-// already using, so any octave fits.
-pub fn fits_other_clef(cue: Cue, key: Int) -> Bool { moved_to(in_other_clef(cue), key) is not none }
+// The other clef's letter, with its sign or without. Someone who mixes up the clefs often finds it
+// under the hand that they were already using, so any octave fits.
+fn misread_clef(cue: Cue, key: Int) -> Pitch? {
+  twin = in_other_clef(cue)
+  moved_to(twin, key) else moved_to(Pitch { place: twin.place }, key)
+}
+
+pub fn fits_other_clef(cue: Cue, key: Int) -> Bool { misread_clef(cue, key) is not none }
 
 // If several misreadings fit, the one that's closest to the written note wins.
 pub fn diagnose(cue: Cue, key: Int) -> Misreading {
@@ -163,6 +168,7 @@ pub fn diagnose(cue: Cue, key: Int) -> Misreading {
 
   // A key that fits a trap is always put down to one.
   claim if key == in_other_clef(cue).key() { result.cause.trap == :clef }
+  claim if key == Pitch { place: in_other_clef(cue).place }.key() { result.cause.trap == :clef }
   claim if key == Pitch { place: cue.note.place }.key() {
     result.cause.trap is some(:signature | :accidental)
   }
@@ -173,9 +179,7 @@ pub fn diagnose(cue: Cue, key: Int) -> Misreading {
 
   if misread_sign(cue, key) is some(found) { return found }
   if misread_line(cue, key) is some(found) { return found }
-  if moved_to(in_other_clef(cue), key) is some(pitch) {
-    return Misreading { cause: :other_clef, pitch }
-  }
+  if misread_clef(cue, key) is some(pitch) { return Misreading { cause: :other_clef, pitch } }
 
   if moved_to(cue.pitch(), key) is some(pitch) { return Misreading { cause: :wrong_octave, pitch } }
   Misreading { cause: :unexplained, pitch: spell(key, as_flat: cue.signature < 0) }
@@ -316,7 +320,8 @@ pub proof fn the_other_clefs_letter_is_a_slip(cue: Cue, key: u8) {
   require key != cue.key()
 
   spec trap = diagnose(cue, key).cause.trap
-  spec is_close = fits_a_neighbor(cue, key) or (key - Pitch { place: cue.note.place }.key()).abs() <= 1
+  spec is_close =
+    fits_a_neighbor(cue, key) or (key - Pitch { place: cue.note.place }.key()).abs() <= 1
   claim if has_other_clefs_letter(cue, key) { trap is not none }
   claim if has_other_clefs_letter(cue, key) and not is_close { trap == :clef }
   claim if trap == :clef { has_other_clefs_letter(cue, key) }
@@ -332,32 +337,37 @@ pub proof fn the_other_clefs_name_is_a_mix_up(cue: Cue, letter: Letter, sign: Si
 }
 
 // A typed name has no octave. It means the key of that name that's closest to the written note,
-// unless it's just what the other clef would call the note, which is then the likelier mistake.
+// unless it's what the other clef would call the note, with its sign or without, which is then the
+// likelier mistake.
 pub fn key_for_name(cue: Cue, letter: Letter, sign: Sign) -> Int {
   spec semitones = letter.semitones + sign.semitones
   claim (result == cue.key()) == ((cue.key() - semitones).floor_mod(12) == 0)
   claim (result - semitones).floor_mod(12) == 0
+  spec plain = Pitch { place: in_other_clef(cue).place }.key()
   claim if (in_other_clef(cue).key() - semitones).floor_mod(12) == 0 {
     result == in_other_clef(cue).key()
+  } else if (plain - semitones).floor_mod(12) == 0 {
+    result == plain
   } else {
     (result - cue.key()).abs() <= 6
   }
 
-  twin = in_other_clef(cue).key()
-  if nearest_key(letter, sign, twin) == twin { twin } else { nearest_key(letter, sign, cue.key()) }
+  nearest = nearest_key(letter, sign, cue.key())
+  misread = misread_clef(cue, nearest) else return nearest
+  Pitch { ..misread, place: in_other_clef(cue).place }.key()
 }
 
 // The next line or space along has the other clef's letter, so a typed name could mean either. This
-// is that note, unless it has a sign that no miscount would give it.
-pub fn neighbor_named_as_other_clef(cue: Cue) -> Pitch? {
+// is that note, unless no miscount would give it this sign.
+pub fn neighbor_named_as_other_clef(cue: Cue, sign: Sign) -> Pitch? {
   spec twin = in_other_clef(cue)
   claim any place in [cue.note.place - 2, cue.note.place + 2] {
-    namesake = Pitch { place, sign: twin.sign }
+    namesake = Pitch { place, sign }
     (place - twin.place) % 7 == 0
       and result == if fits_a_neighbor(cue, namesake.key()) { some(namesake) } else { none }
   }
 
   steps = if cue.note.clef == :treble { 2 } else { -2 }
-  neighbor = Pitch { ..in_other_clef(cue), place: cue.note.place + steps }
+  neighbor = Pitch { place: cue.note.place + steps, sign }
   if misread_line(cue, neighbor.key()) is none { none } else { neighbor }
 }

@@ -104,11 +104,8 @@ const d_in_g_major = `{"trap":"line","clef":"treble","place":8,"signature":1}`
 test "a clef mix-up that leaves out the sign is counted, and is explained by the key that was played" {
   tab = open_at(9, trouble: d_in_g_major)
   rest = play_until(tab, note => note.name() == "D5")
-  (key, played, doubt) = each(
-    ("F3", "F3", ""),
-    ("F4", "F4", ""),
-    ("f", "F3", " It could also be one line too high."),
-  )
+  (key, played, doubt) =
+    each(("F3", "F3", ""), ("F4", "F4", ""), ("f", "F3", " It could also be one line too high."))
   if key == "f" { tab.press(key) } else { tab.click(key) }
   expect text_of(tab, ".traps strong") == "1 slip | 0 slips | 0 slips | 0 slips"
   expect text_of(tab, ".advice p")

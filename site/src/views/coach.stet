@@ -1,7 +1,7 @@
 // The panel beside the music, which explains each mistake.
 import browser
 import icons { Icon }
-import ../rules/diagnosis { Misreading, in_other_clef }
+import ../rules/diagnosis { Misreading }
 import ../rules/notation { Clef, Cue }
 import ../rules/pitch { Pitch, Place, Sign }
 import ../session
@@ -45,7 +45,8 @@ pub view Coach() {
 
 view Correction(cue: Cue, mistake: Misreading) {
   is_other_clef = mistake.cause == :other_clef
-  reading = if is_other_clef { in_other_clef(cue) } else { mistake.pitch }
+  place = if is_other_clef { cue.note.clef.twin_of(cue.note.place) } else { mistake.pitch.place }
+  reading = Pitch { ..mistake.pitch, place }
   is_far_off = cue.note.clef.height_of(reading.place).abs() > 8
   differs_by_sign = reading.place == cue.note.place
 

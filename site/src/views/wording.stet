@@ -1,5 +1,7 @@
 // What the coach says about a note.
-import ../rules/diagnosis { Cause, Misreading, Trap, fits_other_clef, neighbor_named_as_other_clef }
+import ../rules/diagnosis {
+  Cause, Misreading, Trap, fits_other_clef, in_other_clef, neighbor_named_as_other_clef,
+}
 import ../rules/notation { Clef, Cue }
 import ../rules/pitch { Pitch, Place, letter_at }
 import ../rules/range { Range, landmarks, opened_at }
@@ -20,7 +22,7 @@ pub table headline(cause: Cause) -> Str {
 pub fn explain(cue: Cue, mistake: Misreading, was_typed: Bool) -> Text {
   advice = "You played {mistake.pitch.full_name()}. {reason(cue, mistake)}"
   if not was_typed or mistake.cause != :other_clef { return advice }
-  neighbor = neighbor_named_as_other_clef(cue) else return advice
+  neighbor = neighbor_named_as_other_clef(cue, mistake.pitch.sign) else return advice
   "{advice} It could also be {how_far_off(cue, neighbor)}."
 }
 
@@ -29,8 +31,12 @@ fn reason(cue: Cue, mistake: Misreading) -> Text {
   (name, sign) = (right.full_name(), right.sign.name)
   spot = line_or_space(right.place)
   match mistake.cause {
-    :other_clef => "This {spot} is {wrong.name()} in the {cue.note.clef.other().name} clef, "
-      + "but in the {cue.note.clef.name} clef it's {name}."
+    :other_clef => {
+      due = in_other_clef(cue).sign
+      unsigned = if wrong.sign == due { "" } else { " if you leave out the {due.name}" }
+      "This {spot} is {wrong.name()} in the {cue.note.clef.other().name} clef{unsigned}, "
+        + "but in the {cue.note.clef.name} clef it's {name}."
+    }
     :miscounted => miscount(cue, wrong)
     :forgot_signature => "The key signature makes every {letter_at(right.place).label} {sign}, "
       + "in every octave, so this is {name}."

@@ -1,4 +1,4 @@
-import ../rules/diagnosis { diagnose, in_other_clef }
+import ../rules/diagnosis { diagnose }
 import ../rules/notation { Note, Signature }
 import ../rules/pitch { Sign }
 import ../rules/shorthand { key_of, phrase_of }
