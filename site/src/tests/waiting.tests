@@ -58,12 +58,14 @@ test "a card says what its slip is waiting for, under just the choices that can'
   }
 }
 
-test "the longest of those fits its card" {
+test "the longest of those fits its card, without widening it" {
   tab = open_at(9, trouble: carried_across)
   for width in [320, 390, 550, 1090, 1366] {
     tab.resize(width, 800)
     expect outlook(tab) == "Waiting for the grand staff"
     expect not tab.overflows_horizontally(css(".traps .trap-accidental footer"))
     expect not tab.overflows_horizontally(css("html"))
+    widths = tab.bounding_boxes(css(".traps article")).map(card => card.width)
+    expect widths.all(it => (it - widths[0]).abs() < 1.0)
   }
 }

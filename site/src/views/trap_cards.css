@@ -4,7 +4,8 @@ header, footer { display: flex; align-items: baseline; justify-content: space-be
 footer { margin-top: auto }
 h2 { margin: 0; font-size: 1.1rem }
 p, span { font-size: 0.82rem }
-strong, span { color: var(--trap); white-space: nowrap }
+strong, span { color: var(--trap); text-align: end }
+strong { white-space: nowrap }
 
 .share { height: 5px; background: color-mix(in srgb, var(--trap) 18%, transparent); border-radius: 3px }
 .share div { height: 100%; background: var(--trap); border-radius: inherit; transition: width 0.3s }
