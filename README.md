@@ -27,6 +27,10 @@ These always hold:
 5. You never finish four planned follow-ups without finishing a fresh phrase between them.
 6. "Open more" opens nothing but its own clef's next notes, and never closes one.
 7. "Open more" changes no reading, slip, waiting trap or time, nor when a fresh phrase is due.
+8. Nothing is marked or saved for a swipe, or for anything that's played while the page is hidden.
+9. A phrase never counts towards a slip unless it gave you the chance to make that slip again.
+10. While you can see the music, the right key is marked right, and any other key is a miss unless
+    it comes within a quarter of a second of the previous note.
 
 In more detail:
 
@@ -141,13 +145,15 @@ their answers, is only tested.
 - **Accidentals.** One decides each later note on its line or space of its staff in its bar, until
   another replaces it. Every other note follows the key signature.
 - **Marking.** A key is marked right exactly when it's the note's key, however soon it comes. Any
-  other is a miss, except the previous note's within a quarter of a second. A typed name finds the
-  note's key exactly when it's a spelling of it, and otherwise the other clef's key or the nearest of
-  that name.
+  other is a miss, unless it's brushed as the rule above says, and then it changes nothing. A typed
+  name finds the note's key exactly when it's a spelling of it, and otherwise the other clef's key,
+  signed or plain, or the nearest of that name.
 - **Explaining.** Every wrong key gets an explanation, which names the key that you did play. A trap
-  is only blamed for a line or space that it could lead to. The other clef's note is a clef mix-up.
-  A note up to two steps away is a miscount, unless a sign on the page could explain the same key.
-  Other ties between traps are only tested, as is the other clef's letter in another octave.
+  is only blamed for a line or space that it could lead to. A note up to two steps away is a miscount,
+  unless a sign on the page could explain the same key. Other ties between traps are only tested.
+- **The other clef's letter,** signed or plain and in any octave, is always put down to a trap. It's
+  a clef mix-up if it's typed, or unless its key fits the note's own line or space or one up to two
+  steps away. No other key is a clef mix-up. The words and the figure are only tested.
 - **Signature or accidental.** Leaving out an accidental is blamed on that accidental. Leaving out
   the signature's sharp or flat is blamed on the signature, unless an earlier natural could have
   suggested it, and nothing else is. No accidental is blamed unless the phrase has one on that letter,
@@ -165,19 +171,20 @@ their answers, is only tested.
     notes is being missed. It opens no other note, closes none and changes nothing else in your
     progress. That it leaves the phrase, its summary and its clock alone is only tested.
 - **Waiting traps.** Each trap remembers only its latest slip, and the latest of all is first in line,
-  even once its phrase has ended. A phrase counts towards a trap only if it was written for that trap
-  and you got past it. The trap then goes to the back of the line, and is let go the second time. For
-  a carried sign, the phrase has to set that very slip. For any other slip, it needn't have the missed
-  note, or even its clef.
+  even once its phrase has ended. A phrase counts towards a trap only if it was written for that trap,
+  it sets the waiting slip, and you got past it. The trap then goes to the back of the line, and is
+  let go the second time. What the card says is only tested.
 - **The next phrase** has only open notes in the chosen clefs. After "Practice", it's for the trap
-  that you asked for. Otherwise it follows up the first waiting trap that your choice and range allow,
-  or is fresh if there's none or a fresh phrase is due. A follow-up is promised only when it's coming.
-- **A follow-up** has the missed note in its own clef, which a "Practice" phrase may not. After a
-  forgotten key signature or accidental, forgetting the sign there gives a wrong key again. That it's
-  the very same signature or accidental is only tested.
-- **A carried sign's follow-up** has the slip's clef, key signature and sign, placed as the rule
-  above says, so the same wrong key would be the very same slip. "Practice accidentals" gives such a
-  phrase whenever the slip is waiting, and your choice and range allow it.
+  that you asked for, and sets its waiting slip if your choice and range allow. Otherwise it follows
+  up the first waiting slip that they allow, and sets it, or is fresh if there's none or a fresh phrase
+  is due. A follow-up is promised only when it's coming.
+- **A phrase that sets a slip** has the missed note in its own clef.
+  - **After a forgotten sign,** the note has the same sign, and forgetting it would again be blamed on
+    the signature or on an accidental, as it was before. That leaves out an accidental that only
+    repeats the key signature, which the page doesn't write. That a follow-up keeps the whole key
+    signature is only tested.
+  - **After a carried sign,** it has the slip's key signature and sign, placed as the rule above says,
+    so the same wrong key would be the very same slip.
 - **A grand staff phrase** has at least two notes on each staff, and changes staff inside a bar,
   which no other choice's phrase does. One for a clef mix-up has the other staff's note on the same
   line or space, or the nearest open one.
@@ -212,13 +219,16 @@ counts as carrying the natural.
 So is everything on the screen, along with timing, saving and playing in two tabs. The page tests
 have a reader of their own, which plays from the shapes and positions in the drawing and shares no
 code with the rules. They also play a fake MIDI piano, type with and without Shift, double-click
-the buttons that uncover the piano, tab to every tooltip, and play behind the help and its question.
-In Chromium, they measure the highlight, the space between notes, signs and names for the outermost
-notes, and that the grand staff, the piano and the "Open more" buttons fit 1366×768 and 390×844.
+the buttons that uncover the piano, tab to every tooltip, and play behind the help and its question
+and on a hidden page. In Chromium, they swipe, tap and overlap fingers on a phone's screen, though
+none uses a pen. They also measure the highlight, the space between notes, signs and names for the
+outermost notes, and that the grand staff, the piano and the "Open more" buttons fit 1366×768 and
+390×844.
 
 The tones that each of the 128 MIDI keys is given are tested. No test checks that the browser then
-plays them, or runs site/src/midi_port.stet, which gets the MIDI messages from the browser. Each has
-been checked by hand in Chromium, with a pretend piano and not a real one.
+plays them, or runs site/src/midi_port.stet, which gets the MIDI messages from the browser and tells
+which were held back while the page was hidden. Each has been checked by hand in Chromium, with a
+pretend piano and not a real one.
 
 ## Stet's parts
 
