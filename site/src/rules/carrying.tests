@@ -6,7 +6,8 @@ import ./pitch { Pitch, Sign }
 import ./planner { Clefs, next_attempt, next_trouble, requested_attempt }
 import ./progress { Progress }
 import ./range { Stage }
-import ./shorthand { key_of, note_of, phrase_of, place_of, play_cleanly, progress_at, slip_at_end }
+import ./pupil { play_cleanly, play_trying, progress_at, slip_at_end }
+import ./shorthand { key_of, note_of, phrase_of, place_of }
 
 fn phrases_left(progress: Progress) -> Int? { progress.trouble_with(:accidental)?.phrases_left }
 
@@ -94,12 +95,10 @@ test "a follow-up doesn't count if the carried sign's note had to be shown" {
   var progress = progress_at(9), rng = random.new(1)
   slip_at_end(edit progress, phrase_of(each("F#4 F5", "F#5 | F5")), key_of("F#5"))
   var attempt = next_attempt(progress, :both, edit rng)
-  for cue in attempt.phrase.cues() {
-    if cue.key() == key_of("F5") { attempt.show_answer() }
-    _ = attempt.press(cue.key(), 1s)
-  }
+  play_trying(edit progress, edit attempt, cue => {
+    if cue.key() == key_of("F5") { :show_me } else { :key(cue.key()) }
+  })
 
-  _ = progress.finish(attempt)
   expect phrases_left(progress) == 2
 }
 

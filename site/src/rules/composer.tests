@@ -1,7 +1,8 @@
 import random
 import ./diagnosis { Carry }
 import ./range { Stage }
-import ./shorthand { place_of, range_at }
+import ./pupil { range_at }
+import ./shorthand { place_of }
 
 fn composed(focus: Focus, seed: Int, stage: Stage = 5, layout: Layout = :one_clef) -> Phrase {
   var rng = random.new(seed)

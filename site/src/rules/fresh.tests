@@ -6,7 +6,8 @@ import ./diagnosis { Trap, diagnose }
 import ./notation { Clef }
 import ./planner { Clefs, next_attempt, requested_attempt }
 import ./progress { Progress }
-import ./shorthand { key_of, phrase_of, play_cleanly, progress_at, slip_at_end }
+import ./pupil { miss_at, play_cleanly, progress_at, slip_at_end }
+import ./shorthand { key_of, phrase_of }
 
 // Miscounts the first note, and no other.
 fn play_with_miscount(edit progress: Progress, take attempt: Attempt) {
@@ -15,8 +16,7 @@ fn play_with_miscount(edit progress: Progress, take attempt: Attempt) {
       .map(steps => first.pitch_at(first.note.place + steps).key())
       .first_where(key => diagnose(first, key).cause == :miscounted)
     else panic("no neighbor is a miscount")
-  progress.hear(first, attempt.press(wrong, 1s), 3s)
-  play_cleanly(edit progress, attempt)
+  miss_at(edit progress, attempt, 0, :key(wrong))
 }
 
 // The planned phrases that someone gets, who miscounts in each.

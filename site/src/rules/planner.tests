@@ -4,7 +4,8 @@ import ./diagnosis { in_other_clef }
 import ./notation { Cue }
 import ./pitch { Pitch }
 import ./range { last_stage }
-import ./shorthand { key_of, phrase_of, progress_at }
+import ./pupil { play_trying, progress_at, saved_at }
+import ./shorthand { key_of, phrase_of }
 
 // Imaginary pupils, each of whom has one habit.
 type Pupil = flawless | treble_minded | blind_to_signatures | forgetful | lost_at_treble_c
@@ -31,19 +32,17 @@ fn study(pupil: Pupil, phrases: Int, seed: Int, clefs: Clefs = :both) -> Progres
   var progress = Progress(), rng = random.new(seed)
   for _ in 0..phrases {
     var attempt = next_attempt(progress, clefs, edit rng)
-    for cue in attempt.phrase.cues() {
-      expect clefs.allow(cue.note.clef) and progress.range(cue.note.clef).has(cue.note.place)
-      guess = first_guess(pupil, cue)
-      verdict = attempt.press(guess, 1s)
-      if pupil == :blind_to_signatures and verdict is :wrong(slip, _) {
-        expect slip.cause.trap == if follows_natural(cue) { :accidental } else { :signature }
-      }
-
-      progress.hear(cue, verdict, 3s)
-      if guess != cue.key() { progress.hear(cue, attempt.press(cue.key(), 2s), 3s) }
+    for note in attempt.phrase.notes() {
+      expect clefs.allow(note.clef) and progress.range(note.clef).has(note.place)
     }
 
-    _ = progress.finish(attempt)
+    play_trying(edit progress, edit attempt, cue => :key(first_guess(pupil, cue)))
+    for index, outcome in attempt.played {
+      if pupil == :blind_to_signatures and outcome.is_missed() {
+        is_after_natural = follows_natural(attempt.phrase.cue(index))
+        expect outcome.trap() == if is_after_natural { :accidental } else { :signature }
+      }
+    }
   }
 
   progress
@@ -113,8 +112,7 @@ test "a phrase can be written for every trap, at any two stages" {
   var rng = random.new(1)
   for treble in 0..=last_stage {
     for bass in 0..=last_stage {
-      saved = `{"treble":{"clef":"treble","stage":HIGH},"bass":{"clef":"bass","stage":LOW}}`
-      progress = json.decode<Progress>(saved.replace("HIGH", "{treble}").replace("LOW", "{bass}"))
+      progress = json.decode<Progress>(saved_at(treble, bass))
       for trap in Trap.all {
         for clefs in Clefs.all {
           phrase = requested_attempt(trap, progress, clefs, edit rng).phrase
@@ -152,12 +150,7 @@ test "a pupil who plays wild keys and keeps changing the choice always gets a fa
     if attempt.origin == :follow_up { run += 1 }
     expect run <= 3 and attempt.phrase.is_grand() == (clefs == :grand)
     expect attempt.phrase.notes().all(note => progress.range(note.clef).has(note.place))
-    for cue in attempt.phrase.cues() {
-      guess = cue.key() + [0, 0, 0, 0, 1, -1, 2, 21, -21][rng.below(9)]
-      progress.hear(cue, attempt.press(guess, 1s), 3s)
-      if guess != cue.key() { progress.hear(cue, attempt.press(cue.key(), 2s), 3s) }
-    }
-
-    _ = progress.finish(attempt)
+    errors = [0, 0, 0, 0, 1, -1, 2, 21, -21]
+    play_trying(edit progress, edit attempt, cue => :key(cue.key() + errors[rng.below(9)]))
   }
 }

@@ -1,4 +1,5 @@
 import json
+import ./pupil { Answer, play_answers }
 import ./shorthand { key_of, phrase_of, place_of }
 
 const no_trap = Focus { clef: :treble, place: 0 }
@@ -14,13 +15,8 @@ fn play(
   clef: Clef = :treble,
 ) {
   var attempt = Attempt(phrase_of(written, clef: clef), focus)
-  for name in keys.words() {
-    cue = attempt.cue() else panic("there are too many keys")
-    progress.hear(cue, attempt.press(key_of(name), time), 3s)
-  }
-
-  expect attempt.is_finished()
-  _ = progress.finish(attempt)
+  answers = keys.words().list().map(name => Answer.key(key_of(name)))
+  play_answers(edit progress, edit attempt, answers, time: time)
 }
 
 fn troubles_of(progress: Progress) -> List<(Trap?, Int)> {

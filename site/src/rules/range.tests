@@ -1,5 +1,6 @@
 import ./pitch { Pitch }
-import ./shorthand { place_of, range_at }
+import ./pupil { range_at }
+import ./shorthand { place_of }
 
 fn names(places: [Place]) -> Text { places.map(place => Pitch { place }.full_name()).join(" ") }
 

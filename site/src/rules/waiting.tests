@@ -6,7 +6,8 @@ import ./focus { Focus }
 import ./notation { Cue, Phrase, Signature }
 import ./planner { Clefs, next_attempt, requested_attempt }
 import ./range { Stage }
-import ./shorthand { key_of, phrase_of, place_of, play_cleanly, progress_at, slip_at_end }
+import ./pupil { play_cleanly, progress_at, slip_at_end }
+import ./shorthand { key_of, phrase_of, place_of }
 
 // The keys within two octaves that would be this trap's slip.
 fn keys_into(trap: Trap, cue: Cue) -> List<Int> {
@@ -30,15 +31,11 @@ test "whatever is chosen or pressed, only a phrase in which a slip could be made
 ) {
   set_time_limit(120s)
   var progress = progress_at(stage), rng = random.new(seed)
-  var first = requested_attempt(trap, progress, Clefs.all[rng.below(4)], edit rng)
+  first = requested_attempt(trap, progress, Clefs.all[rng.below(4)], edit rng)
   missed = rng.choice(first.phrase.cues().filter(cue => not keys_into(trap, cue).is_empty()))
     else panic("the phrase sets its trap")
-  while first.cue() != missed {
-    _ = first.press(first.cue()?.key() else panic("it's to come"), 1s)
-  }
-
   wrong = rng.choice(keys_into(trap, missed)) else panic("the note has such a key")
-  progress.hear(missed, first.press(wrong, 1s), 3s)
+  progress.hear(missed, :wrong(diagnose(missed, wrong), is_counted: true), 3s)
 
   for _ in 0..8 {
     left = progress.trouble_with(trap)?.phrases_left else return

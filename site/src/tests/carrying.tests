@@ -2,7 +2,8 @@
 import json
 import test_tabs { BrowserTab, css, open_blank_tab, wait }
 import ../rules/notation { Phrase }
-import ../rules/shorthand { key_of, phrase_of, progress_at, slip_at_end }
+import ../rules/pupil { progress_at, slip_at_end }
+import ../rules/shorthand { key_of, phrase_of }
 import ./player { play, play_phrase, text_of }
 import ./reader { Seen, position, read_score }
 

@@ -1,5 +1,6 @@
 // Steps that the page tests share.
 import test_tabs { BrowserTab, css, open_blank_tab, wait }
+import ../rules/pupil { saved_at }
 import ./reader { Seen, read_score }
 
 pub fn strike(tab: BrowserTab, key: Int) { tab.click(css("#key-{key}")) }
@@ -16,14 +17,8 @@ pub fn play_phrase(tab: BrowserTab, time: Duration = 1s) { play(tab, read_score(
 
 // Opens the page for someone who has reached `stage` in both clefs. `trouble` is a focus as JSON.
 pub fn open_at(stage: Int, trouble: Str = "") -> BrowserTab {
-  troubles = if trouble.is_empty() { "" } else { `{"focus":` + trouble + "}" }
-  saved = `{"treble":{"clef":"treble","stage":STAGE},"bass":{"clef":"bass","stage":STAGE},`
   tab = open_blank_tab()
-  tab.store(
-    :local,
-    "progress",
-    saved.replace("STAGE", "{stage}") + `"troubles":[` + troubles + "]}",
-  )
+  tab.store(:local, "progress", saved_at(stage, stage, waiting: trouble))
   tab.visit("/")
   tab
 }
