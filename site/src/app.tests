@@ -1,5 +1,5 @@
 import test_tabs { css, open_tab }
-import ./tests/player { open_at, play_phrase, strike }
+import ./tests/player { click_key, open_at, play_phrase }
 import ./tests/reader { read_score, white_key }
 
 with test_tabs
@@ -15,7 +15,7 @@ test "the page fits each screen, and the piano stays put as the advice changes" 
   tab = open_tab("/")
   tab.resize(each(320, 768, 920, 1280), 900)
   piano = tab.bounding_box(css(".piano"))
-  strike(tab, white_key(read_score(tab)[0].step + 2))
+  click_key(tab, white_key(read_score(tab)[0].step + 2))
   expect tab.bounding_box(css(".piano")) == piano
   expect not tab.overflows_horizontally(css("html"))
   tab.press("n")

@@ -2,7 +2,6 @@
 import ./diagnosis { Misreading, Trap, diagnose }
 import ./focus { Focus }
 import ./notation { Cue, Phrase }
-import ./pitch { Pitch }
 
 // Nobody reads this fast, so a wrong key that comes this soon after a right one was only brushed.
 const brush_time = 250ms

@@ -5,8 +5,8 @@ import ./notation { Bar, Clef, Note, Phrase, Signature, in_key }
 import ./pitch { Pitch, Sign }
 import ./planner { Clefs, next_attempt, next_trouble, requested_attempt }
 import ./progress { Progress }
-import ./range { Stage }
 import ./pupil { play_cleanly, play_trying, progress_at, slip_at_end }
+import ./range { Stage }
 import ./shorthand { key_of, note_of, phrase_of, place_of }
 
 fn phrases_left(progress: Progress) -> Int? { progress.trouble_with(:accidental)?.phrases_left }

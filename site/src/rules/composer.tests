@@ -1,7 +1,7 @@
 import random
 import ./diagnosis { Carry }
-import ./range { Stage }
 import ./pupil { range_at }
+import ./range { Stage }
 import ./shorthand { place_of }
 
 fn composed(focus: Focus, seed: Int, stage: Stage = 5, layout: Layout = :one_clef) -> Phrase {

@@ -2,7 +2,7 @@
 // do and seeing which of them lands on that key.
 import json { Json }
 import ./notation { Cue, in_key, pitch_after }
-import ./pitch { Letter, Pitch, Place, Sign, letter_at, nearest_key, spell }
+import ./pitch { Letter, Pitch, Place, Sign, nearest_key, spell }
 
 // The kinds of mistake that a phrase can be written to practice.
 pub type Trap = clef | line | signature | accidental

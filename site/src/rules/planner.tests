@@ -3,8 +3,8 @@ import random
 import ./diagnosis { in_other_clef }
 import ./notation { Cue }
 import ./pitch { Pitch }
-import ./range { last_stage }
 import ./pupil { play_trying, progress_at, saved_at }
+import ./range { last_stage }
 import ./shorthand { key_of, phrase_of }
 
 // Imaginary pupils, each of whom has one habit.

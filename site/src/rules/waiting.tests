@@ -5,8 +5,8 @@ import ./diagnosis { Trap, diagnose }
 import ./focus { Focus }
 import ./notation { Cue, Phrase, Signature }
 import ./planner { Clefs, next_attempt, requested_attempt }
-import ./range { Stage }
 import ./pupil { play_cleanly, progress_at, slip_at_end }
+import ./range { Stage }
 import ./shorthand { key_of, phrase_of, place_of }
 
 // The keys within two octaves that would be this trap's slip.

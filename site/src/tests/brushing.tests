@@ -1,6 +1,6 @@
 // Keys that are caught by accident, just after the right one.
 import test_tabs { BrowserTab, css, open_tab, wait }
-import ./player { text_of }
+import ./player { skip_until, text_of }
 import ./reader { read_score }
 
 with test_tabs
@@ -9,7 +9,7 @@ with test_tabs
 fn open_on_g_and(second: Str) -> BrowserTab {
   tab = open_tab("/")
   for button in ["Sound", "Treble"] { tab.click(button) }
-  while read_score(tab)[..2].map(note => note.name()) != ["G4", second] { tab.press("n") }
+  skip_until(tab, notes => notes[..2].map(note => note.name()) == ["G4", second])
   wait(1s)
   tab
 }

@@ -1,23 +1,10 @@
 // What the page does after a sign has been carried too far.
-import json
-import test_tabs { BrowserTab, css, open_blank_tab, wait }
-import ../rules/notation { Phrase }
-import ../rules/pupil { progress_at, slip_at_end }
-import ../rules/shorthand { key_of, phrase_of }
-import ./player { play, play_phrase, text_of }
+import test_tabs { BrowserTab, css, wait }
+import ../rules/shorthand { phrase_of }
+import ./player { open_after, play, play_phrase, text_of }
 import ./reader { Seen, position, read_score }
 
 with test_tabs
-
-// Opens the page for someone with every note open, who has just played `wrong` for the last note.
-fn open_after(phrase: Phrase, wrong: Str) -> BrowserTab {
-  var progress = progress_at(9)
-  slip_at_end(edit progress, phrase, key_of(wrong))
-  tab = open_blank_tab()
-  tab.store(:local, "progress", json.encode(progress))
-  tab.visit("/")
-  tab
-}
 
 // Whether the first bar has `marked` with a sign beside it, and then `plain` with none.
 fn first_bar_has(tab: BrowserTab, marked: Str, plain: Str) -> Bool {

@@ -1,13 +1,14 @@
 import test_tabs { css, open_tab }
 import ./player {
-  f_sharp_as_accidental, f_sharp_in_signature, open_at, play, play_phrase, play_until, text_of,
+  f_sharp_as_accidental, f_sharp_in_signature, note_in_key, open_at, play, play_phrase, play_until,
+  text_of,
 }
 import ./reader { barline_of, is_treble_clef, position, read_score }
 
 with test_tabs
 
 test "a clef mix-up lights the clef, and shows the same line in both clefs" {
-  tab = open_at(0, trouble: `{"trap":"line","clef":"treble","place":4}`)
+  tab = open_at(0, waiting: `{"trap":"line","clef":"treble","place":4}`)
   _ = play_until(tab, note => note.name() == "G4")
   tab.click("B2")
   expect text_of(tab, ".advice h3") == "That's the other clef"
@@ -18,7 +19,7 @@ test "a clef mix-up lights the clef, and shows the same line in both clefs" {
 }
 
 test "a miscount shows the two notes, and is cleared by the right key" {
-  tab = open_at(0, trouble: `{"trap":"line","clef":"bass","place":-4}`)
+  tab = open_at(0, waiting: `{"trap":"line","clef":"bass","place":-4}`)
   _ = play_until(tab, note => note.name() == "F3")
   tab.click("D3")
   expect text_of(tab, ".advice p")
@@ -29,7 +30,7 @@ test "a miscount shows the two notes, and is cleared by the right key" {
 }
 
 test "a forgotten key signature lights its sharp" {
-  tab = open_at(3, trouble: f_sharp_in_signature)
+  tab = open_at(3, waiting: f_sharp_in_signature)
   _ = play_until(tab, note => note.name() == "F♯4")
   tab.click("F4")
   expect text_of(tab, ".advice h3") == "The key signature still counts"
@@ -37,7 +38,7 @@ test "a forgotten key signature lights its sharp" {
 }
 
 test "a forgotten accidental is highlighted from its sign to the barline" {
-  tab = open_at(3, trouble: f_sharp_as_accidental)
+  tab = open_at(3, waiting: f_sharp_as_accidental)
   _ = play_until(tab, note => note.name() == "F♯4" and not note.is_marked)
   tab.click("F4")
   expect text_of(tab, ".advice h3") == "The earlier sign still holds"
@@ -70,7 +71,7 @@ test "a clef mix-up leads to two phrases that change clef, and is then let go" {
 }
 
 test "a forgotten sharp comes back in the next phrase, even after a reload" {
-  tab = open_at(3, trouble: f_sharp_in_signature)
+  tab = open_at(3, waiting: f_sharp_in_signature)
   play_phrase(tab)
   tab.click("Next phrase")
   rest = play_until(tab, note => note.name() == "F♯4")
@@ -99,10 +100,11 @@ test "the tips draw each landmark on its own line or space" {
   expect [1, 2].map(nth => position(tab, ".figure:nth-child({nth}) .head").1) == [10, -10]
 }
 
-const d_in_g_major = `{"trap":"line","clef":"treble","place":8,"signature":1}`
+// In the bass clef, this note's line would be the key signature's F♯.
+const d_in_g_major = note_in_key("treble", 8, 1)
 
 test "a clef mix-up that leaves out the sign is counted, and is explained by the key that was played" {
-  tab = open_at(9, trouble: d_in_g_major)
+  tab = open_at(9, waiting: d_in_g_major)
   rest = play_until(tab, note => note.name() == "D5")
   (key, played, doubt) =
     each(("F3", "F3", ""), ("F4", "F4", ""), ("f", "F3", " It could also be one line too high."))
@@ -118,7 +120,7 @@ test "a clef mix-up that leaves out the sign is counted, and is explained by the
 }
 
 test "the next line along mentions the other clef's letter, with or without its sign" {
-  tab = open_at(9, trouble: d_in_g_major)
+  tab = open_at(9, waiting: d_in_g_major)
   _ = play_until(tab, note => note.name() == "D5")
   tab.click(each("F5", "F♯5 or G♭5"))
   expect text_of(tab, ".verdict") == "A miscounted line"

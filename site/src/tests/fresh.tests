@@ -1,6 +1,6 @@
 // What the page does after three follow-ups in a row.
 import test_tabs { BrowserTab, css, open_tab }
-import ./player { open_at, play, play_phrase, strike, text_of }
+import ./player { click_key, open_at, play, play_phrase, text_of }
 import ./reader { read_score, white_key }
 
 with test_tabs
@@ -8,7 +8,7 @@ with test_tabs
 // Finishes the phrase, after playing the next line or space along for its first note.
 fn miscount_first_note(tab: BrowserTab) {
   notes = read_score(tab)
-  strike(tab, white_key(notes[0].step - 2))
+  click_key(tab, white_key(notes[0].step - 2))
   expect text_of(tab, ".verdict") == "A miscounted line"
   play(tab, notes)
 }
@@ -52,7 +52,7 @@ fn expect_fresh(tab: BrowserTab) {
 
 test "a follow-up that's open in another tab can't be a fourth in a row" {
   set_time_limit(120s)
-  one = open_at(9, trouble: `{"trap":"line","clef":"treble","place":4}`)
+  one = open_at(9, waiting: `{"trap":"line","clef":"treble","place":4}`)
   two = open_tab("/")
   begun = read_score(two)
   play(two, begun[..begun.size - 1])

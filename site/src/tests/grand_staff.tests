@@ -39,7 +39,7 @@ fn expect_landmarks(notes: [Seen]) {
 }
 
 test "the treble is above the bass, joined by a brace and barlines, and each has the signatures" {
-  tab = open_at(9, trouble: `{"trap":"signature","clef":"bass","place":-8,"signature":-3}`)
+  tab = open_at(9, waiting: `{"trap":"signature","clef":"bass","place":-8,"signature":-3}`)
   tab.click("Grand staff")
   expect [1, 2].map(nth => is_treble_clef(tab, "{staff_selector(nth)} .clef")) == [true, false]
   for nth in [1, 2] {
@@ -72,7 +72,7 @@ test "someone who plays just what's drawn on two staves is always marked right" 
 
 test "a clef mix-up lights its own staff's clef, and is followed up on both staves" {
   (stage, twin) = each((9, "D5"), (0, "C5"))
-  tab = open_at(stage, trouble: `{"trap":"line","clef":"bass","place":-4}`)
+  tab = open_at(stage, waiting: `{"trap":"line","clef":"bass","place":-4}`)
   tab.click("Grand staff")
   rest = play_until(tab, note => note.name() == "F3")
   tab.click("D5")
@@ -90,7 +90,7 @@ test "a clef mix-up lights its own staff's clef, and is followed up on both stav
 }
 
 test "a forgotten key signature is lit on the note's own staff" {
-  tab = open_at(9, trouble: `{"trap":"signature","clef":"bass","place":-4,"signature":1}`)
+  tab = open_at(9, waiting: `{"trap":"signature","clef":"bass","place":-4,"signature":1}`)
   tab.click("Grand staff")
   _ = play_until(tab, note => note.name() == "F♯3")
   tab.click("F3")

@@ -1,7 +1,7 @@
 // Where things are drawn, as Chromium lays them out.
 import test_tabs { BoundingBox, BrowserTab, css, wait }
 import ../views/glyphs
-import ./player { open_at, play, strike }
+import ./player { click_key, open_at, play, skip_until }
 import ./reader { position, read_score, staff_selector, white_key }
 
 with test_tabs
@@ -24,8 +24,8 @@ const outermost_signs = [
 ]
 
 test "a phrase has a 4/4 between its key signature and its first note's accidental" {
-  tab = open_at(9, trouble: outermost_signs[0])
-  while not read_score(tab)[0].is_marked { tab.press("n") }
+  tab = open_at(9, waiting: outermost_signs[0])
+  skip_until(tab, notes => notes[0].is_marked)
   for (nth, y) in [(1, -10), (2, 10)] {
     figure = ".score .meter path:nth-child({nth})"
     expect tab.attribute(css(figure), "d") == glyphs.four and position(tab, figure).1 == y
@@ -38,7 +38,7 @@ test "a phrase has a 4/4 between its key signature and its first note's accident
 
 test "the highlight takes in its note and its accidental, and no other note or staff" {
   set_time_limit(120s)
-  tab = open_at(9, trouble: each(outermost_signs))
+  tab = open_at(9, waiting: each(outermost_signs))
   tab.click(each("Both", "Grand staff"))
   notes = read_score(tab)
   for current, note in notes {
@@ -65,7 +65,7 @@ test "the highlight takes in its note and its accidental, and no other note or s
 
 test "notes, signs, names and corrections don't collide" {
   set_time_limit(120s)
-  tab = open_at(9, trouble: each(outermost_signs))
+  tab = open_at(9, waiting: each(outermost_signs))
   tab.click(each("Both", "Grand staff"))
   tab.resize(390, 844)
   notes = read_score(tab)
@@ -108,7 +108,7 @@ test "both staves and the whole piano show without scrolling, and the piano stay
   expect is_inside(box_of(tab, ".sheet"), window) and not tab.overflows_horizontally(css("html"))
 
   first = read_score(tab)[0]
-  strike(tab, white_key(first.step + if first.is_treble { -2 } else { 2 }))
+  click_key(tab, white_key(first.step + if first.is_treble { -2 } else { 2 }))
   expect box_of(tab, ".piano") == piano
   tab.press("n")
   expect box_of(tab, ".piano") == piano and tab.count(css(".reason")) == 1

@@ -3,7 +3,9 @@ import json
 import test_tabs { BrowserTab, css, open_tab, wait }
 import ../rules/progress { Progress }
 import ../rules/range { Reading }
-import ./player { f_sharp_in_signature, open_at, play, play_phrase, play_until, text_of }
+import ./player {
+  f_sharp_in_signature, note_in_key, open_at, play, play_phrase, play_until, text_of,
+}
 import ./reader { Seen, read_score, read_signature }
 
 with test_tabs
@@ -74,7 +76,7 @@ test "a miss in one tab holds a range that another was about to widen" {
 }
 
 test "with one clef chosen, Practice keeps to it, and the other's slip isn't promised next" {
-  tab = open_at(3, trouble: f_sharp_in_signature)
+  tab = open_at(3, waiting: f_sharp_in_signature)
   tab.click("Bass")
   tab.click("Practice clef mix-ups")
   expect read_score(tab).all(note => not note.is_treble)
@@ -92,8 +94,7 @@ test "every key signature is drawn with its own signs, in both clefs" {
   ]
   clef = each("treble", "bass")
   for index, signs in expected {
-    focus = `{"trap":"line","clef":"CLEF","place":0,"signature":SIGNS}`
-    tab = open_at(0, trouble: focus.replace("CLEF", clef).replace("SIGNS", "{index - 4}"))
+    tab = open_at(0, waiting: note_in_key(clef, 0, index - 4))
     expect read_signature(tab).map(shift => ["b", ".", "#"][shift + 1]).join("") == signs
     tab.close()
   }

@@ -21,18 +21,29 @@ FakePiano is Midi {
   }
 }
 
+// The MIDI messages. A key that goes down with no force has been let up.
+fn key_down(key: Int, force: u8 = 80, channel: u8 = 0) -> List<u8> {
+  [0x90 + channel, u8(key), force]
+}
+
+fn pedal_to(depth: Int) -> List<u8> { [0xb0, 64, u8(depth)] }
+
 fn send(bytes: [u8]) {
   Midi.unsent.push(bytes)
   wait(500ms)
 }
 
+fn press_and_release_pedal() {
+  for depth in [127, 0] { send(pedal_to(depth)) }
+}
+
 test "a phrase that's played on a MIDI piano is marked right" {
-  tab = open_at(9, trouble: f_sharp_as_accidental)
+  tab = open_at(9, waiting: f_sharp_as_accidental)
   tab.click("Use a MIDI piano")
   notes = read_score(tab)
   for note in notes {
-    send([0x90, u8(note.key()), 80])
-    send([0x90, u8(note.key()), 0])
+    send(key_down(note.key()))
+    send(key_down(note.key(), force: 0))
   }
 
   expect tab.texts(css(".note.clean .name")) == notes.map(note => note.name())
@@ -42,7 +53,7 @@ test "a wrong MIDI key is named in its own octave, even beyond the drawn piano" 
   tab = open_tab("/")
   tab.click("Use a MIDI piano")
   for (key, name) in [(38, "D2"), (0, "C-1"), (127, "G9")] {
-    send([0x9f, u8(key), 1])
+    send(key_down(key, force: 1, channel: 15))
     expect text_of(tab, ".advice p").starts_with("You played {name}.")
   }
 }
@@ -50,9 +61,9 @@ test "a wrong MIDI key is named in its own octave, even beyond the drawn piano" 
 test "a MIDI key that's brushed is ignored after the right key, and is a miss before it" {
   tab = open_tab("/")
   tab.click("Use a MIDI piano")
-  right = u8(read_score(tab)[0].key())
+  right = read_score(tab)[0].key()
   (keys, clean) = each(([right, right + 2], 1), ([right + 2, right], 0))
-  for key in keys { Midi.unsent.push([0x90, key, 80]) }
+  for key in keys { Midi.unsent.push(key_down(key)) }
   wait(1s)
   expect tab.count(css(".note .name")) == 1 and tab.count(css(".note.clean")) == clean
   expect tab.count(css(".key.wrong")) == 0
@@ -62,23 +73,23 @@ test "the pedal brings the next phrase only as it goes down after the last note"
   tab = open_tab("/")
   tab.click("Use a MIDI piano")
   notes = read_score(tab)
-  send([0xb0, 64, 100])
+  send(pedal_to(100))
   expect read_score(tab) == notes
   play_phrase(tab)
-  send([0xb0, 64, 127])
-  send([0xb0, 64, 0])
-  send([0xb0, 64, 63])
+  send(pedal_to(127))
+  send(pedal_to(0))
+  send(pedal_to(63))
   expect read_score(tab) == notes
-  send([0xb0, 64, 64])
+  send(pedal_to(64))
   expect text_of(tab, ".setting") == "Bass clef, C major"
 }
 
 test "the piano isn't heard once it's switched off" {
   tab = open_tab("/")
   tab.click("Use a MIDI piano")
-  send([0x90, 38, 80])
+  send(key_down(38))
   tab.click("Use a MIDI piano")
-  send([0x90, 40, 80])
+  send(key_down(40))
   expect tab.name_of(css(".key.wrong")) == "D2"
 }
 
@@ -99,24 +110,24 @@ test "keys aren't marked behind the help, and the pedal doesn't bring the next p
   tab.click("Use a MIDI piano")
   notes = read_score(tab)
   tab.click("How it works")
-  for key in [62, 65, 71, notes[0].key()] { send([0x90, u8(key), 80]) }
+  for key in [62, 65, 71, notes[0].key()] { send(key_down(key)) }
   tab.click("Back to the piano")
   wait(1s)
   expect tab.stored(:local, "progress") is none
   expect read_score(tab) == notes and tab.count(css(".key.wrong, .note .name")) == 0
 
-  send([0x90, u8(notes[0].key()), 80])
+  send(key_down(notes[0].key()))
   expect text_of(tab, ".note.clean .name") == notes[0].name()
-  for note in notes[1..] { send([0x90, u8(note.key()), 80]) }
+  for note in notes[1..] { send(key_down(note.key())) }
   tab.click("How it works")
-  send([0xb0, 64, 100])
+  send(pedal_to(100))
   tab.click("Back to the piano")
 
   // The pedal is still down, so pressing it further isn't a new press.
-  send([0xb0, 64, 127])
+  send(pedal_to(127))
   expect read_score(tab) == notes and text_of(tab, ".advice h3") == "A clean read"
-  send([0xb0, 64, 0])
-  send([0xb0, 64, 127])
+  send(pedal_to(0))
+  send(pedal_to(127))
   expect text_of(tab, ".setting") == "Bass clef, C major"
 }
 
@@ -127,7 +138,7 @@ fn state_of(tab: BrowserTab) -> (List<Seen>, Text, Text?) {
 
 test "nothing that's played or typed behind a dialog changes the phrase or the progress" {
   set_time_limit(120s)
-  tab = open_at(9, trouble: f_sharp_as_accidental)
+  tab = open_at(9, waiting: f_sharp_as_accidental)
   tab.click("Sound")
   tab.click("Use a MIDI piano")
   notes = read_score(tab)
@@ -140,8 +151,8 @@ test "nothing that's played or typed behind a dialog changes the phrase or the p
   // These open the help, put its question on top, and take the question away again.
   for button in ["How it works", "Start over", "Cancel"] {
     tab.click(button)
-    for key in keys { Midi.unsent.push([0x90, u8(key), 80]) }
-    for depth in [127, 0] { send([0xb0, 64, u8(depth)]) }
+    for key in keys { Midi.unsent.push(key_down(key)) }
+    press_and_release_pedal()
     for key in ["a", "b", "c", "d", "e", "f", "g", "-", "s", "n"] { tab.press(key) }
     expect Midi.unsent.is_empty() and tab.stored(:local, "progress") == before.2
   }
@@ -152,10 +163,10 @@ test "nothing that's played or typed behind a dialog changes the phrase or the p
 }
 
 test "the piano is marked again once the drill has been started over" {
-  tab = open_at(9, trouble: f_sharp_as_accidental)
+  tab = open_at(9, waiting: f_sharp_as_accidental)
   for button in ["Use a MIDI piano", "How it works", "Start over", "Erase"] { tab.click(button) }
   first = read_score(tab)[0]
-  send([0x90, u8(first.key()), 80])
+  send(key_down(first.key()))
   expect text_of(tab, ".note.clean .name") == first.name()
 }
 
@@ -166,11 +177,9 @@ test "scales that are played while the page is hidden aren't marked, then or aft
   notes = read_score(tab)
   tab.hide()
   for _ in 0..6 {
-    for key in [60, 62, 64, 65, 67, 69, 71, 72, 71, 69, 67, 65, 64, 62, 60] {
-      send([0x90, u8(key), 80])
-    }
+    for key in [60, 62, 64, 65, 67, 69, 71, 72, 71, 69, 67, 65, 64, 62, 60] { send(key_down(key)) }
 
-    for depth in [127, 0] { send([0xb0, 64, u8(depth)]) }
+    press_and_release_pedal()
   }
 
   tab.show()
@@ -178,7 +187,7 @@ test "scales that are played while the page is hidden aren't marked, then or aft
   expect text_of(tab, ".traps strong") == "0 slips | 0 slips | 0 slips | 0 slips"
   expect tab.stored(:local, "progress") is none
   expect read_score(tab) == notes and tab.count(css(".key.wrong, .note .name")) == 0
-  send([0x90, u8(notes[0].key()), 80])
+  send(key_down(notes[0].key()))
   expect text_of(tab, ".note.clean .name") == notes[0].name()
 }
 
@@ -187,18 +196,18 @@ test "a pedal that was let up while the page was hidden brings the next phrase a
   tab.click("Use a MIDI piano")
   notes = read_score(tab)
   play(tab, notes[..2])
-  send([0xb0, 64, 127])
+  send(pedal_to(127))
   tab.hide()
-  send([0xb0, 64, 0])
+  send(pedal_to(0))
   tab.show()
   play(tab, notes[2..])
-  send([0xb0, 64, 127])
+  send(pedal_to(127))
   expect text_of(tab, ".setting") == "Bass clef, C major"
 }
 
 test "nothing that's played while the page is hidden sounds, or changes the phrase or the progress" {
   set_time_limit(120s)
-  tab = open_at(9, trouble: f_sharp_as_accidental)
+  tab = open_at(9, waiting: f_sharp_as_accidental)
   tab.click("Use a MIDI piano")
   notes = read_score(tab)
   play(tab, notes[..notes.size - each(3, 1, 0)])
@@ -211,15 +220,15 @@ test "nothing that's played while the page is hidden sounds, or changes the phra
   always(
     () => tab.count(css(".key.struck")) == 0,
     () => {
-      for key in notes.flat_map(note => [note.key() + 2, note.key()]) { send([0x90, u8(key), 80]) }
-      for depth in [127, 0] { send([0xb0, 64, u8(depth)]) }
+      for key in notes.flat_map(note => [note.key() + 2, note.key()]) { send(key_down(key)) }
+      press_and_release_pedal()
       tab.show()
       wait(1s)
     },
   )
 
   expect Midi.unsent.is_empty() and state_of(tab) == before
-  Midi.unsent.push([0x90, 60, 80])
+  Midi.unsent.push(key_down(60))
   expect becomes_true(1s, () => tab.count(css(".key.struck")) == 1)
 }
 
@@ -227,15 +236,15 @@ test "what a frozen page is handed when it comes back only tells it where the pe
   tab = open_tab("/")
   tab.click("Use a MIDI piano")
   notes = read_score(tab)
-  Midi.overdue = [[0x90, 38, 80], [0x90, u8(notes[0].key()), 80]]
+  Midi.overdue = [key_down(38), key_down(notes[0].key())]
   wait(1s)
   expect Midi.overdue.is_empty() and tab.stored(:local, "progress") is none
 
   play(tab, notes)
-  Midi.overdue = [[0xb0, 64, 100]]
-  send([0xb0, 64, 127])
+  Midi.overdue = [pedal_to(100)]
+  send(pedal_to(127))
   expect read_score(tab) == notes
-  Midi.overdue = [[0xb0, 64, 0]]
-  send([0xb0, 64, 127])
+  Midi.overdue = [pedal_to(0)]
+  send(pedal_to(127))
   expect text_of(tab, ".setting") == "Bass clef, C major"
 }

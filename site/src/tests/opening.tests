@@ -1,6 +1,6 @@
 // The buttons that open more notes without waiting.
 import test_tabs { BrowserTab, css, open_tab, wait }
-import ./player { open_at, play, play_phrase, play_until, strike, text_of, widens_within }
+import ./player { open_at, play, play_phrase, play_until, skip_until, text_of, widens_within }
 import ./reader { read_score }
 
 with test_tabs
@@ -89,7 +89,7 @@ test "the range goes on widening from a press, once its new edges are quick" {
 test "a miss that isn't at an edge doesn't hold the button, and is still followed up" {
   tab = open_at(3)
   tab.click("Treble")
-  while not read_score(tab).any(note => note.name() == "G4") { tab.press("n") }
+  skip_until(tab, notes => notes.any(note => note.name() == "G4"))
   notes = read_score(tab)
   at = notes.find_where(note => note.name() == "G4") else panic("the G4 has gone")
   play(tab, notes[..at], time: 6s)

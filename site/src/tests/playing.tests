@@ -1,5 +1,5 @@
 import test_tabs { becomes_true, css, open_blank_tab, open_tab, wait }
-import ./player { f_sharp_as_accidental, open_at, play, play_phrase, strike, text_of }
+import ./player { click_key, f_sharp_as_accidental, open_at, play, play_phrase, text_of }
 import ./reader { position, read_score }
 
 with test_tabs
@@ -108,14 +108,14 @@ test "after a phrase, keys aren't marked, and Enter brings one in the other clef
   tab = open_tab("/")
   play_phrase(tab)
   wait(1s)
-  strike(tab, 38)
+  click_key(tab, 38)
   expect tab.count(css(".key.wrong")) == 0
   tab.press("enter")
   expect read_score(tab).all(note => not note.is_treble and note.name() is "C3" | "F3" | "C4")
 }
 
 test "Hear it lights the phrase's keys in order, and stops for the next phrase" {
-  tab = open_at(9, trouble: f_sharp_as_accidental)
+  tab = open_at(9, waiting: f_sharp_as_accidental)
   notes = read_score(tab)
   play(tab, notes)
   tab.click("Hear it")

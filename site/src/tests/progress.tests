@@ -1,5 +1,5 @@
 import test_tabs { css, open_tab, role, wait }
-import ./player { open_at, play, play_phrase, strike, text_of, widens_within }
+import ./player { click_key, open_at, play, play_phrase, text_of, widens_within }
 import ./reader { position, read_score, white_key }
 
 with test_tabs
@@ -49,13 +49,13 @@ test "the range is held for as long as an edge note is missed or has to be shown
 }
 
 test "each slip is counted once, on its own card" {
-  tab = open_at(0, trouble: `{"trap":"line","clef":"treble","place":4}`)
+  tab = open_at(0, waiting: `{"trap":"line","clef":"treble","place":4}`)
   notes = read_score(tab)
   for index, steps_off in [-12, 1, -1, -2] {
     wait(1s)
-    strike(tab, white_key(notes[index].step + steps_off))
-    strike(tab, white_key(notes[index].step + 1))
-    strike(tab, notes[index].key())
+    click_key(tab, white_key(notes[index].step + steps_off))
+    click_key(tab, white_key(notes[index].step + 1))
+    click_key(tab, notes[index].key())
   }
 
   expect text_of(tab, ".traps strong") == "1 slip | 3 slips | 0 slips | 0 slips"

@@ -1,13 +1,13 @@
 import test_tabs { css, open_tab }
 import ./player {
-  f_sharp_in_signature, open_at, play, play_phrase, play_until, strike, text_of, widens_within,
+  click_key, f_sharp_in_signature, open_at, play, play_phrase, play_until, text_of, widens_within,
 }
 import ./reader { read_score, white_key }
 
 with test_tabs
 
 test "starting over asks first, and then goes back to the landmarks" {
-  tab = open_at(9, trouble: f_sharp_in_signature)
+  tab = open_at(9, waiting: f_sharp_in_signature)
   tab.click("How it works")
   tab.click("Start over")
   tab.click("Cancel")
@@ -22,8 +22,8 @@ test "starting over asks first, and then goes back to the landmarks" {
 
 test "two tabs that play at once add to the same record" {
   (one, two) = (open_tab("/"), open_tab("/"))
-  strike(one, white_key(read_score(one)[0].step + 1))
-  strike(two, white_key(read_score(two)[0].step - 12))
+  click_key(one, white_key(read_score(one)[0].step + 1))
+  click_key(two, white_key(read_score(two)[0].step - 12))
   play_phrase(one)
   play_phrase(two)
   for tab in [one, two] {
@@ -42,7 +42,7 @@ test "a summary goes on naming its own notes when another tab widens the range f
 }
 
 test "a slip on a note that another tab has closed doesn't bring that note back" {
-  tab = open_at(3, trouble: f_sharp_in_signature)
+  tab = open_at(3, waiting: f_sharp_in_signature)
   rest = play_until(tab, note => note.name() == "F♯4")
   tab.store(:local, "progress", `{}`)
   tab.click("F4")
@@ -60,7 +60,7 @@ test "the drill starts afresh if what's saved can't be read" {
 test "the drill still follows up a slip when storage is full" {
   tab = open_tab("/")
   tab.set_storage_full(true)
-  strike(tab, white_key(read_score(tab)[0].step + 1))
+  click_key(tab, white_key(read_score(tab)[0].step + 1))
   play_phrase(tab)
   tab.click("Next phrase")
   expect text_of(tab, ".reason") == "Written for your miscounted line"

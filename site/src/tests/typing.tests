@@ -13,14 +13,14 @@ fn type_key(tab: BrowserTab, key: Str, is_shifted: Bool = false) {
 }
 
 test "a typed note is right in either spelling" {
-  tab = open_at(3, trouble: f_sharp_in_signature)
+  tab = open_at(3, waiting: f_sharp_in_signature)
   _ = play_until(tab, note => note.name() == "F♯4")
   for key in each(["#", "f"], ["+", "f"], ["-", "g"]) { type_key(tab, key) }
   expect tab.texts(css(".note.clean .name")).last() == "F♯4"
 }
 
 test "a plus makes a sharp on a keyboard where it needs Shift" {
-  tab = open_at(3, trouble: f_sharp_in_signature)
+  tab = open_at(3, waiting: f_sharp_in_signature)
   _ = play_until(tab, note => note.name() == "F♯4")
   type_key(tab, "+", is_shifted: true)
   tab.press("f")
@@ -85,11 +85,11 @@ test "letters don't play while the help is open" {
 }
 
 test "a typed letter that fits both is a clef mix-up, and the miscount is mentioned" {
-  (trouble, written, letter, twin, way) = each(
+  (waiting, written, letter, twin, way) = each(
     (`{"trap":"line","clef":"treble","place":4}`, "G4", "b", "B2", "high"),
     (`{"trap":"line","clef":"bass","place":-4}`, "F3", "d", "D5", "low"),
   )
-  tab = open_at(9, trouble: trouble)
+  tab = open_at(9, waiting: waiting)
   _ = play_until(tab, note => note.name() == written)
   tab.press(letter)
   expect text_of(tab, ".traps strong") == "1 slip | 0 slips | 0 slips | 0 slips"

@@ -10,7 +10,7 @@ fn outlook(tab: BrowserTab) -> Text { text_of(tab, ".traps footer span") }
 
 test "a forgotten flat in the bass waits through any number of treble phrases" {
   set_time_limit(120s)
-  tab = open_at(9, trouble: `{"trap":"signature","clef":"bass","place":-8,"signature":-1}`)
+  tab = open_at(9, waiting: `{"trap":"signature","clef":"bass","place":-8,"signature":-1}`)
   for button in ["Sound", "Bass"] { tab.click(button) }
   rest = play_until(tab, note => note.name() == "B♭2")
   tab.click("B2")
@@ -32,7 +32,7 @@ test "a forgotten flat in the bass waits through any number of treble phrases" {
 }
 
 test "Practice sets the miscounted note in its own clef, and two of those let it go" {
-  tab = open_at(9, trouble: `{"trap":"line","clef":"bass","place":-6,"mistaken_for":-5}`)
+  tab = open_at(9, waiting: `{"trap":"line","clef":"bass","place":-6,"mistaken_for":-5}`)
   for left in ["1 clean phrase to go", ""] {
     tab.click("Practice miscounted lines")
     expect read_score(tab).any(note => not note.is_treble and note.name() == "D3")
@@ -46,12 +46,12 @@ const carried_across =
 
 test "a card says what its slip is waiting for, under just the choices that can't set it" {
   (to_go, for_grand) = ("2 clean phrases to go", "Waiting for the grand staff")
-  (trouble, expected) = each(
+  (waiting, expected) = each(
     (f_sharp_in_signature, [to_go, to_go, "Waiting for the treble clef", to_go]),
     (`{"trap":"clef","clef":"bass","place":0}`, [to_go, "Waiting for the bass clef", to_go, to_go]),
     (carried_across, [for_grand, for_grand, for_grand, to_go]),
   )
-  tab = open_at(9, trouble: trouble)
+  tab = open_at(9, waiting: waiting)
   for index, choice in ["Both", "Treble", "Bass", "Grand staff"] {
     tab.click(choice)
     expect outlook(tab) == expected[index]
@@ -59,7 +59,7 @@ test "a card says what its slip is waiting for, under just the choices that can'
 }
 
 test "the longest of those fits its card, without widening it" {
-  tab = open_at(9, trouble: carried_across)
+  tab = open_at(9, waiting: carried_across)
   for width in [320, 390, 550, 1090, 1366] {
     tab.resize(width, 800)
     expect outlook(tab) == "Waiting for the grand staff"
