@@ -1,6 +1,7 @@
-// Keys that are caught by accident, just after the right one.
+// Keys that are caught by accident, just after the right one. The tests that need a MIDI piano or
+// fingers are with those devices, in midi.tests and touch.tests.
 import test_tabs { BrowserTab, css, open_tab, wait }
-import ./player { skip_until, text_of }
+import ./player { play, skip_until, text_of }
 import ./reader { read_score }
 
 with test_tabs
@@ -44,6 +45,22 @@ test "an ignored key doesn't lengthen the quarter of a second" {
   // A second miss would have lit the answer.
   expect tab.name_of(css(".key.wrong")) == "A4" and tab.count(css(".key.answer")) == 0
   expect text_of(tab, ".traps strong") == "0 slips | 1 slip | 0 slips | 0 slips"
+}
+
+test "the previous key is a wrong one after a quarter of a second" {
+  tab = open_tab("/")
+  first = read_score(tab)[0]
+  play(tab, [first])
+  play(tab, [first], time: 200ms)
+  expect tab.count(css(".key.wrong")) == 0
+  play(tab, [first], time: 100ms)
+  expect tab.name_of(css(".key.wrong")) == first.name()
+}
+
+test "a double click plays one note" {
+  tab = open_tab("/")
+  tab.double_click(read_score(tab)[0].name())
+  expect tab.count(css(".note.clean")) == 1 and tab.count(css(".key.wrong")) == 0
 }
 
 test "a letter that's typed twice isn't a miss, though it means another key the second time" {

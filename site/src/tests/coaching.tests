@@ -1,3 +1,4 @@
+// What the coach says and shows, and the follow-ups that a slip leads to.
 import test_tabs { css, open_tab }
 import ./player {
   f_sharp_as_accidental, f_sharp_in_signature, note_in_key, open_at, play, play_phrase, play_until,

@@ -1,5 +1,5 @@
 // Reading from two staves.
-import test_tabs { css, open_blank_tab, open_tab }
+import test_tabs { css, open_tab }
 import ./player { open_at, play, play_until, text_of }
 import ./reader {
   Seen, is_treble_clef, position, read_score, read_signature, staff_selector, step_name,
@@ -96,17 +96,4 @@ test "a forgotten key signature is lit on the note's own staff" {
   tab.click("F3")
   expect tab.count(css(".score .lit")) == 1 and tab.count(css("{staff_selector(2)} .lit")) == 1
   expect tab.attribute(css(".clue"), "y") == "{position(tab, staff_selector(2)).1 - 10 - 4}"
-}
-
-test "preferences that were saved before the grand staff load whole" {
-  tab = open_blank_tab()
-  tab.store(
-    :local,
-    "preferences",
-    `{"clefs":"bass","pace":"brisk","is_sound_on":false,"shows_key_names":true}`,
-  )
-  tab.visit("/")
-  expect text_of(tab, `.segmented [aria-pressed="true"]`) == "Bass | 1.5 s"
-  expect ["Key names", "Sound"].map(tool => tab.attribute(tool, "aria-pressed"))
-    == ["true", "false"]
 }

@@ -1,8 +1,8 @@
-// Where things are drawn, as Chromium lays them out.
+// What's drawn, and where Chromium lays it out.
 import test_tabs { BoundingBox, BrowserTab, css, wait }
 import ../views/glyphs
-import ./player { click_key, open_at, play, skip_until }
-import ./reader { position, read_score, staff_selector, white_key }
+import ./player { click_key, note_in_key, open_at, play, skip_until }
+import ./reader { position, read_score, read_signature, staff_selector, white_key }
 
 with test_tabs
 
@@ -22,6 +22,30 @@ const outermost_signs = [
   `{"trap":"accidental","clef":"bass","place":2,"signature":4,"sign":"flat"}`,
   `{"trap":"accidental","clef":"bass","place":-14,"signature":-4,"sign":"sharp"}`,
 ]
+
+test "every key signature is drawn with its own signs, in both clefs" {
+  set_time_limit(120s)
+
+  // Each has a sign for C, D, E, F, G, A and B.
+  expected = [
+    ".bb..bb", "..b..bb", "..b...b", "......b", ".......", "...#...", "#..#...", "#..##..",
+    "##.##..",
+  ]
+  clef = each("treble", "bass")
+  for index, signs in expected {
+    tab = open_at(0, waiting: note_in_key(clef, 0, index - 4))
+    expect read_signature(tab).map(shift => ["b", ".", "#"][shift + 1]).join("") == signs
+    tab.close()
+  }
+}
+
+test "notes beyond the staff get their ledger lines" {
+  tab = open_at(9)
+  ledgers =
+    List.filled_by(17, at => tab.count(css(".range-treble g:nth-of-type({at + 1}) .ledger")))
+  expect ledgers == [2, 1, 1, 0, 0, 0, 0, 0, 0, 0, 0, 0, 0, 0, 1, 1, 2]
+  expect tab.attribute(css(".range-treble g:nth-of-type(16) .ledger"), "d") == "M423 -30h20"
+}
 
 test "a phrase has a 4/4 between its key signature and its first note's accidental" {
   tab = open_at(9, waiting: outermost_signs[0])

@@ -1,3 +1,4 @@
+// Playing on a MIDI piano, for which a fake stands in.
 import test_tabs { BrowserTab, becomes_true, css, open_tab, wait }
 import ../midi_port { Midi }
 import ./player { f_sharp_as_accidental, open_at, play, play_phrase, text_of }

@@ -1,4 +1,5 @@
-import test_tabs { becomes_true, css, open_blank_tab, open_tab, wait }
+// Playing the drawn piano with a mouse or the keyboard, and the buttons around it.
+import test_tabs { becomes_true, css, open_tab, wait }
 import ./player { click_key, f_sharp_as_accidental, open_at, play, play_phrase, text_of }
 import ./reader { position, read_score }
 
@@ -45,12 +46,6 @@ test "Show me lights the key, and the note counts as missed" {
   expect text_of(tab, ".note .time") == "missed"
 }
 
-test "a double click plays one note" {
-  tab = open_tab("/")
-  tab.double_click(read_score(tab)[0].name())
-  expect tab.count(css(".note.clean")) == 1 and tab.count(css(".key.wrong")) == 0
-}
-
 test "a double click that closes the help doesn't play the key behind it" {
   tab = open_tab("/")
   tab.resize(1280, 600)
@@ -87,14 +82,6 @@ test "only the piano plays notes, whichever other button is double-clicked" {
     expect tab.count(css(".key.wrong, .key.answer, .note .name")) == 0
     wait(1s)
   }
-}
-
-test "a tap is one press" {
-  tab = open_blank_tab()
-  tab.add_touch_screen()
-  tab.visit("/")
-  tab.tap("D2")
-  expect tab.count(css(".key.wrong")) == 1 and tab.count(css(".key.answer")) == 0
 }
 
 test "the piano can be played with the arrows and Enter" {

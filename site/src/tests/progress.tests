@@ -1,3 +1,4 @@
+// The panels under the piano: the traps' cards, the range and the pace.
 import test_tabs { css, open_tab, role, wait }
 import ./player { click_key, open_at, play, play_phrase, text_of, widens_within }
 import ./reader { position, read_score, white_key }
@@ -102,12 +103,4 @@ test "a relaxed pace lets a slower reader move on" {
   tab = open_tab("/")
   tab.click("5.0 s")
   expect widens_within(tab, 3, 4s)
-}
-
-test "notes beyond the staff get their ledger lines" {
-  tab = open_at(9)
-  ledgers =
-    List.filled_by(17, at => tab.count(css(".range-treble g:nth-of-type({at + 1}) .ledger")))
-  expect ledgers == [2, 1, 1, 0, 0, 0, 0, 0, 0, 0, 0, 0, 0, 0, 1, 1, 2]
-  expect tab.attribute(css(".range-treble g:nth-of-type(16) .ledger"), "d") == "M423 -30h20"
 }

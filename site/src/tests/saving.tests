@@ -1,4 +1,5 @@
-import test_tabs { css, open_tab }
+// What's kept in the browser, and how tabs share it.
+import test_tabs { css, open_blank_tab, open_tab }
 import ./player {
   click_key, f_sharp_in_signature, open_at, play, play_phrase, play_until, text_of, widens_within,
 }
@@ -32,6 +33,22 @@ test "two tabs that play at once add to the same record" {
   }
 }
 
+test "a miss in one tab holds a range that another was about to widen" {
+  one = open_tab("/")
+  ready = `{"treble":{"clef":"treble","stage":4,`
+    + `"readings":[[-1,["quick","quick","quick"]],[9,["quick","quick","quick"]]]},`
+    + `"troubles":[{"focus":{"trap":"line","clef":"treble","place":9}}]}`
+  one.store(:local, "progress", ready)
+
+  // The first tab's phrase has only landmarks, so it can't make up for a miss on B3 or E5.
+  two = open_tab("/")
+  _ = play_until(two, note => note.name() == "E5")
+  (is_missed, notes_open) = each((true, 11), (false, 13))
+  if is_missed { two.click("D2") }
+  play(one, read_score(one))
+  expect text_of(one, ".range-treble small") == "{notes_open} of 17 notes"
+}
+
 test "a summary goes on naming its own notes when another tab widens the range further" {
   tab = open_tab("/")
   tab.click("Treble")
@@ -49,6 +66,19 @@ test "a slip on a note that another tab has closed doesn't bring that note back"
   play(tab, rest)
   tab.click("Next phrase")
   expect read_score(tab).all(note => note.name() is "C3" | "F3" | "C4")
+}
+
+test "preferences that were saved before the grand staff load whole" {
+  tab = open_blank_tab()
+  tab.store(
+    :local,
+    "preferences",
+    `{"clefs":"bass","pace":"brisk","is_sound_on":false,"shows_key_names":true}`,
+  )
+  tab.visit("/")
+  expect text_of(tab, `.segmented [aria-pressed="true"]`) == "Bass | 1.5 s"
+  expect ["Key names", "Sound"].map(tool => tab.attribute(tool, "aria-pressed"))
+    == ["true", "false"]
 }
 
 test "the drill starts afresh if what's saved can't be read" {

@@ -27,6 +27,14 @@ fn slide(tab: BrowserTab, key: Str, right: F64, down: F64, finger: Int = 1) {
 
 fn piano_top(tab: BrowserTab) -> F64 { tab.bounding_box(css(".piano")).y }
 
+test "a tap is one press" {
+  tab = open_blank_tab()
+  tab.add_touch_screen()
+  tab.visit("/")
+  tab.tap("D2")
+  expect tab.count(css(".key.wrong")) == 1 and tab.count(css(".key.answer")) == 0
+}
+
 test "a swipe from the piano scrolls and marks nothing, and a long tap that slips plays its key" {
   tab = open_phone()
   top = piano_top(tab)

@@ -1,3 +1,4 @@
+// Answering by typing a note's name.
 import test_tabs { BrowserTab, css, open_tab, wait }
 import ./player { f_sharp_in_signature, open_at, play_until, text_of }
 import ./reader { read_score, step_name, white_key }

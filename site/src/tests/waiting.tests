@@ -41,6 +41,15 @@ test "Practice sets the miscounted note in its own clef, and two of those let it
   }
 }
 
+test "with one clef chosen, Practice keeps to it, and the other's slip isn't promised next" {
+  tab = open_at(3, waiting: f_sharp_in_signature)
+  tab.click("Bass")
+  tab.click("Practice clef mix-ups")
+  expect read_score(tab).all(note => not note.is_treble)
+  play_phrase(tab)
+  expect text_of(tab, ".advice h3, .next") == "A clean read"
+}
+
 const carried_across =
   `{"trap":"accidental","clef":"bass","place":0,"sign":"sharp","carry":{"from_staff":0}}`
 
