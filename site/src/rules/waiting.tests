@@ -5,7 +5,7 @@ import ./diagnosis { Trap, diagnose }
 import ./focus { Focus }
 import ./notation { Cue, Phrase, Signature }
 import ./planner { Clefs, next_attempt, requested_attempt }
-import ./pupil { play_cleanly, progress_at, slip_at_end }
+import ./pupil { play_cleanly, play_trying, progress_at, slip_at_end }
 import ./range { Stage }
 import ./shorthand { key_of, phrase_of, place_of }
 
@@ -78,4 +78,17 @@ test "a phrase for the same trap counts only if it has the sign that was forgott
   focus = Focus { trap, clef: :treble, place: place_of(note), signature, sign }
   play_cleanly(edit progress, Attempt(phrase, focus))
   expect progress.trouble_with(trap)?.phrases_left == left
+}
+
+test "a phrase doesn't count if the note that it was written around is missed, or the slip's note" {
+  var progress = progress_at(9)
+  slip_at_end(edit progress, phrase_of("F4", signature: 1), key_of("F4"))
+  focus = Focus { trap: :signature, clef: :treble, place: place_of("C5"), signature: 2 }
+  var attempt = Attempt(phrase_of("C5 A4 | F4 D4", signature: 2), focus)
+  (shown, left) = each(("nothing", 1), ("A4", 1), ("C♯5", 2), ("F♯4", 2))
+  play_trying(edit progress, edit attempt, cue => {
+    if cue.pitch().full_name() == shown { :show_me } else { :key(cue.key()) }
+  })
+
+  expect progress.trouble_with(:signature)?.phrases_left == left
 }

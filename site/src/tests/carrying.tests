@@ -152,3 +152,11 @@ test "a sign that's carried to the other staff has its own heading, tip and expl
   expect text_of(tab, ".traps strong") == "0 slips | 0 slips | 0 slips | 2 slips"
   expect position(tab, ".score .lit").1 == 30
 }
+
+test "the tip for a sign that was carried up from the lower staff names both staves and both notes" {
+  tab = open_after(phrase_of("_Bb2 ^B4"), "Bb4")
+  tab.click("Grand staff")
+  expect text_of(tab, ".advice p")
+    == "A flat on the lower staff never reaches the upper one, even at the same pitch."
+  expect text_of(tab, ".advice text") == "lower B♭2 | upper B4"
+}

@@ -1,8 +1,9 @@
 // What the coach says and shows, and the follow-ups that a slip leads to.
 import test_tabs { css, open_tab }
+import ../rules/shorthand { phrase_of }
 import ./player {
-  f_sharp_as_accidental, f_sharp_in_signature, note_in_key, open_at, play, play_phrase, play_until,
-  text_of,
+  f_sharp_as_accidental, f_sharp_in_signature, note_in_key, open_after, open_at, play, play_phrase,
+  play_until, text_of,
 }
 import ./reader { barline_of, is_treble_clef, position, read_score }
 
@@ -83,6 +84,12 @@ test "a forgotten sharp comes back in the next phrase, even after a reload" {
     == "Treble clef, G major | Written for your forgotten key signature"
   expect text_of(tab, ".advice h3") == "This key has F♯"
   expect read_score(tab).any(note => note.name() == "F♯4" and not note.is_marked)
+}
+
+test "a key signature's tip lists its signs, and shows the first in two octaves" {
+  tab = open_after(phrase_of("E3", clef: :bass, signature: -3), "E3")
+  expect text_of(tab, ".advice h3") == "This key has B♭, E♭, A♭"
+  expect text_of(tab, ".advice text") == "B♭2 | B♭3"
 }
 
 test "a clean phrase is summed up with its pace" {

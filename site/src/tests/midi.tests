@@ -206,6 +206,20 @@ test "a pedal that was let up while the page was hidden brings the next phrase a
   expect text_of(tab, ".setting") == "Bass clef, C major"
 }
 
+test "a pedal that went down while the page was hidden has to come up before it counts" {
+  tab = open_tab("/")
+  tab.click("Use a MIDI piano")
+  play_phrase(tab)
+  tab.hide()
+  send(pedal_to(100))
+  tab.show()
+  send(pedal_to(127))
+  expect text_of(tab, ".advice h3, .setting") == "Treble clef, C major | A clean read"
+  send(pedal_to(0))
+  send(pedal_to(127))
+  expect text_of(tab, ".setting") == "Bass clef, C major"
+}
+
 test "nothing that's played while the page is hidden sounds, or changes the phrase or the progress" {
   set_time_limit(120s)
   tab = open_at(9, waiting: f_sharp_as_accidental)

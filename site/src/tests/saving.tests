@@ -1,7 +1,8 @@
 // What's kept in the browser, and how tabs share it.
 import test_tabs { css, open_blank_tab, open_tab }
 import ./player {
-  click_key, f_sharp_in_signature, open_at, play, play_phrase, play_until, text_of, widens_within,
+  click_key, f_sharp_in_signature, open_at, open_with, play, play_phrase, play_until, text_of,
+  widens_within,
 }
 import ./reader { read_score, white_key }
 
@@ -66,6 +67,24 @@ test "a slip on a note that another tab has closed doesn't bring that note back"
   play(tab, rest)
   tab.click("Next phrase")
   expect read_score(tab).all(note => note.name() is "C3" | "F3" | "C4")
+}
+
+test "saved progress brings back the ranges, the slips and the fresh phrase that's due" {
+  tab = open_with(
+    `{"treble":{"clef":"treble","stage":9},`
+      + `"bass":{"clef":"bass","stage":4,"readings":[[1,["missed"]]]},"slips":[["accidental",3]],`
+      + `"troubles":[{"focus":{"trap":"accidental","clef":"treble","place":10,"sign":"sharp",`
+      + `"carry":{"from_octave":3}},"phrases_left":1}],`
+      + `"phrases_played":9,"follow_ups":["treble","treble","treble"],"detours":7}`
+  )
+  expect text_of(tab, ".lesson > *") == "Mind the clef | Bass then treble clef, C major"
+  expect text_of(tab, ".traps .trap-accidental :is(strong, span)")
+    == "3 slips | 1 clean phrase to go"
+  expect text_of(tab, ".range-bass :is(small, .outlook)")
+    == "11 of 17 notes | Held here while you're missing D4."
+  play_phrase(tab)
+  tab.click("Next phrase")
+  expect text_of(tab, ".lesson h2, .setting") == "Leave it in its octave | Treble clef, C major"
 }
 
 test "preferences that were saved before the grand staff load whole" {

@@ -141,6 +141,48 @@ test "a long tap's quarter of a second runs from when it's marked, and doesn't c
   expect tab.count(css(".note.clean")) == 1 and tab.count(css(".key.wrong")) == misses
 }
 
+test "behind a resting finger, a tap's quarter of a second runs from when that tap landed" {
+  set_time_limit(120s)
+  tab = open_phone()
+  notes = read_score(tab).map(note => note.name())
+  (gap, is_miss) = each((100ms, false), (400ms, true))
+  land(tab, notes[0])
+  wait(1s)
+  land(tab, notes[1], finger: 2)
+  wait(gap)
+  land(tab, "D2", finger: 3)
+  wait(1s)
+  for finger in [3, 2] { tab.finger_up(finger: finger) }
+  expect tab.count(css(".key.wrong, .note .name")) == 0
+
+  tab.finger_up()
+  expect tab.texts(css(".note.clean .name")) == notes[..2]
+  if is_miss {
+    expect tab.name_of(css(".key.wrong")) == "D2"
+    expect text_of(tab, ".range-treble .outlook") == "Held here while you're missing {notes[2]}."
+  } else {
+    expect tab.count(css(".key.wrong, .verdict, .clefs g.missed")) == 0
+  }
+}
+
+test "a long last tap doesn't slow its phrase, or let off a wrong key in the next" {
+  set_time_limit(120s)
+  tab = open_phone()
+  notes = read_score(tab).map(note => note.name())
+  for index, name in notes {
+    wait(1s)
+    land(tab, name)
+    if index == notes.size - 1 { wait(2s) }
+    tab.finger_up()
+  }
+
+  expect text_of(tab, ".advice h3, .advice .pace") == "A clean read | About 1.0 s a note."
+  tab.tap("Next phrase")
+  wait(100ms)
+  tab.tap("D2")
+  expect tab.name_of(css(".key.wrong")) == "D2"
+}
+
 test "the mouse plays a key as it goes down, wherever it goes next" {
   tab = open_phone()
   first = read_score(tab)[0].name()

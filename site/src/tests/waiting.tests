@@ -1,6 +1,9 @@
 // A slip waits until it has been practiced.
 import test_tabs { BrowserTab, css }
-import ./player { f_sharp_in_signature, open_at, play, play_phrase, play_until, text_of }
+import ../rules/shorthand { phrase_of }
+import ./player {
+  f_sharp_in_signature, open_after, open_at, play, play_phrase, play_until, text_of,
+}
 import ./reader { read_score }
 
 with test_tabs
@@ -39,6 +42,16 @@ test "Practice sets the miscounted note in its own clef, and two of those let it
     play_phrase(tab)
     expect outlook(tab) == left
   }
+}
+
+test "a Practice phrase says that it was written for a slip only if it sets one that's waiting" {
+  tab = open_after(phrase_of("G4"), "A4")
+  tab.click("Practice miscounted lines")
+  expect text_of(tab, ".reason") == "Written for your miscounted line"
+  tab.click("Practice key signatures")
+  expect text_of(tab, ".lesson h2, .reason") == "Remember the key signature"
+  for button in ["Bass", "Practice miscounted lines"] { tab.click(button) }
+  expect text_of(tab, ".lesson h2, .reason") == "Count the lines"
 }
 
 test "with one clef chosen, Practice keeps to it, and the other's slip isn't promised next" {
