@@ -20,7 +20,7 @@ const config = site.Config { base: "./", permissions: [:feature(:midi)] }
 with Midi = BrowserMidi {}
 
 // However a key reaches the page, it's marked in the one place that asks if the music can be seen.
-claim never uses Attempt.press except [session.mark]
+claim never uses Attempt.mark except [session.mark]
 
 view Page() {
   <main on.keydown={typing.hear(event)}>

@@ -2,7 +2,7 @@
 import random { Rng }
 import storage
 import ./preferences
-import ./rules/attempt { Attempt }
+import ./rules/attempt { Attempt, Keystroke }
 import ./rules/diagnosis { Misreading, Trap }
 import ./rules/notation { Clef }
 import ./rules/pitch { Sign }
@@ -47,11 +47,7 @@ pub var typed_sign = Sign.natural
 // The help hides the music, and stays open under its "Start over?" question.
 pub var is_help_open = false
 
-// When the phrase began, or else when its previous note was played.
-var note_began = Clock.monotonic()
-
-// How long the previous note's key was held before it was marked, as a tap's is.
-var held = 0s
+var phrase_began = Clock.monotonic()
 
 // The piano key to point out, if any.
 pub live lit_key = if @sounding is some(index) {
@@ -78,7 +74,7 @@ fn begin(take next: Attempt) {
   @widened = []
   @opened.clear()
   @typed_sign = :natural
-  @note_began = Clock.monotonic()
+  @phrase_began = Clock.monotonic()
 }
 
 pub fn next_phrase() { begin(planned_attempt()) }
@@ -135,16 +131,22 @@ pub fn press(key: Int, is_typed: Bool = false) {
   mark(key, Clock.monotonic(), is_typed: is_typed)
 }
 
-// A tap is marked some time after it was played, and by then its note may have gone.
 pub fn mark(key: Int, played_at: MonotonicTime, is_typed: Bool = false) {
-  if not can_see_music() or played_at < @note_began { return }
+  stroke = Keystroke {
+    key,
+    played_at: played_at - @phrase_began,
+    marked_at: Clock.monotonic() - @phrase_began,
+  }
+
+  // A tap is marked some time after it was played, and by then its note may have gone.
+  if not can_see_music() or stroke.played_at < @attempt.note_began() { return }
   @typed_sign = :natural
   cue = @attempt.cue() else return
-  verdict = @attempt.press(key, played_at - @note_began, held: @held)
+  verdict = @attempt.mark(stroke)
   time_limit = preferences.chosen.pace.time_limit
   @saved.change(it => it.hear(cue, verdict, time_limit))
   match verdict {
-    :right(_) => move_on(played_at)
+    :right(_) => move_on()
     :wrong(misreading, _) => {
       @mistake = misreading
       @was_mistake_typed = is_typed
@@ -153,10 +155,8 @@ pub fn mark(key: Int, played_at: MonotonicTime, is_typed: Bool = false) {
   }
 }
 
-fn move_on(played_at: MonotonicTime) {
+fn move_on() {
   @mistake = none
-  @note_began = played_at
-  @held = Clock.monotonic() - played_at
   if not @attempt.is_finished() { return }
   finished = @attempt
   @widened = @saved.change(it => it.finish(finished).map(clef => it.range(clef)))

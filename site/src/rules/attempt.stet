@@ -6,6 +6,10 @@ import ./notation { Cue, Phrase }
 // Nobody reads this fast, so a wrong key that comes this soon after a right one was only brushed.
 const brush_time = 250ms
 
+// A key that's been played, with its times counted from when the phrase began. Most keys are marked
+// as they're played, but a tap is played as the finger lands and isn't marked until it has lifted.
+pub data Keystroke { key: Int, played_at: Duration, marked_at: Duration }
+
 // How one note went. `slip` is its first wrong key that fits a trap. Later ones are mostly hunting,
 // so they aren't counted.
 pub data Outcome {
@@ -25,14 +29,17 @@ pub type Verdict = ignored | right(Outcome) | wrong(Misreading, is_counted: Bool
 // the rest.
 pub type Origin = fresh | follow_up | requested
 
+// `previous` is the keystroke that got the previous note right.
 pub type Attempt {
   pub readonly phrase: Phrase,
   pub readonly focus: Focus,
   pub readonly origin: Origin,
   pub readonly played: List<Outcome> = [],
   pub readonly current: Outcome = Outcome {},
+  previous: Keystroke? = none,
 }
   claim @played.size <= @phrase.size()
+  claim (@previous is none) == @played.is_empty()
 
 pub fn Attempt.new(take phrase: Phrase, focus: Focus, origin: Origin = :requested) -> Attempt {
   Attempt { phrase, focus, origin }
@@ -45,34 +52,47 @@ pub fn Attempt.cue(self) -> Cue? {
   if @is_finished() { none } else { @phrase.cue(@played.size) }
 }
 
-fn Attempt.is_brush(self, time: Duration, held: Duration) -> Bool {
-  gap = if time < held { time } else { time - held }
-  gap < brush_time and not @played.is_empty()
+// When the previous note was played, or else when the phrase began.
+pub fn Attempt.note_began(self) -> Duration { @previous?.played_at else 0s }
+
+fn Attempt.is_brush(self, wrong: Keystroke) -> Bool {
+  right = @previous else return false
+
+  // A finger can catch a second key as it lands or as it lifts. Between the two it's only resting,
+  // so a key that's played in the middle of a long tap was meant.
+  last_moved = if wrong.played_at < right.marked_at { right.played_at } else { right.marked_at }
+  wrong.played_at - last_moved < brush_time
 }
 
-// Only the right key moves on to the next note. `time` is how long it is since the previous note
-// was played, or the phrase began. `held` is how much of that went by before the previous note was
-// marked, since a tap isn't marked until the finger lifts.
-pub fn Attempt.press(edit self, key: Int, time: Duration, held: Duration = 0s) -> Verdict {
-  claim (result is :right(_)) == (old @cue() is some(cue) and cue.key() == key)
+// Judges a key. Only the right one moves on to the next note.
+pub fn Attempt.mark(edit self, stroke: Keystroke) -> Verdict {
+  claim (result is :right(_)) == (old @cue() is some(cue) and cue.key() == stroke.key)
   claim @played.size == old @played.size + if result is :right(_) { 1 } else { 0 }
+  claim @previous == if result is :right(_) { some(stroke) } else { old @previous }
   claim @phrase == old @phrase and @focus == old @focus and @origin == old @origin
 
   // A wrong key is let off just when it's within a quarter of a second of the previous note's being
   // marked. If that's still to come, the quarter of a second is from when it was played.
-  spec gap = if time < held { time } else { time - held }
-  claim if old @cue() is some(cue) and key != cue.key() {
-    if gap < 250ms and old @played.size > 0 {
+  spec is_too_soon = old @previous is some(right)
+    and if stroke.played_at >= right.marked_at {
+      stroke.played_at - right.marked_at < 250ms
+    } else {
+      stroke.played_at - right.played_at < 250ms
+    }
+
+  claim if old @cue() is some(cue) and stroke.key != cue.key() {
+    if is_too_soon {
       result == :ignored
     } else {
-      result is :wrong(misreading, _) and misreading == diagnose(cue, key)
+      result is :wrong(misreading, _) and misreading == diagnose(cue, stroke.key)
     }
   }
 
   // An ignored key leaves no trace, and a right one can't wipe out what went before it.
   claim if result == :ignored { identical(self, old self) }
+  spec began = (old @previous)?.played_at else 0s
   claim if result is :right(outcome) {
-    outcome == Outcome { ..old @current, time }
+    outcome == Outcome { ..old @current, time: stroke.played_at - began }
       and @played == old @played + [outcome]
       and not @current.is_missed()
       and @current.slip is none
@@ -87,16 +107,17 @@ pub fn Attempt.press(edit self, key: Int, time: Duration, held: Duration = 0s) -
   }
 
   cue = @cue() else return :ignored
-  if key == cue.key() {
-    outcome = Outcome { ..@current, time }
+  if stroke.key == cue.key() {
+    outcome = Outcome { ..@current, time: stroke.played_at - @note_began() }
     @played.push(outcome)
+    @previous = stroke
     @current = Outcome {}
     return :right(outcome)
   }
 
-  if @is_brush(time, held) { return :ignored }
+  if @is_brush(stroke) { return :ignored }
 
-  misreading = diagnose(cue, key)
+  misreading = diagnose(cue, stroke.key)
   is_counted = @current.slip is none and misreading.cause.trap is not none
   @current.wrong_keys += 1
   if is_counted { @current.slip = misreading }

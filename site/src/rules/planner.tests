@@ -3,7 +3,7 @@ import random
 import ./diagnosis { in_other_clef }
 import ./notation { Cue }
 import ./pitch { Pitch }
-import ./pupil { play_trying, progress_at, saved_at }
+import ./pupil { play_key, play_trying, progress_at, saved_at }
 import ./range { last_stage }
 import ./shorthand { key_of, phrase_of }
 
@@ -87,7 +87,7 @@ test "the next phrase asks again for the very key whose sign was forgotten" {
   phrase = phrase_of(written, signature: signature)
   var attempt = Attempt(phrase, Focus { clef: :treble, place: 0 })
   for index, name in [right, wrong] {
-    progress.hear(phrase.cue(index), attempt.press(key_of(name), 1s), 3s)
+    progress.hear(phrase.cue(index), play_key(edit attempt, key_of(name), 1s), 3s)
   }
 
   next = next_attempt(progress, :both, edit rng).phrase

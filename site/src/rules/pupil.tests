@@ -1,6 +1,6 @@
 // A pupil for the tests of the rules, who can start at any stage and plays phrases through.
 import json
-import ./attempt { Attempt }
+import ./attempt { Attempt, Keystroke, Verdict }
 import ./focus { Focus }
 import ./notation { Clef, Cue, Phrase }
 import ./progress { Progress }
@@ -28,6 +28,12 @@ pub fn saved_at(treble: Int, bass: Int, waiting: Str = "") -> Text {
 // Someone who has reached this stage in both clefs.
 pub fn progress_at(stage: Stage) -> Progress { json.decode<Progress>(saved_at(stage, stage)) }
 
+// Plays a key this long after the previous note, and has it marked at once.
+pub fn play_key(edit attempt: Attempt, key: Int, time: Duration) -> Verdict {
+  now = attempt.note_began() + time
+  attempt.mark(Keystroke { key, played_at: now, marked_at: now })
+}
+
 pub type Answer = key(Int) | show_me
 
 // Gives these answers, which have to finish the phrase, each `time` after the previous note.
@@ -40,7 +46,7 @@ pub fn play_answers(
   for answer in answers {
     cue = attempt.cue() else panic("there are too many answers")
     match answer {
-      :key(key) => progress.hear(cue, attempt.press(key, time), 3s)
+      :key(key) => progress.hear(cue, play_key(edit attempt, key, time), 3s)
       :show_me => {
         attempt.show_answer()
         progress.miss(cue)

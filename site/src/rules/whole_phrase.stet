@@ -1,11 +1,11 @@
 // Shows that the claims about single keys join up, so that the rules hold over a whole phrase,
 // whatever the reader does. The page never runs this, but session.stet makes the same calls.
-import ./attempt { Attempt }
+import ./attempt { Attempt, Keystroke }
 import ./focus { Focus, focus_on_slip }
 import ./notation { Clef, Cue, Phrase }
 import ./progress { Progress }
 
-pub type Move = press(key: u8, time: Duration, held: Duration) | show_me
+pub type Move = play(Keystroke) | show_me
 
 // `stumbles` has each note that got a wrong key or had to be shown.
 pub data Story { stumbles: List<Cue> = [], latest_slip: Focus? = none }
@@ -40,8 +40,8 @@ pub fn play_through(
 
     cue = attempt.cue() else break
     match move {
-      :press(key, time, held) => {
-        verdict = attempt.press(key, time, held: held)
+      :play(stroke) => {
+        verdict = attempt.mark(stroke)
         progress.hear(cue, verdict, time_limit)
         if verdict is :wrong(slip, is_counted) {
           story.stumbles.push(cue)

@@ -1,19 +1,14 @@
 // Shows that follow-ups can't crowd out fresh phrases, whatever the reader does and however many
 // tabs they do it in. The page never runs this, but session.stet makes the same calls.
 import random { Rng }
-import ./attempt { Attempt }
+import ./attempt { Attempt, Keystroke }
 import ./diagnosis { Trap }
 import ./notation { Clef }
 import ./planner { Clefs, next_attempt, requested_attempt }
 import ./progress { Progress }
 
 // Going on, skipping, reloading and changing the clefs all plan a phrase.
-pub type Deed =
-  | plan
-  | practice(Trap)
-  | press(key: u8, time: Duration, held: Duration)
-  | show_me
-  | open_more(Clef)
+pub type Deed = plan | practice(Trap) | play(Keystroke) | show_me | open_more(Clef)
 
 pub data Step { tab: Size, clefs: Clefs, deed: Deed }
 
@@ -43,9 +38,9 @@ pub fn longest_run(
         attempt.show_answer()
         progress.miss(cue)
       }
-      :press(key, time, held) => {
+      :play(stroke) => {
         cue = attempt.cue() else continue
-        progress.hear(cue, attempt.press(key, time, held: held), 3s)
+        progress.hear(cue, attempt.mark(stroke), 3s)
         if not attempt.is_finished() { continue }
         _ = progress.finish(attempt)
         if attempt.origin == :fresh { run = 0 }

@@ -1,4 +1,5 @@
 import ../rules/focus { Focus }
+import ../rules/pupil { play_key }
 import ../rules/shorthand { key_of, phrase_of }
 
 // The notes are 100 apart, and the barline comes after the first.
@@ -7,7 +8,7 @@ const spaced = Spacing { notes: [100, 200, 300], barline: 150 }
 // The clue after playing these keys, of which the last is wrong.
 fn clue_after(written: Str, keys: Str) -> Clue? {
   var attempt = Attempt(phrase_of(written), Focus { clef: :treble, place: 0 })
-  for name in keys.words() { _ = attempt.press(key_of(name), 1s) }
+  for name in keys.words() { _ = play_key(edit attempt, key_of(name), 1s) }
   clue_for(attempt, attempt.current.slip, spaced)
 }
 
