@@ -20,7 +20,7 @@ const config = site.Config { base: "./", permissions: [:feature(:midi)] }
 with Midi = BrowserMidi {}
 
 // However a key reaches the page, it's marked in the one place that asks if the music can be seen.
-claim never uses Attempt.mark except [session.mark]
+claim never uses Attempt.mark except [session.mark_key]
 
 view Page() {
   <main on.keydown={typing.hear(event)}>
@@ -29,12 +29,16 @@ view Page() {
       <Toolbar/>
     </header>
     <div
-      class="instrument {tint(session.mistake?.cause.trap)}"
+      class="instrument {tint(session.wrong_key?.misreading.cause.trap)}"
       class.grand={session.attempt.phrase.is_grand()}
     >
       <section id="sheet" class="sheet" tabindex="-1" aria-label="Music">
         <LessonHeading/>
-        <Score attempt={session.attempt} mistake={session.mistake} sounding={session.sounding}/>
+        <Score
+          attempt={session.attempt}
+          misreading={session.wrong_key?.misreading}
+          sounding={session.sounding}
+        />
       </section>
       <Coach/>
       <Piano/>

@@ -38,11 +38,12 @@ expect decode([0x80, 60, 80]) == :other
 expect decode([0xb0, 64, 127]) == :pedal(is_down: true)
 expect decode([0xf8]) == :other
 
-fn receive(message: Message) {
+// An overdue message was sent while the page was hidden, so it only tells where the pedal is.
+fn receive(message: Message, is_overdue: Bool = false) {
   match message {
-    :key_down(key) => session.press(key)
+    :key_down(key) => if not is_overdue { session.sound_and_mark(key) }
     :pedal(is_down) => {
-      if is_down and not @is_pedal_down { session.press_pedal() }
+      if is_down and not @is_pedal_down and not is_overdue { session.press_pedal() }
       @is_pedal_down = is_down
     }
     :other => {}
@@ -66,7 +67,7 @@ task listen {
         kind: :success,
       )
       :sent(bytes) => receive(decode(bytes))
-      :overdue(bytes) => if decode(bytes) is :pedal(is_down) { @is_pedal_down = is_down }
+      :overdue(bytes) => receive(decode(bytes), is_overdue: true)
       else => return give_up("The page has stopped hearing your piano.")
     }
   }

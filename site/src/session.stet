@@ -13,6 +13,12 @@ import ./sound
 
 const beat = 480ms
 
+// A key that was typed as a name had no octave, so it can have a second explanation.
+pub data WrongKey { misreading: Misreading, was_typed: Bool }
+
+// Whether the reader can see the music.
+type Visibility = in_view | behind_help | page_hidden
+
 live saved = storage.slot("progress", Progress())
 
 pub live progress = @saved.value
@@ -24,10 +30,7 @@ pub var attempt = planned_attempt()
 pub var is_follow_up = @next_trap is not none
 
 // The latest wrong key on the current note.
-pub var mistake: Misreading? = none
-
-// Whether that was typed as a name, and so had no octave.
-pub var was_mistake_typed = false
+pub var wrong_key: WrongKey? = none
 
 // The ranges that widened at the end of this phrase, as they were then.
 pub var widened: List<Range> = []
@@ -70,7 +73,7 @@ fn begin(take next: Attempt) {
   @sounding = none
   @is_follow_up = next.origin != :fresh and @progress.troubles.any(it => it.focus == next.focus)
   @attempt = next
-  @mistake = none
+  @wrong_key = none
   @widened = []
   @opened.clear()
   @typed_sign = :natural
@@ -114,24 +117,34 @@ pub fn toggle_typed_sign(sign: Sign) {
   @typed_sign = if @typed_sign == sign { :natural } else { sign }
 }
 
-pub action strike(key: Int) {
+// A MIDI piano reaches a page that's hidden or behind a dialog, which clicks and typing don't.
+fn visibility() -> Visibility {
+  if not Window.is_visible() { return :page_hidden }
+  if @is_help_open { :behind_help } else { :in_view }
+}
+
+// Every key comes this way but a finger's, which sounds as it lands and is marked once it lifts.
+pub fn sound_and_mark(key: Int, is_typed: Bool = false) {
+  sound_key(key)
+  mark_key(key, Clock.monotonic(), is_typed: is_typed)
+}
+
+pub fn sound_key(key: Int) {
+  if visibility() == :page_hidden { return }
+  sound.strike(key)
+  show_struck(key)
+}
+
+action show_struck(key: Int) {
   restart if running
 
-  sound.strike(key)
   @struck = key
   await sleep(180ms)
   @struck = none
 }
 
-// A MIDI piano reaches a page that's hidden or behind a dialog, which clicks and typing don't.
-fn can_see_music() -> Bool { Window.is_visible() and not @is_help_open }
-
-pub fn press(key: Int, is_typed: Bool = false) {
-  if Window.is_visible() { strike(key) }
-  mark(key, Clock.monotonic(), is_typed: is_typed)
-}
-
-pub fn mark(key: Int, played_at: MonotonicTime, is_typed: Bool = false) {
+pub fn mark_key(key: Int, played_at: MonotonicTime, is_typed: Bool = false) {
+  if visibility() != :in_view { return }
   stroke = Keystroke {
     key,
     played_at: played_at - @phrase_began,
@@ -139,7 +152,7 @@ pub fn mark(key: Int, played_at: MonotonicTime, is_typed: Bool = false) {
   }
 
   // A tap is marked some time after it was played, and by then its note may have gone.
-  if not can_see_music() or stroke.played_at < @attempt.note_began() { return }
+  if stroke.played_at < @attempt.note_began() { return }
   @typed_sign = :natural
   cue = @attempt.cue() else return
   verdict = @attempt.mark(stroke)
@@ -147,23 +160,20 @@ pub fn mark(key: Int, played_at: MonotonicTime, is_typed: Bool = false) {
   @saved.change(it => it.hear(cue, verdict, time_limit))
   match verdict {
     :right(_) => move_on()
-    :wrong(misreading, _) => {
-      @mistake = misreading
-      @was_mistake_typed = is_typed
-    }
+    :wrong(misreading, _) => @wrong_key = WrongKey { misreading, was_typed: is_typed }
     :ignored => {}
   }
 }
 
 fn move_on() {
-  @mistake = none
+  @wrong_key = none
   if not @attempt.is_finished() { return }
   finished = @attempt
   @widened = @saved.change(it => it.finish(finished).map(clef => it.range(clef)))
 }
 
 pub fn press_pedal() {
-  if @attempt.is_finished() and can_see_music() { next_phrase() }
+  if @attempt.is_finished() and visibility() == :in_view { next_phrase() }
 }
 
 pub fn show_answer() {

@@ -12,7 +12,7 @@ data Finger { id: Int, key: Int, x: F64, y: F64, landed: MonotonicTime, is_lifte
 var fingers = List<Finger>()
 
 pub fn land(key: Int, event: PointerEvent) {
-  session.strike(key)
+  session.sound_key(key)
   (x, y) = (event.client_x, event.client_y)
   @fingers.push(Finger { id: event.id, key, x, y, landed: Clock.monotonic() })
 }
@@ -50,6 +50,6 @@ fn forget(at: Size) {
 fn mark_taps() {
   while @fingers.first()?.is_lifted == true {
     tap = @fingers.remove(0)
-    session.mark(tap.key, tap.landed)
+    session.mark_key(tap.key, tap.landed)
   }
 }

@@ -39,5 +39,5 @@ pub fn hear(event: KeyEvent) {
 
 fn play_named(letter: Letter) {
   cue = session.attempt.cue() else return
-  session.press(key_for_name(cue, letter, session.typed_sign), is_typed: true)
+  session.sound_and_mark(key_for_name(cue, letter, session.typed_sign), is_typed: true)
 }

@@ -1,4 +1,4 @@
-// Where to run a highlighter over the music, to show what a mistake missed.
+// Where to run a highlighter over the music, to show what a wrong key overlooked.
 import ../rules/attempt { Attempt }
 import ../rules/diagnosis { Misreading, marked_in_other_octave, marked_on_other_staff }
 import ../rules/notation { Note, Phrase, last_marked }
@@ -10,20 +10,20 @@ pub data Clue { from: Int, to: Int, y: Int, source: Int? = none }
 
 const last_barline = staff_width - 8
 
-pub fn clue_for(attempt: Attempt, mistake: Misreading?, spaced: Spacing) -> Clue? {
+pub fn clue_for(attempt: Attempt, misreading: Misreading?, spaced: Spacing) -> Clue? {
   cue = try attempt.cue()
-  slip = try mistake
+  Misreading { cause, pitch } = try misreading
   (phrase, index) = (attempt.phrase, attempt.played.size)
   (place, bar_start) = (cue.note.place, index - cue.earlier.size)
   (x, y) = (spaced.notes[index], line_of(cue.note, phrase))
-  source = match slip.cause {
+  source = match cause {
     :forgot_signature => return Clue { from: signature_x - 7, to: last_barline, y }
     :miscounted => return Clue { from: x - 24, to: x + 24, y }
     :overlooked_accidental => index
     :forgot_accidental => bar_start + (try last_marked(cue.earlier, cue.note.clef, place))
     :held_past_barline => try last_marked(cue.last_bar, cue.note.clef, place)
-    :borrowed_from_octave => bar_start + (try marked_in_other_octave(cue, slip.pitch.sign))
-    :borrowed_from_staff => bar_start + (try marked_on_other_staff(cue, slip.pitch.sign))
+    :borrowed_from_octave => bar_start + (try marked_in_other_octave(cue, pitch.sign))
+    :borrowed_from_staff => bar_start + (try marked_on_other_staff(cue, pitch.sign))
     :other_clef | :wrong_octave | :unexplained => return none
   }
 

@@ -1,4 +1,4 @@
-// The panel beside the music, which explains each mistake.
+// The panel beside the music, which explains each wrong key.
 import browser
 import icons { Icon }
 import ../rules/diagnosis { Misreading }
@@ -14,8 +14,8 @@ pub view Coach() {
   <aside class="coach" aria-label="Coach">
     <div class="advice" role="status">
       if session.attempt.cue() is some(cue) {
-        if session.mistake is some(mistake) {
-          <Correction cue={cue} mistake={mistake}/>
+        if session.wrong_key is some(wrong) {
+          <Correction cue={cue} misreading={wrong.misreading} was_typed={wrong.was_typed}/>
         } else if session.attempt.is_answer_showing() {
           <Answer cue={cue}/>
         } else {
@@ -43,15 +43,15 @@ pub view Coach() {
   </aside>
 }
 
-view Correction(cue: Cue, mistake: Misreading) {
-  is_other_clef = mistake.cause == :other_clef
-  place = if is_other_clef { cue.note.clef.twin_of(cue.note.place) } else { mistake.pitch.place }
-  reading = Pitch { ..mistake.pitch, place }
-  is_far_off = cue.note.clef.height_of(reading.place).abs() > 8
-  differs_by_sign = reading.place == cue.note.place
+view Correction(cue: Cue, misreading: Misreading, was_typed: Bool) {
+  is_other_clef = misreading.cause == :other_clef
+  place = if is_other_clef { cue.note.clef.twin_of(cue.note.place) } else { misreading.pitch.place }
+  taken_for = Pitch { ..misreading.pitch, place }
+  is_far_off = cue.note.clef.height_of(taken_for.place).abs() > 8
+  differs_by_sign = taken_for.place == cue.note.place
 
-  <h3 class="verdict">{wording.headline(mistake.cause)}</h3>
-  <p>{wording.explain(cue, mistake, session.was_mistake_typed)}</p>
+  <h3 class="verdict">{wording.headline(misreading.cause)}</h3>
+  <p>{wording.explain(cue, misreading, was_typed)}</p>
   <div class="figures">
     <div class="written">
       <OneNote
@@ -65,7 +65,7 @@ view Correction(cue: Cue, mistake: Misreading) {
       <OneNote
         caption={if is_other_clef { "You read" } else { "You played" }}
         clef={if is_other_clef or is_far_off { cue.note.clef.other() } else { cue.note.clef }}
-        pitch={reading}
+        pitch={taken_for}
         shows_natural={differs_by_sign}
       />
     </div>

@@ -61,14 +61,14 @@ fn label_of(key: Int) -> Text {
 // The mouse plays a key as it goes down, like a real one. A finger or a pen may be scrolling.
 fn go_down(key: Int, event: PointerEvent) {
   if event.button != 0 or double_click.began_off_piano(event) { return }
-  if event.touch or event.pen { touch.land(key, event) } else { session.press(key) }
+  if event.touch or event.pen { touch.land(key, event) } else { session.sound_and_mark(key) }
 }
 
 // A key doesn't take the focus. A click that has no count came from the keyboard or a screen
 // reader, so it had no pointerdown.
 view Key(number: Int, ...button) {
   live is_answer = session.lit_key == number
-  live is_wrong = session.mistake?.pitch.key() == number
+  live is_wrong = session.wrong_key?.misreading.pitch.key() == number
 
   <button
     id="key-{number}"
@@ -80,7 +80,7 @@ view Key(number: Int, ...button) {
     on.pointerdown={go_down(number, event)}
     on.pointerup={sound.wake()}
     on.mousedown={event.prevent_default()}
-    on.click={if event.click_count == 0 { session.press(number) }}
+    on.click={if event.click_count == 0 { session.sound_and_mark(number) }}
     ...
   >
     if number % 12 == 0 {

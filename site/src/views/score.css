@@ -1,5 +1,5 @@
-/* Each note sets its own --trap, so the current mistake's color needs another name. */
-.score { --mistake: var(--trap); display: block; width: 100%; overflow: visible }
+/* Each note sets its own --trap, so the latest wrong key's color needs another name. */
+.score { --wrong-key: var(--trap); display: block; width: 100%; overflow: visible }
 .score.grand { height: 100%; max-height: 26rem }
 .barlines, .brace { fill: currentColor }
 .cursor { fill: #e3b558; opacity: 0.3; transition: 0.15s ease-out; transition-property: x, y, width, height }

@@ -34,10 +34,10 @@ fn view_box(phrase: Phrase) -> Text {
   "{left} {top} {staff_width - left} {staff_y(phrase, :bass) + 81 - top}"
 }
 
-pub view Score(attempt: Attempt, mistake: Misreading?, sounding: Int?) {
+pub view Score(attempt: Attempt, misreading: Misreading?, sounding: Int?) {
   live phrase = attempt.phrase
   live spaced = space_out(@phrase)
-  live clue = clue_for(attempt, mistake, @spaced)
+  live clue = clue_for(attempt, misreading, @spaced)
 
   <svg
     class="score"
@@ -65,7 +65,7 @@ pub view Score(attempt: Attempt, mistake: Misreading?, sounding: Int?) {
       phrase={@phrase}
       barline={@spaced.barline}
       cue={attempt.cue()}
-      trap={mistake?.cause.trap}
+      trap={misreading?.cause.trap}
     />
     <g class="notes">
       for index, cue in @phrase.cues() key index {

@@ -3,4 +3,4 @@ path, circle { fill: currentColor }
 .staff-lines { stroke: var(--staff); stroke-width: 0.7 }
 .ledger { stroke: var(--staff); stroke-width: 1 }
 .stem { stroke: currentColor; stroke-width: 1.15 }
-.lit { color: var(--mistake) }
+.lit { color: var(--wrong-key) }

@@ -19,18 +19,18 @@ pub table headline(cause: Cause) -> Str {
   :unexplained           => "Not that one"
 }
 
-pub fn explain(cue: Cue, mistake: Misreading, was_typed: Bool) -> Text {
-  advice = "You played {mistake.pitch.full_name()}. {reason(cue, mistake)}"
-  if not was_typed or mistake.cause != :other_clef { return advice }
-  neighbor = neighbor_named_as_other_clef(cue, mistake.pitch.sign) else return advice
+pub fn explain(cue: Cue, misreading: Misreading, was_typed: Bool) -> Text {
+  advice = "You played {misreading.pitch.full_name()}. {reason(cue, misreading)}"
+  if not was_typed or misreading.cause != :other_clef { return advice }
+  neighbor = neighbor_named_as_other_clef(cue, misreading.pitch.sign) else return advice
   "{advice} It could also be {how_far_off(cue, neighbor)}."
 }
 
-fn reason(cue: Cue, mistake: Misreading) -> Text {
-  (right, wrong) = (cue.pitch(), mistake.pitch)
+fn reason(cue: Cue, misreading: Misreading) -> Text {
+  (right, wrong) = (cue.pitch(), misreading.pitch)
   (name, sign) = (right.full_name(), right.sign.name)
   spot = line_or_space(right.place)
-  match mistake.cause {
+  match misreading.cause {
     :other_clef => {
       due = in_other_clef(cue).sign
       unsigned = if wrong.sign == due { "" } else { " if you leave out the {due.name}" }

@@ -47,12 +47,12 @@ test "the other clef's name could also be the next line or space along, but only
   accidental: Sign?,
 ) {
   cue = Cue { signature, note: Note { clef, place, accidental } }
-  mistake = diagnose(cue, in_other_clef(cue).key())
+  misreading = diagnose(cue, in_other_clef(cue).key())
   spot = if place % 2 == 0 { "line" } else { "space" }
   way = if clef == :treble { "high" } else { "low" }
-  clicked = explain(cue, mistake, false)
+  clicked = explain(cue, misreading, false)
   expect not clicked.contains("could also")
-  expect explain(cue, mistake, true) == "{clicked} It could also be one {spot} too {way}."
+  expect explain(cue, misreading, true) == "{clicked} It could also be one {spot} too {way}."
 }
 
 test "a typed name isn't called a miscount if the neighbor wouldn't have its sign" {
