@@ -37,13 +37,18 @@ test "any carried sign is let go after just two phrases in which it could be car
   var progress = progress_at(stage), rng = random.new(seed)
   places = progress.range(clef).places()
   place = rng.choice(places) else panic("a range has notes")
-  source = rng.choice(places.filter(it => (it - place) % 7 == 0)) else panic("place is one")
+  source_place = rng.choice(places.filter(it => (it - place) % 7 == 0)) else panic("place is one")
   sign = rng.choice(Sign.all.filter(it => it != in_key(place, signature).sign))
     else panic("two are left")
 
   // A sign on the note's own line or space is carried past the barline.
-  (marked, plain) = (Note { clef, place: source, accidental: sign }, Note { clef, place })
-  bars: List<List<Note>> = if source == place { [[marked], [plain]] } else { [[], [marked, plain]] }
+  (source, plain) = (Note { clef, place: source_place, accidental: sign }, Note { clef, place })
+  bars: List<List<Note>> = if source_place == place {
+    [[source], [plain]]
+  } else {
+    [[], [source, plain]]
+  }
+
   phrase = Phrase { signature, first: Bar { notes: bars[0] }, second: Bar { notes: bars[1] } }
 
   wrong = Pitch { place, sign }.key()
@@ -60,7 +65,9 @@ test "any carried sign is let go after just two phrases in which it could be car
       requested_attempt(:accidental, progress, :both, edit rng)
     }
 
-    expect attempt.phrase.first.notes.any(note => note.place == source and note.accidental == sign)
+    expect attempt.phrase.first.notes.any(
+      note => note.place == source_place and note.accidental == sign
+    )
     expect attempt.phrase.cues().all(cue => {
       cue.note.clef == clef
         and cue.signature == signature
@@ -115,12 +122,12 @@ test "a carried sign waits while the note that it came from is closed" {
   expect phrases_left(progress) == 2
 }
 
-// Whether one bar has `marked`, and later `plain` under no accidental.
-fn has_pair(phrase: Phrase, marked: Note, plain: Note) -> Bool {
+// Whether one bar has `source`, and later `plain` under no accidental.
+fn has_pair(phrase: Phrase, source: Note, plain: Note) -> Bool {
   phrase.cues().any(cue => {
     cue.note.is_on(plain.clef, plain.place)
       and not cue.is_under_accidental()
-      and cue.earlier.any(note => Note { ..note, beats: 1 } == marked)
+      and cue.earlier.any(note => Note { ..note, beats: 1 } == source)
   })
 }
 
@@ -135,12 +142,12 @@ test "any sign that's carried across waits for the grand staff, and is let go af
     progress.range(clef.other()).places().filter(it => (it - place) % 7 == 0).map(it => (it, place))
   })
 
-  (source, place) = rng.choice(pairs) else panic("both staves have middle C")
+  (source_place, place) = rng.choice(pairs) else panic("both staves have middle C")
   sign = rng.choice(Sign.all.filter(it => it != in_key(place, signature).sign))
     else panic("two are left")
-  (marked, plain) =
-    (Note { clef: clef.other(), place: source, accidental: sign }, Note { clef, place })
-  phrase = Phrase { signature, first: Bar { notes: [marked, plain] }, second: Bar { notes: [] } }
+  (source, plain) =
+    (Note { clef: clef.other(), place: source_place, accidental: sign }, Note { clef, place })
+  phrase = Phrase { signature, first: Bar { notes: [source, plain] }, second: Bar { notes: [] } }
   slip_at_end(edit progress, phrase, Pitch { place, sign }.key())
 
   for left in [2, 1] {
@@ -157,7 +164,7 @@ test "any sign that's carried across waits for the grand staff, and is let go af
       requested_attempt(:accidental, progress, :grand, edit rng)
     }
 
-    expect attempt.phrase.signature == signature and has_pair(attempt.phrase, marked, plain)
+    expect attempt.phrase.signature == signature and has_pair(attempt.phrase, source, plain)
     play_cleanly(edit progress, attempt)
   }
 
@@ -185,7 +192,7 @@ fn can_be_carried_across(phrase: Phrase) -> Bool {
   phrase.cues().any(cue => {
     Sign.all
       .map(sign => Pitch { place: cue.note.place, sign }.key())
-      .any(key => key != cue.key() and diagnose(cue, key).cause == :borrowed_from_staff)
+      .any(key => key != cue.key() and diagnose(cue, key).cause == :carried_from_staff)
   })
 }
 

@@ -1,7 +1,7 @@
 // Writes a two-bar phrase around a focus. It makes many random drafts and checks the best one, so
 // the claims don't depend on how the drafts are made.
 import random { Rng }
-import ./diagnosis { marked_on_other_staff }
+import ./diagnosis { accidental_on_other_staff }
 import ./focus { Focus }
 import ./melody
 import ./notation { Bar, Clef, Note, Phrase }
@@ -19,8 +19,8 @@ pub type Layout = one_clef | clef_change | grand_staff
 // `own` is the range of the focus's clef, and `other` is the other clef's.
 pub fn compose(focus: Focus, layout: Layout, own: Range, other: Range, edit rng: Rng) -> Phrase {
   require own.clef == focus.clef and other.clef != focus.clef
-  require own.has(focus.place) and is_open(marked_note(focus), own, other)
-  require focus.marked_clef() == focus.clef or layout == :grand_staff
+  require own.has(focus.place) and is_open(source_note(focus), own, other)
+  require not focus.is_from_other_staff() or layout == :grand_staff
   require focus.carry is none or layout != :clef_change
   claim focus.is_set_in(result)
   claim is_laid_out(result, layout, focus.clef)
@@ -65,9 +65,9 @@ pub spec fn is_twin(note: Note, focus: Focus, other: Range) -> Bool {
 }
 
 // The note that an accidental trap's sign is written beside.
-fn marked_note(focus: Focus) -> Note {
+fn source_note(focus: Focus) -> Note {
   accidental: Sign? = if focus.trap == :accidental { focus.sign } else { none }
-  Note { clef: focus.marked_clef(), place: focus.marked_place(), accidental }
+  Note { clef: focus.source_clef(), place: focus.source_place(), accidental }
 }
 
 // The note that comes back in the second bar. For a clef trap in both clefs, it's on the same line
@@ -102,8 +102,8 @@ fn is_open(note: Note, own: Range, other: Range) -> Bool {
 // Whether the sign could be carried to the other staff, in a phrase that isn't about that.
 fn has_stray_trap(phrase: Phrase, focus: Focus) -> Bool {
   focus.trap == :accidental
-    and focus.marked_clef() == focus.clef
-    and phrase.cues().any(cue => marked_on_other_staff(cue, focus.sign) is not none)
+    and not focus.is_from_other_staff()
+    and phrase.cues().any(cue => accidental_on_other_staff(cue, focus.sign) is not none)
 }
 
 fn edges_practiced(bar: Bar, range: Range) -> Int {
@@ -112,16 +112,16 @@ fn edges_practiced(bar: Bar, range: Range) -> Int {
 
 // The last resort is dull, but can be proved to suit. Every range has middle C.
 fn plain_phrase(focus: Focus, echo: Note, layout: Layout) -> Phrase {
-  require focus.marked_clef() == focus.clef or layout == :grand_staff
+  require not focus.is_from_other_staff() or layout == :grand_staff
   require focus.carry is none or echo.is_on(focus.clef, focus.place)
   require echo.accidental is none
   claim focus.is_set_in(result)
 
   is_grand = layout == :grand_staff
   note = Note { clef: focus.clef, place: focus.place, beats: if is_grand { 1 } else { 2 } }
-  marked = Note { ..marked_note(focus), beats: note.beats }
+  source = Note { ..source_note(focus), beats: note.beats }
   echoed = Note { ..echo, beats: 2 }
-  first: List<Note> = if is_grand { [marked, note, middle_c_across(note)] } else { [marked, note] }
+  first: List<Note> = if is_grand { [source, note, middle_c_across(note)] } else { [source, note] }
   second: List<Note> = [echoed, if is_grand { middle_c_across(echoed) } else { echoed }]
   phrase = Phrase {
     signature: focus.signature,
@@ -182,11 +182,11 @@ fn set_trap(edit notes: List<Note>, focus: Focus, range: Range, edit rng: Rng) -
   match focus.trap {
     some(:accidental) => {
       // Another note comes in between, which leaves time to forget.
-      marked = rng.below(notes.size - 2)
-      notes[marked] = Note { ..marked_note(focus), beats: notes[marked].beats }
-      later = rng.between(marked + 2, notes.size - 1)
+      source = rng.below(notes.size - 2)
+      notes[source] = Note { ..source_note(focus), beats: notes[source].beats }
+      later = rng.between(source + 2, notes.size - 1)
       notes[later].place = focus.place
-      [marked, later]
+      [source, later]
     }
     some(:line) => {
       // The note stands beside the one that it was taken for, so the eye can compare them.

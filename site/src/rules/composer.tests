@@ -19,10 +19,10 @@ test "the last resort is never needed, and each bar has four beats" (
   seed: Int,
 ) {
   range = range_at(focus.clef, stage)
-  marked = range_at(focus.marked_clef(), stage)
-  if not (range.has(focus.place) and marked.has(focus.marked_place())) { return }
+  source_range = range_at(focus.source_clef(), stage)
+  if not (range.has(focus.place) and source_range.has(focus.source_place())) { return }
   for layout in [Layout.one_clef, :grand_staff] {
-    if layout == :one_clef and marked.clef != range.clef { continue }
+    if layout == :one_clef and focus.is_from_other_staff() { continue }
     (phrase, plain) =
       (composed(focus, seed, stage: stage, layout: layout), last_resort(focus, layout, stage))
     expect phrase != plain

@@ -13,9 +13,9 @@ pub table Cause         | trap: Trap? {
   forgot_signature      | :signature
   overlooked_accidental | :accidental
   forgot_accidental     | :accidental
-  held_past_barline     | :accidental
-  borrowed_from_octave  | :accidental
-  borrowed_from_staff   | :accidental
+  carried_past_barline  | :accidental
+  carried_from_octave   | :accidental
+  carried_from_staff    | :accidental
   other_clef            | :clef
   miscounted            | :line
   wrong_octave          | none
@@ -30,7 +30,7 @@ fn misread_sign(cue: Cue, key: Int) -> Misreading? {
   for sign in [Sign.flat, Sign.natural, Sign.sharp] {
     pitch = Pitch { place: cue.note.place, sign }
     if pitch.key() == key {
-      return Misreading { cause: try source_of_sign(cue, sign), pitch }
+      return Misreading { cause: try cause_of_sign(cue, sign), pitch }
     }
   }
 
@@ -38,18 +38,18 @@ fn misread_sign(cue: Cue, key: Int) -> Misreading? {
 }
 
 // Why a reader would give the note this sign, which is the wrong one.
-fn source_of_sign(cue: Cue, sign: Sign) -> Cause? {
+fn cause_of_sign(cue: Cue, sign: Sign) -> Cause? {
   claim if result is not none { is_without_accidental(cue, sign) or is_suggested(cue, sign) }
 
   if cue.is_under_accidental() and not is_left_by_forgetting(cue, sign) { return none }
   if cue.note.accidental is not none { return :overlooked_accidental }
   if cue.is_under_accidental() { return :forgot_accidental }
   if pitch_after(cue.last_bar, cue.note.clef, cue.note.place, cue.signature).sign == sign {
-    return :held_past_barline
+    return :carried_past_barline
   }
 
-  if marked_in_other_octave(cue, sign) is not none { return :borrowed_from_octave }
-  if marked_on_other_staff(cue, sign) is not none { return :borrowed_from_staff }
+  if accidental_in_other_octave(cue, sign) is not none { return :carried_from_octave }
+  if accidental_on_other_staff(cue, sign) is not none { return :carried_from_staff }
   if sign == :natural { :forgot_signature } else { none }
 }
 
@@ -64,7 +64,7 @@ fn is_left_by_forgetting(cue: Cue, sign: Sign) -> Bool {
 
 // The position in the bar of an earlier note with this accidental, on the cue's staff and whole
 // octaves away.
-pub fn marked_in_other_octave(cue: Cue, sign: Sign) -> Size? {
+pub fn accidental_in_other_octave(cue: Cue, sign: Sign) -> Size? {
   cue.earlier.find_last_where(note => {
     steps = note.place - cue.note.place
     note.clef == cue.note.clef and note.accidental == sign and steps != 0 and steps % 7 == 0
@@ -73,7 +73,7 @@ pub fn marked_in_other_octave(cue: Cue, sign: Sign) -> Size? {
 
 // The position in the bar of a note on the other staff that has put this accidental on the cue's
 // letter, in any octave. One that has since been replaced doesn't count.
-pub fn marked_on_other_staff(cue: Cue, sign: Sign) -> Size? {
+pub fn accidental_on_other_staff(cue: Cue, sign: Sign) -> Size? {
   cue.earlier.find_last_where(note => {
     note.clef != cue.note.clef
       and note.accidental == sign
@@ -89,10 +89,11 @@ pub Carry is Json
 
 // How a reader who gave the note this wrong sign would have carried it there, if they did.
 pub fn carry_to(cue: Cue, sign: Sign) -> Carry? {
-  match try source_of_sign(cue, sign) {
-    :held_past_barline => :past_barline
-    :borrowed_from_octave => :from_octave(cue.earlier[try marked_in_other_octave(cue, sign)].place)
-    :borrowed_from_staff => :from_staff(cue.earlier[try marked_on_other_staff(cue, sign)].place)
+  match try cause_of_sign(cue, sign) {
+    :carried_past_barline => :past_barline
+    :carried_from_octave =>
+      :from_octave(cue.earlier[try accidental_in_other_octave(cue, sign)].place)
+    :carried_from_staff => :from_staff(cue.earlier[try accidental_on_other_staff(cue, sign)].place)
     else => none
   }
 }
@@ -123,7 +124,11 @@ fn misread_line(cue: Cue, key: Int) -> Misreading? {
 pub fn in_other_clef(cue: Cue) -> Pitch {
   claim cue.note.clef.other().height_of(result.place) == cue.note.clef.height_of(cue.note.place)
   claim result.sign
-    == if is_marked(cue) { cue.pitch().sign } else { in_key(result.place, cue.signature).sign }
+    == if has_accidental_in_bar(cue) {
+      cue.pitch().sign
+    } else {
+      in_key(result.place, cue.signature).sign
+    }
 
   place = cue.note.clef.twin_of(cue.note.place)
   if cue.is_under_accidental() { return Pitch { place, sign: cue.pitch().sign } }
@@ -186,7 +191,7 @@ pub fn diagnose(cue: Cue, key: Int) -> Misreading {
 }
 
 // Whether the bar has an accidental on the note's line or space, beside the note or before it.
-spec fn is_marked(cue: Cue) -> Bool {
+spec fn has_accidental_in_bar(cue: Cue) -> Bool {
   cue.note.accidental is not none or any note in cue.earlier {
     note.clef == cue.note.clef and note.place == cue.note.place and note.accidental is not none
   }
@@ -230,18 +235,18 @@ pub proof fn a_signature_is_told_from_an_accidental(cue: Cue, key: Int) {
   spec is_in_key = key == in_key(cue.note.place, cue.signature).key()
 
   // Where an accidental decides the note, doing without it is blamed on that accidental.
-  claim if is_marked(cue) and (is_plain or is_in_key) {
+  claim if has_accidental_in_bar(cue) and (is_plain or is_in_key) {
     cause == if cue.note.accidental is none { :forgot_accidental } else { :overlooked_accidental }
   }
 
   // Elsewhere the plain white key is blamed on the signature, unless a natural suggested it.
-  claim if not is_marked(cue) and is_plain and not is_suggested(cue, :natural) {
+  claim if not has_accidental_in_bar(cue) and is_plain and not is_suggested(cue, :natural) {
     cause == :forgot_signature and cause.trap == :signature
   }
 
-  claim if cause.trap == :signature { is_plain and not is_marked(cue) }
+  claim if cause.trap == :signature { is_plain and not has_accidental_in_bar(cue) }
   claim if cause is :forgot_accidental | :overlooked_accidental {
-    is_marked(cue) and cause.trap == :accidental
+    has_accidental_in_bar(cue) and cause.trap == :accidental
   }
 }
 
@@ -252,11 +257,11 @@ pub proof fn a_sign_can_be_carried_to_the_other_staff(cue: Cue, sign: Sign) {
 
   spec played = Pitch { place: cue.note.place, sign }
   spec slip = diagnose(cue, played.key())
-  spec fits = not is_marked(cue) and is_in_force_on_other_staff(cue, sign)
-  claim if slip.cause == :borrowed_from_staff { fits }
+  spec fits = not has_accidental_in_bar(cue) and is_in_force_on_other_staff(cue, sign)
+  claim if slip.cause == :carried_from_staff { fits }
   claim if fits { slip.pitch == played and slip.cause.trap == :accidental }
 
-  spec is_held_over =
+  spec is_from_last_bar =
     pitch_after(cue.last_bar, cue.note.clef, cue.note.place, cue.signature) == played
   spec is_in_other_octave = any note in cue.earlier {
     note.clef == cue.note.clef
@@ -265,7 +270,7 @@ pub proof fn a_sign_can_be_carried_to_the_other_staff(cue: Cue, sign: Sign) {
   }
 
   claim if fits {
-    (slip.cause == :borrowed_from_staff) == not (is_held_over or is_in_other_octave)
+    (slip.cause == :carried_from_staff) == not (is_from_last_bar or is_in_other_octave)
   }
 }
 
@@ -280,7 +285,7 @@ pub proof fn no_accidental_is_made_up(cue: Cue, key: Int) {
 
   spec slip = diagnose(cue, key)
   claim if slip.cause.trap == :accidental and not is_suggested(cue, slip.pitch.sign) {
-    is_marked(cue) and is_without_accidental(cue, slip.pitch.sign)
+    has_accidental_in_bar(cue) and is_without_accidental(cue, slip.pitch.sign)
   }
 }
 
@@ -309,7 +314,12 @@ pub proof fn a_neighbor_is_a_miscount(cue: Cue, key: Int) {
 // either plain or with the sign that it would have there.
 spec fn has_other_clefs_letter(cue: Cue, key: Int) -> Bool {
   twin = cue.note.clef.twin_of(cue.note.place)
-  sign = if is_marked(cue) { cue.pitch().sign } else { in_key(twin, cue.signature).sign }
+  sign = if has_accidental_in_bar(cue) {
+    cue.pitch().sign
+  } else {
+    in_key(twin, cue.signature).sign
+  }
+
   (key - Pitch { place: twin }.key()).floor_mod(12) == 0
     or (key - Pitch { place: twin, sign }.key()).floor_mod(12) == 0
 }

@@ -59,13 +59,13 @@ test "a black key that fits neither a neighbor nor a forgotten sign isn't blamed
 }
 
 test "an accidental can be taken too far" {
-  expect cause("F#4 G4 | F4", "F#4") == :held_past_barline
-  expect cause("Fn4 G4 | F4", "F4", signature: 1) == :held_past_barline
-  expect cause("C#4 G4 C5", "C#5") == :borrowed_from_octave
+  expect cause("F#4 G4 | F4", "F#4") == :carried_past_barline
+  expect cause("Fn4 G4 | F4", "F4", signature: 1) == :carried_past_barline
+  expect cause("C#4 G4 C5", "C#5") == :carried_from_octave
 }
 
 test "a sign is only carried past the barline, or forgotten, on its own staff" {
-  expect cause("^C#4 _G3 | ^C4", "C#4") == :held_past_barline
+  expect cause("^C#4 _G3 | ^C4", "C#4") == :carried_past_barline
   expect cause("^C#4 _G3 | _C4", "C#4") == :unexplained
   expect cause("^Cn4 _G3 | _C4", "C4", signature: 2) == :forgot_signature
   expect cause("^C#4 _Cn4 ^C4", "C4") == :forgot_accidental
@@ -73,25 +73,25 @@ test "a sign is only carried past the barline, or forgotten, on its own staff" {
 }
 
 test "a sign that's in force on the other staff can be carried across, to any octave" {
-  expect cause("^C#4 _C4", "C#4") == :borrowed_from_staff
-  expect cause("_Bb2 _F3 ^G4 ^B5", "Bb5") == :borrowed_from_staff
+  expect cause("^C#4 _C4", "C#4") == :carried_from_staff
+  expect cause("_Bb2 _F3 ^G4 ^B5", "Bb5") == :carried_from_staff
 }
 
 test "a sign from the other staff wins over a forgotten signature or a miscount" {
-  expect cause("^Fn4 _F3", "F3", signature: 1) == :borrowed_from_staff
+  expect cause("^Fn4 _F3", "F3", signature: 1) == :carried_from_staff
   expect cause("^Fn4 _G3 | _F3", "F3", signature: 1) == :forgot_signature
-  expect cause("^E#4 _E3", "F3") == :borrowed_from_staff
+  expect cause("^E#4 _E3", "F3") == :carried_from_staff
   expect cause("^E4 _E3", "F3") == :miscounted
 }
 
 test "a sign from the other staff loses to one that's carried on the note's own" {
-  expect cause(each("^F#4 _F#3 ^F5", "_F#3 ^F#4 ^F5"), "F#5") == :borrowed_from_octave
-  expect cause("^F#5 | _F#3 ^F5", "F#5") == :held_past_barline
+  expect cause(each("^F#4 _F#3 ^F5", "_F#3 ^F#4 ^F5"), "F#5") == :carried_from_octave
+  expect cause("^F#5 | _F#3 ^F5", "F#5") == :carried_past_barline
 }
 
 test "a sign isn't carried across once it's replaced, or to a note that's under an accidental" {
   expect cause("^F#4 ^Fn4 _F3", "F#3") == :unexplained
-  expect cause("^F#4 ^Fn5 _F3", "F#3") == :borrowed_from_staff
+  expect cause("^F#4 ^Fn5 _F3", "F#3") == :carried_from_staff
   expect cause(each("^F#4 _Fn3", "_Fn3 ^F#4 _F3"), "F#3") == :unexplained
   expect cause("_F#3 ^Fn4 _F3", "F3") == :forgot_accidental
 }

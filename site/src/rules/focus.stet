@@ -1,9 +1,10 @@
 // What a phrase is written to practice.
 import json { Json }
 import ./diagnosis {
-  Carry, Misreading, Trap, carry_to, diagnose, marked_in_other_octave, marked_on_other_staff,
+  Carry, Misreading, Trap, accidental_in_other_octave, accidental_on_other_staff, carry_to,
+  diagnose,
 }
-import ./notation { Clef, Cue, Phrase, Signature, in_key, last_marked }
+import ./notation { Clef, Cue, Phrase, Signature, in_key, last_accidental_on }
 import ./pitch { Pitch, Place, Sign }
 
 // A note, and the trap to set on it. With no trap, the phrase just practices the note. `sign` is
@@ -41,14 +42,15 @@ fn can_carry(trap: Trap?, carry: Carry?, place: Place) -> Bool {
   }
 }
 
-// The line or space that the accidental is written on.
-pub fn Focus.marked_place(self) -> Place {
+// The source is the note that has the accidental beside it. This is its line or space.
+pub fn Focus.source_place(self) -> Place {
   if @carry is some(:from_octave(source) | :from_staff(source)) { source } else { @place }
 }
 
-// The clef of the staff that the accidental is written on.
-pub fn Focus.marked_clef(self) -> Clef {
-  if @carry is some(:from_staff(_)) { @clef.other() } else { @clef }
+pub fn Focus.is_from_other_staff(self) -> Bool { @carry is some(:from_staff(_)) }
+
+pub fn Focus.source_clef(self) -> Clef {
+  if @is_from_other_staff() { @clef.other() } else { @clef }
 }
 
 // The focus that sets the same trap again. Clefs and lines are practiced with no key signature, so
@@ -126,7 +128,7 @@ pub proof fn only_a_carried_sign_has_a_carry(cue: Cue, key: u8) {
   spec slip = diagnose(cue, key)
   claim if focus_on_slip(cue, slip) is some(focus) {
     (focus.carry is not none)
-      == (slip.cause is :held_past_barline | :borrowed_from_octave | :borrowed_from_staff)
+      == (slip.cause is :carried_past_barline | :carried_from_octave | :carried_from_staff)
   }
 }
 
@@ -146,10 +148,10 @@ pub proof fn a_forgotten_sign_can_be_forgotten_again(cue: Cue, key: u8, again: C
   // The page never writes an accidental that only repeats the key signature.
   claim if slip.cause is :forgot_accidental | :overlooked_accidental
       and cue.pitch() != in_key(place, cue.signature) {
-    unmarked = in_key(place, again.signature).key()
+    forgetful_key = in_key(place, again.signature).key()
     again.pitch() == cue.pitch()
-      and unmarked != again.key()
-      and diagnose(again, unmarked).cause == :forgot_accidental
+      and forgetful_key != again.key()
+      and diagnose(again, forgetful_key).cause == :forgot_accidental
   }
 }
 
@@ -157,8 +159,8 @@ pub proof fn a_forgotten_sign_can_be_forgotten_again(cue: Cue, key: u8, again: C
 // the very same slip there.
 pub proof fn a_carried_sign_can_be_carried_again(cue: Cue, key: u8, again: Cue) {
   require key != cue.key()
-  require diagnose(cue, key).cause is :held_past_barline | :borrowed_from_octave
-    | :borrowed_from_staff
+  require diagnose(cue, key).cause is :carried_past_barline | :carried_from_octave
+    | :carried_from_staff
   require focus_on_slip(cue, diagnose(cue, key)) is some(focus) and focus.is_tested_by(again)
 
   spec slip = diagnose(cue, key)
@@ -168,15 +170,15 @@ pub proof fn a_carried_sign_can_be_carried_again(cue: Cue, key: u8, again: Cue) 
 
   // The sign comes from where it did before.
   spec sign = slip.pitch.sign
-  claim if slip.cause == :held_past_barline {
-    last_marked(again.last_bar, again.note.clef, cue.note.place) is some(at)
+  claim if slip.cause == :carried_past_barline {
+    last_accidental_on(again.last_bar, again.note.clef, cue.note.place) is some(at)
       and again.last_bar[at].accidental == sign
-  } else if slip.cause == :borrowed_from_staff {
-    marked_on_other_staff(cue, sign) is some(at) and any note in again.earlier {
+  } else if slip.cause == :carried_from_staff {
+    accidental_on_other_staff(cue, sign) is some(at) and any note in again.earlier {
       note.clef != cue.note.clef and note.place == cue.earlier[at].place and note.accidental == sign
     }
   } else {
-    marked_in_other_octave(cue, sign) is some(at) and any note in again.earlier {
+    accidental_in_other_octave(cue, sign) is some(at) and any note in again.earlier {
       note.clef == cue.note.clef and note.place == cue.earlier[at].place and note.accidental == sign
     }
   }

@@ -83,13 +83,13 @@ pub fn Bar.clef(self) -> Clef { @notes[0].clef }
 pub fn Bar.changes_staff(self) -> Bool { @notes.any(note => note.clef != @clef()) }
 
 // The position of the last of these notes that has an accidental on this staff's line or space.
-pub fn last_marked(notes: [Note], clef: Clef, place: Int) -> Size? {
+pub fn last_accidental_on(notes: [Note], clef: Clef, place: Int) -> Size? {
   notes.find_last_where(note => note.is_on(clef, place) and note.accidental is not none)
 }
 
 // The pitch of a place on this staff, once these notes of a bar have gone by.
 pub fn pitch_after(notes: [Note], clef: Clef, place: Int, signature: Signature) -> Pitch {
-  if last_marked(notes, clef, place) is some(at) and notes[at].accidental is some(sign) {
+  if last_accidental_on(notes, clef, place) is some(at) and notes[at].accidental is some(sign) {
     return Pitch { place, sign }
   }
 
@@ -117,7 +117,7 @@ pub fn Cue.key(self) -> Int { @pitch().key() }
 
 // Whether an accidental decides this note, be it its own or an earlier one.
 pub fn Cue.is_under_accidental(self) -> Bool {
-  @note.accidental is not none or last_marked(@earlier, @note.clef, @note.place) is not none
+  @note.accidental is not none or last_accidental_on(@earlier, @note.clef, @note.place) is not none
 }
 
 pub fn Phrase.size(self) -> Int { @first.notes.size + @second.notes.size }
@@ -152,30 +152,30 @@ spec fn note_at(phrase: Phrase, index: Int) -> Note {
   if index < barline { phrase.first.notes[index] } else { phrase.second.notes[index - barline] }
 }
 
-// Whether the note at `marked` has an accidental, in the same bar, staff and place as the one at
+// Whether the note at `source` has an accidental, in the same bar, staff and place as the one at
 // `index`.
-spec fn marks(phrase: Phrase, marked: Int, index: Int) -> Bool {
+spec fn is_source_for(phrase: Phrase, source: Int, index: Int) -> Bool {
   barline = phrase.first.notes.size
-  note = note_at(phrase, marked)
-  (marked < barline) == (index < barline)
+  note = note_at(phrase, source)
+  (source < barline) == (index < barline)
     and note.clef == note_at(phrase, index).clef
     and note.place == note_at(phrase, index).place
     and note.accidental is not none
 }
 
 // An accidental holds for its line or space until the bar ends, or another one replaces it.
-pub proof fn an_accidental_holds(phrase: Phrase, marked: Int, index: Int) {
-  require 0 <= marked <= index < phrase.size()
-  require marks(phrase, marked, index)
-  require every between in (marked + 1)..=index { not marks(phrase, between, index) }
+pub proof fn an_accidental_holds(phrase: Phrase, source: Int, index: Int) {
+  require 0 <= source <= index < phrase.size()
+  require is_source_for(phrase, source, index)
+  require every between in (source + 1)..=index { not is_source_for(phrase, between, index) }
   claim phrase.cue(index).pitch().place == note_at(phrase, index).place
-  claim phrase.cue(index).pitch().sign == note_at(phrase, marked).accidental
+  claim phrase.cue(index).pitch().sign == note_at(phrase, source).accidental
 }
 
 // It doesn't reach an earlier note, another octave, the other staff or the next bar. Those follow
 // the key signature.
 pub proof fn an_accidental_goes_no_further(phrase: Phrase, index: Int) {
   require 0 <= index < phrase.size()
-  require every marked in 0..=index { not marks(phrase, marked, index) }
+  require every source in 0..=index { not is_source_for(phrase, source, index) }
   claim phrase.cue(index).pitch() == in_key(note_at(phrase, index).place, phrase.signature)
 }

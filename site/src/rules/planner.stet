@@ -147,7 +147,7 @@ pub fn next_trouble(progress: Progress, clefs: Clefs) -> Trouble? {
 
 // The choice that a slip is waiting for, if this one can't set it.
 pub fn choice_awaited(focus: Focus, clefs: Clefs) -> Clefs? {
-  if focus.marked_clef() != focus.clef and clefs != :grand { return :grand }
+  if focus.is_from_other_staff() and clefs != :grand { return :grand }
   if clefs.allow(focus.clef) { return none }
   if focus.clef == :treble { :treble } else { :bass }
 }
@@ -155,7 +155,7 @@ pub fn choice_awaited(focus: Focus, clefs: Clefs) -> Clefs? {
 fn can_set(focus: Focus, progress: Progress, clefs: Clefs) -> Bool {
   choice_awaited(focus, clefs) is none
     and progress.range(focus.clef).has(focus.place)
-    and progress.range(focus.marked_clef()).has(focus.marked_place())
+    and progress.range(focus.source_clef()).has(focus.source_place())
 }
 
 fn clef_in_turn(progress: Progress, clefs: Clefs) -> Clef {

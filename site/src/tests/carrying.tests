@@ -6,13 +6,13 @@ import ./reader { Seen, position, read_score }
 
 with test_tabs
 
-// Whether the first bar has `marked` with a sign beside it, and then `plain` with none.
-fn first_bar_has(tab: BrowserTab, marked: Str, plain: Str) -> Bool {
+// Whether the first bar has `source` with a sign beside it, and then `plain` with none.
+fn first_bar_has(tab: BrowserTab, source: Str, plain: Str) -> Bool {
   var is_past_sign = false
   for note in read_score(tab) {
     if note.bar > 1 { break }
-    if is_past_sign and not note.is_marked and note.name() == plain { return true }
-    if note.is_marked and note.name() == marked { is_past_sign = true }
+    if is_past_sign and not note.has_accidental and note.name() == plain { return true }
+    if note.has_accidental and note.name() == source { is_past_sign = true }
   }
 
   false
@@ -84,9 +84,9 @@ test "carrying the sign again in a follow-up starts its two phrases afresh" {
   play_phrase(tab)
   tab.click("Next phrase")
   notes = read_score(tab)
-  marked = notes.find_where(note => note.is_marked) else panic("no note has a sign")
-  at = marked
-    + (notes[marked..].find_where(note => note.name() == "F5") else panic("no F5 follows"))
+  source = notes.find_where(note => note.has_accidental) else panic("no note has a sign")
+  at = source
+    + (notes[source..].find_where(note => note.name() == "F5") else panic("no F5 follows"))
   play(tab, notes[..at])
   wait(1s)
   tab.click("F♯5 or G♭5")
@@ -99,16 +99,16 @@ test "carrying the sign again in a follow-up starts its two phrases afresh" {
 
 // The position of a lower C4 that follows a written upper C♯4 in its bar.
 fn c_after_upper_sharp(notes: [Seen]) -> Int {
-  marked = notes.find_where(note => note.is_treble and note.is_marked and note.name() == "C♯4")
+  source = notes.find_where(note => note.is_treble and note.has_accidental and note.name() == "C♯4")
     else panic("there's no upper C♯4")
-  later = notes[marked..].find_where(note => {
+  later = notes[source..].find_where(note => {
     not note.is_treble
-      and not note.is_marked
+      and not note.has_accidental
       and note.name() == "C4"
-      and note.bar == notes[marked].bar
+      and note.bar == notes[source].bar
   })
 
-  marked + (later else panic("no lower C4 follows it"))
+  source + (later else panic("no lower C4 follows it"))
 }
 
 test "a sharp that was carried to the other staff waits for the grand staff, and is let go there" {

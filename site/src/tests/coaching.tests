@@ -41,7 +41,7 @@ test "a forgotten key signature lights its sharp" {
 
 test "a forgotten accidental is highlighted from its sign to the barline" {
   tab = open_at(3, waiting: f_sharp_as_accidental)
-  _ = play_until(tab, note => note.name() == "F♯4" and not note.is_marked)
+  _ = play_until(tab, note => note.name() == "F♯4" and not note.has_accidental)
   tab.click("F4")
   expect text_of(tab, ".advice h3") == "The earlier sign still holds"
   (x, y) = position(tab, ".score .lit")
@@ -83,7 +83,7 @@ test "a forgotten sharp comes back in the next phrase, even after a reload" {
   expect text_of(tab, ".lesson p")
     == "Treble clef, G major | Written for your forgotten key signature"
   expect text_of(tab, ".advice h3") == "This key has F♯"
-  expect read_score(tab).any(note => note.name() == "F♯4" and not note.is_marked)
+  expect read_score(tab).any(note => note.name() == "F♯4" and not note.has_accidental)
 }
 
 test "a key signature's tip lists its signs, and shows the first in two octaves" {

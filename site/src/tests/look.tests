@@ -49,7 +49,7 @@ test "notes beyond the staff get their ledger lines" {
 
 test "a phrase has a 4/4 between its key signature and its first note's accidental" {
   tab = open_at(9, waiting: outermost_signs[0])
-  skip_until(tab, notes => notes[0].is_marked)
+  skip_until(tab, notes => notes[0].has_accidental)
   for (nth, y) in [(1, -10), (2, 10)] {
     figure = ".score .meter path:nth-child({nth})"
     expect tab.attribute(css(figure), "d") == glyphs.four and position(tab, figure).1 == y
@@ -74,7 +74,7 @@ test "the highlight takes in its note and its accidental, and no other note or s
       expect not cursor.overlaps(box_of(tab, "{staff_selector(other)} .staff-lines"))
     }
 
-    if note.is_marked {
+    if note.has_accidental {
       expect is_inside(box_of(tab, ".score .note:nth-child({current + 1}) .sign"), cursor)
     }
 
@@ -96,7 +96,7 @@ test "notes, signs, names and corrections don't collide" {
   var boxes: List<BoundingBox> = [box_of(tab, ".lesson"), box_of(tab, "{staff_selector(1)} .meter")]
   for index, note in notes {
     tab.click("Show me")
-    if note.is_marked {
+    if note.has_accidental {
       expect not box_of(tab, ".figure > .sign").overlaps(box_of(tab, ".figure text"))
     }
 
@@ -105,7 +105,7 @@ test "notes, signs, names and corrections don't collide" {
     (head, name) = (box_of(tab, "{drawn} .head"), box_of(tab, "{drawn} .name"))
     var own: List<BoundingBox> = [head, name, box_of(tab, "{drawn} .time")]
     expect not head.overlaps(name)
-    if note.is_marked {
+    if note.has_accidental {
       sign = box_of(tab, "{drawn} .sign")
       expect not own.any(box => box.overlaps(sign))
       own.push(sign)

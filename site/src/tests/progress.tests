@@ -73,7 +73,7 @@ test "a newcomer can ask for a trap" {
   tab.click("Practice key signatures")
   expect text_of(tab, ".lesson > *") == "Remember the key signature | Treble clef, D major"
   tab.click("Practice accidentals")
-  expect read_score(tab).any(note => note.shift == 1 and not note.is_marked)
+  expect read_score(tab).any(note => note.shift == 1 and not note.has_accidental)
 }
 
 test "the pace chart has a bar for each phrase, against the chosen limit" {

@@ -13,7 +13,7 @@ pub data Seen {
   step: Int,
   shift: Int,
   signature_shift: Int,
-  is_marked: Bool,
+  has_accidental: Bool,
   bar: Int,
 }
 
@@ -108,8 +108,8 @@ pub fn read_score(tab: BrowserTab) -> List<Seen> {
       staff.is_treble
     }
 
-    is_marked = tab.count(css("{note} .sign")) == 1
-    if is_marked {
+    has_accidental = tab.count(css("{note} .sign")) == 1
+    if has_accidental {
       accidentals[(is_late, drop + position(tab, "{note} .sign").1)] = shift_of(tab, "{note} .sign")
     }
 
@@ -121,7 +121,7 @@ pub fn read_score(tab: BrowserTab) -> List<Seen> {
       step,
       shift,
       signature_shift,
-      is_marked,
+      has_accidental,
       bar: if is_late { 2 } else { 1 },
     })
   }

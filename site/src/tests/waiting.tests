@@ -31,7 +31,7 @@ test "a forgotten flat in the bass waits through any number of treble phrases" {
   expect outlook(tab) == "2 clean phrases to go"
   expect text_of(tab, ".lesson p")
     == "Bass clef, F major | Written for your forgotten key signature"
-  expect read_score(tab).any(note => note.name() == "B♭2" and not note.is_marked)
+  expect read_score(tab).any(note => note.name() == "B♭2" and not note.has_accidental)
 }
 
 test "Practice sets the miscounted note in its own clef, and two of those let it go" {

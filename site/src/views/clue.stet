@@ -1,7 +1,7 @@
 // Where to run a highlighter over the music, to show what a wrong key overlooked.
 import ../rules/attempt { Attempt }
-import ../rules/diagnosis { Misreading, marked_in_other_octave, marked_on_other_staff }
-import ../rules/notation { Note, Phrase, last_marked }
+import ../rules/diagnosis { Misreading, accidental_in_other_octave, accidental_on_other_staff }
+import ../rules/notation { Note, Phrase, last_accidental_on }
 import ./spacing { Spacing, signature_x, staff_width, staff_y }
 import ./staff { y_of }
 
@@ -20,10 +20,10 @@ pub fn clue_for(attempt: Attempt, misreading: Misreading?, spaced: Spacing) -> C
     :forgot_signature => return Clue { from: signature_x - 7, to: last_barline, y }
     :miscounted => return Clue { from: x - 24, to: x + 24, y }
     :overlooked_accidental => index
-    :forgot_accidental => bar_start + (try last_marked(cue.earlier, cue.note.clef, place))
-    :held_past_barline => try last_marked(cue.last_bar, cue.note.clef, place)
-    :borrowed_from_octave => bar_start + (try marked_in_other_octave(cue, pitch.sign))
-    :borrowed_from_staff => bar_start + (try marked_on_other_staff(cue, pitch.sign))
+    :forgot_accidental => bar_start + (try last_accidental_on(cue.earlier, cue.note.clef, place))
+    :carried_past_barline => try last_accidental_on(cue.last_bar, cue.note.clef, place)
+    :carried_from_octave => bar_start + (try accidental_in_other_octave(cue, pitch.sign))
+    :carried_from_staff => bar_start + (try accidental_on_other_staff(cue, pitch.sign))
     :other_clef | :wrong_octave | :unexplained => return none
   }
 

@@ -1,7 +1,7 @@
 // A scrap of staff with a few named notes on it, to illustrate a point.
 import ../rules/notation { Clef, Note, Signature }
 import ../rules/pitch { Place, Sign }
-import ./staff { ClefSign, KeySignature, NoteMark, StaffLines, signature_spacing }
+import ./staff { ClefSign, KeySignature, NoteSymbol, StaffLines, signature_spacing }
 
 pub data Sample { place: Place, accidental: Sign? = none, label: Text, starts_bar: Bool = false }
 
@@ -27,7 +27,7 @@ pub view Figure(clef: Clef, samples: [Sample], signature: Signature = 0) {
       if sample.starts_bar {
         <path class="barline" d="M{x - note_width / 2} -20h1v40h-1Z"/>
       }
-      <NoteMark note={Note { clef, place: sample.place, accidental: sample.accidental }} x={x}/>
+      <NoteSymbol note={Note { clef, place: sample.place, accidental: sample.accidental }} x={x}/>
       <text x={if samples.size == 1 { width / 2 } else { x }} y="66">
         {sample.label}
       </text>

@@ -60,7 +60,7 @@ pub view Tip(focus: Focus, is_grand: Bool) {
       </div>
     }
     some(:signature) => <SignatureTip clef={focus.clef} signature={focus.signature}/>
-    some(:accidental) if focus.carry is some(:from_staff(_)) => <StaffTip focus={focus}/>
+    some(:accidental) if focus.is_from_other_staff() => <StaffTip focus={focus}/>
     some(:accidental) if focus.carry is not none => <CarryTip focus={focus}/>
     some(:accidental) => <AccidentalTip clef={focus.clef}/>
   }
@@ -98,7 +98,7 @@ view AccidentalTip(clef: Clef) {
 }
 
 view CarryTip(focus: Focus) {
-  (source, sign) = (focus.marked_place(), focus.sign)
+  (source, sign) = (focus.source_place(), focus.sign)
   starts_bar = focus.carry == :past_barline
   samples = [
     Sample { place: source, accidental: sign, label: Pitch { place: source, sign }.full_name() },
@@ -126,9 +126,9 @@ view CarryTip(focus: Focus) {
 }
 
 view StaffTip(focus: Focus) {
-  (source, sign) = (focus.marked_place(), focus.sign)
-  (from, to) = (wording.staff_name(focus.marked_clef()), wording.staff_name(focus.clef))
-  marked = Sample {
+  (source, sign) = (focus.source_place(), focus.sign)
+  (from, to) = (wording.staff_name(focus.source_clef()), wording.staff_name(focus.clef))
+  signed = Sample {
     place: source,
     accidental: sign,
     label: "{from} {Pitch { place: source, sign }.full_name()}",
@@ -142,7 +142,7 @@ view StaffTip(focus: Focus) {
   <h3>"A sign stays on its staff"</h3>
   <p>"A {sign.name} on the {from} staff never reaches the {to} one, even at the same pitch."</p>
   <div class="figures">
-    <Figure clef={focus.marked_clef()} signature={focus.signature} samples={[marked]}/>
+    <Figure clef={focus.source_clef()} signature={focus.signature} samples={[signed]}/>
     <Figure clef={focus.clef} signature={focus.signature} samples={[plain]}/>
   </div>
 }

@@ -8,7 +8,7 @@ import ./glyphs
 import ./spacing {
   changes_clef, meter_x, signature_x, space_out, staff_distance, staff_width, staff_y,
 }
-import ./staff { ClefSign, KeySignature, NoteMark, StaffLines, TimeSignature, y_of }
+import ./staff { ClefSign, KeySignature, NoteSymbol, StaffLines, TimeSignature, y_of }
 
 pub fn describe(phrase: Phrase) -> Text {
   key = "{home_note(phrase.signature).name()} major"
@@ -157,7 +157,7 @@ view MarkedNote(
     class.missed={outcome?.is_missed() == true}
     transform="translate(0 {middle})"
   >
-    <NoteMark note={cue.note} x={x} is_sign_lit={is_sign_lit}/>
+    <NoteSymbol note={cue.note} x={x} is_sign_lit={is_sign_lit}/>
     if outcome is some(done) {
       <text class="name" x={x} y={name_y}>{cue.pitch().full_name()}</text>
       <text class="time" x={x} y={name_y + 11}>

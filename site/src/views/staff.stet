@@ -24,7 +24,7 @@ table outline_of(sign: Sign) -> Str {
   :sharp   => glyphs.sharp
 }
 
-pub view SignMark(sign: Sign, x: Int, y: Int, is_lit: Bool = false) {
+pub view SignSymbol(sign: Sign, x: Int, y: Int, is_lit: Bool = false) {
   <path class="sign" class.lit={is_lit} d={outline_of(sign)} transform="translate({x} {y})"/>
 }
 
@@ -37,7 +37,7 @@ pub fn signature_places(clef: Clef, signature: Signature) -> List<Int> {
 pub view KeySignature(clef: Clef, signature: Signature, x: Int, lit: Letter? = none) {
   <g class="signature">
     for index, place in signature_places(clef, signature) key index {
-      <SignMark
+      <SignSymbol
         sign={if signature > 0 { :sharp } else { :flat }}
         x={x + index * signature_spacing}
         y={y_of(clef, place)}
@@ -66,7 +66,7 @@ pub view NoteHead(x: Int, y: Int, is_hollow: Bool = false) {
   <path class="head" d={outline} transform="translate({x} {y})"/>
 }
 
-pub view NoteMark(note: Note, x: Int, is_sign_lit: Bool = false) {
+pub view NoteSymbol(note: Note, x: Int, is_sign_lit: Bool = false) {
   y = y_of(note.clef, note.place)
 
   <NoteHead x={x} y={y} is_hollow={note.beats > 1}/>
@@ -79,6 +79,6 @@ pub view NoteMark(note: Note, x: Int, is_sign_lit: Bool = false) {
     <circle cx={x + 12} cy={if y % 10 == 0 { y - 5 } else { y }} r="1.8"/>
   }
   if note.accidental is some(sign) {
-    <SignMark sign={sign} x={x - 15} y={y} is_lit={is_sign_lit}/>
+    <SignSymbol sign={sign} x={x - 15} y={y} is_lit={is_sign_lit}/>
   }
 }

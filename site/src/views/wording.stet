@@ -12,9 +12,9 @@ pub table headline(cause: Cause) -> Str {
   :forgot_signature      => "The key signature still counts"
   :overlooked_accidental => "Look beside the note"
   :forgot_accidental     => "The earlier sign still holds"
-  :held_past_barline     => "The barline ended that sign"
-  :borrowed_from_octave  => "That sign stays in its octave"
-  :borrowed_from_staff   => "That sign stays on its staff"
+  :carried_past_barline  => "The barline ended that sign"
+  :carried_from_octave   => "That sign stays in its octave"
+  :carried_from_staff    => "That sign stays on its staff"
   :wrong_octave          => "Right name, wrong octave"
   :unexplained           => "Not that one"
 }
@@ -43,12 +43,11 @@ fn reason(cue: Cue, misreading: Misreading) -> Text {
     :overlooked_accidental => "The {sign} just before this note makes it {name}."
     :forgot_accidental => "The {sign} earlier in the bar holds for this {spot} "
       + "until the barline, so this is {name}."
-    :held_past_barline => "The {wrong.sign.name} only held for its own bar, so this is {name}."
-    :borrowed_from_octave =>
+    :carried_past_barline => "The {wrong.sign.name} only held for its own bar, so this is {name}."
+    :carried_from_octave =>
       "A {wrong.sign.name} only holds for its own line or space, " + "so this is {name}."
-    :borrowed_from_staff =>
-      "The {wrong.sign.name} on the {staff_name(cue.note.clef.other())} staff "
-        + "doesn't reach the {staff_name(cue.note.clef)} one, so this is {name}."
+    :carried_from_staff => "The {wrong.sign.name} on the {staff_name(cue.note.clef.other())} staff "
+      + "doesn't reach the {staff_name(cue.note.clef)} one, so this is {name}."
     :wrong_octave | :unexplained => directions(cue)
   }
 }
