@@ -22,12 +22,13 @@ type Visibility = in_view | behind_help | page_hidden
 live saved = storage.slot("progress", Progress())
 
 pub live progress = @saved.value
-pub live next_trap = planner.next_trouble(@progress, preferences.chosen.clefs)?.focus.trap
+pub live next_trap = planner.slip_to_follow_up(@progress, preferences.chosen.clefs)?.focus.trap
 
 pub var attempt = planned_attempt()
 
-// Whether this phrase was written because of a slip.
-pub var is_follow_up = @next_trap is not none
+// Whether this phrase was written for a waiting slip, as a follow-up is and a "Practice" phrase may
+// be.
+pub var is_for_waiting_slip = @next_trap is not none
 
 // The latest wrong key on the current note.
 pub var wrong_key: WrongKey? = none
@@ -71,7 +72,8 @@ fn planned_attempt() -> Attempt {
 fn begin(take next: Attempt) {
   play_back.stop()
   @sounding = none
-  @is_follow_up = next.origin != :fresh and @progress.troubles.any(it => it.focus == next.focus)
+  @is_for_waiting_slip =
+    next.origin != :fresh and @progress.waiting_slips.any(it => it.focus == next.focus)
   @attempt = next
   @wrong_key = none
   @widened = []

@@ -4,7 +4,7 @@ import browser
 import ./session
 
 // In pixels. A finger that goes further than this is swiping, even if the page doesn't scroll.
-const furthest_slip = 20.0
+const furthest_drift = 20.0
 
 data Finger { id: Int, key: Int, x: F64, y: F64, landed: MonotonicTime, is_lifted: Bool = false }
 
@@ -21,8 +21,8 @@ pub fn land(key: Int, event: PointerEvent) {
 pub fn follow_fingers() {
   document.on_pointermove(event => {
     at = finger_of(event) else return
-    slip = (event.client_x - @fingers[at].x).hypot(event.client_y - @fingers[at].y)
-    if slip > furthest_slip { forget(at) }
+    drift = (event.client_x - @fingers[at].x).hypot(event.client_y - @fingers[at].y)
+    if drift > furthest_drift { forget(at) }
   }, capture: true)
 
   // The browser cancels a finger when it starts to scroll.

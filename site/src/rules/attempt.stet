@@ -23,7 +23,7 @@ pub fn Outcome.is_missed(self) -> Bool { @wrong_keys != 0 or @was_shown }
 
 pub fn Outcome.trap(self) -> Trap? { (try @slip).cause.trap }
 
-pub type Verdict = ignored | right(Outcome) | wrong(Misreading, is_counted: Bool)
+pub type Verdict = ignored | right(Outcome) | wrong(Misreading, is_slip: Bool)
 
 // Why a phrase was written. The page plans fresh phrases and follow-ups, and the reader asks for
 // the rest.
@@ -99,11 +99,11 @@ pub fn Attempt.mark(edit self, stroke: Keystroke) -> Verdict {
   }
 
   // A wrong key is a miss, and it's the note's slip if it's the first to fit a trap.
-  claim if result is :wrong(misreading, is_counted) {
+  claim if result is :wrong(misreading, is_slip) {
     @played == old @played
       and @current.is_missed()
-      and is_counted == (old @current.slip is none and misreading.cause.trap is not none)
-      and @current.slip == if is_counted { some(misreading) } else { old @current.slip }
+      and is_slip == (old @current.slip is none and misreading.cause.trap is not none)
+      and @current.slip == if is_slip { some(misreading) } else { old @current.slip }
   }
 
   cue = @cue() else return :ignored
@@ -118,10 +118,10 @@ pub fn Attempt.mark(edit self, stroke: Keystroke) -> Verdict {
   if @is_brush(stroke) { return :ignored }
 
   misreading = diagnose(cue, stroke.key)
-  is_counted = @current.slip is none and misreading.cause.trap is not none
+  is_slip = @current.slip is none and misreading.cause.trap is not none
   @current.wrong_keys += 1
-  if is_counted { @current.slip = misreading }
-  :wrong(misreading, is_counted: is_counted)
+  if is_slip { @current.slip = misreading }
+  :wrong(misreading, is_slip: is_slip)
 }
 
 pub fn Attempt.show_answer(edit self) {

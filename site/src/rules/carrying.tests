@@ -3,13 +3,13 @@ import random
 import ./diagnosis { diagnose }
 import ./notation { Bar, Clef, Note, Phrase, Signature, in_key }
 import ./pitch { Pitch, Sign }
-import ./planner { Clefs, next_attempt, next_trouble, requested_attempt }
+import ./planner { Clefs, next_attempt, requested_attempt, slip_to_follow_up }
 import ./progress { Progress }
 import ./pupil { play_cleanly, play_trying, progress_at, slip_at_end }
 import ./range { Stage }
 import ./shorthand { key_of, note_of, phrase_of, place_of }
 
-fn phrases_left(progress: Progress) -> Int? { progress.trouble_with(:accidental)?.phrases_left }
+fn phrases_left(progress: Progress) -> Int? { progress.waiting_slip(:accidental)?.phrases_left }
 
 test "every follow-up lets a natural be carried past the barline again" {
   var progress = progress_at(9), rng = random.new(1)
@@ -94,8 +94,8 @@ test "the latest accidental slip replaces the earlier one, whose phrase no longe
   stale = next_attempt(progress, :both, edit rng)
   slip_at_end(edit progress, phrase_of(slips[latest].0), key_of(slips[latest].1))
   play_cleanly(edit progress, stale)
-  expect progress.troubles.size == 1 and progress.troubles[0].focus != stale.focus
-  expect phrases_left(progress) == 2 and progress.slips_in(:accidental) == 2
+  expect progress.waiting_slips.size == 1 and progress.waiting_slips[0].focus != stale.focus
+  expect phrases_left(progress) == 2 and progress.slip_count(:accidental) == 2
 }
 
 test "a follow-up doesn't count if the carried sign's note had to be shown" {
@@ -152,7 +152,7 @@ test "any sign that's carried across waits for the grand staff, and is let go af
 
   for left in [2, 1] {
     for clefs in [Clefs.both, :treble, :bass] {
-      expect next_trouble(progress, clefs) is none
+      expect slip_to_follow_up(progress, clefs) is none
       play_cleanly(edit progress, next_attempt(progress, clefs, edit rng))
       play_cleanly(edit progress, requested_attempt(:accidental, progress, clefs, edit rng))
     }
@@ -168,7 +168,7 @@ test "any sign that's carried across waits for the grand staff, and is let go af
     play_cleanly(edit progress, attempt)
   }
 
-  expect phrases_left(progress) is none and progress.slips_in(:accidental) == 1
+  expect phrases_left(progress) is none and progress.slip_count(:accidental) == 1
 }
 
 test "a sign that's carried to another octave on the grand staff is set again under any choice" (
@@ -184,7 +184,7 @@ test "a sign that's carried to another octave on the grand staff is set again un
 test "a sign waits while the other staff's note that it came from is closed" {
   var progress = progress_at(0)
   slip_at_end(edit progress, phrase_of("_G#3 ^G4"), key_of("G#4"))
-  expect phrases_left(progress) == 2 and next_trouble(progress, :grand) is none
+  expect phrases_left(progress) == 2 and slip_to_follow_up(progress, :grand) is none
 }
 
 // Whether some wrong key would be a sign carried to the other staff, whatever the phrase is for.

@@ -129,8 +129,8 @@ fn plain_phrase(focus: Focus, echo: Note, layout: Layout) -> Phrase {
     second: Bar { notes: second },
   }
 
-  prove if focus.carry == :past_barline { focus.is_tested_by(phrase.cue(phrase.first.notes.size)) }
-  prove if focus.carry != :past_barline { focus.is_tested_by(phrase.cue(1)) }
+  prove if focus.carry == :past_barline { focus.is_set_at(phrase.cue(phrase.first.notes.size)) }
+  prove if focus.carry != :past_barline { focus.is_set_at(phrase.cue(1)) }
   phrase
 }
 

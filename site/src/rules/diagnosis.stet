@@ -4,7 +4,7 @@ import json { Json }
 import ./notation { Cue, in_key, pitch_after }
 import ./pitch { Letter, Pitch, Place, Sign, nearest_key, spell }
 
-// The kinds of mistake that a phrase can be written to practice.
+// The kinds of misreading that a phrase can be written to practice.
 pub type Trap = clef | line | signature | accidental
 
 pub Trap is Json
@@ -256,10 +256,12 @@ pub proof fn a_sign_can_be_carried_to_the_other_staff(cue: Cue, sign: Sign) {
   require sign != cue.pitch().sign
 
   spec played = Pitch { place: cue.note.place, sign }
-  spec slip = diagnose(cue, played.key())
+  spec misreading = diagnose(cue, played.key())
   spec fits = not has_accidental_in_bar(cue) and is_in_force_on_other_staff(cue, sign)
-  claim if slip.cause == :carried_from_staff { fits }
-  claim if fits { slip.pitch == played and slip.cause.trap == :accidental }
+  claim if misreading.cause == :carried_from_staff { fits }
+  claim if fits {
+    misreading.pitch == played and misreading.cause.trap == :accidental
+  }
 
   spec is_from_last_bar =
     pitch_after(cue.last_bar, cue.note.clef, cue.note.place, cue.signature) == played
@@ -270,7 +272,7 @@ pub proof fn a_sign_can_be_carried_to_the_other_staff(cue: Cue, sign: Sign) {
   }
 
   claim if fits {
-    (slip.cause == :carried_from_staff) == not (is_from_last_bar or is_in_other_octave)
+    (misreading.cause == :carried_from_staff) == not (is_from_last_bar or is_in_other_octave)
   }
 }
 
@@ -283,9 +285,9 @@ spec fn is_without_accidental(cue: Cue, sign: Sign) -> Bool {
 pub proof fn no_accidental_is_made_up(cue: Cue, key: Int) {
   require key != cue.key()
 
-  spec slip = diagnose(cue, key)
-  claim if slip.cause.trap == :accidental and not is_suggested(cue, slip.pitch.sign) {
-    has_accidental_in_bar(cue) and is_without_accidental(cue, slip.pitch.sign)
+  spec misreading = diagnose(cue, key)
+  claim if misreading.cause.trap == :accidental and not is_suggested(cue, misreading.pitch.sign) {
+    has_accidental_in_bar(cue) and is_without_accidental(cue, misreading.pitch.sign)
   }
 }
 
@@ -348,7 +350,7 @@ pub proof fn the_other_clefs_name_is_a_mix_up(cue: Cue, letter: Letter, sign: Si
 
 // A typed name has no octave. It means the key of that name that's closest to the written note,
 // unless it's what the other clef would call the note, with its sign or without, which is then the
-// likelier mistake.
+// likelier misreading.
 pub fn key_for_name(cue: Cue, letter: Letter, sign: Sign) -> Int {
   spec semitones = letter.semitones + sign.semitones
   claim (result == cue.key()) == ((cue.key() - semitones).floor_mod(12) == 0)

@@ -55,10 +55,12 @@ pub fn Focus.source_clef(self) -> Clef {
 
 // The focus that sets the same trap again. Clefs and lines are practiced with no key signature, so
 // that a second slip there can't have another cause.
-pub fn focus_on_slip(cue: Cue, slip: Misreading) -> Focus? {
-  claim (result is none) == (slip.cause.trap is none)
+pub fn focus_on_slip(cue: Cue, misreading: Misreading) -> Focus? {
+  claim (result is none) == (misreading.cause.trap is none)
   claim if result is some(focus) {
-    focus.trap == slip.cause.trap and focus.clef == cue.note.clef and focus.place == cue.note.place
+    focus.trap == misreading.cause.trap
+      and focus.clef == cue.note.clef
+      and focus.place == cue.note.place
   }
 
   // A sign is practiced in the key where it was misread, and a missed accidental is written again.
@@ -67,13 +69,13 @@ pub fn focus_on_slip(cue: Cue, slip: Misreading) -> Focus? {
       and (cue.pitch() == in_key(cue.note.place, cue.signature) or focus.sign == cue.pitch().sign)
   }
 
-  trap = try slip.cause.trap
+  trap = try misreading.cause.trap
   place = cue.note.place
   signature: Signature = if trap is :clef | :line { 0 } else { cue.signature }
   usual = in_key(place, signature).sign
-  sign = if cue.pitch().sign != usual { cue.pitch().sign } else { slip.pitch.sign }
-  mistaken_for = Place.of(slip.pitch.place)
-  carry = if trap == :accidental { carry_to(cue, slip.pitch.sign) } else { none }
+  sign = if cue.pitch().sign != usual { cue.pitch().sign } else { misreading.pitch.sign }
+  mistaken_for = Place.of(misreading.pitch.place)
+  carry = if trap == :accidental { carry_to(cue, misreading.pitch.sign) } else { none }
   Focus { trap, clef: cue.note.clef, place, signature, sign, mistaken_for, carry }
 }
 
@@ -85,7 +87,7 @@ pub proof fn every_slip_can_be_practiced(cue: Cue, key: u8) {
 }
 
 // Whether this is the note in focus, written so that falling into the trap gives a wrong key.
-pub fn Focus.is_tested_by(self, cue: Cue) -> Bool {
+pub fn Focus.is_set_at(self, cue: Cue) -> Bool {
   claim if result { cue.note.clef == @clef and cue.note.place == @place }
   claim if result and @trap == :signature {
     cue.pitch() == in_key(@place, cue.signature) and cue.key() != Pitch { place: @place }.key()
@@ -112,10 +114,10 @@ pub fn Focus.is_tested_by(self, cue: Cue) -> Bool {
 }
 
 pub fn Focus.is_set_in(self, phrase: Phrase) -> Bool {
-  claim result == any index in 0..phrase.size() { @is_tested_by(phrase.cue(index)) }
+  claim result == any index in 0..phrase.size() { @is_set_at(phrase.cue(index)) }
 
   for index in 0..phrase.size() {
-    if @is_tested_by(phrase.cue(index)) { return true }
+    if @is_set_at(phrase.cue(index)) { return true }
   }
 
   false
@@ -125,28 +127,28 @@ pub fn Focus.is_set_in(self, phrase: Phrase) -> Bool {
 pub proof fn only_a_carried_sign_has_a_carry(cue: Cue, key: u8) {
   require key != cue.key()
 
-  spec slip = diagnose(cue, key)
-  claim if focus_on_slip(cue, slip) is some(focus) {
+  spec misreading = diagnose(cue, key)
+  claim if focus_on_slip(cue, misreading) is some(focus) {
     (focus.carry is not none)
-      == (slip.cause is :carried_past_barline | :carried_from_octave | :carried_from_staff)
+      == (misreading.cause is :carried_past_barline | :carried_from_octave | :carried_from_staff)
   }
 }
 
-// After a sign has been forgotten, a note only tests for that if it has the same sign from the same
+// After a sign has been forgotten, a note only sets that slip if it has the same sign from the same
 // source, so that forgetting it there would be the same slip.
 pub proof fn a_forgotten_sign_can_be_forgotten_again(cue: Cue, key: u8, again: Cue) {
   require key != cue.key()
-  require focus_on_slip(cue, diagnose(cue, key)) is some(focus) and focus.is_tested_by(again)
+  require focus_on_slip(cue, diagnose(cue, key)) is some(focus) and focus.is_set_at(again)
 
-  spec slip = diagnose(cue, key)
+  spec misreading = diagnose(cue, key)
   spec place = cue.note.place
   claim again.note.is_on(cue.note.clef, place)
-  claim if slip.cause == :forgot_signature {
-    again.pitch() == cue.pitch() and diagnose(again, key) == slip
+  claim if misreading.cause == :forgot_signature {
+    again.pitch() == cue.pitch() and diagnose(again, key) == misreading
   }
 
   // The page never writes an accidental that only repeats the key signature.
-  claim if slip.cause is :forgot_accidental | :overlooked_accidental
+  claim if misreading.cause is :forgot_accidental | :overlooked_accidental
       and cue.pitch() != in_key(place, cue.signature) {
     forgetful_key = in_key(place, again.signature).key()
     again.pitch() == cue.pitch()
@@ -155,25 +157,25 @@ pub proof fn a_forgotten_sign_can_be_forgotten_again(cue: Cue, key: u8, again: C
   }
 }
 
-// After a sign has been carried too far, a note only tests for that if the same wrong key would be
+// After a sign has been carried too far, a note only sets that slip if the same wrong key would be
 // the very same slip there.
 pub proof fn a_carried_sign_can_be_carried_again(cue: Cue, key: u8, again: Cue) {
   require key != cue.key()
   require diagnose(cue, key).cause is :carried_past_barline | :carried_from_octave
     | :carried_from_staff
-  require focus_on_slip(cue, diagnose(cue, key)) is some(focus) and focus.is_tested_by(again)
+  require focus_on_slip(cue, diagnose(cue, key)) is some(focus) and focus.is_set_at(again)
 
-  spec slip = diagnose(cue, key)
+  spec misreading = diagnose(cue, key)
   claim again.note.clef == cue.note.clef and again.signature == cue.signature
   claim again.note.place == cue.note.place and not again.is_under_accidental()
-  claim key != again.key() and diagnose(again, key) == slip
+  claim key != again.key() and diagnose(again, key) == misreading
 
   // The sign comes from where it did before.
-  spec sign = slip.pitch.sign
-  claim if slip.cause == :carried_past_barline {
+  spec sign = misreading.pitch.sign
+  claim if misreading.cause == :carried_past_barline {
     last_accidental_on(again.last_bar, again.note.clef, cue.note.place) is some(at)
       and again.last_bar[at].accidental == sign
-  } else if slip.cause == :carried_from_staff {
+  } else if misreading.cause == :carried_from_staff {
     accidental_on_other_staff(cue, sign) is some(at) and any note in again.earlier {
       note.clef != cue.note.clef and note.place == cue.earlier[at].place and note.accidental == sign
     }

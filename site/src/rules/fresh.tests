@@ -57,12 +57,12 @@ test "someone who always miscounts gets a fresh phrase in every four, and each k
 test "a fresh phrase is the very one that would be planned if no trap were waiting" (seed: Int) {
   var progress = progress_at(9)
   _ = miscount_through(edit progress, 4, :both, seed)
-  troubles = json.encode(progress.troubles)
-  untroubled = json.decode<Progress>(json.encode(progress).replace(troubles, "[]"))
-  expect untroubled.troubles.is_empty() and not progress.troubles.is_empty()
+  queue = json.encode(progress.waiting_slips)
+  without_slips = json.decode<Progress>(json.encode(progress).replace(queue, "[]"))
+  expect without_slips.waiting_slips.is_empty() and not progress.waiting_slips.is_empty()
   for clefs in Clefs.all {
     var one = random.new(seed), other = random.new(seed)
-    expect next_attempt(progress, clefs, edit one) == next_attempt(untroubled, clefs, edit other)
+    expect next_attempt(progress, clefs, edit one) == next_attempt(without_slips, clefs, edit other)
   }
 }
 

@@ -97,7 +97,7 @@ pub fn pitch_after(notes: [Note], clef: Clef, place: Int, signature: Signature) 
 }
 
 // A note, with all that a reader has seen on reaching it. `earlier` is what came before it in its
-// own bar, on either staff. `last_bar` has no effect on the note, but can explain a mistake.
+// own bar, on either staff. `last_bar` has no effect on the note, but can explain a wrong key.
 pub data Cue {
   signature: Signature = 0,
   last_bar: List<Note> = [],

@@ -7,7 +7,7 @@ import ./diagnosis { Carry, Trap }
 import ./focus { Focus }
 import ./notation { Clef, Signature, in_key }
 import ./pitch { Letter, Place, Sign, letter_at }
-import ./progress { Progress, Trouble }
+import ./progress { Progress, WaitingSlip }
 import ./range { Range, Stage }
 
 // The clefs that the reader has chosen to practice.
@@ -26,8 +26,8 @@ pub fn Clefs.allow(self, clef: Clef) -> Bool {
   (@only else clef) == clef
 }
 
-// Fresh phrases take these in turn, to find any trouble that there is. There's an odd number of
-// them, so that each comes up in both clefs.
+// Fresh phrases take these in turn, to find any trap that catches the reader. There's an odd number
+// of them, so that each comes up in both clefs.
 const routine: List<Trap?> = [none, :accidental, :clef, none, :signature]
 
 // How often a new accidental phrase on the grand staff is about carrying the sign to the other
@@ -38,17 +38,17 @@ pub fn next_attempt(progress: Progress, clefs: Clefs, edit rng: Rng) -> Attempt 
   claim is_fair(result, progress, clefs) and suits_staves(result, progress, clefs)
   claim result.focus.is_set_in(result.phrase)
 
-  // It's for the most pressing trouble that's within reach, unless three follow-ups came in a row.
+  // It's for the most pressing slip that's within reach, unless three follow-ups came in a row.
   spec pressing =
-    progress.troubles.first_where(trouble => is_in_reach(trouble.focus, progress, clefs))
-  claim if pressing is some(trouble) and progress.follow_ups.size < 3 {
-    result.origin == :follow_up and result.focus == trouble.focus
+    progress.waiting_slips.first_where(waiting => is_in_reach(waiting.focus, progress, clefs))
+  claim if pressing is some(waiting) and progress.follow_ups.size < 3 {
+    result.origin == :follow_up and result.focus == waiting.focus
   } else {
     result.origin == :fresh
   }
 
   // The page promises a follow-up just when one is coming.
-  claim next_trouble(progress, clefs)?.focus
+  claim slip_to_follow_up(progress, clefs)?.focus
     == if result.origin == :follow_up { some(result.focus) } else { none }
 
   // Fresh phrases take their kinds in turn, and the one that ends a run changes clef.
@@ -60,8 +60,8 @@ pub fn next_attempt(progress: Progress, clefs: Clefs, edit rng: Rng) -> Attempt 
     result.phrase.first.clef() != progress.follow_ups.last()
   }
 
-  if next_trouble(progress, clefs) is some(trouble) {
-    return attempt_on(trouble.focus, :follow_up, progress, clefs, edit rng)
+  if slip_to_follow_up(progress, clefs) is some(waiting) {
+    return attempt_on(waiting.focus, :follow_up, progress, clefs, edit rng)
   }
 
   range = progress.range(fresh_clef(progress, clefs))
@@ -82,12 +82,12 @@ pub fn requested_attempt(trap: Trap, progress: Progress, clefs: Clefs, edit rng:
   claim result.origin == :requested
 
   // A slip that's waiting is set again, since only a phrase that sets it counts towards it.
-  claim if progress.trouble_with(trap)?.focus is some(waiting) {
-    if is_in_reach(waiting, progress, clefs) { result.focus == waiting }
+  claim if progress.waiting_slip(trap) is some(waiting) {
+    if is_in_reach(waiting.focus, progress, clefs) { result.focus == waiting.focus }
   }
 
-  if progress.trouble_with(trap)?.focus is some(waiting) and can_set(waiting, progress, clefs) {
-    return attempt_on(waiting, :requested, progress, clefs, edit rng)
+  if progress.waiting_slip(trap) is some(waiting) and can_set(waiting.focus, progress, clefs) {
+    return attempt_on(waiting.focus, :requested, progress, clefs, edit rng)
   }
 
   range = progress.range(clef_in_turn(progress, clefs))
@@ -139,10 +139,10 @@ spec fn is_in_reach(focus: Focus, progress: Progress, clefs: Clefs) -> Bool {
   }
 }
 
-// The trouble that the next planned phrase will follow up, if it isn't to be a fresh one.
-pub fn next_trouble(progress: Progress, clefs: Clefs) -> Trouble? {
+// The waiting slip that the next planned phrase will follow up, if it isn't to be a fresh one.
+pub fn slip_to_follow_up(progress: Progress, clefs: Clefs) -> WaitingSlip? {
   if progress.is_fresh_due() { return none }
-  progress.troubles.first_where(trouble => can_set(trouble.focus, progress, clefs))
+  progress.waiting_slips.first_where(waiting => can_set(waiting.focus, progress, clefs))
 }
 
 // The choice that a slip is waiting for, if this one can't set it.

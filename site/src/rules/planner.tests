@@ -49,7 +49,7 @@ fn study(pupil: Pupil, phrases: Int, seed: Int, clefs: Clefs = :both) -> Progres
 }
 
 fn traps_found(progress: Progress) -> List<Trap> {
-  Trap.all.filter(trap => progress.slips_in(trap) > 0)
+  Trap.all.filter(trap => progress.slip_count(trap) > 0)
 }
 
 test "a flawless pupil opens every note" {

@@ -14,26 +14,31 @@ const times_kept = 24
 // A phrase's first note gets extra time, to take in the clef and the key signature.
 const first_glance = 2s
 
-// A trap that caught the reader, and how many more clean phrases it takes to be rid of it.
-pub data Trouble { focus: Focus, phrases_left: Int = clean_phrases_needed }
+// A trap's latest slip, as the focus that sets it again. It waits until `phrases_left` more phrases
+// have counted towards it.
+pub data WaitingSlip { focus: Focus, phrases_left: Int = clean_phrases_needed }
 
-pub Trouble is Json
+pub WaitingSlip is Json
 
-// `troubles` has the most pressing first, and `times_ms` has each recent phrase's time for a note.
-// `follow_ups` has the clef that each follow-up since the last fresh phrase started in. `detours`
-// is how many of the phrases played weren't fresh, so progress from before it keeps its turn.
+// `waiting_slips` has the most pressing first, and `times_ms` has each recent phrase's time for a
+// note. `follow_ups` has the clef that each follow-up since the last fresh phrase started in.
+// `detours` is how many of the phrases played weren't fresh, so progress from before it keeps its
+// turn.
 pub type Progress {
   treble: Range = Range(:treble),
   bass: Range = Range(:bass),
-  slips: Map<Trap, Int> = Map(),
-  pub readonly troubles: List<Trouble> = [],
+  slip_counts: Map<Trap, Int> = Map(),
+  pub readonly waiting_slips: List<WaitingSlip> = [],
   pub readonly phrases_played: Size = 0,
   pub readonly times_ms: List<Int> = [],
   pub readonly follow_ups: List<Clef> = [],
   detours: Size = 0,
 } where treble.clef == :treble and bass.clef == :bass
 
-pub Progress is Json
+pub Progress is Json {
+  slip_counts as "slips"
+  waiting_slips as "troubles"
+}
 
 pub fn Progress.new() -> Progress { Progress {} }
 
@@ -43,10 +48,10 @@ pub fn Progress.range(self, clef: Clef) -> Range {
   if clef == :treble { @treble } else { @bass }
 }
 
-pub fn Progress.slips_in(self, trap: Trap) -> Int { @slips.get(trap) else 0 }
+pub fn Progress.slip_count(self, trap: Trap) -> Int { @slip_counts.get(trap) else 0 }
 
-pub fn Progress.trouble_with(self, trap: Trap) -> Trouble? {
-  @troubles.first_where(trouble => trouble.focus.trap == trap)
+pub fn Progress.waiting_slip(self, trap: Trap) -> WaitingSlip? {
+  @waiting_slips.first_where(it => it.focus.trap == trap)
 }
 
 pub fn Progress.is_fresh_due(self) -> Bool { @follow_ups.size >= most_follow_ups_in_a_row }
@@ -85,7 +90,7 @@ spec fn adds_reading(before: Progress, after: Progress, cue: Cue, reading: Readi
 // A miss is recorded at once, so that leaving the phrase unfinished can't hide it.
 pub fn Progress.miss(edit self, cue: Cue) {
   claim adds_reading(old self, self, cue, :missed)
-  claim @troubles == old @troubles and @slips == old @slips
+  claim @waiting_slips == old @waiting_slips and @slip_counts == old @slip_counts
   claim @follow_ups == old @follow_ups and @fresh_turn() == old @fresh_turn()
 
   @record(cue, :missed)
@@ -100,18 +105,19 @@ pub fn Progress.hear(edit self, cue: Cue, verdict: Verdict, time_limit: Duration
   }
 
   claim if verdict is :wrong(slip, true) and slip.cause.trap is not none {
-    @troubles.first() is some(trouble) and trouble.focus == focus_on_slip(cue, slip)
+    @waiting_slips.first() is some(waiting) and waiting.focus == focus_on_slip(cue, slip)
   }
 
-  // A counted slip replaces its own trap's trouble. No other key touches the queue or the counts.
+  // A slip replaces the one that was waiting for its trap. No other key touches the queue or the
+  // counts.
   claim if verdict is :wrong(slip, true) and slip.cause.trap is some(trap) {
-    @troubles[0].phrases_left == 2
-      and @troubles[1..] == (old @troubles).filter(trouble => trouble.focus.trap != trap)
+    @waiting_slips[0].phrases_left == 2
+      and @waiting_slips[1..] == (old @waiting_slips).filter(it => it.focus.trap != trap)
       and every other: Trap {
-        @slips_in(other) == old @slips_in(other) + if other == trap { 1 } else { 0 }
+        @slip_count(other) == old @slip_count(other) + if other == trap { 1 } else { 0 }
       }
   } else {
-    @troubles == old @troubles and @slips == old @slips
+    @waiting_slips == old @waiting_slips and @slip_counts == old @slip_counts
   }
 
   // The right key that corrects a miss isn't a reading, or the miss would be forgiven too soon.
@@ -129,19 +135,19 @@ pub fn Progress.hear(edit self, cue: Cue, verdict: Verdict, time_limit: Duration
       extra = if cue.earlier.is_empty() and cue.last_bar.is_empty() { first_glance } else { 0s }
       @record(cue, if outcome.time <= time_limit + extra { :quick } else { :slow })
     }
-    :wrong(slip, is_counted) => {
+    :wrong(misreading, is_slip) => {
       @miss(cue)
-      if is_counted and focus_on_slip(cue, slip) is some(focus) { @add_trouble(focus) }
+      if is_slip and focus_on_slip(cue, misreading) is some(focus) { @add_slip(focus) }
     }
     else => {}
   }
 }
 
-fn Progress.add_trouble(edit self, focus: Focus) {
+fn Progress.add_slip(edit self, focus: Focus) {
   trap = focus.trap else return
-  @slips.get_or_insert(trap, 0) += 1
-  @troubles.retain(trouble => trouble.focus.trap != trap)
-  @troubles.insert(0, Trouble { focus })
+  @slip_counts.get_or_insert(trap, 0) += 1
+  @waiting_slips.retain(it => it.focus.trap != trap)
+  @waiting_slips.insert(0, WaitingSlip { focus })
 }
 
 // Opens this clef's next notes because the reader asked, and returns whether it did.
@@ -157,7 +163,7 @@ pub fn Progress.open_more(edit self, clef: Clef) -> Bool {
       == (was.has(place) or (result and opening_stage(clef, place) == was.stage + 1))
   }
 
-  // No reading, slip, trouble or time changes, and nor does the run of follow-ups.
+  // No reading, slip or time changes, and nor does the run of follow-ups.
   claim every place: Place { @range(clef).recent(place) == was.recent(place) }
   claim identical(@range(clef.other()), old @range(clef.other()))
   claim identical(self, Progress { ..old self, treble: @treble, bass: @bass })
@@ -187,30 +193,32 @@ pub fn Progress.finish(edit self, attempt: Attempt) -> List<Clef> {
   }
 
   // A slip from this phrase keeps its place at the front of the queue.
-  claim if (old @troubles).first() is some(latest)
+  claim if (old @waiting_slips).first() is some(latest)
       and any outcome in attempt.played { outcome.trap() == latest.focus.trap } {
-    @troubles.first() == latest
+    @waiting_slips.first() == latest
   }
 
   // A slip is kept as it is by any phrase that didn't give the reader a chance to make it again.
-  claim every trouble in old @troubles {
-    trouble.focus.is_set_in(attempt.phrase) or @troubles.has(trouble)
+  claim every waiting in old @waiting_slips {
+    waiting.focus.is_set_in(attempt.phrase) or @waiting_slips.has(waiting)
   }
 
-  // Only the trap that was practiced is eased, and only if the reader got past it. It then goes to
-  // the back of the queue, or leaves it if this was its last phrase.
-  spec queue = old @troubles
-  claim if queue.find_where(trouble => trouble.focus.trap == attempt.focus.trap) is some(at)
+  // A phrase counts only towards its own trap's slip, and only if the reader got past it. The slip
+  // then goes to the back of the queue, or leaves it if this was its last phrase.
+  spec queue = old @waiting_slips
+  claim if queue.find_where(it => it.focus.trap == attempt.focus.trap) is some(at)
       and gets_past_trap(attempt)
       and counts_towards(attempt, queue[at].focus) {
-    (eased, others) = (queue[at], queue[..at] + queue[at + 1..])
-    if eased.phrases_left > 1 {
-      @troubles == others + [Trouble { focus: eased.focus, phrases_left: eased.phrases_left - 1 }]
+    (practiced, others) = (queue[at], queue[..at] + queue[at + 1..])
+    if practiced.phrases_left > 1 {
+      @waiting_slips
+        == others
+          + [WaitingSlip { focus: practiced.focus, phrases_left: practiced.phrases_left - 1 }]
     } else {
-      @troubles == others
+      @waiting_slips == others
     }
   } else {
-    @troubles == queue
+    @waiting_slips == queue
   }
 
   // Only a follow-up adds to the run, and only a fresh phrase ends it or moves the kinds on.
@@ -227,7 +235,7 @@ pub fn Progress.finish(edit self, attempt: Attempt) -> List<Clef> {
   if attempt.origin == :follow_up { @follow_ups.push(attempt.phrase.first.clef()) }
   @times_ms.push(attempt.typical_time().ms())
   if @times_ms.size > times_kept { _ = @times_ms.remove(0) }
-  ease_trouble(edit @troubles, attempt)
+  count_towards_slip(edit @waiting_slips, attempt)
 
   var widened = List<Clef>()
   if speaks_for(attempt, @treble) and @treble.widen() { widened.push(:treble) }
@@ -257,13 +265,13 @@ spec fn earns_more(range: Range, attempt: Attempt) -> Bool {
 
 spec fn gets_past_trap(attempt: Attempt) -> Bool {
   (every outcome in attempt.played { outcome.trap() != attempt.focus.trap })
-    and every cue in attempt.missed_cues() { not attempt.focus.is_tested_by(cue) }
+    and every cue in attempt.missed_cues() { not attempt.focus.is_set_at(cue) }
 }
 
 // The phrase has to set that very slip, and no note that does may be missed.
-spec fn counts_towards(attempt: Attempt, slip: Focus) -> Bool {
-  slip.is_set_in(attempt.phrase)
-    and every cue in attempt.missed_cues() { not slip.is_tested_by(cue) }
+spec fn counts_towards(attempt: Attempt, waiting: Focus) -> Bool {
+  waiting.is_set_in(attempt.phrase)
+    and every cue in attempt.missed_cues() { not waiting.is_set_at(cue) }
 }
 
 // Whether the phrase used this range, and missed none of its edges.
@@ -273,20 +281,20 @@ fn speaks_for(attempt: Attempt, range: Range) -> Bool {
       .any(cue => cue.note.clef == range.clef and range.is_edge(cue.note.place))
 }
 
-// A trouble that's been eased goes to the back, so that several of them take turns.
-fn ease_trouble(edit troubles: List<Trouble>, attempt: Attempt) {
-  at = troubles.find_where(trouble => trouble.focus.trap == attempt.focus.trap) else return
+// A slip that a phrase has counted towards goes to the back, so that several of them take turns.
+fn count_towards_slip(edit queue: List<WaitingSlip>, attempt: Attempt) {
+  at = queue.find_where(it => it.focus.trap == attempt.focus.trap) else return
   if attempt.played.any(outcome => outcome.trap() == attempt.focus.trap) { return }
-  if attempt.missed_cues().any(cue => attempt.focus.is_tested_by(cue)) { return }
+  if attempt.missed_cues().any(cue => attempt.focus.is_set_at(cue)) { return }
 
   // The phrase may have been written for another of this trap's slips, as when it's in the other
   // clef.
-  waiting = troubles[at].focus
+  waiting = queue[at].focus
   if not waiting.is_set_in(attempt.phrase) { return }
-  if attempt.missed_cues().any(cue => waiting.is_tested_by(cue)) { return }
+  if attempt.missed_cues().any(cue => waiting.is_set_at(cue)) { return }
 
-  eased = troubles.remove(at)
-  if eased.phrases_left > 1 {
-    troubles.push(Trouble { ..eased, phrases_left: eased.phrases_left - 1 })
+  practiced = queue.remove(at)
+  if practiced.phrases_left > 1 {
+    queue.push(WaitingSlip { ..practiced, phrases_left: practiced.phrases_left - 1 })
   }
 }

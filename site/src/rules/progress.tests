@@ -19,8 +19,8 @@ fn play(
   play_answers(edit progress, edit attempt, answers, time: time)
 }
 
-fn troubles_of(progress: Progress) -> List<(Trap?, Int)> {
-  progress.troubles.map(trouble => (trouble.focus.trap, trouble.phrases_left))
+fn queue_of(progress: Progress) -> List<(Trap?, Int)> {
+  progress.waiting_slips.map(it => (it.focus.trap, it.phrases_left))
 }
 
 test "quick reading widens the clef that was read, and slow reading doesn't" {
@@ -114,32 +114,32 @@ test "the other staff's first note gets no extra time" {
   expect (progress.treble.recent(0), progress.bass.recent(0)) == ([:quick], [:slow])
 }
 
-test "troubles take turns, and each goes after two clean phrases" {
+test "waiting slips take turns, and each goes after two clean phrases" {
   var progress = Progress()
   play(edit progress, "G4 C5", "B2 G4 D5 C5")
-  expect troubles_of(progress) == [(:line, 2), (:clef, 2)]
+  expect queue_of(progress) == [(:line, 2), (:clef, 2)]
   expected: List<List<(Trap?, Int)>> = [
     [(:clef, 2), (:line, 1)],
     [(:line, 1), (:clef, 1)],
     [(:clef, 1)],
     [],
   ]
-  for troubles in expected {
-    focus = progress.troubles[0].focus
+  for queue in expected {
+    focus = progress.waiting_slips[0].focus
     play(edit progress, "G4 C5", "G4 C5", focus: focus)
-    expect troubles_of(progress) == troubles
+    expect queue_of(progress) == queue
   }
 
-  expect Trap.all.map(trap => progress.slips_in(trap)) == [1, 1, 0, 0]
+  expect Trap.all.map(trap => progress.slip_count(trap)) == [1, 1, 0, 0]
 }
 
-test "a trouble isn't eased by missing its note, or by the same slip on another" {
+test "a phrase doesn't count towards a slip if its note is missed, or the same trap catches another" {
   var progress = Progress()
   play(edit progress, "G4 C5", "A4 G4 C5")
-  focus = progress.troubles[0].focus
+  focus = progress.waiting_slips[0].focus
   expect (focus.place, focus.mistaken_for) == (place_of("G4"), place_of("A4"))
   play(edit progress, "G4 C5", each("G5 G4 C5", "G4 D5 C5"), focus: focus)
-  expect troubles_of(progress) == [(:line, 2)]
+  expect queue_of(progress) == [(:line, 2)]
 }
 
 test "progress survives being saved, and keeps only recent times" {

@@ -24,7 +24,7 @@ fn gives_chance(phrase: Phrase, trap: Trap, missed: Cue) -> Bool {
   })
 }
 
-test "whatever is chosen or pressed, only a phrase in which a slip could be made again eases it" (
+test "whatever is chosen or pressed, a phrase counts only if the slip could be made again in it" (
   trap: Trap,
   stage: Stage,
   seed: Int,
@@ -35,10 +35,10 @@ test "whatever is chosen or pressed, only a phrase in which a slip could be made
   missed = rng.choice(first.phrase.cues().filter(cue => not keys_into(trap, cue).is_empty()))
     else panic("the phrase sets its trap")
   wrong = rng.choice(keys_into(trap, missed)) else panic("the note has such a key")
-  progress.hear(missed, :wrong(diagnose(missed, wrong), is_counted: true), 3s)
+  progress.hear(missed, :wrong(diagnose(missed, wrong), is_slip: true), 3s)
 
   for _ in 0..8 {
-    left = progress.trouble_with(trap)?.phrases_left else return
+    left = progress.waiting_slip(trap)?.phrases_left else return
     clefs = Clefs.all[rng.below(4)]
     is_requested = rng.chance(0.5)
     attempt = if is_requested {
@@ -48,15 +48,15 @@ test "whatever is chosen or pressed, only a phrase in which a slip could be made
     }
 
     play_cleanly(edit progress, attempt)
-    is_eased = progress.trouble_with(trap)?.phrases_left != left
-    if is_eased { expect gives_chance(attempt.phrase, trap, missed) }
-    if is_requested and clefs == :grand { expect is_eased }
+    has_counted = progress.waiting_slip(trap)?.phrases_left != left
+    if has_counted { expect gives_chance(attempt.phrase, trap, missed) }
+    if is_requested and clefs == :grand { expect has_counted }
   }
 }
 
 // Each of these is left on the stand in one tab, while the slip is made in another.
 test "a phrase for the same trap counts only if it has the sign that was forgotten" {
-  (trap, slip, slip_signature, written, signature, left): (
+  (trap, misread, old_signature, written, signature, left): (
     Trap,
     Str,
     Signature,
@@ -71,13 +71,13 @@ test "a phrase for the same trap counts only if it has the sign that was forgott
     (:accidental, "G#4 G4", 0, "G#4 G4", 1, 1),
   )
   var progress = progress_at(9)
-  note = slip[slip.size - 2..]
-  slip_at_end(edit progress, phrase_of(slip, signature: slip_signature), key_of(note))
+  note = misread[misread.size - 2..]
+  slip_at_end(edit progress, phrase_of(misread, signature: old_signature), key_of(note))
   phrase = phrase_of(written, signature: signature)
   sign = phrase.cue(0).pitch().sign
   focus = Focus { trap, clef: :treble, place: place_of(note), signature, sign }
   play_cleanly(edit progress, Attempt(phrase, focus))
-  expect progress.trouble_with(trap)?.phrases_left == left
+  expect progress.waiting_slip(trap)?.phrases_left == left
 }
 
 test "a phrase doesn't count if the note that it was written around is missed, or the slip's note" {
@@ -90,5 +90,5 @@ test "a phrase doesn't count if the note that it was written around is missed, o
     if cue.pitch().full_name() == shown { :show_me } else { :key(cue.key()) }
   })
 
-  expect progress.trouble_with(:signature)?.phrases_left == left
+  expect progress.waiting_slip(:signature)?.phrases_left == left
 }

@@ -19,8 +19,8 @@ fn saved_readings(tab: BrowserTab, note: Seen) -> List<Reading> {
 test "a miss is saved at once, and the key that corrects it adds nothing" {
   tab = open_tab("/")
   first = read_score(tab)[0]
-  stumble = each("D2", "Show me", "s")
-  if stumble == "s" { tab.press(stumble) } else { tab.click(stumble) }
+  miss = each("D2", "Show me", "s")
+  if miss == "s" { tab.press(miss) } else { tab.click(miss) }
   expect saved_readings(tab, first) == [:missed]
   play(tab, [first])
   expect saved_readings(tab, first) == [:missed]

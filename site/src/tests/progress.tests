@@ -29,12 +29,12 @@ test "the range is held for as long as an edge note is missed or has to be shown
   set_time_limit(120s)
   tab = open_tab("/")
   tab.click("Treble")
-  stumble = each("D5", "Show me")
+  miss = each("D5", "Show me")
   for _ in 0..3 {
     for note in read_score(tab) {
       if note.name() == "C5" {
         wait(1s)
-        tab.click(stumble)
+        tab.click(miss)
       }
 
       play(tab, [note])

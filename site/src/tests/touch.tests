@@ -35,7 +35,7 @@ test "a tap is one press" {
   expect tab.count(css(".key.wrong")) == 1 and tab.count(css(".key.answer")) == 0
 }
 
-test "a swipe from the piano scrolls and marks nothing, and a long tap that slips plays its key" {
+test "a swipe from the piano scrolls and marks nothing, and a long tap that drifts plays its key" {
   tab = open_phone()
   top = piano_top(tab)
   land(tab, "E4")

@@ -27,7 +27,7 @@ pub view LessonHeading() {
   <header class="lesson {tint(trap)}">
     <h2>{title(trap, session.attempt.focus.carry)}</h2>
     <p class="setting">{describe(session.attempt.phrase)}</p>
-    if session.is_follow_up and trap is some(known) {
+    if session.is_for_waiting_slip and trap is some(known) {
       <p class="reason">"Written for your {wording.slip_name(known)}"</p>
     }
   </header>

@@ -66,7 +66,7 @@
   .black:hover { background-color: #40362f }
 }
 
-/* The keys are the same in light and dark, so what's drawn on them keeps the light scheme's colors. */
+/* The keys are the same in light and dark, so their names and highlights keep the light colors. */
 .key { color-scheme: light }
 .key:active, .key.struck { background-color: #e0bd72; transition: none }
 .key.wrong { color: white; background-color: var(--trap); transition: none }

@@ -2,7 +2,7 @@
 import ../preferences
 import ../rules/diagnosis { Trap }
 import ../rules/planner { Clefs, choice_awaited }
-import ../rules/progress { Progress, Trouble }
+import ../rules/progress { Progress, WaitingSlip }
 import ../session
 import ./score { tint }
 
@@ -25,9 +25,9 @@ fn practice(trap: Trap) {
   Window.focus("sheet")
 }
 
-fn outlook(trouble: Trouble, clefs: Clefs) -> Text {
-  match choice_awaited(trouble.focus, clefs) {
-    none => "{trouble.phrases_left.with_noun("clean phrase", "clean phrases")} to go"
+fn outlook(waiting: WaitingSlip, clefs: Clefs) -> Text {
+  match choice_awaited(waiting.focus, clefs) {
+    none => "{waiting.phrases_left.with_noun("clean phrase", "clean phrases")} to go"
     some(:grand) => "Waiting for the grand staff"
     some(awaited) => "Waiting for the {awaited.name} clef"
   }
@@ -35,19 +35,19 @@ fn outlook(trouble: Trouble, clefs: Clefs) -> Text {
 
 view TrapCard(trap: Trap, progress: Progress) {
   (title, meaning) = card_for(trap)
-  slips = progress.slips_in(trap)
-  all_slips = Trap.all.sum(other => progress.slips_in(other))
+  count = progress.slip_count(trap)
+  total = Trap.all.sum(other => progress.slip_count(other))
 
   <article class="panel {tint(trap)}">
-    <header><h2>{title}</h2><strong>{slips.with_noun("slip", "slips")}</strong></header>
-    <div class="share"><div style.width="{100 * slips / max(all_slips, 1)}%"></div></div>
+    <header><h2>{title}</h2><strong>{count.with_noun("slip", "slips")}</strong></header>
+    <div class="share"><div style.width="{100 * count / max(total, 1)}%"></div></div>
     <p class="muted">{meaning}</p>
     <footer>
       <button class="small" aria-label="Practice {title.lower_ascii()}" on.click={practice(trap)}>
         "Practice"
       </button>
-      if progress.trouble_with(trap) is some(trouble) {
-        <span>{outlook(trouble, preferences.chosen.clefs)}</span>
+      if progress.waiting_slip(trap) is some(waiting) {
+        <span>{outlook(waiting, preferences.chosen.clefs)}</span>
       }
     </footer>
   </article>
