@@ -7,8 +7,9 @@ import ./diagnosis { Carry, Trap }
 import ./focus { Focus }
 import ./notation { Clef, Signature, in_key }
 import ./pitch { Letter, Place, Sign, letter_at }
-import ./progress { Progress, WaitingSlip }
+import ./progress { Progress }
 import ./range { Range, Stage }
+import ./waiting { WaitingSlip }
 
 // The clefs that the reader has chosen to practice.
 pub table Clefs | label: Str    | only: Clef? {

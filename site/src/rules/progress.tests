@@ -1,27 +1,8 @@
 import json
-import ./pupil { Answer, play_answers }
-import ./shorthand { key_of, phrase_of, place_of }
+import ./pupil { play }
+import ./shorthand { phrase_of, place_of }
 
-const no_trap = Focus { clef: :treble, place: 0 }
 const landmarks_twice = "C4 G4 C5 | C4 G4 C5"
-
-// Plays `keys` against the written phrase, taking `time` over each, and finishes it.
-fn play(
-  edit progress: Progress,
-  written: Str,
-  keys: Str,
-  time: Duration = 1s,
-  focus: Focus = no_trap,
-  clef: Clef = :treble,
-) {
-  var attempt = Attempt(phrase_of(written, clef: clef), focus)
-  answers = keys.words().list().map(name => Answer.key(key_of(name)))
-  play_answers(edit progress, edit attempt, answers, time: time)
-}
-
-fn queue_of(progress: Progress) -> List<(Trap?, Int)> {
-  progress.waiting_slips.map(it => (it.focus.trap, it.phrases_left))
-}
 
 test "quick reading widens the clef that was read, and slow reading doesn't" {
   var progress = Progress()
@@ -112,34 +93,6 @@ test "the other staff's first note gets no extra time" {
   var progress = Progress()
   play(edit progress, "^C4 _C4", "C4 C4", time: 5s)
   expect (progress.treble.recent(0), progress.bass.recent(0)) == ([:quick], [:slow])
-}
-
-test "waiting slips take turns, and each goes after two clean phrases" {
-  var progress = Progress()
-  play(edit progress, "G4 C5", "B2 G4 D5 C5")
-  expect queue_of(progress) == [(:line, 2), (:clef, 2)]
-  expected: List<List<(Trap?, Int)>> = [
-    [(:clef, 2), (:line, 1)],
-    [(:line, 1), (:clef, 1)],
-    [(:clef, 1)],
-    [],
-  ]
-  for queue in expected {
-    focus = progress.waiting_slips[0].focus
-    play(edit progress, "G4 C5", "G4 C5", focus: focus)
-    expect queue_of(progress) == queue
-  }
-
-  expect Trap.all.map(trap => progress.slip_count(trap)) == [1, 1, 0, 0]
-}
-
-test "a phrase doesn't count towards a slip if its note is missed, or the same trap catches another" {
-  var progress = Progress()
-  play(edit progress, "G4 C5", "A4 G4 C5")
-  focus = progress.waiting_slips[0].focus
-  expect (focus.place, focus.mistaken_for) == (place_of("G4"), place_of("A4"))
-  play(edit progress, "G4 C5", each("G5 G4 C5", "G4 D5 C5"), focus: focus)
-  expect queue_of(progress) == [(:line, 2)]
 }
 
 test "progress survives being saved, and keeps only recent times" {

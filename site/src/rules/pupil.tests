@@ -5,6 +5,7 @@ import ./focus { Focus }
 import ./notation { Clef, Cue, Phrase }
 import ./progress { Progress }
 import ./range { Range, Stage }
+import ./shorthand { key_of, phrase_of }
 
 // A range that has just reached this stage.
 pub fn range_at(clef: Clef, stage: Stage) -> Range {
@@ -56,6 +57,22 @@ pub fn play_answers(
 
   expect attempt.is_finished()
   _ = progress.finish(attempt)
+}
+
+const no_trap = Focus { clef: :treble, place: 0 }
+
+// Plays `keys` against the written phrase, taking `time` over each, and finishes it.
+pub fn play(
+  edit progress: Progress,
+  written: Str,
+  keys: Str,
+  time: Duration = 1s,
+  focus: Focus = no_trap,
+  clef: Clef = :treble,
+) {
+  var attempt = Attempt(phrase_of(written, clef: clef), focus)
+  answers = keys.words().list().map(name => Answer.key(key_of(name)))
+  play_answers(edit progress, edit attempt, answers, time: time)
 }
 
 // Answers each note with `first_try`, and then with the right key if it's still waiting.

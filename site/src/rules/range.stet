@@ -54,7 +54,8 @@ pub type Range {
   pub readonly stage: Stage = 0,
   readings: Map<Place, List<Reading>> = Map(),
 }
-  // This covers any method that's added later, too.
+  // Nobody is given new notes while they're still missing one at the edge. This covers any method
+  // that's added later, too.
   claim every method {
     every place: Place {
       if old @is_edge(place) and old @recent(place).has(:missed) { @stage <= old @stage }
@@ -138,11 +139,6 @@ pub fn Range.widen(edit self) -> Bool {
   }
 
   claim result == (are_edges_fluent and old @stage < last_stage)
-
-  // Nobody is given new notes while they're still missing one at the edge.
-  claim every place: Place {
-    if old @is_edge(place) and old @recent(place).has(:missed) { not result }
-  }
 
   @unsettled_edges().is_empty() and @open_more()
 }

@@ -1,13 +1,44 @@
-// Which phrases count towards a slip that's waiting.
+// The order that slips wait in, and which phrases count towards them.
 import random
-import ./attempt { Attempt }
 import ./diagnosis { Trap, diagnose }
-import ./focus { Focus }
 import ./notation { Cue, Phrase, Signature }
 import ./planner { Clefs, next_attempt, requested_attempt }
-import ./pupil { play_cleanly, play_trying, progress_at, slip_at_end }
+import ./progress { Progress }
+import ./pupil { play, play_cleanly, play_trying, progress_at, slip_at_end }
 import ./range { Stage }
 import ./shorthand { key_of, phrase_of, place_of }
+
+fn queue_of(progress: Progress) -> List<(Trap?, Int)> {
+  progress.waiting_slips.map(it => (it.focus.trap, it.phrases_left))
+}
+
+test "waiting slips take turns, and each goes after two clean phrases" {
+  var progress = Progress()
+  play(edit progress, "G4 C5", "B2 G4 D5 C5")
+  expect queue_of(progress) == [(:line, 2), (:clef, 2)]
+  expected: List<List<(Trap?, Int)>> = [
+    [(:clef, 2), (:line, 1)],
+    [(:line, 1), (:clef, 1)],
+    [(:clef, 1)],
+    [],
+  ]
+  for queue in expected {
+    focus = progress.waiting_slips[0].focus
+    play(edit progress, "G4 C5", "G4 C5", focus: focus)
+    expect queue_of(progress) == queue
+  }
+
+  expect Trap.all.map(trap => progress.slip_count(trap)) == [1, 1, 0, 0]
+}
+
+test "a phrase doesn't count towards a slip if its note is missed, or the same trap catches another" {
+  var progress = Progress()
+  play(edit progress, "G4 C5", "A4 G4 C5")
+  focus = progress.waiting_slips[0].focus
+  expect (focus.place, focus.mistaken_for) == (place_of("G4"), place_of("A4"))
+  play(edit progress, "G4 C5", each("G5 G4 C5", "G4 D5 C5"), focus: focus)
+  expect queue_of(progress) == [(:line, 2)]
+}
 
 // The keys within two octaves that would be this trap's slip.
 fn keys_into(trap: Trap, cue: Cue) -> List<Int> {

@@ -2,7 +2,8 @@
 import ../preferences
 import ../rules/diagnosis { Trap }
 import ../rules/planner { Clefs, choice_awaited }
-import ../rules/progress { Progress, WaitingSlip }
+import ../rules/progress { Progress }
+import ../rules/waiting { WaitingSlip }
 import ../session
 import ./score { tint }
 
