@@ -1,7 +1,7 @@
 // Lets a reader answer by typing a note's name.
 import widgets/shortcuts { Command, Listener }
-import ./rules/diagnosis { key_for_name }
 import ./rules/pitch { Letter, Sign }
+import ./rules/typed_name { key_for_name }
 import ./session
 
 pub type Shortcut = note(Letter) | alter(Sign) | show_answer | next_phrase

@@ -1,7 +1,7 @@
 // Writes a two-bar phrase around a focus. It makes many random drafts and checks the best one, so
 // the claims don't depend on how the drafts are made.
 import random { Rng }
-import ./diagnosis { accidental_on_other_staff }
+import ./carry { accidental_on_other_staff }
 import ./focus { Focus }
 import ./melody
 import ./notation { Bar, Clef, Note, Phrase }

@@ -1,5 +1,5 @@
 import random
-import ./diagnosis { Carry }
+import ./carry { Carry }
 import ./pupil { range_at }
 import ./range { Stage }
 import ./shorthand { place_of }

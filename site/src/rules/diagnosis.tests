@@ -1,10 +1,5 @@
 import ./notation { Clef, Signature }
-import ./shorthand { key_of, phrase_of }
-
-fn last_cue(text: Str, clef: Clef = :treble, signature: Signature = 0) -> Cue {
-  phrase = phrase_of(text, clef: clef, signature: signature)
-  phrase.cue(phrase.size() - 1)
-}
+import ./shorthand { key_of, last_cue }
 
 // Why the phrase's last note was played as `played`.
 fn cause(text: Str, played: Str, clef: Clef = :treble, signature: Signature = 0) -> Cause {
@@ -98,17 +93,6 @@ test "a sign isn't carried across once it's replaced, or to a note that's under 
 
 test "the right name in another octave isn't blamed on a trap" {
   expect cause("C5", each("C4", "C3", "C6")) == :wrong_octave
-}
-
-test "a typed name is right in any spelling" {
-  expect key_for_name(last_cue("F#5"), :g, :flat) == key_of("F#5")
-  expect key_for_name(last_cue("C4"), :b, :sharp) == key_of("C4")
-  expect key_for_name(last_cue("Cb5"), :b, :natural) == key_of("B4")
-}
-
-test "a typed name from the other clef goes to that clef's key" {
-  expect key_for_name(last_cue("G4"), :b, :natural) == key_of("B2")
-  expect key_for_name(last_cue("G4"), :a, :natural) == key_of("A4")
 }
 
 test "the other clef's letter is a clef mix-up without the key signature's sign too" {

@@ -1,9 +1,7 @@
 // What a phrase is written to practice.
 import json { Json }
-import ./diagnosis {
-  Carry, Misreading, Trap, accidental_in_other_octave, accidental_on_other_staff, carry_to,
-  diagnose,
-}
+import ./carry { Carry, accidental_in_other_octave, accidental_on_other_staff, carry_to }
+import ./diagnosis { Misreading, Trap, diagnose }
 import ./notation { Clef, Cue, Phrase, Signature, in_key, last_accidental_on }
 import ./pitch { Pitch, Place, Sign }
 

@@ -2,8 +2,9 @@
 import json { Json }
 import random { Rng }
 import ./attempt { Attempt, Origin, Outcome }
+import ./carry { Carry }
 import ./composer { Layout, compose, is_twin }
-import ./diagnosis { Carry, Trap }
+import ./diagnosis { Trap }
 import ./focus { Focus }
 import ./notation { Clef, Signature, in_key }
 import ./pitch { Letter, Place, Sign, letter_at }

@@ -1,6 +1,6 @@
 // Lets a test write music as text, such as "F#4 G4 Fn4". An "n" is a written natural. A "^"
 // before a note puts it on the upper staff, and a "_" on the lower.
-import ./notation { Bar, Clef, Note, Phrase, Signature }
+import ./notation { Bar, Clef, Cue, Note, Phrase, Signature }
 import ./pitch { Letter, Pitch, Place, Sign }
 
 pub fn place_of(name: Str) -> Place {
@@ -34,4 +34,10 @@ fn bar_of(clef: Clef, text: Str) -> Bar {
 pub fn phrase_of(text: Str, clef: Clef = :treble, signature: Signature = 0) -> Phrase {
   (first, second) = text.cut('|')
   Phrase { signature, first: bar_of(clef, first), second: bar_of(clef, second else "") }
+}
+
+// The last note, with all that comes before it.
+pub fn last_cue(text: Str, clef: Clef = :treble, signature: Signature = 0) -> Cue {
+  phrase = phrase_of(text, clef: clef, signature: signature)
+  phrase.cue(phrase.size() - 1)
 }

@@ -1,6 +1,7 @@
 // Where to run a highlighter over the music, to show what a wrong key overlooked.
 import ../rules/attempt { Attempt }
-import ../rules/diagnosis { Misreading, accidental_in_other_octave, accidental_on_other_staff }
+import ../rules/carry { accidental_in_other_octave, accidental_on_other_staff }
+import ../rules/diagnosis { Misreading }
 import ../rules/notation { Note, Phrase, last_accidental_on }
 import ./spacing { Spacing, signature_x, staff_width, staff_y }
 import ./staff { y_of }

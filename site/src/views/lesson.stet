@@ -1,5 +1,6 @@
 // Says what the phrase on the stand is for.
-import ../rules/diagnosis { Carry, Trap }
+import ../rules/carry { Carry }
+import ../rules/diagnosis { Trap }
 import ../rules/focus { Focus }
 import ../rules/notation { Clef, Signature, in_key }
 import ../rules/pitch { Pitch, Place }

@@ -1,10 +1,9 @@
 // What the coach says about a note.
-import ../rules/diagnosis {
-  Cause, Misreading, Trap, fits_other_clef, in_other_clef, neighbor_named_as_other_clef,
-}
+import ../rules/diagnosis { Cause, Misreading, Trap, fits_other_clef, in_other_clef }
 import ../rules/notation { Clef, Cue }
 import ../rules/pitch { Pitch, Place, letter_at }
 import ../rules/range { Range, landmarks, opened_at }
+import ../rules/typed_name { neighbor_named_as_other_clef }
 
 pub table headline(cause: Cause) -> Str {
   :other_clef            => "That's the other clef"

@@ -1,12 +1,11 @@
 import ../rules/diagnosis { diagnose }
 import ../rules/notation { Note, Signature }
 import ../rules/pitch { Sign }
-import ../rules/shorthand { key_of, phrase_of }
+import ../rules/shorthand { key_of, last_cue, phrase_of }
 
 // Why the coach says that the phrase's last note was played as `played`.
 fn said(text: Str, played: Str, clef: Clef = :treble, signature: Signature = 0) -> Text {
-  phrase = phrase_of(text, clef: clef, signature: signature)
-  cue = phrase.cue(phrase.size() - 1)
+  cue = last_cue(text, clef: clef, signature: signature)
   reason(cue, diagnose(cue, key_of(played)))
 }
 
