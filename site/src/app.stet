@@ -11,7 +11,8 @@ import ./views/lesson { LessonHeading }
 import ./views/pace_chart { PaceChart }
 import ./views/piano { Piano }
 import ./views/range_map { RangeMap }
-import ./views/score { Score, tint }
+import ./views/score { Score }
+import ./views/tint { tint }
 import ./views/toolbar { Toolbar }
 import ./views/trap_cards { TrapCards }
 

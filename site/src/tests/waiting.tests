@@ -9,7 +9,7 @@ import ./reader { read_score }
 with test_tabs
 
 // What the cards say beside their buttons.
-fn outlook(tab: BrowserTab) -> Text { text_of(tab, ".traps footer span") }
+fn waiting_status(tab: BrowserTab) -> Text { text_of(tab, ".traps footer span") }
 
 test "a forgotten flat in the bass waits through any number of treble phrases" {
   set_time_limit(120s)
@@ -26,9 +26,9 @@ test "a forgotten flat in the bass waits through any number of treble phrases" {
     tab.click("Next phrase")
   }
 
-  expect outlook(tab) == "Waiting for the bass clef"
+  expect waiting_status(tab) == "Waiting for the bass clef"
   tab.click("Bass")
-  expect outlook(tab) == "2 clean phrases to go"
+  expect waiting_status(tab) == "2 clean phrases to go"
   expect text_of(tab, ".lesson p")
     == "Bass clef, F major | Written for your forgotten key signature"
   expect read_score(tab).any(note => note.name() == "B♭2" and not note.has_accidental)
@@ -40,7 +40,7 @@ test "Practice sets the miscounted note in its own clef, and two of those let it
     tab.click("Practice miscounted lines")
     expect read_score(tab).any(note => not note.is_treble and note.name() == "D3")
     play_phrase(tab)
-    expect outlook(tab) == left
+    expect waiting_status(tab) == left
   }
 }
 
@@ -76,7 +76,7 @@ test "a card says what its slip is waiting for, under just the choices that can'
   tab = open_at(9, waiting: waiting)
   for index, choice in ["Both", "Treble", "Bass", "Grand staff"] {
     tab.click(choice)
-    expect outlook(tab) == expected[index]
+    expect waiting_status(tab) == expected[index]
   }
 }
 
@@ -84,7 +84,7 @@ test "the longest of those fits its card, without widening it" {
   tab = open_at(9, waiting: carried_across)
   for width in [320, 390, 550, 1090, 1366] {
     tab.resize(width, 800)
-    expect outlook(tab) == "Waiting for the grand staff"
+    expect waiting_status(tab) == "Waiting for the grand staff"
     expect not tab.overflows_horizontally(css(".traps .trap-accidental footer"))
     expect not tab.overflows_horizontally(css("html"))
     widths = tab.bounding_boxes(css(".traps article")).map(card => card.width)

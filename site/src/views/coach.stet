@@ -6,8 +6,8 @@ import ../rules/notation { Clef, Cue }
 import ../rules/pitch { Pitch, Place, Sign }
 import ../session
 import ./figure { Figure, Sample }
-import ./lesson { Tip }
 import ./summary { Summary }
+import ./tips { Tip }
 import ./wording
 
 pub view Coach() {

@@ -1,7 +1,7 @@
 // How long a note took, in each of the recent phrases.
 import ../preferences { Pace }
 import ../session
-import ./score { seconds }
+import ./wording { seconds }
 
 pub view PaceChart() {
   (times, pace) = (session.progress.times_ms, preferences.chosen.pace)

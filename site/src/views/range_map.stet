@@ -91,6 +91,7 @@ view MapNote(range: Range, place: Place, x: Int) {
   </g>
 }
 
+// What it would take for the range to widen.
 fn outlook(range: Range) -> Text {
   waiting = range.unsettled_edges()
   missed = range.missed_edges()

@@ -1,7 +1,7 @@
 // The phrase that's being played, marked as far as the reader has got.
 import ../rules/attempt { Attempt, Outcome }
 import ../rules/diagnosis { Misreading, Trap }
-import ../rules/notation { Clef, Cue, Note, Phrase, home_note }
+import ../rules/notation { Clef, Cue, Note, Phrase }
 import ../rules/pitch { letter_at }
 import ./clue { clue_for }
 import ./glyphs
@@ -9,24 +9,8 @@ import ./spacing {
   changes_clef, meter_x, signature_x, space_out, staff_distance, staff_width, staff_y,
 }
 import ./staff { ClefSign, KeySignature, NoteSymbol, StaffLines, TimeSignature, y_of }
-
-pub fn describe(phrase: Phrase) -> Text {
-  key = "{home_note(phrase.signature).name()} major"
-  if phrase.is_grand() { return "Grand staff, {key}" }
-  change = if changes_clef(phrase) { " then {phrase.second.clef().name}" } else { "" }
-  "{phrase.first.clef().label}{change} clef, {key}"
-}
-
-// The class that gives an element a trap's color.
-pub table tint(trap: Trap?) -> Literal {
-  some(:clef)       => "trap-clef"
-  some(:line)       => "trap-line"
-  some(:signature)  => "trap-signature"
-  some(:accidental) => "trap-accidental"
-  none              => "trap-none"
-}
-
-pub fn seconds(ms: Int) -> Text { "{(F64(ms) / 1000.0).to_fixed(1)} s" }
+import ./tint { tint }
+import ./wording { describe, seconds }
 
 // A grand staff also needs room for its brace, and for names above it.
 fn view_box(phrase: Phrase) -> Text {

@@ -4,7 +4,7 @@ import ../rules/pitch { Pitch }
 import ../rules/range { Range, opened_at }
 import ../session
 import ./figure { Figure, Sample }
-import ./score { seconds, tint }
+import ./tint { tint }
 import ./wording
 
 pub view Summary() {
@@ -14,7 +14,7 @@ pub view Summary() {
   <h3>
     if clean == total { "A clean read" } else { "{clean} of {total} right first time" }
   </h3>
-  <p class="pace">"About {seconds(attempt.typical_time().ms())} a note."</p>
+  <p class="pace">"About {wording.seconds(attempt.typical_time().ms())} a note."</p>
   <ul class="findings">
     for trap in Trap.all {
       count = attempt.played.count(outcome => outcome.trap() == trap)

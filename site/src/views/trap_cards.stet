@@ -5,7 +5,7 @@ import ../rules/planner { Clefs, choice_awaited }
 import ../rules/progress { Progress }
 import ../rules/waiting { WaitingSlip }
 import ../session
-import ./score { tint }
+import ./tint { tint }
 
 table card_for(trap: Trap) -> (Str, Str) {
   :clef       => ("Clef mix-ups", "The right line, read in the other clef.")
@@ -26,7 +26,8 @@ fn practice(trap: Trap) {
   Window.focus("sheet")
 }
 
-fn outlook(waiting: WaitingSlip, clefs: Clefs) -> Text {
+// What a card says beside its button, while its trap has a slip waiting.
+fn waiting_status(waiting: WaitingSlip, clefs: Clefs) -> Text {
   match choice_awaited(waiting.focus, clefs) {
     none => "{waiting.phrases_left.with_noun("clean phrase", "clean phrases")} to go"
     some(:grand) => "Waiting for the grand staff"
@@ -48,7 +49,7 @@ view TrapCard(trap: Trap, progress: Progress) {
         "Practice"
       </button>
       if progress.waiting_slip(trap) is some(waiting) {
-        <span>{outlook(waiting, preferences.chosen.clefs)}</span>
+        <span>{waiting_status(waiting, preferences.chosen.clefs)}</span>
       }
     </footer>
   </article>

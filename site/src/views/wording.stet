@@ -1,9 +1,10 @@
-// What the coach says about a note.
+// The words that the views share, most of which are what the coach says about a note.
 import ../rules/diagnosis { Cause, Misreading, Trap, fits_other_clef, in_other_clef }
-import ../rules/notation { Clef, Cue }
+import ../rules/notation { Clef, Cue, Phrase, home_note }
 import ../rules/pitch { Pitch, Place, letter_at }
 import ../rules/range { Range, landmarks, opened_at }
 import ../rules/typed_name { neighbor_named_as_other_clef }
+import ./spacing { changes_clef }
 
 pub table headline(cause: Cause) -> Str {
   :other_clef            => "That's the other clef"
@@ -121,3 +122,13 @@ pub fn listed(places: [Place]) -> Text {
   if names.size < 2 { return names.join("") }
   "{names[..names.size - 1].join(", ")} and {names[names.size - 1]}"
 }
+
+// A description such as "Treble then bass clef, G major".
+pub fn describe(phrase: Phrase) -> Text {
+  key = "{home_note(phrase.signature).name()} major"
+  if phrase.is_grand() { return "Grand staff, {key}" }
+  change = if changes_clef(phrase) { " then {phrase.second.clef().name}" } else { "" }
+  "{phrase.first.clef().label}{change} clef, {key}"
+}
+
+pub fn seconds(ms: Int) -> Text { "{(F64(ms) / 1000.0).to_fixed(1)} s" }
